@@ -10,11 +10,13 @@ import server/http
 import server/members
 import server/saved_state
 import ./accounts
+import ./alphabet
 import ./state { database }
 import ./teaching
 
 fn add_routes(edit router: http.Router<Text>) {
   accounts.add_routes(edit router)
+  alphabet.add_routes(edit router)
   teaching.add_routes(edit router)
   router.health("/healthz", () => true)
 }

@@ -26,6 +26,14 @@ test "a game is made once for each idempotency key, even across a crash" with sc
   })
 }
 
+test "anyone can look up the sounds" with scenarios {
+  with_server(() => {
+    alphabet = anonymous().get("/sounds")
+    expect alphabet.text_at("groups.nasal") == "mnɲŋ"
+    expect alphabet.text_at("shifts.softer.t") == "d"
+  })
+}
+
 test "an old session needs the password to delete the account" with scenarios {
   with_server(() => {
     ann = sign_up("ann")
