@@ -1,0 +1,168 @@
+// A sound change, such as "t becomes softer after a vowel and before a vowel", and what it does to
+// a word.
+import json { Json }
+import ./sounds { Form, Group, Shift, Sound }
+
+pub data SoundChange {
+  sound: Pattern,
+  becomes: Outcome,
+  after: Context = :anything,
+  before: Context = :anything,
+}
+
+pub SoundChange is Json
+
+pub type Pattern = exactly(Sound) | any_of(Group)
+pub type Outcome = replaced(Sound) | shifted(Shift) | dropped
+
+// What has to be on one side of a sound. `:edge` is the start or the end of the word.
+pub type Context = anything | edge | next_to(Pattern)
+
+fn Pattern.matches(self, sound: Sound) -> Bool {
+  match self {
+    :exactly(wanted) => sound == wanted
+    :any_of(group) => group.has(sound)
+  }
+}
+
+fn Context.matches(self, neighbor: Sound?) -> Bool {
+  match self {
+    :anything => true
+    :edge => neighbor is none
+    :next_to(pattern) => neighbor is some(sound) and pattern.matches(sound)
+  }
+}
+
+// What the change makes of one sound in a word, or none if it drops it.
+fn SoundChange.outcome(self, previous: Sound?, sound: Sound, next: Sound?) -> Sound? {
+  if not (@sound.matches(sound) and @after.matches(previous) and @before.matches(next)) {
+    return sound
+  }
+
+  match @becomes {
+    :replaced(other) => other
+    :shifted(shift) => shift.of(sound)
+    :dropped => none
+  }
+}
+
+// The change acts on the whole word at once, so each sound is judged by the neighbors that it had
+// beforehand. A word that would lose every sound is left as it is.
+pub fn SoundChange.apply(self, form: [Sound]) -> Form {
+  claim result == changed(self, form)
+  claim result.size <= form.size
+  claim result.is_empty() == form.is_empty()
+
+  var kept = List<Sound>()
+  for at, sound in form {
+    invariant kept == changed_start(self, form, at) and kept.size <= at
+
+    if @outcome(form.get(at - 1), sound, form.get(at + 1)) is some(new) { kept.push(new) }
+  }
+
+  if kept.is_empty() { copy form } else { kept }
+}
+
+// How a word is said by those who have adopted `changes`, in that order.
+pub fn pronounce(original: [Sound], changes: [SoundChange]) -> Form {
+  claim result == changed_in_turn(original, changes)
+  claim result.size <= original.size
+  claim result.is_empty() == original.is_empty()
+
+  var form = copy original
+  for done, change in changes {
+    invariant form == changed_in_turn(original, changes[..done])
+
+    form = change.apply(form)
+  }
+
+  form
+}
+
+// ## What the claims compare with
+
+// What becomes of the first `count` sounds of a word.
+spec fn changed_start(change: SoundChange, form: [Sound], count: Int) -> [Sound] {
+  if not 0 < count <= form.size { return [] }
+  earlier = changed_start(change, form, count - 1)
+  match change.outcome(form.get(count - 2), form[count - 1], form.get(count)) {
+    some(sound) => earlier + [sound]
+    none => earlier
+  }
+}
+
+spec fn changed(change: SoundChange, form: [Sound]) -> [Sound] {
+  kept = changed_start(change, form, form.size)
+  if kept.size == 0 { form } else { kept }
+}
+
+// The latest change acts on what all the earlier ones have produced.
+pub spec fn changed_in_turn(original: [Sound], changes: [SoundChange]) -> [Sound] {
+  latest = changes.last() else return original
+  changed(latest, changed_in_turn(original, changes[..changes.size - 1]))
+}
+
+// ## How players write a change
+
+fn read_sound(text: Str) -> Sound? {
+  [sound] = try sounds.read_form(text) else return none
+  sound
+}
+
+pub Pattern is Shown {
+  fn text(self) -> Text {
+    match self {
+      :exactly(sound) => "{sound}"
+      :any_of(group) => copy group.name
+    }
+  }
+}
+
+pub Pattern is FromText {
+  misfit = "must be a sound or a group from GET /sounds"
+
+  fn read(text: Str) -> Pattern? {
+    if Group.from_name(text) is some(group) { return :any_of(group) }
+    :exactly(try read_sound(text))
+  }
+}
+
+pub Outcome is Shown {
+  fn text(self) -> Text {
+    match self {
+      :replaced(sound) => "{sound}"
+      :shifted(shift) => copy shift.name
+      :dropped => "nothing"
+    }
+  }
+}
+
+pub Outcome is FromText {
+  misfit = "must be nothing, or a sound or a shift from GET /sounds"
+
+  fn read(text: Str) -> Outcome? {
+    if text == "nothing" { return :dropped }
+    if Shift.from_name(text) is some(shift) { return :shifted(shift) }
+    :replaced(try read_sound(text))
+  }
+}
+
+pub Context is Shown {
+  fn text(self) -> Text {
+    match self {
+      :anything => "anything"
+      :edge => "edge"
+      :next_to(pattern) => "{pattern}"
+    }
+  }
+}
+
+pub Context is FromText {
+  misfit = "must be anything, edge, or a sound or a group from GET /sounds"
+
+  fn read(text: Str) -> Context? {
+    if text == "anything" { return :anything }
+    if text == "edge" { return :edge }
+    :next_to(try Pattern.read(text))
+  }
+}
