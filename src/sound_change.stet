@@ -104,11 +104,6 @@ pub spec fn changed_in_turn(original: [Sound], changes: [SoundChange]) -> [Sound
 
 // ## How players write a change
 
-fn read_sound(text: Str) -> Sound? {
-  [sound] = try sounds.read_form(text) else return none
-  sound
-}
-
 pub Pattern is Shown {
   fn text(self) -> Text {
     match self {
@@ -123,7 +118,7 @@ pub Pattern is FromText {
 
   fn read(text: Str) -> Pattern? {
     if Group.from_name(text) is some(group) { return :any_of(group) }
-    :exactly(try read_sound(text))
+    :exactly(try Sound.read(text))
   }
 }
 
@@ -143,7 +138,7 @@ pub Outcome is FromText {
   fn read(text: Str) -> Outcome? {
     if text == "nothing" { return :dropped }
     if Shift.from_name(text) is some(shift) { return :shifted(shift) }
-    :replaced(try read_sound(text))
+    :replaced(try Sound.read(text))
   }
 }
 

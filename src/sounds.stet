@@ -49,7 +49,14 @@ pub Sound is Shown {
   fn text(self) -> Text { "{@letter}" }
 }
 
-pub fn Sound.of_letter(letter: Char) -> Sound? {
+pub Sound is FromText {
+  fn read(text: Str) -> Sound? {
+    [letter] = text.char_list() else return none
+    Sound.of_letter(letter)
+  }
+}
+
+fn Sound.of_letter(letter: Char) -> Sound? {
   if letter == 'ɡ' { return :g }  // IPA keyboards type this look-alike, U+0261.
   Sound.all.first_where(sound => sound.letter == letter)
 }
