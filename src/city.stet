@@ -1,4 +1,4 @@
-// The city: its words, its neighborhoods, and the changes that each of them has adopted.
+// The city: its words, its neighborhoods, and how changes spread among them.
 //
 // How a neighborhood says a word is never stored. It's worked out from the original each time, so
 // it can't drift from the neighborhood's history.
@@ -8,6 +8,10 @@ import ./sounds { Form }
 
 pub const max_nights = 100
 
+// How much contact it takes to catch a change, such as one day at 100 or four at 25.
+pub const exposure_needed = 100
+
+pub type Contact = Int where 0 <= it <= exposure_needed
 pub type Generation = Int where 1 <= it <= max_nights + 1
 
 // A position in `City.neighborhoods`.
@@ -19,8 +23,9 @@ pub type ChangeId = Size
 pub data Word { meaning: Text, original: Form }
 pub data Launch { change: SoundChange, home: Place }
 
-// `generation` is the first that spoke with the change.
-pub data Adoption { generation: Generation }
+// `generation` is the first that spoke with the change. `source` is the place that it was heard
+// from the most, or none where it was launched.
+pub data Adoption { generation: Generation, source: Place? }
 
 // A Map keeps its entries in the order that they were added, which is the order of adoption.
 pub data Neighborhood { name: Text, adopted: Map<ChangeId, Adoption> = Map() }
@@ -28,11 +33,23 @@ pub data Neighborhood { name: Text, adopted: Map<ChangeId, Adoption> = Map() }
 pub type City {
   pub readonly words: List<Word>,
   pub readonly neighborhoods: List<Neighborhood>,
+  contacts: Map<(Place, Place), Contact>,  // by `pair`
   pub readonly launches: List<Launch> = [],
   pub readonly generation: Generation = 1,
 }
-  claim every here in @neighborhoods {
-    every id, _ in here.adopted { id < @launches.size }
+  // A change was either launched here, or caught from a place in contact that had it in an earlier
+  // generation. So its sources lead back, contact by contact, to where it was launched.
+  claim every place in 0..@neighborhoods.size {
+    every id, adoption in @neighborhoods[place].adopted {
+      id < @launches.size and adoption.generation <= @generation and match adoption.source {
+        none => @launches[id].home == place
+        some(source) => source < @neighborhoods.size
+          and @contacts.get((min(place, source), max(place, source))) is some(amount)
+          and amount > 0
+          and @neighborhoods[source].adopted.get(id) is some(earlier)
+          and earlier.generation < adoption.generation
+      }
+    }
   }
   // A neighborhood's history only grows at its end.
   claim every method { @continues(old self) }
@@ -40,13 +57,23 @@ pub type City {
 pub City is store.Row
 pub City is Equal
 
-pub fn City.new(take words: List<Word>, names: [Text]) -> City {
-  City { words, neighborhoods: names.map(name => Neighborhood { name }) }
+// Contact goes both ways, so two places have one key, whichever is named first.
+pub fn pair(a: Place, b: Place) -> (Place, Place) { (min(a, b), max(a, b)) }
+
+pub fn City.new(
+  take words: List<Word>,
+  names: [Text],
+  take contacts: Map<(Place, Place), Contact>,
+) -> City {
+  City { words, neighborhoods: names.map(name => Neighborhood { name }), contacts }
 }
+
+pub fn City.contact(self, a: Place, b: Place) -> Contact { @contacts.get(pair(a, b)) else 0 }
 
 // Whether this city is `earlier` with more history, and nothing undone or reordered.
 pub fn City.continues(self, earlier: City) -> Bool {
   @words == earlier.words
+    and @contacts == earlier.contacts
     and begins_with(@launches, earlier.launches)
     and @neighborhoods.size == earlier.neighborhoods.size
     and every place, was in earlier.neighborhoods {
@@ -89,8 +116,96 @@ pub fn City.launch(edit self, home: Place, change: SoundChange) -> ChangeId {
 
   id = @launches.size
   @launches.push(Launch { change, home })
-  @neighborhoods[home].adopted.put(id, Adoption { generation: @generation })
+  @neighborhoods[home].adopted.put(id, Adoption { generation: @generation, source: none })
   id
+}
+
+// How much `place` has heard of a change from each neighborhood, by the end of today: their daily
+// contact, times the days that the other has spoken with it.
+fn City.exposures(self, place: Place, id: ChangeId) -> List<Int> {
+  List.filled_by(@neighborhoods.size, other => match @neighborhoods[other].adopted.get(id) {
+    some(adoption) => @contact(place, other) * (@generation - adoption.generation + 1)
+    none => 0
+  })
+}
+
+// Returns the place that a change was heard from the most, once it has been heard enough.
+fn City.source_tonight(self, place: Place, id: ChangeId) -> Place? {
+  claim (result is not none) == @has_heard_enough(place, id)
+  claim if result is some(source) {
+    source < @neighborhoods.size
+      and @contact(place, source) > 0
+      and @neighborhoods[source].adopted.has(id)
+  }
+
+  exposures = @exposures(place, id)
+  if exposures.sum() < exposure_needed { return none }
+  exposures.find_max_by(exposure => exposure)
+}
+
+spec fn City.has_heard_enough(self, place: Place, id: ChangeId) -> Bool {
+  @exposures(place, id).sum() >= exposure_needed
+}
+
+spec fn City.is_caught_tonight(self, place: Place, id: ChangeId, adoption: Adoption) -> Bool {
+  id < @launches.size
+    and adoption.generation == @generation + 1
+    and adoption.source is some(source)
+    and source < @neighborhoods.size
+    and @contact(place, source) > 0
+    and @neighborhoods[source].adopted.has(id)
+}
+
+// A neighborhood as it will be tomorrow. Changes that arrive together are adopted oldest first.
+fn City.after_night(self, place: Place) -> Neighborhood {
+  require place < @neighborhoods.size, @generation <= max_nights
+  spec today = @neighborhoods[place].adopted
+  claim begins_with(result.adopted.entry_list(), today.entry_list())
+  claim every id, adoption in today { result.adopted.get(id) == adoption }
+  claim every id, adoption in result.adopted {
+    today.get(id) == adoption or @is_caught_tonight(place, id, adoption)
+  }
+
+  claim every id in 0..@launches.size {
+    result.adopted.has(id) == (today.has(id) or @has_heard_enough(place, id))
+  }
+
+  var here = copy @neighborhoods[place]
+  for id in 0..@launches.size {
+    invariant begins_with(here.adopted.entry_list(), today.entry_list())
+    invariant every kept, adoption in today { here.adopted.get(kept) == adoption }
+    invariant every held, adoption in here.adopted {
+      today.get(held) == adoption or (held < id and @is_caught_tonight(place, held, adoption))
+    }
+
+    invariant every done in 0..id {
+      here.adopted.has(done) == (today.has(done) or @has_heard_enough(place, done))
+    }
+
+    if not here.adopted.has(id) and @source_tonight(place, id) is some(source) {
+      here.adopted.put(id, Adoption { generation: @generation + 1, source })
+    }
+  }
+
+  here
+}
+
+// Passes one generation. Every place is judged by how the city spoke today, so a change travels at
+// most one contact in a night.
+pub fn City.pass_night(edit self) {
+  require @generation <= max_nights
+  claim @generation == old @generation + 1
+  claim @launches == old @launches
+  claim every place, was in old @neighborhoods {
+    every id in 0..@launches.size {
+      @neighborhoods[place].adopted.has(id)
+        == (was.adopted.has(id) or (old self).has_heard_enough(place, id))
+    }
+  }
+
+  tomorrow = List.filled_by(@neighborhoods.size, place => @after_night(place))
+  @neighborhoods = tomorrow
+  @generation += 1
 }
 
 // The groups of two or more words that sound the same, each as its words' positions.

@@ -4,10 +4,14 @@ const docks = 0
 const market = 1
 const hill = 2
 
-fn rivertown() -> City {
+fn rivertown(contacts: [(Place, Place, Contact)] = []) -> City {
   words =
     ["pata", "pada", "kiti"].map(spelling => Word { meaning: spelling, original: form(spelling) })
-  City(words, ["Docks", "Market", "Hill"])
+  City(
+    words,
+    ["Docks", "Market", "Hill"],
+    Map.of(contacts, ((a, b, amount)) => (pair(a, b), amount)),
+  )
 }
 
 fn City.says(self, place: Place) -> Text {
@@ -42,4 +46,107 @@ test "a city doesn't continue one whose history it has lost or changed" {
   _ = second.launch(docks, change("t", "s"))
   expect first.continues(rivertown()) and first.continues(first)
   expect not rivertown().continues(first) and not second.continues(first)
+}
+
+// ## Spreading
+
+fn City.pass_nights(edit self, count: Int) {
+  for _ in 0..count { @pass_night() }
+}
+
+test "a change arrives once its days of contact add up to 100" {
+  (amount, nights) = each((100, 1), (99, 2), (50, 2), (34, 3), (33, 4), (1, 100))
+  var city = rivertown([(market, docks, amount)])
+  _ = city.launch(docks, change("t", "d"))
+  city.pass_nights(nights - 1)
+  expect city.says(market) == "pata pada kiti"
+  city.pass_night()
+  expect city.says(market) == "pada pada kidi"
+}
+
+test "a change travels one contact a night, in either direction" {
+  (start, end) = each((docks, hill), (hill, docks))
+  var city = rivertown([(docks, market, 100), (market, hill, 100)])
+  id = city.launch(start, change("t", "d"))
+  city.pass_night()
+  expect city.accent(end).is_empty()
+  city.pass_night()
+  expect city.neighborhoods[end].adopted.get(id) == Adoption { generation: 3, source: market }
+}
+
+test "a place with no contact never catches a change" {
+  var city = rivertown([(docks, market, 100), (market, hill, 0)])
+  _ = city.launch(docks, change("t", "d"))
+  city.pass_nights(max_nights)
+  expect city.accent(hill).is_empty() and city.accent(market).size == 1
+}
+
+test "what's heard from several places adds up" {
+  var city = rivertown([(docks, market, 100), (docks, hill, 10), (market, hill, 80)])
+  id = city.launch(docks, change("t", "d"))
+  city.pass_nights(2)
+  expect city.neighborhoods[hill].adopted.get(id) == Adoption { generation: 3, source: market }
+}
+
+test "two changes that cross leave their homes with different accents" {
+  var city = rivertown([(docks, market, 100), (market, hill, 100)])
+  _ = city.launch(hill, change("t", "d", after: "vowel", before: "vowel"))
+  _ = city.launch(docks, change("vowel", "nothing", before: "edge"))
+  city.pass_nights(2)
+  expect city.says(docks) == "pat pad kit"
+  expect city.says(hill) == "pad pad kid"
+  expect city.says(market) == "pad pad kid"  // It got both on one night, and took the older first.
+}
+
+// ## A plain model, which keeps running totals and rewrites its words as it goes
+
+type Spot = Int where 0 <= it <= 2
+type Step = night | soften(Spot) | clip(Spot) | raise(Spot)
+
+type ModelPlace { forms: List<Form>, has: List<Int> = [], heard: Map<Int, Int> = Map() }
+
+fn ModelPlace.adopt(edit self, id: Int, adopted: SoundChange) {
+  @has.push(id)
+  @forms = @forms.map(said => adopted.apply(said))
+}
+
+test "the city agrees with a plain model" (a: Contact, b: Contact, c: Contact, steps: List<Step>) {
+  contact = [[0, a, b], [a, 0, c], [b, c, 0]]
+  var city = rivertown([(0, 1, a), (2, 0, b), (1, 2, c)]), changes = List<SoundChange>()
+  var model = List.filled(3, ModelPlace { forms: city.words.map(word => word.original) })
+
+  for step in steps.first_items(max_nights) {
+    launched: (Spot, SoundChange)? = match step {
+      :night => none
+      :soften(home) => (home, change("consonant", "softer", after: "vowel", before: "vowel"))
+      :clip(home) => (home, change("vowel", "nothing", before: "edge"))
+      :raise(home) => (home, change("vowel", "higher", before: "stop"))
+    }
+
+    if launched is some((home, new)) {
+      _ = city.launch(home, new)
+      model[home].adopt(changes.size, new)
+      changes.push(new)
+    } else {
+      city.pass_night()
+      spoken = model.map(place => place.has)
+      for here in 0..3 {
+        for there in 0..3 {
+          for id in spoken[there] {
+            model[here].heard.get_or_insert(id, 0) += contact[here][there]
+          }
+        }
+
+        for id, waiting in changes {
+          is_caught = model[here].heard.get(id) is some(heard) and heard >= 100
+          if is_caught and not model[here].has.has(id) { model[here].adopt(id, waiting) }
+        }
+      }
+    }
+
+    for place in 0..3 {
+      expect city.neighborhoods[place].adopted.keys().map(id => Int(id)) == model[place].has
+      expect city.speech(place) == model[place].forms
+    }
+  }
 }
