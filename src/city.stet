@@ -68,6 +68,8 @@ pub fn City.new(
   City { words, neighborhoods: names.map(name => Neighborhood { name }), contacts }
 }
 
+pub fn City.names(self) -> List<Text> { @neighborhoods.map(here => here.name) }
+
 pub fn City.contact(self, a: Place, b: Place) -> Contact { @contacts.get(pair(a, b)) else 0 }
 
 // Whether this city is `earlier` with more history, and nothing undone or reordered.

@@ -13,11 +13,13 @@ import ./accounts
 import ./alphabet
 import ./state { database }
 import ./teaching
+import ./watching
 
 fn add_routes(edit router: http.Router<Text>) {
   accounts.add_routes(edit router)
   alphabet.add_routes(edit router)
   teaching.add_routes(edit router)
+  watching.add_routes(edit router)
   router.health("/healthz", () => true)
 }
 

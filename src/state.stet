@@ -1,12 +1,14 @@
 // The stored data, and the rules that every change to it has to pass. The tables are private, so
 // the routes reach them only through this module.
+part access
+
+import error
+import server/http { SignedIn }
 import server/saved_state { Tx }
 import server/store
+import ./city { City }
 
-pub type Title = Text
-  where not it.is_blank() and it.char_count() <= 80, "must have 1 to 80 characters"
-
-pub data Game { teacher: Text, title: Title }
+pub data Game { teacher: Text, title: Text, city: City }
 
 data GameIndexes { teacher: store.Index<Text> }
 

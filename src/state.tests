@@ -1,7 +1,13 @@
 // These tests break each rule in `State.rules` on purpose. The routes never do, so nothing else
 // would notice if a rule were weakened.
+import ./city { Word }
+import ./helpers { form }
 
-fn game_of(teacher: Str) -> Game { Game { teacher, title: "Rivertown" } }
+fn rivertown() -> City {
+  City([Word { meaning: "river", original: form("pata") }], ["Docks", "Hill"], Map())
+}
+
+fn game_of(teacher: Str) -> Game { Game { teacher, title: "Rivertown", city: rivertown() } }
 
 // Tess teaches the game "g".
 fn classroom() -> State {

@@ -9,6 +9,9 @@ data Login is Json { name: Text, password: Text }
 data Joined is Json { token: Text }
 data Made is Json { id: Text }
 
+const game =
+  `{"title":"T","words":[{"meaning":"m","form":"pa"}],"neighborhoods":["A","B"],"contacts":[]}`
+
 // Starts the server, and waits until it says that it's ready.
 fn start() -> exec.Child {
   program = settings.program("PROGRAM") else panic("PROGRAM isn't set")
@@ -25,7 +28,7 @@ fn main() {
   login = Login { name: "ann", password: "a long password" }
   token = api.post_json<Joined>("/signup", json.encode(login)).token
   api.auth = web.bearer_from_secret(copy token, url)
-  _ = api.post_json<Made>("/games", `{"title":"Rivertown"}`)
+  _ = api.post_json<Made>("/games", game)
 
   // On Windows, :term is a kill.
   stopped = exec.stop(server, :term, 10s)

@@ -1,0 +1,74 @@
+// What a teacher supplies to make a city, and the checks on it.
+import error
+import json { Json }
+import unicode
+import ./city { City, Contact, Place, Word }
+import ./sounds
+
+pub type Name = Text
+  where not unicode.trim(it).is_empty() and it.char_count() <= 80, "must have 1 to 80 characters"
+
+pub type Spelling = Text
+  where sounds.read_form(it) is some(form) and 1 <= form.size <= 20,
+    "must be 1 to 20 of the letters in GET /sounds"
+
+pub data WordEntry is Json { meaning: Name, form: Spelling }
+pub data ContactEntry is Json { between: (Text, Text), amount: Contact }
+
+pub type WordList = List<WordEntry> where 1 <= it.size <= 250, "must have 1 to 250 words"
+pub type Names = List<Name> where 2 <= it.size <= 20, "must have 2 to 20 names"
+
+pub fn build_city(words: WordList, names: Names, contacts: [ContactEntry]) -> City {
+  if first_repeat(words.map(word => word.meaning)) is some(at) {
+    fail error.with_field(error.bad_request("is listed twice"), "words[{at}].meaning")
+  }
+
+  if first_repeat(names) is some(at) {
+    fail error.with_field(error.bad_request("is listed twice"), "neighborhoods[{at}]")
+  }
+
+  vocabulary = words.map(word => Word {
+    meaning: word.meaning,
+    original: sounds.read_form(word.form) else panic("a Spelling can be read"),
+  })
+
+  City(vocabulary, names, contact_table(names, contacts))
+}
+
+fn first_repeat(names: [Text]) -> Size? {
+  var seen = Set<Text>()
+  for at, name in names {
+    key = unicode.name_key(name)
+    if seen.has(key) { return at }
+    seen.add(key)
+  }
+
+  none
+}
+
+// Finds a neighborhood by a name that a client sent in `field`, ignoring case.
+pub fn find_place(names: [Text], name: Str, field: Str) -> Place {
+  key = unicode.name_key(name)
+  names.find_where(known => unicode.name_key(known) == key)
+    else fail error.with_field(error.bad_request("must name one of the neighborhoods"), field)
+}
+
+fn contact_table(names: [Text], entries: [ContactEntry]) -> Map<(Place, Place), Contact> {
+  var contacts = Map<(Place, Place), Contact>()
+  for at, entry in entries {
+    field = "contacts[{at}].between"
+    a = find_place(names, entry.between.0, field)
+    b = find_place(names, entry.between.1, field)
+    if a == b {
+      fail error.with_field(error.bad_request("must be two different neighborhoods"), field)
+    }
+
+    if contacts.has(city.pair(a, b)) {
+      fail error.with_field(error.bad_request("is listed twice"), field)
+    }
+
+    contacts.put(city.pair(a, b), entry.amount)
+  }
+
+  contacts
+}

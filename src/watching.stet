@@ -1,0 +1,88 @@
+// The routes by which a class watches its city.
+import json { Json }
+import server/http { Request, SignedIn }
+import server/verbs { Verbs }
+import ./city { City, Place }
+import ./setup { ContactEntry }
+import ./sounds
+import ./state { database, State, Viewer }
+
+pub fn add_routes(edit router: http.Router<Text>) {
+  router.read("GET /games/:id", show_game)
+  router.read("GET /games/:id/neighborhoods", show_neighborhoods)
+}
+
+// ## The game
+
+pub data GameView is Json {
+  id: Text,
+  title: Text,
+  generation: Int,
+  neighborhoods: List<Text>,
+  contacts: List<ContactEntry>,
+}
+
+fn show_game(caller: SignedIn<Text>, request: Request, id: Str) -> GameView {
+  database.read(request, state => game_view(state, state.viewer(caller, id)))
+}
+
+pub fn game_view(state: State, viewer: Viewer) -> GameView {
+  game = state.game(viewer)
+  GameView {
+    id: viewer.game_id,
+    title: game.title,
+    generation: game.city.generation,
+    neighborhoods: game.city.names(),
+    contacts: contact_entries(game.city),
+  }
+}
+
+fn contact_entries(town: City) -> List<ContactEntry> {
+  var entries = List<ContactEntry>()
+  for a, here in town.neighborhoods {
+    for b in a + 1..town.neighborhoods.size {
+      amount = town.contact(a, b)
+      if amount > 0 {
+        entries.push(ContactEntry { between: (here.name, town.neighborhoods[b].name), amount })
+      }
+    }
+  }
+
+  entries
+}
+
+// ## How each neighborhood talks
+
+data WordView { meaning: Text, original: Text, form: Text }
+data SoundAlikes { form: Text, meanings: List<Text> }
+data NeighborhoodView { name: Text, words: List<WordView>, sound_alike: List<SoundAlikes> }
+data Neighborhoods is Json { generation: Int, neighborhoods: List<NeighborhoodView> }
+
+fn show_neighborhoods(caller: SignedIn<Text>, request: Request, id: Str) -> Neighborhoods {
+  database.read(request, state => {
+    town = state.game(state.viewer(caller, id)).city
+    Neighborhoods {
+      generation: town.generation,
+      neighborhoods: List.filled_by(
+        town.neighborhoods.size,
+        place => neighborhood_view(town, place),
+      ),
+    }
+  })
+}
+
+fn neighborhood_view(town: City, place: Place) -> NeighborhoodView {
+  speech = town.speech(place)
+  NeighborhoodView {
+    name: town.neighborhoods[place].name,
+    words: List.filled_by(speech.size, at => WordView {
+      meaning: town.words[at].meaning,
+      original: sounds.spell(town.words[at].original),
+      form: sounds.spell(speech[at]),
+    }),
+    sound_alike: city.sound_alikes(speech).map(group => SoundAlikes {
+      form: sounds.spell(speech[group[0]]),
+      meanings: group.map(at => town.words[at].meaning),
+    }),
+  }
+}
