@@ -2,16 +2,40 @@
 // the checks that are made here.
 part of state
 
+pub type Role = teacher | player
+
 // Someone in a game's class. A check can't be saved, so each read or change makes its own.
-pub check Viewer { pub readonly game_id: Text, member: Text }
+pub check Viewer { pub readonly game_id: Text, pub readonly role: Role, member: Text }
 
-// Anyone else gets 404, as if there were no such game.
+pub check Teacher { pub readonly game_id: Text }
+
+// Anyone outside the class gets 404, as if there were no such game.
 pub fn State.viewer(self, caller: SignedIn<Text>, game_id: Str) -> Viewer {
-  claim succeeds == @is_teacher(caller.id, game_id)
-  claim if succeeds { result.game_id == game_id and result.member == caller.id }
+  claim succeeds
+    == (@is_teacher(caller.id, game_id) or @players.row((game_id, caller.id)) is not none)
+  claim if succeeds {
+    result.game_id == game_id
+      and result.member == caller.id
+      and (result.role is :teacher) == @is_teacher(caller.id, game_id)
+  }
 
-  if not @is_teacher(caller.id, game_id) { fail error.not_found() }
-  Viewer { game_id, member: caller.id }
+  if @is_teacher(caller.id, game_id) {
+    return Viewer { game_id, role: :teacher, member: caller.id }
+  }
+
+  if not @players.has((game_id, caller.id)) { fail error.not_found() }
+  Viewer { game_id, role: :player, member: caller.id }
+}
+
+pub fn Viewer.as_teacher(self) -> Teacher {
+  claim succeeds == (@role is :teacher)
+  claim if succeeds { result.game_id == @game_id }
+
+  if @role is not :teacher {
+    fail error.forbidden("only the teacher can do that", code: "teacher_only")
+  }
+
+  Teacher { game_id: @game_id }
 }
 
 fn State.is_teacher(self, member: Str, game_id: Str) -> Bool {
@@ -22,4 +46,20 @@ fn State.is_teacher(self, member: Str, game_id: Str) -> Bool {
 
 pub fn State.game(self, viewer: Viewer) -> Game {
   @games.get(viewer.game_id) else panic("a Viewer's game exists")
+}
+
+// The ids of the games that the caller teaches, and then of those that they play.
+pub fn State.game_ids(self, caller: SignedIn<Text>) -> List<Text> {
+  @games.all_with_key(it => it.teacher, caller.id).keys()
+    + @players.all_with_key(it => it.member, caller.id).keys().map(key => key.0)
+}
+
+// All that the class may know of a player.
+pub data Classmate { name: Text, home: Place }
+
+pub fn State.classmates(self, viewer: Viewer) -> List<Classmate> {
+  players = @players.all().under(viewer.game_id).values()
+  players
+    .map(player => Classmate { name: player.name, home: player.home })
+    .sorted_by(mate => mate.name[..])
 }

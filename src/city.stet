@@ -68,6 +68,7 @@ pub fn City.new(
   City { words, neighborhoods: names.map(name => Neighborhood { name }), contacts }
 }
 
+pub fn City.name(self, place: Place) -> Str { @neighborhoods[place].name }
 pub fn City.names(self) -> List<Text> { @neighborhoods.map(here => here.name) }
 
 pub fn City.contact(self, a: Place, b: Place) -> Contact { @contacts.get(pair(a, b)) else 0 }

@@ -11,6 +11,7 @@ import server/members
 import server/saved_state
 import ./accounts
 import ./alphabet
+import ./playing
 import ./state { database }
 import ./teaching
 import ./watching
@@ -18,6 +19,7 @@ import ./watching
 fn add_routes(edit router: http.Router<Text>) {
   accounts.add_routes(edit router)
   alphabet.add_routes(edit router)
+  playing.add_routes(edit router)
   teaching.add_routes(edit router)
   watching.add_routes(edit router)
   router.health("/healthz", () => true)

@@ -1,7 +1,8 @@
 // These tests run the real server on a simulated network, disk and clock.
+import json
 import server/access_test { Customer }
 import server/request_search
-import server/scenarios { TestClient, anonymous, as_user, day, kill, start, wait }
+import server/scenarios { Reply, TestClient, anonymous, as_user, day, kill, start, wait }
 
 fn with_server(scenario: fn()) { scenarios.run(main, scenario) }
 
@@ -30,6 +31,17 @@ const rivertown = """
 // Returns the new game's path.
 fn make_game(teacher: TestClient, setup: Str = rivertown) -> Text {
   "/games/{teacher.post("/games", setup).text_at("id")}"
+}
+
+fn join(player: TestClient, code: Str, neighborhood: Str) -> Reply {
+  player.post("/join", json.object().put("code", code).put("neighborhood", neighborhood).finish())
+}
+
+// Signs someone up, and has them join the teacher's game.
+fn enroll(name: Str, teacher: TestClient, game: Str, neighborhood: Str) -> TestClient {
+  player = sign_up(name)
+  expect join(player, teacher.get(game).text_at("code"), neighborhood).status() == 201
+  player
 }
 
 // ## Setting up
@@ -91,6 +103,45 @@ test "anyone can look up the sounds" with scenarios {
   })
 }
 
+// ## Joining
+
+test "players join once by the code, which only the teacher sees" with scenarios {
+  with_server(() => {
+    (tess, ann, bo) = (sign_up("tess"), sign_up("ann"), sign_up("bo"))
+    game = make_game(tess)
+    code = tess.get(game).text_at("code")
+    expect join(ann, "AAAAAAAAAA", "Docks").status() == 404
+    expect join(ann, code, "Harbor").status() == 400
+    expect join(ann, code.lower_ascii(), "docks").status() == 201
+    expect join(ann, code, "Hill").status() == 409 and join(tess, code, "Hill").status() == 409
+    expect not ann.get(game).contains(code)
+
+    // Bo doesn't choose, so he goes where there are the fewest players.
+    joined = bo.post("/join", json.object().put("code", code).finish())
+    expect joined.json_at("players")
+      == `[{"name":"ann","neighborhood":"Docks"},{"name":"bo","neighborhood":"Market"}]`
+    expect bo.get("/games").text_at("games.0.role") == "player"
+    expect tess.get("/games").text_at("games.0.role") == "teacher"
+  })
+}
+
+test "a removed player can't get back in, and a deleted game is gone" with scenarios {
+  with_server(() => {
+    tess = sign_up("tess")
+    game = make_game(tess)
+    code = tess.get(game).text_at("code")
+    (ann, bo) = (enroll("ann", tess, game, "Docks"), enroll("bo", tess, game, "Hill"))
+    expect bo.delete("{game}/players/ann").status() == 403 and bo.delete(game).status() == 403
+
+    expect tess.delete("{game}/players/ann").status() == 204
+    expect tess.delete("{game}/players/ann").status() == 404
+    expect ann.get(game).status() == 404 and join(ann, code, "Docks").status() == 404
+
+    expect tess.delete(game).status() == 204
+    expect bo.get(game).status() == 404 and bo.get("/games").int_at("games.size") == 0
+  })
+}
+
 test "an old session needs the password to delete the account" with scenarios {
   with_server(() => {
     ann = sign_up("ann")
@@ -104,17 +155,26 @@ test "an old session needs the password to delete the account" with scenarios {
 
 // A customer is one class.
 fn set_up_class(name: Str) -> Customer {
-  (teacher, spare) = (sign_up(name), log_in(name))
-  _ = make_game(
+  teacher = sign_up(name)
+  game = make_game(
     teacher,
     rivertown.replace("Rivertown", name).replace("song", name).replace("Docks", "{name} Docks"),
   )
-  Customer { people: [teacher], leavers: [(spare, spare.new_request("POST", "/logout", ""))] }
+  player = enroll("{name}-player", teacher, game, "{name} Docks")
+
+  // The tests have the teacher remove every player that they can name, before they get to a leaver.
+  // So this one leaves by logging out, and removal has a scene of its own.
+  spare = log_in(name)
+  Customer {
+    people: [teacher, player],
+    refused: [(player, "DELETE /games/*")],
+    leavers: [(spare, spare.new_request("POST", "/logout", ""))],
+  }
 }
 
 test "each route keeps classes apart" with scenarios {
   set_time_limit(5m)
-  access_test.run(with_server, set_up_class)
+  access_test.run(with_server, set_up_class, [:shared_input("POST /join", "code")])
 }
 
 test "no sequence of requests breaks a rule" (seed: request_search.Seed) with scenarios {

@@ -7,12 +7,19 @@ fn rivertown() -> City {
   City([Word { meaning: "river", original: form("pata") }], ["Docks", "Hill"], Map())
 }
 
-fn game_of(teacher: Str) -> Game { Game { teacher, title: "Rivertown", city: rivertown() } }
+fn State.add(edit self, id: Str, teacher: Str) {
+  @games.put(id, Game { teacher, title: "Rivertown", code: id, city: rivertown() })
+}
 
-// Tess teaches the game "g".
+fn State.seat(edit self, game_id: Str, member: Str, home: Place = 0) {
+  @players.put((game_id, member), Player { name: member, home })
+}
+
+// Tess teaches the game "g", and Ann plays it.
 fn classroom() -> State {
   var state = State {}
-  state.games.insert("g", game_of("tess"))
+  state.add("g", "tess")
+  state.seat("g", "ann")
   state
 }
 
@@ -25,25 +32,44 @@ fn is_allowed(user_id: Str, make_edit: fn(edit State)) -> Bool {
 }
 
 test "only its teacher makes or deletes a game" {
-  expect is_allowed("tess", state => state.games.remove("g"))
-  expect not is_allowed("ann", state => state.games.remove("g"))
-  expect is_allowed("ann", state => state.games.put("h", game_of("ann")))
-  expect not is_allowed("ann", state => state.games.put("h", game_of("tess")))
-  expect not is_allowed("ann", state => state.games.put("g", game_of("ann")))
+  expect is_allowed("tess", state => state.erase_game("g"))
+  expect not is_allowed("ann", state => state.erase_game("g"))
+  expect is_allowed("ann", state => state.add("h", "ann"))
+  expect not is_allowed("ann", state => state.add("h", "tess"))
+  expect not is_allowed("ann", state => state.add("g", "ann"))
 }
 
-test "a teacher has at most 100 games" {
-  total = each(100, 101)
-  is_kept = is_allowed("tess", state => {
-    for i in 1..total { state.games.put("{i}", game_of("tess")) }
-  })
-
-  expect is_kept == (total == 100)
+test "only a player changes their seat, though a teacher may remove it" {
+  expect is_allowed("bo", state => state.seat("g", "bo"))
+  expect not is_allowed(each("tess", "ann"), state => state.seat("g", "bo"))
+  expect is_allowed(each("tess", "ann"), state => state.players.remove(("g", "ann")))
+  expect not is_allowed("bo", state => state.players.remove(("g", "ann")))
 }
 
-test "a removed member's games are deleted, and nobody else's are" {
+test "a seat is in a game that exists" {
+  expect not is_allowed("bo", state => state.seat("h", "bo"))
+  expect not is_allowed("tess", state => state.games.remove("g"))
+}
+
+test "a member is in at most 200 games" {
+  expect is_allowed("ann", state => for i in 1..200 { state.add("{i}", "ann") })
+  expect not is_allowed("ann", state => for i in 1..201 { state.add("{i}", "ann") })
+}
+
+test "a game has at most 60 players" {
+  taken = each(59, 60)
+  var before = classroom(), tx = saved_state.fake_tx("bo", Moment.epoch())
+  for i in 1..taken { before.seat("g", "{i}") }
+  var after = copy before
+  after.seat("g", "bo")
+  saved_state.run_rules(before, after, edit tx)
+  expect (tx.broken_rule is none) == (taken == 59)
+}
+
+test "a removed member's games and seats are deleted, and nobody else's are" {
   var state = classroom(), tx = saved_state.fake_tx("tess", Moment.epoch())
-  state.games.insert("h", game_of("ann"))
+  state.add("h", "ann")
+  for member in ["tess", "bo"] { state.seat("h", member) }
   state.remove_member(edit tx, "tess")
-  expect state.games.all().keys() == ["h"]
+  expect state.games.all().keys() == ["h"] and state.players.all().keys() == [("h", "bo")]
 }

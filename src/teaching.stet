@@ -3,11 +3,13 @@ import json { Json }
 import server/http { Created, Reply, Request, Response, SignedIn }
 import server/verbs { Verbs }
 import ./setup { ContactEntry, Name, Names, WordList }
-import ./state { database, Game }
+import ./state { database, Game, new_join_code }
 import ./watching
 
 pub fn add_routes(edit router: http.Router<Text>) {
   router.with(http.Options { max_body: 1 << 20 }, group => group.write("POST /games", create))
+  router.write("DELETE /games/:id", delete)
+  router.write("DELETE /games/:id/players/:name", remove_player)
 }
 
 data NewGame is Json {
@@ -20,7 +22,27 @@ data NewGame is Json {
 fn create(caller: SignedIn<Text>, request: Request, new: NewGame) -> Response {
   city = setup.build_city(new.words, new.neighborhoods, new.contacts)
   database.write(request, caller, (state, tx) => {
-    id = state.add_game(edit tx, Game { teacher: tx.user_id, title: new.title, city })
+    id = state.add_game(edit tx, Game {
+      teacher: tx.user_id,
+      title: new.title,
+      code: new_join_code(),
+      city,
+    })
+
     Created(watching.game_view(state, state.viewer(caller, id))).respond()
+  })
+}
+
+fn delete(caller: SignedIn<Text>, request: Request, id: Str) -> Response {
+  database.write(request, caller, (state, _) => {
+    state.delete_game(state.viewer(caller, id).as_teacher())
+    http.empty(204)
+  })
+}
+
+fn remove_player(caller: SignedIn<Text>, request: Request, id: Str, name: Str) -> Response {
+  database.write(request, caller, (state, _) => {
+    state.remove_player(state.viewer(caller, id).as_teacher(), name)
+    http.empty(204)
   })
 }

@@ -5,21 +5,39 @@ import server/verbs { Verbs }
 import ./city { City, Place }
 import ./setup { ContactEntry }
 import ./sounds
-import ./state { database, State, Viewer }
+import ./state { database, Role, State, Viewer }
 
 pub fn add_routes(edit router: http.Router<Text>) {
+  router.read("GET /games", list_games)
   router.read("GET /games/:id", show_game)
   router.read("GET /games/:id/neighborhoods", show_neighborhoods)
 }
 
 // ## The game
 
+data GameSummary { id: Text, title: Text, role: Role }
+data Games is Json { games: List<GameSummary> }
+
+fn list_games(caller: SignedIn<Text>, request: Request) -> Games {
+  database.read(request, state => Games {
+    games: state.game_ids(caller).map(id => {
+      viewer = state.viewer(caller, id)
+      GameSummary { id, title: state.game(viewer).title, role: viewer.role }
+    }),
+  })
+}
+
+pub data PlayerView { name: Text, neighborhood: Text }
+
 pub data GameView is Json {
   id: Text,
   title: Text,
+  role: Role,
+  code: Text?,  // only for the teacher
   generation: Int,
   neighborhoods: List<Text>,
   contacts: List<ContactEntry>,
+  players: List<PlayerView>,
 }
 
 fn show_game(caller: SignedIn<Text>, request: Request, id: Str) -> GameView {
@@ -31,9 +49,13 @@ pub fn game_view(state: State, viewer: Viewer) -> GameView {
   GameView {
     id: viewer.game_id,
     title: game.title,
+    role: viewer.role,
+    code: if viewer.role is :teacher { game.code } else { none },
     generation: game.city.generation,
     neighborhoods: game.city.names(),
     contacts: contact_entries(game.city),
+    players: state.classmates(viewer)
+      .map(mate => PlayerView { name: mate.name, neighborhood: game.city.name(mate.home) }),
   }
 }
 
@@ -43,7 +65,7 @@ fn contact_entries(town: City) -> List<ContactEntry> {
     for b in a + 1..town.neighborhoods.size {
       amount = town.contact(a, b)
       if amount > 0 {
-        entries.push(ContactEntry { between: (here.name, town.neighborhoods[b].name), amount })
+        entries.push(ContactEntry { between: (here.name, town.name(b)), amount })
       }
     }
   }
@@ -74,7 +96,7 @@ fn show_neighborhoods(caller: SignedIn<Text>, request: Request, id: Str) -> Neig
 fn neighborhood_view(town: City, place: Place) -> NeighborhoodView {
   speech = town.speech(place)
   NeighborhoodView {
-    name: town.neighborhoods[place].name,
+    name: town.name(place),
     words: List.filled_by(speech.size, at => WordView {
       meaning: town.words[at].meaning,
       original: sounds.spell(town.words[at].original),

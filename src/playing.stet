@@ -1,0 +1,17 @@
+// The routes by which a player joins a game and plays it.
+import json { Json }
+import server/http { Created, Reply, Request, Response, SignedIn }
+import server/verbs { Verbs }
+import ./state { database }
+import ./watching
+
+pub fn add_routes(edit router: http.Router<Text>) { router.write("POST /join", join) }
+
+data Joining is Json { code: Text, neighborhood: Text? }
+
+fn join(caller: SignedIn<Text>, request: Request, joining: Joining) -> Response {
+  database.write(request, caller, (state, tx) => {
+    id = state.join(tx, joining.code, joining.neighborhood)
+    Created(watching.game_view(state, state.viewer(caller, id))).respond()
+  })
+}

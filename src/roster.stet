@@ -1,0 +1,47 @@
+// How players come into a game, and how they leave it.
+part of state
+
+// These can't be mistaken for each other on a blackboard.
+const code_letters = "ABCDEFGHJKMNPQRSTUVWXYZ23456789"
+
+// A code has about 50 bits, so it can't be guessed.
+pub fn new_join_code() -> Text {
+  var code = ""
+  for _ in 0..10 {
+    code.push_char(Char(code_letters[Random.below(code_letters.size)]))
+  }
+
+  code
+}
+
+// Seats whoever the change is for, and returns the game's id.
+pub fn State.join(edit self, tx: Tx, code: Str, neighborhood: Text?) -> Text {
+  (id, game) = @games.find(it => it.code, code.trim().upper_ascii())
+    else fail error.new(404, "no game has that code", code: "unknown_code")
+  if game.teacher == tx.user_id or @players.has((id, tx.user_id)) {
+    fail error.conflict("you're already in this game", code: "already_joined")
+  }
+
+  home = match neighborhood {
+    some(name) => setup.find_place(game.city.names(), name, "neighborhood")
+    none => @emptiest_place(id, game.city)
+  }
+
+  member = tx.members.get(tx.user_id) else panic("a signed-in caller is a member")
+  @players.insert((id, tx.user_id), Player { name: member.name, home })
+  id
+}
+
+fn State.emptiest_place(self, game_id: Str, town: City) -> Place {
+  var headcounts = List.filled(town.neighborhoods.size, 0)
+  for player in @players.all().under(game_id).values() { headcounts[player.home] += 1 }
+  headcounts.find_min_by(count => count) else panic("a city has neighborhoods")
+}
+
+// The game gets a new code, or the player could come straight back.
+pub fn State.remove_player(edit self, teacher: Teacher, name: Str) {
+  seats = @players.all().under(teacher.game_id).to_list()
+  (key, _) = error.found(seats.first_where(((_, player)) => player.name == name))
+  @players.remove(key)
+  _ = @games.update(teacher.game_id, game => { game.code = new_join_code() })
+}
