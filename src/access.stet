@@ -9,6 +9,9 @@ pub check Viewer { pub readonly game_id: Text, pub readonly role: Role, member: 
 
 pub check Teacher { pub readonly game_id: Text }
 
+// A player, acting for themselves.
+pub check Seat { pub readonly game_id: Text, member: Text }
+
 // Anyone outside the class gets 404, as if there were no such game.
 pub fn State.viewer(self, caller: SignedIn<Text>, game_id: Str) -> Viewer {
   claim succeeds
@@ -38,6 +41,17 @@ pub fn Viewer.as_teacher(self) -> Teacher {
   Teacher { game_id: @game_id }
 }
 
+pub fn Viewer.as_player(self) -> Seat {
+  claim succeeds == (@role is :player)
+  claim if succeeds { result.game_id == @game_id and result.member == @member }
+
+  if @role is not :player {
+    fail error.forbidden("only a player can do that", code: "players_only")
+  }
+
+  Seat { game_id: @game_id, member: @member }
+}
+
 fn State.is_teacher(self, member: Str, game_id: Str) -> Bool {
   claim result == (@games.row(game_id) is some(game) and game.teacher == member)
 
@@ -46,6 +60,12 @@ fn State.is_teacher(self, member: Str, game_id: Str) -> Bool {
 
 pub fn State.game(self, viewer: Viewer) -> Game {
   @games.get(viewer.game_id) else panic("a Viewer's game exists")
+}
+
+pub fn State.player(self, seat: Seat) -> Player {
+  claim @players.row((seat.game_id, seat.member)) == result
+
+  @players.get((seat.game_id, seat.member)) else panic("a Seat's player exists")
 }
 
 // The ids of the games that the caller teaches, and then of those that they play.

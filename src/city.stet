@@ -88,6 +88,12 @@ fn begins_with<T: Equal>(whole: [T], start: [T]) -> Bool {
   start.size <= whole.size and whole[..start.size] == start
 }
 
+// The generation in which a change was launched.
+pub fn City.launched_in(self, id: ChangeId) -> Generation {
+  @neighborhoods[@launches[id].home].adopted.get(id)?.generation
+    else panic("a change's home has adopted it")
+}
+
 // The changes that a neighborhood has adopted, in the order that it adopted them.
 pub fn City.accent(self, place: Place) -> List<SoundChange> {
   require place < @neighborhoods.size

@@ -1,5 +1,6 @@
 // These tests run the real server on a simulated network, disk and clock.
 import json
+import tasks
 import server/access_test { Customer }
 import server/request_search
 import server/scenarios { Reply, TestClient, anonymous, as_user, day, kill, start, wait }
@@ -23,6 +24,7 @@ const rivertown = """
      \{"meaning": "river", "form": "pata"}, \{"meaning": "bread", "form": "pada"},
      \{"meaning": "night", "form": "kiti"}, \{"meaning": "song", "form": "lumos"}],
    "neighborhoods": ["Docks", "Market", "Hill"],
+   "launches_each": 2,
    "contacts": [
      \{"between": ["Docks", "Market"], "amount": 100},
      \{"between": ["hill", "market"], "amount": 50}]}
@@ -42,6 +44,17 @@ fn enroll(name: Str, teacher: TestClient, game: Str, neighborhood: Str) -> TestC
   player = sign_up(name)
   expect join(player, teacher.get(game).text_at("code"), neighborhood).status() == 201
   player
+}
+
+const softening = `{"sound":"t","becomes":"softer","after":"vowel","before":"vowel"}`
+const clipping = `{"sound":"vowel","becomes":"nothing","before":"edge"}`
+
+// How the Docks, the Market and the Hill say the words.
+fn speech(client: TestClient, game: Str) -> List<Text> {
+  city = client.get("{game}/neighborhoods")
+  List.filled_by(3, place => {
+    List.filled_by(4, word => city.text_at("neighborhoods.{place}.words.{word}.form")).join(" ")
+  })
 }
 
 // ## Setting up
@@ -142,6 +155,46 @@ test "a removed player can't get back in, and a deleted game is gone" with scena
   })
 }
 
+// ## Launching
+
+test "a launch changes the player's neighborhood, and can make words sound alike" with scenarios {
+  with_server(() => {
+    tess = sign_up("tess")
+    game = make_game(tess)
+    ann = enroll("ann", tess, game, "Market")
+    expect tess.post("{game}/changes", softening).status() == 403
+    expect ann.post("{game}/changes", `{"sound":"th","becomes":"d"}`).text_at("field") == "sound"
+    expect ann.post("{game}/changes", `{"sound":"z","becomes":"r"}`).text_at("error") == "no_effect"
+
+    launched = ann.post("{game}/changes", softening)
+    expect launched.status() == 201 and launched.json_at("change") == softening
+    expect launched.json_at("reached") == `[{"neighborhood":"Market","generation":1}]`
+    expect speech(tess, game)
+      == ["pata pada kiti lumos", "pada pada kidi lumos", "pata pada kiti lumos"]
+
+    city = ann.get("{game}/neighborhoods")
+    expect city.json_at("neighborhoods.1.adopted") == "[1]"
+    expect city.json_at("neighborhoods.1.sound_alike")
+      == `[{"form":"pada","meanings":["river","bread"]}]`
+    expect city.json_at("neighborhoods.0.sound_alike") == "[]"
+  })
+}
+
+test "when players launch at once, each gets one launch and none is lost" with scenarios {
+  with_server(() => {
+    tess = sign_up("tess")
+    game = make_game(tess)
+    (ann, bo) = (enroll("ann", tess, game, "Docks"), enroll("bo", tess, game, "Docks"))
+    tries = [(ann, softening), (ann, clipping), (bo, `{"sound":"l","becomes":"r"}`)]
+    statuses = simulate(
+      only: [],
+      () => tasks.map_index(3, i => tries[i].0.post("{game}/changes", tries[i].1).status()),
+    )
+    expect statuses[..2].sorted() == [201, 409] and statuses[2] == 201
+    expect tess.get("{game}/neighborhoods").json_at("neighborhoods.0.adopted") == "[1,2]"
+  })
+}
+
 test "an old session needs the password to delete the account" with scenarios {
   with_server(() => {
     ann = sign_up("ann")
@@ -161,6 +214,7 @@ fn set_up_class(name: Str) -> Customer {
     rivertown.replace("Rivertown", name).replace("song", name).replace("Docks", "{name} Docks"),
   )
   player = enroll("{name}-player", teacher, game, "{name} Docks")
+  expect player.post("{game}/changes", softening).status() == 201
 
   // The tests have the teacher remove every player that they can name, before they get to a leaver.
   // So this one leaves by logging out, and removal has a scene of its own.

@@ -6,11 +6,10 @@ import error
 import server/http { SignedIn }
 import server/saved_state { Tx }
 import server/store
-import ./city { City, Place }
+import ./city { ChangeId, City, Place }
+import ./game { Game, Player }
 import ./setup
-
-// `teacher` is a member's id, and `code` is what players join with.
-pub data Game { teacher: Text, title: Text, code: Text, city: City }
+import ./sound_change { SoundChange }
 
 data GameIndexes { teacher: store.Index<Text>, code: store.Index<Text> }
 
@@ -20,8 +19,6 @@ GameIndexes is store.Indexes<Text, Game> {
     @code.add_unique(game.code)
   }
 }
-
-pub data Player { name: Text, home: Place }
 
 // A game's id, and a member's.
 type SeatKey = (Text, Text)
@@ -43,6 +40,9 @@ pub const database = saved_state.Database<State>.new()
 
 const max_games_each = 200
 const max_players = 60
+
+// A full class can use all of its launches. Only players who leave and are replaced can reach this.
+const max_launches = 600
 
 pub State is saved_state.Stored {
   keeps_members = true
@@ -74,6 +74,38 @@ pub State is saved_state.Stored {
       )
     tx.guard_rule("a seat is in a game that exists", seats_have_games)
 
+    history_is_kept = games.all_changes(before.games, (_, was, now) => match (was, now) {
+      (some(earlier), some(later)) => later.city.continues(earlier.city)
+      else => true
+    })
+
+    tx.guard_rule("what a neighborhood has adopted is never undone or reordered", history_is_kept)
+
+    launches_are_fair = games.all_changes(before.games, (id, was, now) => {
+      game = now else return true
+      seat = players.get((id, tx.user_id))
+      first_new = was?.city.launches.size else 0
+      every new in first_new..game.city.launches.size {
+        seat is some(player)
+          and player.home == game.city.launches[new].home
+          and player.launched.has(new)
+          and player.launched.size <= game.launches_each
+      }
+    })
+
+    tx.guard_rule(
+      "a launch is made at home, and comes out of its player's allowance",
+      launches_are_fair,
+    )
+
+    seat_is_kept = players.all_changes(before.players, (_, was, now) => match (was, now) {
+      (some(earlier), some(later)) =>
+        later.home == earlier.home and earlier.launched.all(id => later.launched.has(id))
+      else => true
+    })
+
+    tx.guard_rule("a player never moves, or gets a launch back", seat_is_kept)
+
     // A request can break the rest, so they have messages.
     tx.guard_rule(
       "a member's games are limited",
@@ -90,6 +122,16 @@ pub State is saved_state.Stored {
       ),
       message: "This game is full.",
     )
+
+    tx.guard_rule(
+      "a game's launches are limited",
+      games.all_new_values(
+        before.games,
+        game => game.city.launches.size,
+        count => count <= max_launches,
+      ),
+      message: "This game has all the changes that it can hold.",
+    )
   }
 }
 
@@ -97,6 +139,18 @@ pub State is saved_state.Stored {
 pub fn State.add_game(edit self, edit tx: Tx, take game: Game) -> Text {
   id = tx.new_id()
   @games.insert(id, game)
+  id
+}
+
+pub fn State.launch(edit self, seat: Seat, change: SoundChange) -> ChangeId {
+  var game = @games.get(seat.game_id) else panic("a Seat's game exists")
+  var player = @player(seat)
+  id = game.launch(edit player, change) catch refusal {
+    fail error.conflict("{refusal.reason}", code: "{refusal}")
+  }
+
+  @games.put(seat.game_id, game)
+  @players.put((seat.game_id, seat.member), player)
   id
 }
 

@@ -1,14 +1,20 @@
 // These tests break each rule in `State.rules` on purpose. The routes never do, so nothing else
 // would notice if a rule were weakened.
 import ./city { Word }
-import ./helpers { form }
+import ./helpers { change, form }
 
 fn rivertown() -> City {
   City([Word { meaning: "river", original: form("pata") }], ["Docks", "Hill"], Map())
 }
 
 fn State.add(edit self, id: Str, teacher: Str) {
-  @games.put(id, Game { teacher, title: "Rivertown", code: id, city: rivertown() })
+  @games.put(id, Game {
+    teacher,
+    title: "Rivertown",
+    code: id,
+    launches_each: 2,
+    city: rivertown(),
+  })
 }
 
 fn State.seat(edit self, game_id: Str, member: Str, home: Place = 0) {
@@ -24,7 +30,10 @@ fn classroom() -> State {
 }
 
 fn is_allowed(user_id: Str, make_edit: fn(edit State)) -> Bool {
-  before = classroom()
+  is_allowed_from(classroom(), user_id, make_edit)
+}
+
+fn is_allowed_from(before: State, user_id: Str, make_edit: fn(edit State)) -> Bool {
   var after = copy before, tx = saved_state.fake_tx(user_id, Moment.epoch())
   make_edit(edit after)
   saved_state.run_rules(before, after, edit tx)
@@ -51,6 +60,35 @@ test "a seat is in a game that exists" {
   expect not is_allowed("tess", state => state.games.remove("g"))
 }
 
+// Launches without any of the checks in `Game.launch`.
+fn State.force_launch(edit self, home: Place, charged_to: Str) {
+  var id = 0
+  _ = @games.update("g", game => { id = game.city.launch(home, change("t", "d")) })
+  _ = @players.update(("g", charged_to), player => player.launched.push(id))
+}
+
+test "a launch is made at home, and comes out of its player's allowance" {
+  expect is_allowed("ann", state => for _ in 0..2 { state.force_launch(0, "ann") })
+  expect not is_allowed("ann", state => for _ in 0..3 { state.force_launch(0, "ann") })
+  expect not is_allowed("ann", state => state.force_launch(1, "ann"))
+  expect not is_allowed(each("ann", "tess"), state => state.force_launch(0, "nobody"))
+}
+
+test "a launch can't be undone or given back, and a player can't move" {
+  var before = classroom()
+  before.force_launch(0, "ann")
+  expect not is_allowed_from(before, "tess", state => state.add("g", "tess"))
+  expect not is_allowed_from(before, "ann", state => state.seat("g", "ann"))
+  expect not is_allowed("ann", state => state.seat("g", "ann", home: 1))
+}
+
+test "a game has at most 600 launches" {
+  made = each(599, 600)
+  var before = classroom()
+  for _ in 0..made { before.force_launch(0, "someone who left") }
+  expect is_allowed_from(before, "ann", state => state.force_launch(0, "ann")) == (made == 599)
+}
+
 test "a member is in at most 200 games" {
   expect is_allowed("ann", state => for i in 1..200 { state.add("{i}", "ann") })
   expect not is_allowed("ann", state => for i in 1..201 { state.add("{i}", "ann") })
@@ -58,12 +96,9 @@ test "a member is in at most 200 games" {
 
 test "a game has at most 60 players" {
   taken = each(59, 60)
-  var before = classroom(), tx = saved_state.fake_tx("bo", Moment.epoch())
+  var before = classroom()
   for i in 1..taken { before.seat("g", "{i}") }
-  var after = copy before
-  after.seat("g", "bo")
-  saved_state.run_rules(before, after, edit tx)
-  expect (tx.broken_rule is none) == (taken == 59)
+  expect is_allowed_from(before, "bo", state => state.seat("g", "bo")) == (taken == 59)
 }
 
 test "a removed member's games and seats are deleted, and nobody else's are" {

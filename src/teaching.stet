@@ -2,8 +2,9 @@
 import json { Json }
 import server/http { Created, Reply, Request, Response, SignedIn }
 import server/verbs { Verbs }
+import ./game { Allowance, Game }
 import ./setup { ContactEntry, Name, Names, WordList }
-import ./state { database, Game, new_join_code }
+import ./state { database, new_join_code }
 import ./watching
 
 pub fn add_routes(edit router: http.Router<Text>) {
@@ -17,6 +18,7 @@ data NewGame is Json {
   words: WordList,
   neighborhoods: Names,
   contacts: List<ContactEntry>,
+  launches_each: Allowance = 3,
 }
 
 fn create(caller: SignedIn<Text>, request: Request, new: NewGame) -> Response {
@@ -26,6 +28,7 @@ fn create(caller: SignedIn<Text>, request: Request, new: NewGame) -> Response {
       teacher: tx.user_id,
       title: new.title,
       code: new_join_code(),
+      launches_each: new.launches_each,
       city,
     })
 

@@ -2,8 +2,9 @@
 import json { Json }
 import server/http { Request, SignedIn }
 import server/verbs { Verbs }
-import ./city { City, Place }
+import ./city { ChangeId, City, Place }
 import ./setup { ContactEntry }
+import ./sound_change { SoundChange }
 import ./sounds
 import ./state { database, Role, State, Viewer }
 
@@ -11,6 +12,7 @@ pub fn add_routes(edit router: http.Router<Text>) {
   router.read("GET /games", list_games)
   router.read("GET /games/:id", show_game)
   router.read("GET /games/:id/neighborhoods", show_neighborhoods)
+  router.read("GET /games/:id/changes", list_changes)
 }
 
 // ## The game
@@ -35,6 +37,7 @@ pub data GameView is Json {
   role: Role,
   code: Text?,  // only for the teacher
   generation: Int,
+  launches_each: Int,
   neighborhoods: List<Text>,
   contacts: List<ContactEntry>,
   players: List<PlayerView>,
@@ -52,6 +55,7 @@ pub fn game_view(state: State, viewer: Viewer) -> GameView {
     role: viewer.role,
     code: if viewer.role is :teacher { game.code } else { none },
     generation: game.city.generation,
+    launches_each: game.launches_each,
     neighborhoods: game.city.names(),
     contacts: contact_entries(game.city),
     players: state.classmates(viewer)
@@ -77,7 +81,15 @@ fn contact_entries(town: City) -> List<ContactEntry> {
 
 data WordView { meaning: Text, original: Text, form: Text }
 data SoundAlikes { form: Text, meanings: List<Text> }
-data NeighborhoodView { name: Text, words: List<WordView>, sound_alike: List<SoundAlikes> }
+
+// `adopted` has the numbers of its changes, in the order that it adopted them.
+data NeighborhoodView {
+  name: Text,
+  adopted: List<Int>,
+  words: List<WordView>,
+  sound_alike: List<SoundAlikes>,
+}
+
 data Neighborhoods is Json { generation: Int, neighborhoods: List<NeighborhoodView> }
 
 fn show_neighborhoods(caller: SignedIn<Text>, request: Request, id: Str) -> Neighborhoods {
@@ -97,6 +109,7 @@ fn neighborhood_view(town: City, place: Place) -> NeighborhoodView {
   speech = town.speech(place)
   NeighborhoodView {
     name: town.name(place),
+    adopted: town.neighborhoods[place].adopted.keys().map(id => change_number(id)),
     words: List.filled_by(speech.size, at => WordView {
       meaning: town.words[at].meaning,
       original: sounds.spell(town.words[at].original),
@@ -106,5 +119,38 @@ fn neighborhood_view(town: City, place: Place) -> NeighborhoodView {
       form: sounds.spell(speech[group[0]]),
       meanings: group.map(at => town.words[at].meaning),
     }),
+  }
+}
+
+// ## Where each change has got to
+
+// Players count from 1.
+pub fn change_number(id: ChangeId) -> Int { id + 1 }
+
+pub data Arrival { neighborhood: Text, generation: Int, caught_from: Text? }
+pub data ChangeView is Json { number: Int, change: SoundChange, reached: List<Arrival> }
+data Changes is Json { changes: List<ChangeView> }
+
+fn list_changes(caller: SignedIn<Text>, request: Request, id: Str) -> Changes {
+  database.read(request, state => {
+    town = state.game(state.viewer(caller, id)).city
+    Changes { changes: List.filled_by(town.launches.size, launched => change_view(town, launched)) }
+  })
+}
+
+pub fn change_view(town: City, id: ChangeId) -> ChangeView {
+  arrivals = town.neighborhoods.filter_map(here => {
+    adoption = try here.adopted.get(id)
+    Arrival {
+      neighborhood: here.name,
+      generation: adoption.generation,
+      caught_from: adoption.source.map(source => copy town.name(source)),
+    }
+  })
+
+  ChangeView {
+    number: change_number(id),
+    change: town.launches[id].change,
+    reached: arrivals.sorted_by(arrival => arrival.generation),
   }
 }
