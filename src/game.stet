@@ -1,22 +1,38 @@
-// One class's game: its players, and when they may launch a change.
+// One class's game: when its players may launch a change, and when its nights pass.
 import ./city { ChangeId, City, Place }
+import ./midnight { TimeZone }
 import ./sound_change { SoundChange }
 
 pub type Allowance = Int where 1 <= it <= 10
+pub type Nights = Int where 1 <= it <= city.max_nights
 
-// `teacher` is a member's id, and `code` is what players join with.
-pub data Game { teacher: Text, title: Text, code: Text, launches_each: Allowance, city: City }
+pub data Game {
+  teacher: Text,  // a member's id
+  title: Text,
+  code: Text,  // what players join with
+  launches_each: Allowance,
+  nights: Nights,
+  time_zone: TimeZone,
+  next_night: Moment? = none,  // none while it's paused, and once it's over
+  city: City,
+}
 
 pub data Player { name: Text, home: Place, launched: List<ChangeId> = [] }
 
 pub table Refusal  | reason: Literal {
+  game_over        | "the game is over"
+  wrong_generation | "that isn't the current generation"
+  night_is_falling | "a generation is passing, so try again in a moment"
   no_launches_left | "you've used all of your launches"
   already_launched | "you've already launched a change in this generation"
   no_effect        | "that wouldn't change any word in your neighborhood"
 }
 
+pub fn Game.nights_left(self) -> Int { @nights - (@city.generation - 1) }
+pub fn Game.is_over(self) -> Bool { @nights_left() <= 0 }
+
 // Starts a change in the player's own neighborhood.
-pub fn Game.launch(edit self, edit player: Player, change: SoundChange) -> ChangeId {
+pub fn Game.launch(edit self, edit player: Player, change: SoundChange, now: Moment) -> ChangeId {
   claim if succeeds {
     player.launched == old player.launched + [result]
       and player.launched.size <= @launches_each
@@ -26,6 +42,10 @@ pub fn Game.launch(edit self, edit player: Player, change: SoundChange) -> Chang
   claim if fails { identical(self, old self) and player == old player }
   claim player.home == old player.home
 
+  if @is_over() { fail Refusal.game_over }
+
+  // The night's job can run late, and a launch after midnight mustn't count for the day before.
+  if @next_night is some(due) and due <= now { fail Refusal.night_is_falling }
   if player.launched.size >= @launches_each { fail Refusal.no_launches_left }
   if player.launched.any(id => @city.launched_in(id) == @city.generation) {
     fail Refusal.already_launched
@@ -36,4 +56,30 @@ pub fn Game.launch(edit self, edit player: Player, change: SoundChange) -> Chang
   id = @city.launch(player.home, change)
   player.launched.push(id)
   id
+}
+
+// Passes one night. The caller names the generation that it ends, so that a second click, or one
+// that crosses with midnight, doesn't end another.
+pub fn Game.end_generation(edit self, generation: Int) {
+  claim succeeds == (generation == old @city.generation and generation <= @nights)
+  claim if succeeds { @city.generation == generation + 1 } else { identical(self, old self) }
+
+  if @is_over() { fail Refusal.game_over }
+  if generation != @city.generation { fail Refusal.wrong_generation }
+  @city.pass_night()
+  if @is_over() { @next_night = none }
+}
+
+// Passes the night that's due. The next is counted from this one and not from the clock, so a
+// server that was down makes up each night that it missed.
+pub fn Game.pass_midnight(edit self) {
+  due = @next_night else panic("only a game with a next night is due")
+  @next_night = midnight.after(due, @time_zone)
+  @end_generation(@city.generation) catch _ { panic("a game that's over has no next night") }
+}
+
+// Pauses or resumes the midnights. Those that go by in a pause aren't made up.
+pub fn Game.set_nightly(edit self, is_nightly: Bool, now: Moment) {
+  if @is_over() { fail Refusal.game_over }
+  @next_night = if is_nightly { @next_night else midnight.after(now, @time_zone) } else { none }
 }

@@ -1,27 +1,56 @@
 import ./city { Word }
-import ./helpers { change, form }
+import ./helpers { change, form, moment }
+
+const monday = Moment.from_seconds(1_803_891_600)  // 2027-03-01 at 09:00 UTC
 
 fn rivertown() -> Game {
   town = City([Word { meaning: "river", original: form("pata") }], ["Docks", "Hill"], Map())
-  Game { teacher: "tess", title: "Rivertown", code: "C", launches_each: 2, city: town }
+  Game {
+    teacher: "tess",
+    title: "Rivertown",
+    code: "C",
+    launches_each: 2,
+    nights: 3,
+    time_zone: "UTC",
+    city: town,
+  }
 }
 
 test "a player launches once in a generation, until their launches are used" {
   var game = rivertown(), ann = Player { name: "ann", home: 1 }, bo = Player { name: "bo", home: 1 }
-  expect game.launch(edit ann, change("t", "d")) == 0
-  expect game.launch(edit ann, change("p", "b")) fails :already_launched
-  expect game.launch(edit bo, change("a", "o")) == 1
+  expect game.launch(edit ann, change("t", "d"), monday) == 0
+  expect game.launch(edit ann, change("p", "b"), monday) fails :already_launched
+  expect game.launch(edit bo, change("a", "o"), monday) == 1
 
   game.city.pass_night()
-  expect game.launch(edit ann, change("p", "b")) == 2
+  expect game.launch(edit ann, change("p", "b"), monday) == 2
   game.city.pass_night()
-  expect game.launch(edit ann, change("b", "v")) fails :no_launches_left
+  expect game.launch(edit ann, change("b", "v"), monday) fails :no_launches_left
   expect game.city.speech(1) == [form("bodo")] and game.city.speech(0) == [form("pata")]
 }
 
 test "a change has to alter a word as it's said today, or it costs nothing" {
   var game = rivertown(), ann = Player { name: "ann", home: 1 }, bo = Player { name: "bo", home: 1 }
-  _ = game.launch(edit bo, change("t", "d"))
-  expect game.launch(edit ann, change("t", "s")) fails :no_effect
-  expect game.launch(edit ann, change("d", "r")) == 1
+  _ = game.launch(edit bo, change("t", "d"), monday)
+  expect game.launch(edit ann, change("t", "s"), monday) fails :no_effect
+  expect game.launch(edit ann, change("d", "r"), monday) == 1
+}
+
+test "a launch after midnight waits for the night to pass" {
+  var game = rivertown(), ann = Player { name: "ann", home: 1 }
+  game.set_nightly(true, monday)
+  tuesday = moment("2027-03-02T00:00:00Z")
+  expect game.launch(edit ann, change("t", "d"), tuesday) fails :night_is_falling
+  game.pass_midnight()
+  expect game.city.launched_in(game.launch(edit ann, change("t", "d"), tuesday)) == 2
+}
+
+test "nothing happens after the last night" {
+  var game = rivertown(), ann = Player { name: "ann", home: 1 }
+  game.set_nightly(true, monday)
+  for _ in 0..3 { game.pass_midnight() }
+  expect game.is_over() and game.next_night is none
+  expect game.end_generation(4) fails :game_over
+  expect game.set_nightly(true, monday) fails :game_over
+  expect game.launch(edit ann, change("t", "d"), monday) fails :game_over
 }

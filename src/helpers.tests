@@ -1,5 +1,6 @@
-// Short ways to write words and changes in tests.
+// Short ways to write words, changes and times in tests.
 import json
+import time
 import ./sound_change { SoundChange }
 import ./sounds { Form }
 
@@ -21,3 +22,5 @@ pub fn change(
     .finish()
   json.try_decode<SoundChange>(written) else panic("a change is misspelled")
 }
+
+pub fn moment(text: Str) -> Moment { time.parse(text) else panic("a time is misspelled") }

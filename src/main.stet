@@ -22,6 +22,7 @@ fn add_routes(edit router: http.Router<Text>) {
   playing.add_routes(edit router)
   teaching.add_routes(edit router)
   watching.add_routes(edit router)
+  router.background(() => state.pass_midnights())
   router.health("/healthz", () => true)
 }
 

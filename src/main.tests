@@ -3,7 +3,9 @@ import json
 import tasks
 import server/access_test { Customer }
 import server/request_search
-import server/scenarios { Reply, TestClient, anonymous, as_user, day, kill, start, wait }
+import server/scenarios {
+  Reply, TestClient, anonymous, as_user, day, kill, move_clock, power_loss, start, wait,
+}
 
 fn with_server(scenario: fn()) { scenarios.run(main, scenario) }
 
@@ -24,7 +26,7 @@ const rivertown = """
      \{"meaning": "river", "form": "pata"}, \{"meaning": "bread", "form": "pada"},
      \{"meaning": "night", "form": "kiti"}, \{"meaning": "song", "form": "lumos"}],
    "neighborhoods": ["Docks", "Market", "Hill"],
-   "launches_each": 2,
+   "launches_each": 2, "nights": 4, "nightly": true, "time_zone": "Europe/Paris",
    "contacts": [
      \{"between": ["Docks", "Market"], "amount": 100},
      \{"between": ["hill", "market"], "amount": 50}]}
@@ -48,6 +50,10 @@ fn enroll(name: Str, teacher: TestClient, game: Str, neighborhood: Str) -> TestC
 
 const softening = `{"sound":"t","becomes":"softer","after":"vowel","before":"vowel"}`
 const clipping = `{"sound":"vowel","becomes":"nothing","before":"edge"}`
+
+fn end_generation(teacher: TestClient, game: Str, generation: Int) -> Reply {
+  teacher.post("{game}/nights", json.object().put("generation", generation).finish())
+}
 
 // How the Docks, the Market and the Hill say the words.
 fn speech(client: TestClient, game: Str) -> List<Text> {
@@ -90,6 +96,8 @@ test "a mistake in the setup is refused, and its field is named" with scenarios 
       (`"hill", "market"`, `"market", "docks"`, "contacts[1].between"),
       ("50", "101", "contacts[1].amount"),
       ("50", "-1", "contacts[1].amount"),
+      ("Europe/Paris", "Europe/Rivertown", "time_zone"),
+      (`"nights": 4`, `"nights": 0`, "nights"),
     ] {
       reply = tess.post("/games", rivertown.replace(good, bad))
       expect reply.status() == 400 and reply.text_at("field") == field
@@ -195,6 +203,82 @@ test "when players launch at once, each gets one launch and none is lost" with s
   })
 }
 
+// ## Nights
+
+test "changes spread and collide as the midnights pass, until the last" with scenarios {
+  with_server(() => {
+    tess = sign_up("tess")
+    game = make_game(tess)
+    (ann, bo) = (enroll("ann", tess, game, "Docks"), enroll("bo", tess, game, "Hill"))
+    expect ann.post("{game}/changes", softening).status() == 201
+    expect bo.post("{game}/changes", clipping).status() == 201
+    expect ann.get(game).text_at("next_night") == "2027-03-01T23:00:00.000Z"
+
+    wait(13h)
+    expect ann.get(game).int_at("generation") == 1
+    wait(2h)
+    expect speech(ann, game)
+      == ["pada pada kidi lumos", "pada pada kidi lumos", "pat pad kit lumos"]
+
+    wait(day * 5)
+    expect speech(ann, game) == ["pad pad kid lumos", "pad pad kid lumos", "pat pad kit lumos"]
+    expect ann.get("{game}/neighborhoods").json_at("neighborhoods.2.adopted") == "[2,1]"
+    expect ann.get("{game}/changes").json_at("changes.1.reached.2")
+      == `{"neighborhood":"Docks","generation":4,"caught_from":"Market"}`
+    expect ann.get(game).int_at("generation") == 5 and ann.get(game).int_at("nights_left") == 0
+    expect ann.post("{game}/changes", `{"sound":"l","becomes":"r"}`).text_at("error") == "game_over"
+  })
+}
+
+test "nights that the server misses are made up, and those in a pause aren't" with scenarios {
+  with_server(() => {
+    tess = sign_up("tess")
+    (running, paused) = (make_game(tess), make_game(tess))
+    expect tess.put("{paused}/schedule", `{"nightly":false}`).status() == 200
+    power_loss()
+    move_clock(day * 3)
+    start([])
+    wait(1m)
+    expect tess.get(running).int_at("generation") == 4
+
+    resumed = tess.put("{paused}/schedule", `{"nightly":true}`)
+    expect resumed.int_at("generation") == 1
+      and resumed.text_at("next_night") == "2027-03-04T23:00:00.000Z"
+  })
+}
+
+test "a teacher who clicks twice ends one generation" with scenarios {
+  with_server(() => {
+    tess = sign_up("tess")
+    game = make_game(tess)
+    statuses =
+      simulate(only: [], () => tasks.map_index(2, _ => end_generation(tess, game, 1).status()))
+    expect statuses.sorted() == [200, 409] and tess.get(game).int_at("generation") == 2
+  })
+}
+
+test "whatever fails around midnight, a launch is made once and one night passes" with scenarios {
+  with_server(() => {
+    tess = sign_up("tess")
+    game = make_game(tess)
+    ann = enroll("ann", tess, game, "Docks").with_header("idempotency-key", "k")
+    first_try = simulate(() => {
+      reply = ann.post("{game}/changes", softening)
+      move_clock(14h)
+      wait(3s)
+      reply
+    })
+
+    wait(2m)
+    expect tess.get(game).int_at("generation") == 2
+    if first_try.end is :status(201) { expect speech(tess, game)[1] == "pada pada kidi lumos" }
+    expect ann.post("{game}/changes", softening).status() == 201
+    expect tess.get("{game}/changes").int_at("changes.size") == 1
+  })
+}
+
+// ## Accounts
+
 test "an old session needs the password to delete the account" with scenarios {
   with_server(() => {
     ann = sign_up("ann")
@@ -215,13 +299,15 @@ fn set_up_class(name: Str) -> Customer {
   )
   player = enroll("{name}-player", teacher, game, "{name} Docks")
   expect player.post("{game}/changes", softening).status() == 201
+  expect end_generation(teacher, game, 1).status() == 200
+  _ = make_game(teacher, rivertown.replace(`"nightly": true`, `"nightly": false`))
 
   // The tests have the teacher remove every player that they can name, before they get to a leaver.
   // So this one leaves by logging out, and removal has a scene of its own.
   spare = log_in(name)
   Customer {
     people: [teacher, player],
-    refused: [(player, "DELETE /games/*")],
+    refused: [(player, "DELETE PUT /games/*"), (player, "POST /games/:id/nights")],
     leavers: [(spare, spare.new_request("POST", "/logout", ""))],
   }
 }

@@ -21,9 +21,9 @@ fn join(caller: SignedIn<Text>, request: Request, joining: Joining) -> Response 
 }
 
 fn launch(caller: SignedIn<Text>, request: Request, id: Str, change: SoundChange) -> Response {
-  database.write(request, caller, (state, _) => {
+  database.write(request, caller, (state, tx) => {
     viewer = state.viewer(caller, id)
-    launched = state.launch(viewer.as_player(), change)
+    launched = state.launch(viewer.as_player(), change, tx.now)
     Created(watching.change_view(state.game(viewer).city, launched)).respond()
   })
 }

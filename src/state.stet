@@ -4,19 +4,21 @@ part access, roster
 
 import error
 import server/http { SignedIn }
+import server/jobs
 import server/saved_state { Tx }
 import server/store
 import ./city { ChangeId, City, Place }
-import ./game { Game, Player }
+import ./game { Game, Player, Refusal }
 import ./setup
 import ./sound_change { SoundChange }
 
-data GameIndexes { teacher: store.Index<Text>, code: store.Index<Text> }
+data GameIndexes { teacher: store.Index<Text>, code: store.Index<Text>, next_night: store.Due }
 
 GameIndexes is store.Indexes<Text, Game> {
   fn add_keys(edit self, _id: Text, game: Game) {
     @teacher.add(game.teacher)
     @code.add_unique(game.code)
+    @next_night.add(game.next_night)
   }
 }
 
@@ -81,6 +83,18 @@ pub State is saved_state.Stored {
 
     tx.guard_rule("what a neighborhood has adopted is never undone or reordered", history_is_kept)
 
+    nights_are_due = games.all_changes(before.games, (_, was, now) => match (was, now) {
+      (some(earlier), some(later)) => {
+        passed = later.city.generation - earlier.city.generation
+        is_due =
+          earlier.teacher == tx.user_id or (earlier.next_night is some(due) and due <= tx.now)
+        passed == 0 or (passed == 1 and is_due and earlier.city.generation <= earlier.nights)
+      }
+      else => true
+    })
+
+    tx.guard_rule("one generation passes at a time, at midnight or by the teacher", nights_are_due)
+
     launches_are_fair = games.all_changes(before.games, (id, was, now) => {
       game = now else return true
       seat = players.get((id, tx.user_id))
@@ -142,16 +156,38 @@ pub fn State.add_game(edit self, edit tx: Tx, take game: Game) -> Text {
   id
 }
 
-pub fn State.launch(edit self, seat: Seat, change: SoundChange) -> ChangeId {
+pub fn State.launch(edit self, seat: Seat, change: SoundChange, now: Moment) -> ChangeId {
   var game = @games.get(seat.game_id) else panic("a Seat's game exists")
   var player = @player(seat)
-  id = game.launch(edit player, change) catch refusal {
-    fail error.conflict("{refusal.reason}", code: "{refusal}")
-  }
-
+  id = game.launch(edit player, change, now) catch refusal { fail conflict(refusal) }
   @games.put(seat.game_id, game)
   @players.put((seat.game_id, seat.member), player)
   id
+}
+
+pub fn State.end_generation(edit self, teacher: Teacher, generation: Int) {
+  _ = @games.update(teacher.game_id, game => game.end_generation(generation)) catch refusal {
+    fail conflict(refusal)
+  }
+}
+
+pub fn State.set_nightly(edit self, teacher: Teacher, is_nightly: Bool, now: Moment) {
+  _ = @games.update(teacher.game_id, game => game.set_nightly(is_nightly, now)) catch refusal {
+    fail conflict(refusal)
+  }
+}
+
+fn conflict(refusal: Refusal) -> error.Error {
+  error.conflict("{refusal.reason}", code: "{refusal}")
+}
+
+// Passes each game's nights as they come, until the server stops.
+pub fn pass_midnights() {
+  jobs.when_due(
+    database,
+    state => state.games.times(it => it.next_night),
+    (state, _, id) => { _ = state.games.update(id, game => game.pass_midnight()) },
+  )
 }
 
 pub fn State.delete_game(edit self, teacher: Teacher) { @erase_game(teacher.game_id) }

@@ -13,6 +13,8 @@ fn State.add(edit self, id: Str, teacher: Str) {
     title: "Rivertown",
     code: id,
     launches_each: 2,
+    nights: 2,
+    time_zone: "UTC",
     city: rivertown(),
   })
 }
@@ -80,6 +82,24 @@ test "a launch can't be undone or given back, and a player can't move" {
   expect not is_allowed_from(before, "tess", state => state.add("g", "tess"))
   expect not is_allowed_from(before, "ann", state => state.seat("g", "ann"))
   expect not is_allowed("ann", state => state.seat("g", "ann", home: 1))
+}
+
+fn State.force_nights(edit self, count: Int) {
+  _ = @games.update("g", game => for _ in 0..count { game.city.pass_night() })
+}
+
+test "one generation passes at a time, at midnight or by the teacher" {
+  expect is_allowed("tess", state => state.force_nights(1))
+  expect not is_allowed("tess", state => state.force_nights(2))
+  expect not is_allowed(each("ann", ""), state => state.force_nights(1))
+
+  var before = classroom()
+  wait = each(0ms, 1ms)
+  _ = before.games.update("g", game => { game.next_night = Moment.epoch() + wait })
+  expect is_allowed_from(before, "", state => state.force_nights(1)) == (wait == 0ms)
+
+  before.force_nights(2)
+  expect not is_allowed_from(before, "tess", state => state.force_nights(1))
 }
 
 test "a game has at most 600 launches" {

@@ -2,13 +2,16 @@
 import json { Json }
 import server/http { Created, Reply, Request, Response, SignedIn }
 import server/verbs { Verbs }
-import ./game { Allowance, Game }
+import ./game { Allowance, Game, Nights }
+import ./midnight { TimeZone }
 import ./setup { ContactEntry, Name, Names, WordList }
 import ./state { database, new_join_code }
 import ./watching
 
 pub fn add_routes(edit router: http.Router<Text>) {
   router.with(http.Options { max_body: 1 << 20 }, group => group.write("POST /games", create))
+  router.write("POST /games/:id/nights", end_generation)
+  router.write("PUT /games/:id/schedule", set_schedule)
   router.write("DELETE /games/:id", delete)
   router.write("DELETE /games/:id/players/:name", remove_player)
 }
@@ -19,6 +22,9 @@ data NewGame is Json {
   neighborhoods: Names,
   contacts: List<ContactEntry>,
   launches_each: Allowance = 3,
+  nights: Nights = 10,
+  nightly: Bool = true,
+  time_zone: TimeZone = "UTC",
 }
 
 fn create(caller: SignedIn<Text>, request: Request, new: NewGame) -> Response {
@@ -29,10 +35,33 @@ fn create(caller: SignedIn<Text>, request: Request, new: NewGame) -> Response {
       title: new.title,
       code: new_join_code(),
       launches_each: new.launches_each,
+      nights: new.nights,
+      time_zone: new.time_zone,
+      next_night: if new.nightly { midnight.after(tx.now, new.time_zone) } else { none },
       city,
     })
 
     Created(watching.game_view(state, state.viewer(caller, id))).respond()
+  })
+}
+
+data Ending is Json { generation: Int }
+
+fn end_generation(caller: SignedIn<Text>, request: Request, id: Str, ending: Ending) -> Response {
+  database.write(request, caller, (state, _) => {
+    viewer = state.viewer(caller, id)
+    state.end_generation(viewer.as_teacher(), ending.generation)
+    http.json_of(200, watching.game_view(state, viewer))
+  })
+}
+
+data Schedule is Json { nightly: Bool }
+
+fn set_schedule(caller: SignedIn<Text>, request: Request, id: Str, schedule: Schedule) -> Response {
+  database.write(request, caller, (state, tx) => {
+    viewer = state.viewer(caller, id)
+    state.set_nightly(viewer.as_teacher(), schedule.nightly, tx.now)
+    http.json_of(200, watching.game_view(state, viewer))
   })
 }
 

@@ -37,6 +37,9 @@ pub data GameView is Json {
   role: Role,
   code: Text?,  // only for the teacher
   generation: Int,
+  nights_left: Int,
+  next_night: Moment?,
+  time_zone: Text,
   launches_each: Int,
   neighborhoods: List<Text>,
   contacts: List<ContactEntry>,
@@ -55,6 +58,9 @@ pub fn game_view(state: State, viewer: Viewer) -> GameView {
     role: viewer.role,
     code: if viewer.role is :teacher { game.code } else { none },
     generation: game.city.generation,
+    nights_left: game.nights_left(),
+    next_night: game.next_night,
+    time_zone: game.time_zone,
     launches_each: game.launches_each,
     neighborhoods: game.city.names(),
     contacts: contact_entries(game.city),
