@@ -1,0 +1,78 @@
+// A player's goal of being distinctive yet understood, and how near it they are.
+import ./city { City, Place }
+import ./listening
+import ./sounds { Form }
+
+// To sound unlike the rival, and still be understood by the audience.
+pub data Goal { rival: Place, audience: Place }
+
+// Every goal that someone in `home` may be dealt. A rival is in contact if any place is, so that
+// there's something to resist. The audience is a third place, if the city has one.
+pub fn choices(town: City, home: Place) -> List<Goal> {
+  others =
+    List.filled_by(town.neighborhoods.size, place => Size(place)).filter(place => place != home)
+  in_contact = others.filter(place => town.contact(home, place) > 0)
+  rivals = if in_contact.is_empty() { others } else { in_contact }
+  rivals.flat_map(rival => {
+    others
+      .filter(place => place != rival or others.size == 1)
+      .map(audience => Goal { rival, audience })
+  })
+}
+
+// A count of words, and how many the goal asks for.
+pub data Tally { words: Size, needed: Size }
+
+// `heard_as` is the word that the audience takes it for, if any.
+pub data Mishearing { word: Size, heard_as: Size? }
+
+pub data Progress { distinctive: Tally, understood: Tally, misheard: List<Mishearing> }
+
+pub fn Goal.progress(self, town: City, home: Place) -> Progress {
+  compare(town.speech(home), town.speech(@rival), town.speech(@audience))
+}
+
+// Two cities that talk alike today make the same progress, whatever words they began with and
+// however far they've come from them.
+pub proof fn originals_do_not_count(goal: Goal, home: Place, a: City, b: City) {
+  require home < a.neighborhoods.size
+    and goal.rival < a.neighborhoods.size
+    and goal.audience < a.neighborhoods.size
+  require a.neighborhoods.size == b.neighborhoods.size
+  claim if goal.progress(a, home) returns in_a {
+    if goal.progress(b, home) returns in_b {
+      if every place in 0..a.neighborhoods.size { a.speech(place) == b.speech(place) } {
+        in_a == in_b
+      }
+    }
+  }
+}
+
+// Half of our words have to differ from the rival's, and the audience has to make out four in five.
+fn compare(ours: [Form], rivals: [Form], audiences: [Form]) -> Progress {
+  var distinctive = 0, misheard = List<Mishearing>()
+  for word, said in ours {
+    if said != rivals[word] { distinctive += 1 }
+    heard_as = listening.hear(said, audiences)
+    if heard_as != word { misheard.push(Mishearing { word, heard_as }) }
+  }
+
+  Progress {
+    distinctive: Tally { words: distinctive, needed: ours.size.ceil_div(2) },
+    understood: Tally { words: ours.size - misheard.size, needed: (4 * ours.size).ceil_div(5) },
+    misheard,
+  }
+}
+
+// From 0 to 100. It's the weaker half of the goal, so neither half makes up for the other.
+pub fn Progress.score(self) -> Int {
+  claim 0 <= result <= 100
+  claim (result == 100)
+    == (@distinctive.words >= @distinctive.needed and @understood.words >= @understood.needed)
+
+  min(@distinctive.percent(), @understood.percent())
+}
+
+fn Tally.percent(self) -> Int {
+  if @words >= @needed { 100 } else { 100 * @words / @needed }
+}
