@@ -62,10 +62,24 @@ pub fn State.game(self, viewer: Viewer) -> Game {
   @games.get(viewer.game_id) else panic("a Viewer's game exists")
 }
 
+// A Player has their private goal. Only this and `final_players` give one out.
 pub fn State.player(self, seat: Seat) -> Player {
   claim @players.row((seat.game_id, seat.member)) == result
 
   @players.get((seat.game_id, seat.member)) else panic("a Seat's player exists")
+}
+
+// The teacher's screen is often on the wall, so even they wait for the end.
+pub fn State.final_players(self, teacher: Teacher) -> List<Player> {
+  claim if succeeds {
+    @games.row(teacher.game_id) is some(game) and game.city.generation > game.nights
+  }
+
+  if @games.read(teacher.game_id, game => game.is_over()) != true {
+    fail error.conflict("goals stay private until the game is over", code: "not_over")
+  }
+
+  @players.all().under(teacher.game_id).values()
 }
 
 // The ids of the games that the caller teaches, and then of those that they play.

@@ -1,5 +1,6 @@
 // One class's game: when its players may launch a change, and when its nights pass.
 import ./city { ChangeId, City, Place }
+import ./goals { Goal }
 import ./midnight { TimeZone }
 import ./sound_change { SoundChange }
 
@@ -17,7 +18,7 @@ pub data Game {
   city: City,
 }
 
-pub data Player { name: Text, home: Place, launched: List<ChangeId> = [] }
+pub data Player { name: Text, home: Place, goal: Goal, launched: List<ChangeId> = [] }
 
 pub table Refusal  | reason: Literal {
   game_over        | "the game is over"

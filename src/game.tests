@@ -16,8 +16,12 @@ fn rivertown() -> Game {
   }
 }
 
+fn on_the_hill(name: Str) -> Player {
+  Player { name, home: 1, goal: Goal { rival: 0, audience: 0 } }
+}
+
 test "a player launches once in a generation, until their launches are used" {
-  var game = rivertown(), ann = Player { name: "ann", home: 1 }, bo = Player { name: "bo", home: 1 }
+  var game = rivertown(), ann = on_the_hill("ann"), bo = on_the_hill("bo")
   expect game.launch(edit ann, change("t", "d"), monday) == 0
   expect game.launch(edit ann, change("p", "b"), monday) fails :already_launched
   expect game.launch(edit bo, change("a", "o"), monday) == 1
@@ -30,14 +34,14 @@ test "a player launches once in a generation, until their launches are used" {
 }
 
 test "a change has to alter a word as it's said today, or it costs nothing" {
-  var game = rivertown(), ann = Player { name: "ann", home: 1 }, bo = Player { name: "bo", home: 1 }
+  var game = rivertown(), ann = on_the_hill("ann"), bo = on_the_hill("bo")
   _ = game.launch(edit bo, change("t", "d"), monday)
   expect game.launch(edit ann, change("t", "s"), monday) fails :no_effect
   expect game.launch(edit ann, change("d", "r"), monday) == 1
 }
 
 test "a launch after midnight waits for the night to pass" {
-  var game = rivertown(), ann = Player { name: "ann", home: 1 }
+  var game = rivertown(), ann = on_the_hill("ann")
   game.set_nightly(true, monday)
   tuesday = moment("2027-03-02T00:00:00Z")
   expect game.launch(edit ann, change("t", "d"), tuesday) fails :night_is_falling
@@ -46,7 +50,7 @@ test "a launch after midnight waits for the night to pass" {
 }
 
 test "nothing happens after the last night" {
-  var game = rivertown(), ann = Player { name: "ann", home: 1 }
+  var game = rivertown(), ann = on_the_hill("ann")
   game.set_nightly(true, monday)
   for _ in 0..3 { game.pass_midnight() }
   expect game.is_over() and game.next_night is none

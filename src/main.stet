@@ -12,6 +12,7 @@ import server/saved_state
 import ./accounts
 import ./alphabet
 import ./playing
+import ./scoring
 import ./state { database }
 import ./teaching
 import ./watching
@@ -20,6 +21,7 @@ fn add_routes(edit router: http.Router<Text>) {
   accounts.add_routes(edit router)
   alphabet.add_routes(edit router)
   playing.add_routes(edit router)
+  scoring.add_routes(edit router)
   teaching.add_routes(edit router)
   watching.add_routes(edit router)
   router.background(() => state.pass_midnights())

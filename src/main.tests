@@ -277,6 +277,70 @@ test "whatever fails around midnight, a launch is made once and one night passes
   })
 }
 
+// ## Goals
+
+test "a player watches their goal, and the teacher sees it only at the end" with scenarios {
+  with_server(() => {
+    tess = sign_up("tess")
+    game = make_game(tess)
+    (ann, bo) = (enroll("ann", tess, game, "Hill"), enroll("bo", tess, game, "Docks"))
+    expect ann.get("{game}/goal").int_at("goal.score") == 0
+    expect ann.post("{game}/changes", softening).status() == 201
+
+    // The Hill only has contact with the Market, so there's just one goal that Ann can be dealt.
+    mine = ann.get("{game}/goal")
+    expect mine.json_at("launched") == "[1]" and mine.int_at("launches_left") == 1
+    expect mine.json_at("goal.distinctive") == `{"from":"Market","words":2,"needed":2}`
+    expect mine.json_at("goal.understood")
+      == `{"by":"Docks","words":3,"needed":4,"misheard":[{"meaning":"river","heard_as":"bread"}]}`
+    expect mine.int_at("goal.score") == 75
+    expect bo.get("{game}/goal").text_at("goal.understood.by") == "Hill"
+    expect tess.get("{game}/goal").status() == 403
+
+    for generation in 1..=4 {
+      expect tess.get("{game}/results").text_at("error") == "not_over"
+      if generation == 4 {
+        expect ann.post("{game}/changes", `{"sound":"a","becomes":"o","before":"edge"}`).status()
+          == 201
+      }
+
+      expect end_generation(tess, game, generation).status() == 200
+    }
+
+    results = tess.get("{game}/results")
+    expect results.json_at("players.0") == ann.get("{game}/goal").body
+    expect results.int_at("players.0.goal.score") == 50
+      and results.int_at("players.1.goal.score") == 0
+    expect bo.get("{game}/results").status() == 403
+    expect join(sign_up("cy"), tess.get(game).text_at("code"), "Hill").text_at("error")
+      == "game_over"
+  })
+}
+
+test "goals are dealt at random, and nothing that the class sees gives them away" with scenarios {
+  with_server(() => {
+    (tess, ann, bo) = (sign_up("tess"), sign_up("ann"), sign_up("bo"))
+    var rivals = Set<Text>(), sights = Set<Text>()
+    for _ in 0..24 {
+      game = make_game(tess)
+      code = tess.get(game).text_at("code")
+      expect join(ann, code, "Market").status() == 201 and join(bo, code, "Hill").status() == 201
+      expect ann.post("{game}/changes", softening).status() == 201
+      rivals.add(ann.get("{game}/goal").text_at("goal.distinctive.from"))
+
+      pages = [tess, bo].flat_map(client => {
+        ["", "/neighborhoods", "/changes", "/goal", "/results"].map(
+          page => client.get("{game}{page}").body
+        )
+      })
+
+      sights.add(pages.join("\n").replace(game.trim_prefix("/games/"), "").replace(code, ""))
+    }
+
+    expect rivals == Set.of(["Docks", "Hill"]) and sights.size == 1
+  })
+}
+
 // ## Accounts
 
 test "an old session needs the password to delete the account" with scenarios {
@@ -300,14 +364,25 @@ fn set_up_class(name: Str) -> Customer {
   player = enroll("{name}-player", teacher, game, "{name} Docks")
   expect player.post("{game}/changes", softening).status() == 201
   expect end_generation(teacher, game, 1).status() == 200
-  _ = make_game(teacher, rivertown.replace(`"nightly": true`, `"nightly": false`))
+
+  // This one is over, so it has results.
+  short = make_game(
+    teacher,
+    rivertown.replace(`"nights": 4, "nightly": true`, `"nights": 1, "nightly": false`),
+  )
+  expect join(player, teacher.get(short).text_at("code"), "Hill").status() == 201
+  expect end_generation(teacher, short, 1).status() == 200
 
   // The tests have the teacher remove every player that they can name, before they get to a leaver.
   // So this one leaves by logging out, and removal has a scene of its own.
   spare = log_in(name)
   Customer {
     people: [teacher, player],
-    refused: [(player, "DELETE PUT /games/*"), (player, "POST /games/:id/nights")],
+    refused: [
+      (player, "DELETE PUT /games/*"),
+      (player, "/games/:id/nights"),
+      (player, "/games/:id/results"),
+    ],
     leavers: [(spare, spare.new_request("POST", "/logout", ""))],
   }
 }

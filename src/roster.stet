@@ -14,7 +14,7 @@ pub fn new_join_code() -> Text {
   code
 }
 
-// Seats whoever the change is for, and returns the game's id.
+// Seats whoever the change is for, deals them a goal, and returns the game's id.
 pub fn State.join(edit self, tx: Tx, code: Str, neighborhood: Text?) -> Text {
   (id, game) = @games.find(it => it.code, code.trim().upper_ascii())
     else fail error.new(404, "no game has that code", code: "unknown_code")
@@ -22,13 +22,17 @@ pub fn State.join(edit self, tx: Tx, code: Str, neighborhood: Text?) -> Text {
     fail error.conflict("you're already in this game", code: "already_joined")
   }
 
+  if game.is_over() { fail conflict(:game_over) }
+
   home = match neighborhood {
     some(name) => setup.find_place(game.city.names(), name, "neighborhood")
     none => @emptiest_place(id, game.city)
   }
 
+  choices = goals.choices(game.city, home)
+  goal = choices[Random.below(choices.size)]
   member = tx.members.get(tx.user_id) else panic("a signed-in caller is a member")
-  @players.insert((id, tx.user_id), Player { name: member.name, home })
+  @players.insert((id, tx.user_id), Player { name: member.name, home, goal })
   id
 }
 

@@ -9,6 +9,7 @@ import server/saved_state { Tx }
 import server/store
 import ./city { ChangeId, City, Place }
 import ./game { Game, Player, Refusal }
+import ./goals
 import ./setup
 import ./sound_change { SoundChange }
 
@@ -113,12 +114,13 @@ pub State is saved_state.Stored {
     )
 
     seat_is_kept = players.all_changes(before.players, (_, was, now) => match (was, now) {
-      (some(earlier), some(later)) =>
-        later.home == earlier.home and earlier.launched.all(id => later.launched.has(id))
+      (some(earlier), some(later)) => later.home == earlier.home
+        and later.goal == earlier.goal
+        and earlier.launched.all(id => later.launched.has(id))
       else => true
     })
 
-    tx.guard_rule("a player never moves, or gets a launch back", seat_is_kept)
+    tx.guard_rule("a player never moves, swaps goals or gets a launch back", seat_is_kept)
 
     // A request can break the rest, so they have messages.
     tx.guard_rule(

@@ -19,8 +19,12 @@ fn State.add(edit self, id: Str, teacher: Str) {
   })
 }
 
-fn State.seat(edit self, game_id: Str, member: Str, home: Place = 0) {
-  @players.put((game_id, member), Player { name: member, home })
+fn State.seat(edit self, game_id: Str, member: Str, home: Place = 0, rival: Place = 1) {
+  @players.put((game_id, member), Player {
+    name: member,
+    home,
+    goal: goals.Goal { rival, audience: 1 },
+  })
 }
 
 // Tess teaches the game "g", and Ann plays it.
@@ -76,12 +80,13 @@ test "a launch is made at home, and comes out of its player's allowance" {
   expect not is_allowed(each("ann", "tess"), state => state.force_launch(0, "nobody"))
 }
 
-test "a launch can't be undone or given back, and a player can't move" {
+test "a launch can't be undone or given back, and a player can't move or swap goals" {
   var before = classroom()
   before.force_launch(0, "ann")
   expect not is_allowed_from(before, "tess", state => state.add("g", "tess"))
   expect not is_allowed_from(before, "ann", state => state.seat("g", "ann"))
   expect not is_allowed("ann", state => state.seat("g", "ann", home: 1))
+  expect not is_allowed("ann", state => state.seat("g", "ann", rival: 0))
 }
 
 fn State.force_nights(edit self, count: Int) {

@@ -1,0 +1,75 @@
+// The routes that show progress toward goals.
+import json { Json }
+import server/http { Request, SignedIn }
+import server/verbs { Verbs }
+import ./city { City }
+import ./game { Game, Player }
+import ./state { database }
+import ./watching
+
+pub fn add_routes(edit router: http.Router<Text>) {
+  router.read("GET /games/:id/goal", show_goal)
+  router.read("GET /games/:id/results", show_results)
+}
+
+data Distinctive { from: Text, words: Int, needed: Int }
+data Misheard { meaning: Text, heard_as: Text? }
+data Understood { by: Text, words: Int, needed: Int, misheard: List<Misheard> }
+data ProgressView { score: Int, distinctive: Distinctive, understood: Understood }
+
+fn progress_view(town: City, player: Player) -> ProgressView {
+  progress = player.goal.progress(town, player.home)
+  ProgressView {
+    score: progress.score(),
+    distinctive: Distinctive {
+      from: town.name(player.goal.rival),
+      words: progress.distinctive.words,
+      needed: progress.distinctive.needed,
+    },
+    understood: Understood {
+      by: town.name(player.goal.audience),
+      words: progress.understood.words,
+      needed: progress.understood.needed,
+      misheard: progress.misheard.map(mishearing => Misheard {
+        meaning: town.words[mishearing.word].meaning,
+        heard_as: mishearing.heard_as.map(other => town.words[other].meaning),
+      }),
+    },
+  }
+}
+
+data Standing is Json {
+  name: Text,
+  neighborhood: Text,
+  launched: List<Int>,
+  launches_left: Int,
+  goal: ProgressView,
+}
+
+fn standing(game: Game, player: Player) -> Standing {
+  Standing {
+    name: player.name,
+    neighborhood: game.city.name(player.home),
+    launched: player.launched.map(id => watching.change_number(id)),
+    launches_left: game.launches_each - player.launched.size,
+    goal: progress_view(game.city, player),
+  }
+}
+
+fn show_goal(caller: SignedIn<Text>, request: Request, id: Str) -> Standing {
+  database.read(request, state => {
+    viewer = state.viewer(caller, id)
+    standing(state.game(viewer), state.player(viewer.as_player()))
+  })
+}
+
+data Results is Json { players: List<Standing> }
+
+fn show_results(caller: SignedIn<Text>, request: Request, id: Str) -> Results {
+  database.read(request, state => {
+    viewer = state.viewer(caller, id)
+    game = state.game(viewer)
+    standings = state.final_players(viewer.as_teacher()).map(player => standing(game, player))
+    Results { players: standings.sorted_by(row => (-row.goal.score, row.name[..])) }
+  })
+}
