@@ -317,6 +317,21 @@ test "a player watches their goal, and the teacher sees it only at the end" with
   })
 }
 
+test "a preview shows what a launch would do, and does nothing" with scenarios {
+  with_server(() => {
+    tess = sign_up("tess")
+    game = make_game(tess)
+    ann = enroll("ann", tess, game, "Hill")
+    preview = ann.post("{game}/preview", softening)
+    expect preview.int_at("words.size") == 2
+    expect preview.json_at("words.1") == `{"meaning":"night","from":"kiti","to":"kidi"}`
+    expect ann.get("{game}/changes").int_at("changes.size") == 0
+
+    expect ann.post("{game}/changes", softening).status() == 201
+    expect ann.get("{game}/goal").json_at("goal") == preview.json_at("goal")
+  })
+}
+
 test "goals are dealt at random, and nothing that the class sees gives them away" with scenarios {
   with_server(() => {
     (tess, ann, bo) = (sign_up("tess"), sign_up("ann"), sign_up("bo"))

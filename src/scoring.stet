@@ -4,11 +4,14 @@ import server/http { Request, SignedIn }
 import server/verbs { Verbs }
 import ./city { City }
 import ./game { Game, Player }
+import ./sound_change { SoundChange }
+import ./sounds
 import ./state { database }
 import ./watching
 
 pub fn add_routes(edit router: http.Router<Text>) {
   router.read("GET /games/:id/goal", show_goal)
+  router.read("POST /games/:id/preview", preview)
   router.read("GET /games/:id/results", show_results)
 }
 
@@ -60,6 +63,33 @@ fn show_goal(caller: SignedIn<Text>, request: Request, id: Str) -> Standing {
   database.read(request, state => {
     viewer = state.viewer(caller, id)
     standing(state.game(viewer), state.player(viewer.as_player()))
+  })
+}
+
+data Alteration { meaning: Text, from: Text, to: Text }
+data Preview is Json { words: List<Alteration>, goal: ProgressView }
+
+// What a change would do in the player's neighborhood today. It saves nothing, and is a POST only
+// so that it takes the same body as a launch.
+fn preview(caller: SignedIn<Text>, request: Request, id: Str, change: SoundChange) -> Preview {
+  database.read(request, state => {
+    viewer = state.viewer(caller, id)
+    player = state.player(viewer.as_player())
+    var town = state.game(viewer).city
+    before = town.speech(player.home)
+    _ = town.launch(player.home, change)
+
+    var words = List<Alteration>()
+    for at, form in town.speech(player.home) {
+      if form == before[at] { continue }
+      words.push(Alteration {
+        meaning: town.words[at].meaning,
+        from: sounds.spell(before[at]),
+        to: sounds.spell(form),
+      })
+    }
+
+    Preview { words, goal: progress_view(town, player) }
   })
 }
 
