@@ -1,4 +1,5 @@
 // One class's game: when its players may launch a change, and when its nights pass.
+import error
 import ./city { ChangeId, City, Place }
 import ./goals { Goal }
 import ./midnight { TimeZone }
@@ -27,10 +28,22 @@ pub table Refusal  | reason: Literal {
   no_launches_left | "you've used all of your launches"
   already_launched | "you've already launched a change in this generation"
   no_effect        | "that wouldn't change any word in your neighborhood"
+  unnatural        | "a vowel has to stay a vowel, and a consonant a consonant"
+  too_sweeping     | "that would merge or drop too many sounds, so narrow it with after or before"
 }
+
+pub fn Refusal.to_error(self) -> error.Error { error.conflict("{@reason}", code: "{self}") }
 
 pub fn Game.nights_left(self) -> Int { @nights - (@city.generation - 1) }
 pub fn Game.is_over(self) -> Bool { @nights_left() <= 0 }
+
+// Why nobody in `home` may launch this change today, if there's a reason.
+pub fn Game.objection_to(self, change: SoundChange, home: Place) -> Refusal? {
+  if change.is_unnatural() { return :unnatural }
+  speech = @city.speech(home)
+  if speech.all(form => change.apply(form) == form) { return :no_effect }
+  if change.is_sweeping(speech) { :too_sweeping } else { none }
+}
 
 // Starts a change in the player's own neighborhood.
 pub fn Game.launch(edit self, edit player: Player, change: SoundChange, now: Moment) -> ChangeId {
@@ -52,7 +65,7 @@ pub fn Game.launch(edit self, edit player: Player, change: SoundChange, now: Mom
     fail Refusal.already_launched
   }
 
-  if @city.speech(player.home).all(form => change.apply(form) == form) { fail Refusal.no_effect }
+  if @objection_to(change, player.home) is some(refusal) { fail refusal }
 
   id = @city.launch(player.home, change)
   player.launched.push(id)

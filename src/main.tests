@@ -332,6 +332,19 @@ test "a preview shows what a launch would do, and does nothing" with scenarios {
   })
 }
 
+test "a change that would wreck the language can't be launched or previewed" with scenarios {
+  with_server(() => {
+    tess = sign_up("tess")
+    game = make_game(tess)
+    ann = enroll("ann", tess, game, "Hill")
+    for path in ["{game}/preview", "{game}/changes"] {
+      expect ann.post(path, `{"sound":"consonant","becomes":"h"}`).text_at("error")
+        == "too_sweeping"
+      expect ann.post(path, `{"sound":"a","becomes":"t"}`).text_at("error") == "unnatural"
+    }
+  })
+}
+
 test "goals are dealt at random, and nothing that the class sees gives them away" with scenarios {
   with_server(() => {
     (tess, ann, bo) = (sign_up("tess"), sign_up("ann"), sign_up("bo"))
@@ -378,6 +391,7 @@ fn set_up_class(name: Str) -> Customer {
   )
   player = enroll("{name}-player", teacher, game, "{name} Docks")
   expect player.post("{game}/changes", softening).status() == 201
+  expect player.post("{game}/preview", softening.replace(`"t"`, `"d"`)).status() == 200
   expect end_generation(teacher, game, 1).status() == 200
 
   // This one is over, so it has results.

@@ -22,7 +22,7 @@ pub fn State.join(edit self, tx: Tx, code: Str, neighborhood: Text?) -> Text {
     fail error.conflict("you're already in this game", code: "already_joined")
   }
 
-  if game.is_over() { fail conflict(:game_over) }
+  if game.is_over() { fail Refusal.game_over.to_error() }
 
   home = match neighborhood {
     some(name) => setup.find_place(game.city.names(), name, "neighborhood")

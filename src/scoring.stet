@@ -75,7 +75,10 @@ fn preview(caller: SignedIn<Text>, request: Request, id: Str, change: SoundChang
   database.read(request, state => {
     viewer = state.viewer(caller, id)
     player = state.player(viewer.as_player())
-    var town = state.game(viewer).city
+    game = state.game(viewer)
+    if game.objection_to(change, player.home) is some(refusal) { fail refusal.to_error() }
+
+    var town = game.city
     before = town.speech(player.home)
     _ = town.launch(player.home, change)
 

@@ -79,6 +79,29 @@ pub fn pronounce(original: [Sound], changes: [SoundChange]) -> Form {
   form
 }
 
+// ## Changes that would spoil the game
+// Nothing can be undone, so one of these would leave the whole class with words like "hhhw".
+
+// Whether it turns a vowel into a consonant, or the reverse.
+pub fn SoundChange.is_unnatural(self) -> Bool {
+  @becomes is :replaced(new)
+    and Sound.all.any(sound => @sound.matches(sound) and not sound.can_become(new))
+}
+
+// Whether it merges or drops a whole group, in more places than there are words. A change at the
+// edge of a word never does.
+pub fn SoundChange.is_sweeping(self, speech: [Form]) -> Bool {
+  if @sound is :exactly(_) or @becomes is :shifted(_) { return false }
+  var altered = 0
+  for form in speech {
+    for at, sound in form {
+      if @outcome(form.get(at - 1), sound, form.get(at + 1)) != sound { altered += 1 }
+    }
+  }
+
+  altered > speech.size
+}
+
 // ## What the claims compare with
 
 // What becomes of the first `count` sounds of a word.

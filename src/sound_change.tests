@@ -36,6 +36,27 @@ test "a word never disappears" {
   expect said("ata", [change("vowel", "nothing"), change("t", "nothing")]) == "t"
 }
 
+test "vowels and consonants only trade places where they meet" {
+  expect each(change("a", "t"), change("stop", "ə"), change("vowel", "w")).is_unnatural()
+  expect not each(change("i", "j"), change("glide", "u"), change("stop", "h"), change("vowel", "ə"))
+    .is_unnatural()
+}
+
+test "a group can shift anywhere, but can only merge or drop in about one place a word" {
+  speech = ["patakam", "tanpa"].map(spelling => form(spelling))
+  expect each(
+    change("consonant", "h"),
+    change("vowel", "nothing"),
+    change("stop", "h", before: "vowel"),
+  ).is_sweeping(speech)
+  expect not each(
+    change("consonant", "softer"),
+    change("a", "o"),
+    change("consonant", "nothing", after: "edge"),
+    change("nasal", "m", before: "p"),
+  ).is_sweeping(speech)
+}
+
 test "a change reads back as it's written" (written: SoundChange) {
   expect json.decode<SoundChange>(json.encode(written)) == written
 }

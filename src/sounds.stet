@@ -63,6 +63,13 @@ fn Sound.of_letter(letter: Char) -> Sound? {
 
 fn Sound.is_vowel(self) -> Bool { @kind is :front_vowel | :central_vowel | :back_vowel }
 
+// Vowels and consonants only trade places where they meet, as i does with j and u with w.
+pub fn Sound.can_become(self, other: Sound) -> Bool {
+  @is_vowel() == other.is_vowel() or (@is_borderline() and other.is_borderline())
+}
+
+fn Sound.is_borderline(self) -> Bool { self is :i | :y | :u | :j | :w }
+
 pub type Group =
   | vowel
   | front_vowel

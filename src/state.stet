@@ -161,7 +161,7 @@ pub fn State.add_game(edit self, edit tx: Tx, take game: Game) -> Text {
 pub fn State.launch(edit self, seat: Seat, change: SoundChange, now: Moment) -> ChangeId {
   var game = @games.get(seat.game_id) else panic("a Seat's game exists")
   var player = @player(seat)
-  id = game.launch(edit player, change, now) catch refusal { fail conflict(refusal) }
+  id = game.launch(edit player, change, now) catch refusal { fail refusal.to_error() }
   @games.put(seat.game_id, game)
   @players.put((seat.game_id, seat.member), player)
   id
@@ -169,18 +169,14 @@ pub fn State.launch(edit self, seat: Seat, change: SoundChange, now: Moment) -> 
 
 pub fn State.end_generation(edit self, teacher: Teacher, generation: Int) {
   _ = @games.update(teacher.game_id, game => game.end_generation(generation)) catch refusal {
-    fail conflict(refusal)
+    fail refusal.to_error()
   }
 }
 
 pub fn State.set_nightly(edit self, teacher: Teacher, is_nightly: Bool, now: Moment) {
   _ = @games.update(teacher.game_id, game => game.set_nightly(is_nightly, now)) catch refusal {
-    fail conflict(refusal)
+    fail refusal.to_error()
   }
-}
-
-fn conflict(refusal: Refusal) -> error.Error {
-  error.conflict("{refusal.reason}", code: "{refusal}")
 }
 
 // Passes each game's nights as they come, until the server stops.
