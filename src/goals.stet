@@ -32,6 +32,11 @@ pub fn Goal.progress(self, town: City, home: Place) -> Progress {
   compare(town.speech(home), town.speech(@rival), town.speech(@audience))
 }
 
+// The same, for a whole class, whose neighborhoods' speech is worked out only once.
+pub fn Goal.progress_among(self, speeches: [List<Form>], home: Place) -> Progress {
+  compare(speeches[home], speeches[@rival], speeches[@audience])
+}
+
 // Two cities that talk alike today make the same progress, whatever words they began with and
 // however far they've come from them.
 pub proof fn originals_do_not_count(goal: Goal, home: Place, a: City, b: City) {

@@ -4,6 +4,7 @@ import server/http { Request, SignedIn }
 import server/verbs { Verbs }
 import ./city { City }
 import ./game { Game, Player }
+import ./goals { Goal, Progress }
 import ./sound_change { SoundChange }
 import ./sounds
 import ./state { database }
@@ -20,17 +21,16 @@ data Misheard { meaning: Text, heard_as: Text? }
 data Understood { by: Text, words: Int, needed: Int, misheard: List<Misheard> }
 data ProgressView { score: Int, distinctive: Distinctive, understood: Understood }
 
-fn progress_view(town: City, player: Player) -> ProgressView {
-  progress = player.goal.progress(town, player.home)
+fn progress_view(town: City, goal: Goal, progress: Progress) -> ProgressView {
   ProgressView {
     score: progress.score(),
     distinctive: Distinctive {
-      from: town.name(player.goal.rival),
+      from: town.name(goal.rival),
       words: progress.distinctive.words,
       needed: progress.distinctive.needed,
     },
     understood: Understood {
-      by: town.name(player.goal.audience),
+      by: town.name(goal.audience),
       words: progress.understood.words,
       needed: progress.understood.needed,
       misheard: progress.misheard.map(mishearing => Misheard {
@@ -49,20 +49,22 @@ data Standing is Json {
   goal: ProgressView,
 }
 
-fn standing(game: Game, player: Player) -> Standing {
+fn standing(game: Game, player: Player, progress: Progress) -> Standing {
   Standing {
     name: player.name,
     neighborhood: game.city.name(player.home),
     launched: player.launched.map(id => watching.change_number(id)),
     launches_left: game.launches_each - player.launched.size,
-    goal: progress_view(game.city, player),
+    goal: progress_view(game.city, player.goal, progress),
   }
 }
 
 fn show_goal(caller: SignedIn<Text>, request: Request, id: Str) -> Standing {
   database.read(request, state => {
     viewer = state.viewer(caller, id)
-    standing(state.game(viewer), state.player(viewer.as_player()))
+    game = state.game(viewer)
+    player = state.player(viewer.as_player())
+    standing(game, player, player.goal.progress(game.city, player.home))
   })
 }
 
@@ -92,7 +94,10 @@ fn preview(caller: SignedIn<Text>, request: Request, id: Str, change: SoundChang
       })
     }
 
-    Preview { words, goal: progress_view(town, player) }
+    Preview {
+      words,
+      goal: progress_view(town, player.goal, player.goal.progress(town, player.home)),
+    }
   })
 }
 
@@ -102,7 +107,11 @@ fn show_results(caller: SignedIn<Text>, request: Request, id: Str) -> Results {
   database.read(request, state => {
     viewer = state.viewer(caller, id)
     game = state.game(viewer)
-    standings = state.final_players(viewer.as_teacher()).map(player => standing(game, player))
+    players = state.final_players(viewer.as_teacher())
+    speeches = List.filled_by(game.city.neighborhoods.size, place => game.city.speech(place))
+    standings = players.map(
+      player => standing(game, player, player.goal.progress_among(speeches, player.home))
+    )
     Results { players: standings.sorted_by(row => (-row.goal.score, row.name[..])) }
   })
 }

@@ -1,34 +1,142 @@
-// Runs the built server, for what a simulation can't show: real sockets and files, and speed.
+// Plays the largest game that the limits allow on the built server, for what a simulation can't
+// show: real sockets and files, and how long each route takes. The server that tests build takes
+// about four times as long as a release.
+import error
 import exec
 import json { Json }
+import random
 import settings
+import tasks
 import unix
 import web
 
-data Login is Json { name: Text, password: Text }
-data Joined is Json { token: Text }
-data Made is Json { id: Text }
+const word_count = 250
+const word_size = 20
+const place_count = 20
+const player_count = 60
+const launches_each = 10
+const nights = 100
 
-const game =
-  `{"title":"T","words":[{"meaning":"m","form":"pa"}],"neighborhoods":["A","B"],"contacts":[]}`
+data Word { meaning: Text, form: Text }
+data Contact { between: (Text, Text), amount: Int }
+
+data Setup is Json {
+  title: Text,
+  words: List<Word>,
+  neighborhoods: List<Text>,
+  contacts: List<Contact>,
+  launches_each: Int,
+  nights: Int,
+  nightly: Bool,
+}
+
+data Session is Json { token: Text }
+data Game is Json { id: Text, code: Text }
 
 // Starts the server, and waits until it says that it's ready.
 fn start() -> exec.Child {
   program = settings.program("PROGRAM") else panic("PROGRAM isn't set")
-  options = exec.Start { output: :pipe, error: :inherit, overrides: exec.any_environment() }
+  options = exec.Start { output: :pipe, error: :discard, overrides: exec.any_environment() }
   :started(server) = exec.start(program, options) else panic("the server didn't start")
   if Exec.stream(server, :output)?.next() is none { panic("the server didn't start") }
   server
 }
 
-fn main() {
+fn sign_up(name: Str) -> web.Client {
   url = settings.url("URL") else panic("URL isn't set")
-  var api = web.Client { site: web.site(url) }
+  var client = web.Client { site: web.site(url), timeout: 2m }
+  login = json.object().put("name", name).put("password", "a long password").finish()
+  client.auth = web.bearer_from_secret(client.post_json<Session>("/signup", login).token, url)
+  client
+}
+
+fn long_name(number: Int) -> Text { "{number.zero_pad(3)}{"語".repeat(77)}" }
+
+fn largest_setup() -> Setup {
+  var rng = random.new(1), words = List<Word>(), contacts = List<Contact>()
+  for number in 0..word_count {
+    var form = ""
+    for at in 0..word_size {
+      letters = if at % 2 == 0 { "θðʃʒŋ" } else { "ɛɔə" }
+      form.push_char(rng.choice(letters.char_list()) else panic("there are letters"))
+    }
+
+    words.push(Word { meaning: long_name(number), form })
+  }
+
+  for a in 0..place_count {
+    for b in 0..a {
+      contacts.push(Contact { between: (long_name(a), long_name(b)), amount: 100 })
+    }
+  }
+
+  neighborhoods = List.filled_by(place_count, number => long_name(number))
+  Setup {
+    title: long_name(0),
+    words,
+    neighborhoods,
+    contacts,
+    launches_each,
+    nights,
+    nightly: false,
+  }
+}
+
+// Each of these replaces the first sound of every word with one that no word begins with then.
+fn change_for(generation: Int, player: Int) -> Text {
+  letters = if generation % 2 == 0 { ["p", "t", "k"] } else { ["b", "d", "g"] }
+  json.object()
+    .put("sound", "consonant")
+    .put("becomes", letters[player / place_count])
+    .put("after", "edge")
+    .finish()
+}
+
+fn timed<T: Owned>(what: Literal, work: fn() -> T fails error.Error) -> T {
+  began = Clock.monotonic()
+  answer = work()
+  Console.print("{what}: {(Clock.monotonic() - began).ms()} ms")
+  answer
+}
+
+fn main() {
+  var server = start()
+  teacher = sign_up("teacher")
+  players = List.filled_by(player_count, number => sign_up("player{number}"))
+  game = timed("setup", () => teacher.post_json<Game>("/games", json.encode(largest_setup())))
+  for player in players {
+    _ = player.post("/join", :json(json.object().put("code", game.code).finish()))
+  }
+
+  timed(
+    "every launch and night",
+    () => for generation in 1..=nights {
+      if generation <= launches_each {
+        for number, player in players {
+          _ = player.post("/games/{game.id}/changes", :json(change_for(generation, number)))
+        }
+      }
+
+      _ = teacher.post(
+        "/games/{game.id}/nights",
+        :json(json.object().put("generation", generation).finish()),
+      )
+    },
+  )
+
+  _ = timed("changes", () => teacher.get("/games/{game.id}/changes"))
+  _ = timed("preview", () => players[0].post("/games/{game.id}/preview", :json(change_for(1, 0))))
+  _ = timed("results", () => teacher.get("/games/{game.id}/results"))
+  city = timed("neighborhoods", () => teacher.get("/games/{game.id}/neighborhoods")).body
+  _ = timed(
+    "every goal at once",
+    () => tasks.map(players, player => player.get("/games/{game.id}/goal")),
+  )
+
+  // The game is really on the disk, with each neighborhood's changes in the same order.
+  _ = exec.stop(server, :kill, 0s)
   server = start()
-  login = Login { name: "ann", password: "a long password" }
-  token = api.post_json<Joined>("/signup", json.encode(login)).token
-  api.auth = web.bearer_from_secret(copy token, url)
-  _ = api.post_json<Made>("/games", game)
+  if teacher.get("/games/{game.id}/neighborhoods").body != city { panic("the city has changed") }
 
   // On Windows, :term is a kill.
   stopped = exec.stop(server, :term, 10s)
