@@ -48,6 +48,15 @@ test "a city doesn't continue one whose history it has lost or changed" {
   expect not rivertown().continues(first) and not second.continues(first)
 }
 
+test "a city doesn't continue one whose changes it has in another order" {
+  var city = rivertown()
+  for step in [change("t", "d"), change("d", "r")] { _ = city.launch(docks, step) }
+  var places = copy city.neighborhoods
+  backward = places[docks].adopted.entry_list().reversed()
+  places[docks].adopted = Map.of(backward, entry => (entry.key, entry.value))
+  expect not City { ..city, neighborhoods: places }.continues(city)
+}
+
 // ## Spreading
 
 fn City.pass_nights(edit self, count: Int) {

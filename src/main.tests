@@ -157,9 +157,25 @@ test "a removed player can't get back in, and a deleted game is gone" with scena
     expect tess.delete("{game}/players/ann").status() == 204
     expect tess.delete("{game}/players/ann").status() == 404
     expect ann.get(game).status() == 404 and join(ann, code, "Docks").status() == 404
+    for page in ["neighborhoods", "changes", "goal", "results"] {
+      expect ann.get("{game}/{page}").status() == 404
+    }
+
+    expect ann.post("{game}/changes", softening).status() == 404
 
     expect tess.delete(game).status() == 204
     expect bo.get(game).status() == 404 and bo.get("/games").int_at("games.size") == 0
+  })
+}
+
+test "a player can be removed whatever their name is" with scenarios {
+  with_server(() => {
+    tess = sign_up("tess")
+    game = make_game(tess)
+    for name in ["ann@school.example", "Zoë Li"] {
+      _ = enroll(name, tess, game, "Docks")
+      expect tess.delete("{game}/players/{name.percent_encode()}").status() == 204
+    }
   })
 }
 
@@ -370,6 +386,23 @@ test "goals are dealt at random, and nothing that the class sees gives them away
 }
 
 // ## Accounts
+
+test "a player's changes outlive their account, and a teacher's game doesn't" with scenarios {
+  with_server(() => {
+    tess = sign_up("tess")
+    game = make_game(tess)
+    (ann, bo) = (enroll("ann", tess, game, "Docks"), enroll("bo", tess, game, "Hill"))
+    expect ann.post("{game}/changes", softening).status() == 201
+    expect ann.delete("/me").status() == 204
+    wait(1m)
+    expect bo.get(game).int_at("players.size") == 1
+      and speech(bo, game)[0] == "pada pada kidi lumos"
+
+    expect tess.delete("/me").status() == 204
+    wait(1m)
+    expect bo.get(game).status() == 404
+  })
+}
 
 test "an old session needs the password to delete the account" with scenarios {
   with_server(() => {
