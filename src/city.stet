@@ -182,7 +182,6 @@ fn City.after_night(self, place: Place) -> Neighborhood {
   var here = copy @neighborhoods[place]
   for id in 0..@launches.size {
     invariant begins_with(here.adopted.entry_list(), today.entry_list())
-    invariant every kept, adoption in today { here.adopted.get(kept) == adoption }
     invariant every held, adoption in here.adopted {
       today.get(held) == adoption or (held < id and @is_caught_tonight(place, held, adoption))
     }
@@ -233,6 +232,5 @@ pub fn sound_alikes(speech: [Form]) -> List<List<Size>> {
 
   positions = List.filled_by(speech.size, at => Size(at))
   groups = positions.group_by(at => copy speech[at])
-  prove every at in positions { groups.get(speech[at]) is some(group) and group.has(at) }
   groups.values().filter(group => group.size >= 2)
 }

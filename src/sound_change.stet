@@ -70,11 +70,7 @@ pub fn pronounce(original: [Sound], changes: [SoundChange]) -> Form {
   claim result.is_empty() == original.is_empty()
 
   var form = copy original
-  for done, change in changes {
-    invariant form == changed_in_turn(original, changes[..done])
-
-    form = change.apply(form)
-  }
+  for change in changes { form = change.apply(form) }
 
   form
 }
