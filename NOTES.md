@@ -5,6 +5,7 @@
 - **How private is a goal?** Classmates never see it. The teacher sees it once the game is over, for the debrief, and not before, since the teacher's screen is often on the wall.
 - **Is spread a matter of chance?** We assumed not, so that a class can work out why a change arrived when it did.
 - **What do "distinctive" and "understood" mean?** Both compare the way that two neighborhoods talk today. The thresholds are our guess, and the team may want to tune them.
+- **May a player launch any change at all?** We refuse the few kinds that would ruin the words for the whole class (see below). A team that wants to show such a collapse would have to lift that.
 
 ## Rules that must always hold
 1. My neighborhood says each word exactly as its adopted changes produce it, in the order that it adopted them. Nothing that it has adopted is ever undone, repeated or reordered.
@@ -14,3 +15,23 @@
 5. My classmates never see my goal, and nobody outside the class sees our game.
 6. Each night passes exactly one generation, even if the server restarts or the teacher clicks twice.
 7. Nobody gets more launches than I do, or launches in a neighborhood that isn't theirs.
+
+## Other rules that a user would notice
+- A change acts on a whole word at once, so it never acts on its own results. If it would drop every sound of a word, that word stays as it is.
+- Changes that arrive on the same night are adopted in the order that they were launched.
+- A neighborhood adopts a change and passes it on, even if it alters none of the words there.
+- Two launches of the same change are two changes, so a sound may shift twice.
+- A launch is refused, and costs nothing, if it alters no word at home.
+- So is one that turns a vowel into a consonant or the reverse, except among i, y, u, j and w.
+- So is one that merges or drops a whole group in more places than there are words. Shifts and single sounds have no such limit.
+- A rival is a place in contact with the player's, if there's one. The audience is a third place, unless the city has only two. Neighbors may be dealt the same goal.
+- Only the position after the last night counts. A goal that was met earlier can be lost.
+- The word list may have words that sound alike from the start. A listener never makes out a word that has a twin in their own speech.
+- The words and contacts can't be edited once the game is made. Places that aren't listed together have no contact.
+- Meanings, and neighborhoods' names, have to differ by more than case, and may have 80 characters.
+- Midnights count from when the game is made, and still come on a day when the teacher has ended a generation. Those that the server misses are made up, and those in a pause aren't.
+- Between midnight and the passing of its generation, usually a moment, a launch gets 409 `night_is_falling`.
+- Players may join until the game is over. One who names no neighborhood goes to the emptiest. A teacher can't play in their own game.
+- Anyone may sign up and teach. A seat belongs to an account, so it's for the teacher to remove a student's second account.
+- The changes of a player who is removed, or deletes their account, stay in the city. A teacher who deletes their account deletes their games.
+- A member may be in 200 games. A game holds 600 launches, including those of players who have left.
