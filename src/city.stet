@@ -97,6 +97,9 @@ pub fn City.launched_in(self, id: ChangeId) -> Generation {
 // The changes that a neighborhood has adopted, in the order that it adopted them.
 pub fn City.accent(self, place: Place) -> List<SoundChange> {
   require place < @neighborhoods.size
+  spec history = @neighborhoods[place].adopted.entry_list()
+  claim result.size == history.size
+  claim every at, entry in history { result[at] == @launches[entry.key].change }
 
   @neighborhoods[place].adopted.keys().map(id => @launches[id].change)
 }
@@ -116,6 +119,9 @@ pub fn City.speech(self, place: Place) -> List<Form> {
 // Starts a change in a neighborhood, which speaks with it at once.
 pub fn City.launch(edit self, home: Place, change: SoundChange) -> ChangeId {
   require home < @neighborhoods.size
+  claim result == old @launches.size and @launches == old @launches + [Launch { change, home }]
+  claim @neighborhoods[home].adopted.get(result)
+    == Adoption { generation: @generation, source: none }
   claim @accent(home) == (old self).accent(home) + [change]
   claim every place, here in @neighborhoods {
     place == home or identical(here, (old @neighborhoods)[place])
@@ -165,11 +171,20 @@ spec fn City.is_caught_tonight(self, place: Place, id: ChangeId, adoption: Adopt
     and @neighborhoods[source].adopted.has(id)
 }
 
+// Whether the changes that `later` has gained since `earlier` are in the order of their launch.
+spec fn gains_oldest_first(earlier: Neighborhood, later: Neighborhood) -> Bool {
+  history = later.adopted.entry_list()
+  every second in earlier.adopted.size..history.size {
+    every first in earlier.adopted.size..second { history[first].key < history[second].key }
+  }
+}
+
 // A neighborhood as it will be tomorrow. Changes that arrive together are adopted oldest first.
 fn City.after_night(self, place: Place) -> Neighborhood {
   require place < @neighborhoods.size, @generation <= max_nights
   spec today = @neighborhoods[place].adopted
   claim begins_with(result.adopted.entry_list(), today.entry_list())
+  claim gains_oldest_first(@neighborhoods[place], result)
   claim every id, adoption in today { result.adopted.get(id) == adoption }
   claim every id, adoption in result.adopted {
     today.get(id) == adoption or @is_caught_tonight(place, id, adoption)
@@ -182,6 +197,8 @@ fn City.after_night(self, place: Place) -> Neighborhood {
   var here = copy @neighborhoods[place]
   for id in 0..@launches.size {
     invariant begins_with(here.adopted.entry_list(), today.entry_list())
+    invariant gains_oldest_first(@neighborhoods[place], here)
+    invariant every at in today.size..here.adopted.size { here.adopted.entry_list()[at].key < id }
     invariant every held, adoption in here.adopted {
       today.get(held) == adoption or (held < id and @is_caught_tonight(place, held, adoption))
     }
@@ -204,6 +221,7 @@ pub fn City.pass_night(edit self) {
   require @generation <= max_nights
   claim @generation == old @generation + 1
   claim @launches == old @launches
+  claim every place, was in old @neighborhoods { gains_oldest_first(was, @neighborhoods[place]) }
   claim every place, was in old @neighborhoods {
     every id in 0..@launches.size {
       @neighborhoods[place].adopted.has(id)

@@ -107,6 +107,19 @@ test "two changes that cross leave their homes with different accents" {
   expect city.says(market) == "pad pad kid"  // It got both on one night, and took the older first.
 }
 
+test "changes that arrive on one night are adopted in the order of their launch" {
+  // The older change comes from the weaker contact, and from either end of the list of places.
+  (slow, fast) = each((docks, hill), (hill, docks))
+  var city = rivertown([(slow, market, 50), (fast, market, 100)])
+  older = city.launch(slow, change("t", "d"))
+  city.pass_night()
+  local = city.launch(market, change("k", "g"))
+  newer = city.launch(fast, change("d", "r"))
+  city.pass_night()
+  expect city.neighborhoods[market].adopted.keys() == [local, older, newer]
+  expect city.says(market) == "para para giri"
+}
+
 // ## A plain model, which keeps running totals and rewrites its words as it goes
 
 type Spot = Int where 0 <= it <= 2

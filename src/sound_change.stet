@@ -99,14 +99,39 @@ pub fn SoundChange.is_sweeping(self, speech: [Form]) -> Bool {
 }
 
 // ## What the claims compare with
+// These share nothing with the code above, apart from the tables of groups and shifts.
+
+spec fn is_at(pattern: Pattern, form: [Sound], at: Int) -> Bool {
+  0 <= at < form.size and match pattern {
+    :exactly(sound) => form[at] == sound
+    :any_of(group) => group.has(form[at])
+  }
+}
+
+spec fn holds_at(context: Context, form: [Sound], at: Int) -> Bool {
+  match context {
+    :anything => true
+    :edge => at == -1 or at == form.size
+    :next_to(pattern) => is_at(pattern, form, at)
+  }
+}
+
+spec fn acts_at(change: SoundChange, form: [Sound], at: Int) -> Bool {
+  is_at(change.sound, form, at)
+    and holds_at(change.after, form, at - 1)
+    and holds_at(change.before, form, at + 1)
+}
 
 // What becomes of the first `count` sounds of a word.
 spec fn changed_start(change: SoundChange, form: [Sound], count: Int) -> [Sound] {
   if not 0 < count <= form.size { return [] }
   earlier = changed_start(change, form, count - 1)
-  match change.outcome(form.get(count - 2), form[count - 1], form.get(count)) {
-    some(sound) => earlier + [sound]
-    none => earlier
+  at = count - 1
+  if not acts_at(change, form, at) { return earlier + [form[at]] }
+  match change.becomes {
+    :replaced(other) => earlier + [other]
+    :shifted(shift) => earlier + [shift.of(form[at])]
+    :dropped => earlier
   }
 }
 
