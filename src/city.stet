@@ -138,6 +138,9 @@ pub fn City.launch(edit self, home: Place, change: SoundChange) -> ChangeId {
 // How much `place` has heard of a change from each neighborhood, by the end of today: their daily
 // contact, times the days that the other has spoken with it.
 fn City.exposures(self, place: Place, id: ChangeId) -> List<Int> {
+  claim result.size == @neighborhoods.size
+  claim every other, exposure in result { exposure == @heard_from(other, place, id) }
+
   List.filled_by(@neighborhoods.size, other => match @neighborhoods[other].adopted.get(id) {
     some(adoption) => @contact(place, other) * (@generation - adoption.generation + 1)
     none => 0
@@ -149,17 +152,30 @@ fn City.source_tonight(self, place: Place, id: ChangeId) -> Place? {
   claim (result is not none) == @has_heard_enough(place, id)
   claim if result is some(source) {
     source < @neighborhoods.size
-      and @contact(place, source) > 0
-      and @neighborhoods[source].adopted.has(id)
+      and @heard_from(source, place, id) > 0
+      and every other in 0..@neighborhoods.size {
+        @heard_from(other, place, id) <= @heard_from(source, place, id)
+      }
   }
 
   exposures = @exposures(place, id)
+
+  prove exposures
+    == range_list(0, @neighborhoods.size).map(speaker => @heard_from(speaker, place, id))
   if exposures.sum() < exposure_needed { return none }
   exposures.find_max_by(exposure => exposure)
 }
 
+// The claims count exposure for themselves, from the stored contacts and histories. Keep this apart
+// from `exposures` and `contact`, or one slip would change both.
+spec fn City.heard_from(self, speaker: Int, listener: Int, id: ChangeId) -> Int {
+  adoption = @neighborhoods.get(speaker)?.adopted.get(id) else return 0
+  daily = @contacts.get((min(speaker, listener), max(speaker, listener))) else return 0
+  daily * (@generation + 1 - adoption.generation)
+}
+
 spec fn City.has_heard_enough(self, place: Place, id: ChangeId) -> Bool {
-  @exposures(place, id).sum() >= exposure_needed
+  range_list(0, @neighborhoods.size).sum(speaker => @heard_from(speaker, place, id)) >= 100
 }
 
 spec fn City.is_caught_tonight(self, place: Place, id: ChangeId, adoption: Adoption) -> Bool {
@@ -167,8 +183,7 @@ spec fn City.is_caught_tonight(self, place: Place, id: ChangeId, adoption: Adopt
     and adoption.generation == @generation + 1
     and adoption.source is some(source)
     and source < @neighborhoods.size
-    and @contact(place, source) > 0
-    and @neighborhoods[source].adopted.has(id)
+    and @heard_from(source, place, id) > 0
 }
 
 // Whether the changes that `later` has gained since `earlier` are in the order of their launch.

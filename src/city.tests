@@ -1,17 +1,18 @@
+import random
 import ./helpers { change, form }
 
 const docks = 0
 const market = 1
 const hill = 2
 
-fn rivertown(contacts: [(Place, Place, Contact)] = []) -> City {
+fn town_of(names: [Text], contacts: [(Place, Place, Contact)]) -> City {
   words =
     ["pata", "pada", "kiti"].map(spelling => Word { meaning: spelling, original: form(spelling) })
-  City(
-    words,
-    ["Docks", "Market", "Hill"],
-    Map.of(contacts, ((a, b, amount)) => (pair(a, b), amount)),
-  )
+  City(words, names, Map.of(contacts, ((a, b, amount)) => (pair(a, b), amount)))
+}
+
+fn rivertown(contacts: [(Place, Place, Contact)] = []) -> City {
+  town_of(["Docks", "Market", "Hill"], contacts)
 }
 
 fn City.says(self, place: Place) -> Text {
@@ -122,7 +123,10 @@ test "changes that arrive on one night are adopted in the order of their launch"
 
 // ## A plain model, which keeps running totals and rewrites its words as it goes
 
-type Spot = Int where 0 <= it <= 2
+type PlaceCount = Int where 2 <= it <= 20
+
+// A Spot wraps around a smaller city, so that steps there often name the same place.
+type Spot = Int where 0 <= it <= 19
 type Step = night | soften(Spot) | clip(Spot) | raise(Spot)
 
 type ModelPlace { forms: List<Form>, has: List<Int> = [], heard: Map<Int, Int> = Map() }
@@ -132,10 +136,20 @@ fn ModelPlace.adopt(edit self, id: Int, adopted: SoundChange) {
   @forms = @forms.map(said => adopted.apply(said))
 }
 
-test "the city agrees with a plain model" (a: Contact, b: Contact, c: Contact, steps: List<Step>) {
-  contact = [[0, a, b], [a, 0, c], [b, c, 0]]
-  var city = rivertown([(0, 1, a), (2, 0, b), (1, 2, c)]), changes = List<SoundChange>()
-  var model = List.filled(3, ModelPlace { forms: city.words.map(word => word.original) })
+// Returns how many times a place caught a change from another.
+fn compare_with_model(size: PlaceCount, ties: [(Spot, Spot, Contact)], steps: [Step]) -> Int {
+  var contact = List.filled(size, List.filled(size, 0)), listed = List<(Place, Place, Contact)>()
+  for (one, other, amount) in ties {
+    (a, b) = (one % size, other % size)
+    if a == b or contact[a][b] > 0 { continue }
+    contact[a][b] = amount
+    contact[b][a] = amount
+    listed.push((a, b, amount))
+  }
+
+  var city = town_of(List.filled_by(size, place => "{place}"), listed)
+  var model = List.filled(size, ModelPlace { forms: city.words.map(word => word.original) })
+  var changes = List<SoundChange>(), catches = 0
 
   for step in steps.first_items(max_nights) {
     launched: (Spot, SoundChange)? = match step {
@@ -146,14 +160,14 @@ test "the city agrees with a plain model" (a: Contact, b: Contact, c: Contact, s
     }
 
     if launched is some((home, new)) {
-      _ = city.launch(home, new)
-      model[home].adopt(changes.size, new)
+      _ = city.launch(home % size, new)
+      model[home % size].adopt(changes.size, new)
       changes.push(new)
     } else {
       city.pass_night()
       spoken = model.map(place => place.has)
-      for here in 0..3 {
-        for there in 0..3 {
+      for here in 0..size {
+        for there in 0..size {
           for id in spoken[there] {
             model[here].heard.get_or_insert(id, 0) += contact[here][there]
           }
@@ -161,14 +175,45 @@ test "the city agrees with a plain model" (a: Contact, b: Contact, c: Contact, s
 
         for id, waiting in changes {
           is_caught = model[here].heard.get(id) is some(heard) and heard >= 100
-          if is_caught and not model[here].has.has(id) { model[here].adopt(id, waiting) }
+          if is_caught and not model[here].has.has(id) {
+            model[here].adopt(id, waiting)
+            catches += 1
+          }
         }
       }
     }
 
-    for place in 0..3 {
+    for place in 0..size {
       expect city.neighborhoods[place].adopted.keys().map(id => Int(id)) == model[place].has
       expect city.speech(place) == model[place].forms
     }
   }
+
+  catches
+}
+
+test "the city agrees with a plain model" (a: Contact, b: Contact, c: Contact, steps: List<Step>) {
+  _ = compare_with_model(3, [(0, 1, a), (2, 0, b), (1, 2, c)], steps)
+}
+
+test "a city of any size agrees with the model" (
+  size: PlaceCount,
+  ties: List<(Spot, Spot, Contact)>,
+  steps: List<Step>,
+) {
+  _ = compare_with_model(size, ties, steps)
+}
+
+// Generated games are short, so a change seldom goes far in one, or adds up from weak contacts.
+test "a long game among 20 places agrees with the model" {
+  var rng = random.new(each(1, 2, 3))
+  ties = List.filled_by(40, _ => (Spot(rng.below(20)), Spot(rng.below(20)), Contact(rng.below(30))))
+  steps = List.filled_by(max_nights, at => match at % 12 {
+    0 => Step.soften(rng.below(20))
+    1 => Step.raise(rng.below(20))
+    5 => Step.clip(rng.below(20))
+    else => Step.night
+  })
+
+  expect compare_with_model(20, ties, steps) > 200
 }

@@ -48,12 +48,27 @@ fn first_repeat(names: [Text]) -> Size? {
 
 // Finds a neighborhood by a name that a client sent in `field`, ignoring case.
 pub fn find_place(names: [Text], name: Str, field: Str) -> Place {
+  claim if succeeds { is_named(names, result, name) }
+
   key = unicode.name_key(name)
   names.find_where(known => unicode.name_key(known) == key)
     else fail error.with_field(error.bad_request("must name one of the neighborhoods"), field)
 }
 
 fn contact_table(names: [Text], entries: [ContactEntry]) -> Map<(Place, Place), Contact> {
+  // No contact is made up, and none that the teacher listed is lost.
+  claim if succeeds {
+    every key, amount in result {
+      any entry in entries { says(entry, names, key, amount) }
+    }
+  }
+
+  claim if succeeds {
+    every entry in entries {
+      any key, amount in result { says(entry, names, key, amount) }
+    }
+  }
+
   var contacts = Map<(Place, Place), Contact>()
   for at, entry in entries {
     field = "contacts[{at}].between"
@@ -71,4 +86,18 @@ fn contact_table(names: [Text], entries: [ContactEntry]) -> Map<(Place, Place), 
   }
 
   contacts
+}
+
+spec fn is_named(names: [Text], place: Place, name: Str) -> Bool {
+  place < names.size and unicode.name_key(names[place]) == unicode.name_key(name)
+}
+
+// Whether the teacher's entry gives this amount to these two places, in either order.
+spec fn says(entry: ContactEntry, names: [Text], places: (Place, Place), amount: Contact) -> Bool {
+  (low, high) = places
+  (one, other) = entry.between
+  low < high
+    and amount == entry.amount
+    and ((is_named(names, low, one) and is_named(names, high, other))
+      or (is_named(names, high, one) and is_named(names, low, other)))
 }
