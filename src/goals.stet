@@ -29,11 +29,15 @@ pub data Mishearing { word: Size, heard_as: Size? }
 pub data Progress { distinctive: Tally, understood: Tally, misheard: List<Mishearing> }
 
 pub fn Goal.progress(self, town: City, home: Place) -> Progress {
+  claim result.measures(town.speech(home), town.speech(@rival), town.speech(@audience))
+
   compare(town.speech(home), town.speech(@rival), town.speech(@audience))
 }
 
 // The same, for a whole class, whose neighborhoods' speech is worked out only once.
 pub fn Goal.progress_among(self, speeches: [List<Form>], home: Place) -> Progress {
+  claim result.measures(speeches[home], speeches[@rival], speeches[@audience])
+
   compare(speeches[home], speeches[@rival], speeches[@audience])
 }
 
@@ -55,8 +59,22 @@ pub proof fn originals_do_not_count(goal: Goal, home: Place, a: City, b: City) {
 
 // Half of our words have to differ from the rival's, and the audience has to make out four in five.
 fn compare(ours: [Form], rivals: [Form], audiences: [Form]) -> Progress {
+  claim result.measures(ours, rivals, audiences)
+  claim result.misheard.size == ours.size - result.understood.words
+  claim every slip in result.misheard {
+    slip.word < ours.size
+      and not is_understood(ours, audiences, slip.word)
+      and every at in 0..audiences.size {
+        (slip.heard_as == at) == listening.is_taken_for(ours[slip.word], audiences, at)
+      }
+  }
+
   var distinctive = 0, misheard = List<Mishearing>()
   for word, said in ours {
+    invariant distinctive == range_list(0, word).count(at => ours.get(at) != rivals.get(at))
+    invariant word - misheard.size
+      == range_list(0, word).count(at => is_understood(ours, audiences, at))
+
     if said != rivals[word] { distinctive += 1 }
     heard_as = listening.hear(said, audiences)
     if heard_as != word { misheard.push(Mishearing { word, heard_as }) }
@@ -69,15 +87,33 @@ fn compare(ours: [Form], rivals: [Form], audiences: [Form]) -> Progress {
   }
 }
 
+spec fn is_understood(ours: [Form], audiences: [Form], word: Int) -> Bool {
+  ours.get(word) is some(said) and listening.is_taken_for(said, audiences, word)
+}
+
+// Whether these are the right counts for three ways of talking. It's given no original words.
+pub spec fn Progress.measures(self, ours: [Form], rivals: [Form], audiences: [Form]) -> Bool {
+  words = range_list(0, ours.size)
+  @distinctive.words == words.count(at => ours.get(at) != rivals.get(at))
+    and @understood.words == words.count(at => is_understood(ours, audiences, at))
+    and @distinctive.needed == (ours.size + 1) / 2
+    and @understood.needed == ours.size - ours.size / 5
+}
+
 // From 0 to 100. It's the weaker half of the goal, so neither half makes up for the other.
 pub fn Progress.score(self) -> Int {
   claim 0 <= result <= 100
   claim (result == 100)
     == (@distinctive.words >= @distinctive.needed and @understood.words >= @understood.needed)
+  claim result == min(100, min(@distinctive.share(), @understood.share()))
 
   min(@distinctive.percent(), @understood.percent())
 }
 
 fn Tally.percent(self) -> Int {
   if @words >= @needed { 100 } else { 100 * @words / @needed }
+}
+
+spec fn Tally.share(self) -> Int {
+  if @needed == 0 { 100 } else { 100 * @words / @needed }
 }

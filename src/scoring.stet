@@ -59,12 +59,21 @@ fn standing(game: Game, player: Player, progress: Progress) -> Standing {
   }
 }
 
+// What a player is shown of their own goal.
+fn own_standing(game: Game, player: Player) -> Standing {
+  claim if player.goal.progress(game.city, player.home) returns progress {
+    result.goal.score == progress.score()
+      and result.goal.distinctive.words == progress.distinctive.words
+      and result.goal.understood.words == progress.understood.words
+  }
+
+  standing(game, player, player.goal.progress(game.city, player.home))
+}
+
 fn show_goal(caller: SignedIn<Text>, request: Request, id: Str) -> Standing {
   database.read(request, state => {
     viewer = state.viewer(caller, id)
-    game = state.game(viewer)
-    player = state.player(viewer.as_player())
-    standing(game, player, player.goal.progress(game.city, player.home))
+    own_standing(state.game(viewer), state.player(viewer.as_player()))
   })
 }
 
@@ -106,12 +115,21 @@ data Results is Json { players: List<Standing> }
 fn show_results(caller: SignedIn<Text>, request: Request, id: Str) -> Results {
   database.read(request, state => {
     viewer = state.viewer(caller, id)
-    game = state.game(viewer)
-    players = state.final_players(viewer.as_teacher())
-    speeches = List.filled_by(game.city.neighborhoods.size, place => game.city.speech(place))
-    standings = players.map(
-      player => standing(game, player, player.goal.progress_among(speeches, player.home))
-    )
-    Results { players: standings.sorted_by(row => (-row.goal.score, row.name[..])) }
+    Results { players: ranking(state.game(viewer), state.final_players(viewer.as_teacher())) }
   })
+}
+
+// The teacher is shown just what each player is, with the best score first.
+fn ranking(game: Game, players: [Player]) -> List<Standing> {
+  claim result.size == players.size
+  claim every player in players {
+    if own_standing(game, player) returns own { result.has(own) }
+  }
+
+  claim every at in 1..result.size { result[at - 1].goal.score >= result[at].goal.score }
+
+  speeches = List.filled_by(game.city.neighborhoods.size, place => game.city.speech(place))
+  standings =
+    players.map(player => standing(game, player, player.goal.progress_among(speeches, player.home)))
+  standings.sorted_by(row => (-row.goal.score, row.name[..]))
 }
