@@ -263,7 +263,20 @@ pub fn sound_alikes(speech: [Form]) -> List<List<Size>> {
     }
   }
 
+  // No word is listed twice, within a group or in two of them.
+  claim every group in result {
+    every at in 1..group.size { group[at - 1] < group[at] }
+  }
+
+  claim every later, group in result {
+    every earlier in 0..later { form_of(speech, result[earlier]) != form_of(speech, group) }
+  }
+
   positions = List.filled_by(speech.size, at => Size(at))
   groups = positions.group_by(at => copy speech[at])
+  prove every form, group in groups { form_of(speech, group) == form }
+  prove groups.values().all_distinct(group => form_of(speech, group))
   groups.values().filter(group => group.size >= 2)
 }
+
+spec fn form_of(speech: [Form], group: [Size]) -> Form? { speech.get(try group.first()) }

@@ -112,6 +112,24 @@ fn show_neighborhoods(caller: SignedIn<Text>, request: Request, id: Str) -> Neig
 }
 
 fn neighborhood_view(town: City, place: Place) -> NeighborhoodView {
+  require place < town.neighborhoods.size
+  spec history = town.neighborhoods[place].adopted.entry_list()
+  claim result.name == town.neighborhoods[place].name
+  claim result.adopted == history.map(entry => entry.key + 1)
+  claim result.words.size == town.words.size
+  claim every at, form in town.speech(place) {
+    result.words[at].meaning == town.words[at].meaning
+      and result.words[at].form == sounds.spell(form)
+  }
+
+  claim result.sound_alike.size == city.sound_alikes(town.speech(place)).size
+  claim every at, group in city.sound_alikes(town.speech(place)) {
+    result.sound_alike[at].meanings.size == group.size and every nth, word in group {
+      result.sound_alike[at].meanings[nth] == result.words[word].meaning
+        and result.sound_alike[at].form == result.words[word].form
+    }
+  }
+
   speech = town.speech(place)
   NeighborhoodView {
     name: town.name(place),

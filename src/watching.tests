@@ -1,0 +1,25 @@
+import ./city { Word }
+import ./helpers { change, form }
+
+// With few sounds and short words, twins are common.
+type Letter = t | d | a
+type Short = List<Letter> where 1 <= it.size <= 2
+
+test "the words listed as sounding alike are those that are spelled alike" (
+  spellings: List<Short>,
+) {
+  words = List.filled_by(spellings.size, at => Word {
+    meaning: "{at}",
+    original: form(spellings[at].map(letter => letter.name).join("")),
+  })
+
+  var town = City(words, ["Docks", "Hill"], Map())
+  _ = town.launch(0, change("t", "d", before: "edge"))
+  view = neighborhood_view(town, each(0, 1))
+  for word in view.words {
+    alike = view.words.filter(other => other.form == word.form).map(other => other.meaning)
+    listed = view.sound_alike.filter(group => group.meanings.has(word.meaning))
+    expect listed
+      == if alike.size == 1 { [] } else { [SoundAlikes { form: word.form, meanings: alike }] }
+  }
+}
