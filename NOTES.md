@@ -30,7 +30,7 @@
 - The words and contacts can't be edited once the game is made. Places that aren't listed together have no contact.
 - Meanings, and neighborhoods' names, have to differ by more than case, and may have 80 characters.
 - Midnights count from when the game is made, and still come on a day when the teacher has ended a generation. Those that the server misses are made up, and those in a pause aren't.
-- Between midnight and the passing of its generation, usually a moment, a launch gets 409 `night_is_falling`.
+- Between midnight and the passing of its generation, usually a moment, a launch gets 409 `night_is_falling`. So does a teacher who ends that generation or changes the schedule.
 - Players may join until the game is over. One who names no neighborhood goes to the emptiest. A teacher can't play in their own game.
 - Anyone may sign up and teach. A seat belongs to an account, so it's for the teacher to remove a student's second account.
 - The changes of a player who is removed, or deletes their account, stay in the city. A teacher who deletes their account deletes their games.

@@ -37,6 +37,10 @@ pub fn Refusal.to_error(self) -> error.Error { error.conflict("{@reason}", code:
 pub fn Game.nights_left(self) -> Int { @nights - (@city.generation - 1) }
 pub fn Game.is_over(self) -> Bool { @nights_left() <= 0 }
 
+// Whether a midnight has come whose generation hasn't passed yet. The night's job can run late, and
+// what's done after midnight mustn't count for the day before.
+fn Game.is_night_falling(self, now: Moment) -> Bool { @next_night is some(due) and due <= now }
+
 // Why nobody in `home` may launch this change today, if there's a reason.
 pub fn Game.objection_to(self, change: SoundChange, home: Place) -> Refusal? {
   if change.is_unnatural() { return :unnatural }
@@ -57,9 +61,7 @@ pub fn Game.launch(edit self, edit player: Player, change: SoundChange, now: Mom
   claim player.home == old player.home
 
   if @is_over() { fail Refusal.game_over }
-
-  // The night's job can run late, and a launch after midnight mustn't count for the day before.
-  if @next_night is some(due) and due <= now { fail Refusal.night_is_falling }
+  if @is_night_falling(now) { fail Refusal.night_is_falling }
   if player.launched.size >= @launches_each { fail Refusal.no_launches_left }
   if player.launched.any(id => @city.launched_in(id) == @city.generation) {
     fail Refusal.already_launched
@@ -74,26 +76,63 @@ pub fn Game.launch(edit self, edit player: Player, change: SoundChange, now: Mom
 
 // Passes one night. The caller names the generation that it ends, so that a second click, or one
 // that crosses with midnight, doesn't end another.
-pub fn Game.end_generation(edit self, generation: Int) {
-  claim succeeds == (generation == old @city.generation and generation <= @nights)
-  claim if succeeds { @city.generation == generation + 1 } else { identical(self, old self) }
+pub fn Game.end_generation(edit self, generation: Int, now: Moment) {
+  claim succeeds == (generation == old @city.generation and (old self).is_daytime(now))
+  claim if succeeds { @is_one_night_after(old self) } else { identical(self, old self) }
+  claim if succeeds {
+    @next_night == if generation == @nights { none } else { old @next_night }
+  }
 
   if @is_over() { fail Refusal.game_over }
   if generation != @city.generation { fail Refusal.wrong_generation }
-  @city.pass_night()
-  if @is_over() { @next_night = none }
+  if @is_night_falling(now) { fail Refusal.night_is_falling }
+  @pass_night()
 }
 
 // Passes the night that's due. The next is counted from this one and not from the clock, so a
 // server that was down makes up each night that it missed.
 pub fn Game.pass_midnight(edit self) {
+  claim @is_one_night_after(old self)
+  claim old @next_night is some(due)
+    and @next_night
+      == if old @city.generation == @nights { none } else { midnight.after(due, @time_zone) }
+
   due = @next_night else panic("only a game with a next night is due")
+  if @is_over() { panic("a game that's over has no next night") }
   @next_night = midnight.after(due, @time_zone)
-  @end_generation(@city.generation) catch _ { panic("a game that's over has no next night") }
+  @pass_night()
+}
+
+fn Game.pass_night(edit self) {
+  @city.pass_night()
+  if @is_over() { @next_night = none }
 }
 
 // Pauses or resumes the midnights. Those that go by in a pause aren't made up.
 pub fn Game.set_nightly(edit self, is_nightly: Bool, now: Moment) {
+  claim succeeds == (old self).is_daytime(now)
+  claim identical(self, Game { ..old self, next_night: @next_night })
+  claim if succeeds { (@next_night is not none) == is_nightly }
+
+  // A midnight that's coming isn't put off, and one that has come is never lost.
+  claim if old @next_night is some(due) and (is_nightly or due <= now) { @next_night == due }
+
   if @is_over() { fail Refusal.game_over }
+  if @is_night_falling(now) { fail Refusal.night_is_falling }
   @next_night = if is_nightly { @next_night else midnight.after(now, @time_zone) } else { none }
+}
+
+// ## What the claims compare with
+
+// Whether the game is still on, with no night waiting to pass.
+spec fn Game.is_daytime(self, now: Moment) -> Bool {
+  @city.generation <= @nights and if @next_night is some(due) { now < due }
+}
+
+// Whether just one of the game's nights has passed, and its settings are as they were.
+spec fn Game.is_one_night_after(self, earlier: Game) -> Bool {
+  earlier.city.generation <= earlier.nights
+    and @city.generation == earlier.city.generation + 1
+    and @city.launches == earlier.city.launches
+    and identical(self, Game { ..earlier, city: @city, next_night: @next_night })
 }

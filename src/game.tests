@@ -54,7 +54,7 @@ test "nothing happens after the last night" {
   game.set_nightly(true, monday)
   for _ in 0..3 { game.pass_midnight() }
   expect game.is_over() and game.next_night is none
-  expect game.end_generation(4) fails :game_over
+  expect game.end_generation(4, monday) fails :game_over
   expect game.set_nightly(true, monday) fails :game_over
   expect game.launch(edit ann, change("t", "d"), monday) fails :game_over
 }

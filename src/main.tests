@@ -4,7 +4,8 @@ import tasks
 import server/access_test { Customer }
 import server/request_search
 import server/scenarios {
-  Reply, TestClient, anonymous, as_user, day, kill, move_clock, power_loss, start, wait,
+  Reply, TestClient, anonymous, as_user, day, kill, move_clock, power_loss, set_disk_fault, start,
+  wait,
 }
 
 fn with_server(scenario: fn()) { scenarios.run(main, scenario) }
@@ -263,6 +264,22 @@ test "nights that the server misses are made up, and those in a pause aren't" wi
   })
 }
 
+test "whatever fails while missed nights are made up, each passes once" with scenarios {
+  with_server(() => {
+    tess = sign_up("tess")
+    game = make_game(tess)
+    simulate(() => {
+      move_clock(day * 2)
+      wait(3s)
+    })
+
+    wait(2m)
+    shown = tess.get(game)
+    expect shown.int_at("generation") == 3
+    expect shown.text_at("next_night") == "2027-03-03T23:00:00.000Z"
+  })
+}
+
 test "a teacher who clicks twice ends one generation" with scenarios {
   with_server(() => {
     tess = sign_up("tess")
@@ -270,6 +287,28 @@ test "a teacher who clicks twice ends one generation" with scenarios {
     statuses =
       simulate(only: [], () => tasks.map_index(2, _ => end_generation(tess, game, 1).status()))
     expect statuses.sorted() == [200, 409] and tess.get(game).int_at("generation") == 2
+  })
+}
+
+// A full disk holds the night back, and its job only tries again after a while.
+test "a late night passes one generation, whatever the teacher does meanwhile" with scenarios {
+  with_server(() => {
+    tess = sign_up("tess")
+    game = make_game(tess)
+    set_disk_fault(:full)
+    wait(15h)
+    set_disk_fault(:ok)
+    expect tess.get(game).int_at("generation") == 1
+
+    reply = if each(true, false) {
+      tess.put("{game}/schedule", `{"nightly":false}`)
+    } else {
+      end_generation(tess, game, 1)
+    }
+
+    wait(2m)
+    expect tess.get(game).int_at("generation") == 2
+    expect reply.text_at("error") == "night_is_falling"
   })
 }
 

@@ -167,8 +167,8 @@ pub fn State.launch(edit self, seat: Seat, change: SoundChange, now: Moment) -> 
   id
 }
 
-pub fn State.end_generation(edit self, teacher: Teacher, generation: Int) {
-  _ = @games.update(teacher.game_id, game => game.end_generation(generation)) catch refusal {
+pub fn State.end_generation(edit self, teacher: Teacher, generation: Int, now: Moment) {
+  _ = @games.update(teacher.game_id, game => game.end_generation(generation, now)) catch refusal {
     fail refusal.to_error()
   }
 }

@@ -48,9 +48,9 @@ fn create(caller: SignedIn<Text>, request: Request, new: NewGame) -> Response {
 data Ending is Json { generation: Int }
 
 fn end_generation(caller: SignedIn<Text>, request: Request, id: Str, ending: Ending) -> Response {
-  database.write(request, caller, (state, _) => {
+  database.write(request, caller, (state, tx) => {
     viewer = state.viewer(caller, id)
-    state.end_generation(viewer.as_teacher(), ending.generation)
+    state.end_generation(viewer.as_teacher(), ending.generation, tx.now)
     http.json_of(200, watching.game_view(state, viewer))
   })
 }
