@@ -43,6 +43,15 @@ fn Game.is_night_falling(self, now: Moment) -> Bool { @next_night is some(due) a
 
 // Why nobody in `home` may launch this change today, if there's a reason.
 pub fn Game.objection_to(self, change: SoundChange, home: Place) -> Refusal? {
+  require home < @city.neighborhoods.size
+  spec today = @city.speech(home)
+  spec alters_a_word = any form in today { sound_change.changed(change, form) != form }
+  claim (result is none)
+    == (alters_a_word and not change.is_unnatural() and not change.is_sweeping(today))
+
+  // Whatever those two tests come to say, a player can always shift a sound.
+  claim if change.becomes is :shifted(_) and alters_a_word { result is none }
+
   if change.is_unnatural() { return :unnatural }
   speech = @city.speech(home)
   if speech.all(form => change.apply(form) == form) { return :no_effect }
@@ -51,14 +60,24 @@ pub fn Game.objection_to(self, change: SoundChange, home: Place) -> Refusal? {
 
 // Starts a change in the player's own neighborhood.
 pub fn Game.launch(edit self, edit player: Player, change: SoundChange, now: Moment) -> ChangeId {
+  claim succeeds
+    == ((old self).is_daytime(now)
+      and old player.launched.size < @launches_each
+      and not (old self).has_launched_today(old player)
+      and (old self).objection_to(change, player.home) is none)
+
   claim if succeeds {
     player.launched == old player.launched + [result]
       and player.launched.size <= @launches_each
+      and @has_launched_today(player)
+      and @city.launches == old @city.launches + [city.Launch { change, home: player.home }]
       and @city.accent(player.home) == (old @city).accent(player.home) + [change]
   }
 
   claim if fails { identical(self, old self) and player == old player }
-  claim player.home == old player.home
+  claim player == Player { ..old player, launched: player.launched }
+  claim identical(self, Game { ..old self, city: @city })
+    and @city.generation == old @city.generation
 
   if @is_over() { fail Refusal.game_over }
   if @is_night_falling(now) { fail Refusal.night_is_falling }
@@ -72,6 +91,22 @@ pub fn Game.launch(edit self, edit player: Player, change: SoundChange, now: Mom
   id = @city.launch(player.home, change)
   player.launched.push(id)
   id
+}
+
+// Nobody gets in a second launch before a night has passed, whatever a classmate does in between.
+pub fn one_launch_a_generation(
+  edit game: Game,
+  edit player: Player,
+  edit classmate: Player,
+  changes: [SoundChange; 3],
+  times: [Moment; 3],
+) -> Bool {
+  claim result
+
+  _ = game.launch(edit player, changes[0], times[0]) catch _ { return true }
+  _ = game.launch(edit classmate, changes[1], times[1]) catch _ {}
+  _ = game.launch(edit player, changes[2], times[2]) catch _ { return true }
+  false
 }
 
 // Passes one night. The caller names the generation that it ends, so that a second click, or one
@@ -127,6 +162,13 @@ pub fn Game.set_nightly(edit self, is_nightly: Bool, now: Moment) {
 // Whether the game is still on, with no night waiting to pass.
 spec fn Game.is_daytime(self, now: Moment) -> Bool {
   @city.generation <= @nights and if @next_night is some(due) { now < due }
+}
+
+spec fn Game.has_launched_today(self, player: Player) -> Bool {
+  any id in player.launched {
+    @city.launches.get(id) is some(launch)
+      and @city.neighborhoods.get(launch.home)?.adopted.get(id)?.generation == @city.generation
+  }
 }
 
 // Whether just one of the game's nights has passed, and its settings are as they were.

@@ -135,7 +135,7 @@ spec fn changed_start(change: SoundChange, form: [Sound], count: Int) -> [Sound]
   }
 }
 
-spec fn changed(change: SoundChange, form: [Sound]) -> [Sound] {
+pub spec fn changed(change: SoundChange, form: [Sound]) -> [Sound] {
   kept = changed_start(change, form, form.size)
   if kept.size == 0 { form } else { kept }
 }
