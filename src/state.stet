@@ -10,6 +10,7 @@ import server/store
 import ./city { ChangeId, City, Place }
 import ./game { Game, Player, Refusal }
 import ./goals
+import ./midnight
 import ./setup
 import ./sound_change { SoundChange }
 
@@ -77,6 +78,15 @@ pub State is saved_state.Stored {
       )
     tx.guard_rule("a seat is in a game that exists", seats_have_games)
 
+    settings_are_kept = games.all_changes(before.games, (_, was, now) => match (was, now) {
+      (some(earlier), some(later)) => later.launches_each == earlier.launches_each
+        and later.nights == earlier.nights
+        and later.time_zone == earlier.time_zone
+      else => true
+    })
+
+    tx.guard_rule("a game's allowance, length and time zone never change", settings_are_kept)
+
     history_is_kept = games.all_changes(before.games, (_, was, now) => match (was, now) {
       (some(earlier), some(later)) => later.city.continues(earlier.city)
       else => true
@@ -96,6 +106,13 @@ pub State is saved_state.Stored {
 
     tx.guard_rule("one generation passes at a time, at midnight or by the teacher", nights_are_due)
 
+    midnights_are_kept = games.all_changes(before.games, (_, was, now) => match (was, now) {
+      (some(earlier), some(later)) => keeps_midnight(earlier, later, tx.now)
+      else => true
+    })
+
+    tx.guard_rule("a midnight that has come passes exactly one generation", midnights_are_kept)
+
     launches_are_fair = games.all_changes(before.games, (id, was, now) => {
       game = now else return true
       seat = players.get((id, tx.user_id))
@@ -111,6 +128,23 @@ pub State is saved_state.Stored {
     tx.guard_rule(
       "a launch is made at home, and comes out of its player's allowance",
       launches_are_fair,
+    )
+
+    launches_are_in_turn = games.all_changes(before.games, (id, was, now) => match (was, now) {
+      (some(earlier), some(later)) => {
+        added = later.city.launches.size - earlier.city.launches.size
+        added <= 0
+          or (added == 1
+            and later.city.generation == earlier.city.generation
+            and before.players.get((id, tx.user_id)) is some(player)
+            and has_turn(earlier, player, tx.now))
+      }
+      else => true
+    })
+
+    tx.guard_rule(
+      "a player launches once in a generation, until the last night",
+      launches_are_in_turn,
     )
 
     seat_is_kept = players.all_changes(before.players, (_, was, now) => match (was, now) {
@@ -149,6 +183,23 @@ pub State is saved_state.Stored {
       message: "This game has all the changes that it can hold.",
     )
   }
+}
+
+// Once a midnight has come, it stays due until its generation passes, and then the next is set.
+fn keeps_midnight(earlier: Game, later: Game, now: Moment) -> Bool {
+  due = earlier.next_night else return true
+  if now < due { return true }
+  if later.city.generation == earlier.city.generation { return later.next_night == due }
+  if later.city.generation > later.nights { return later.next_night is none }
+  later.next_night == midnight.after(due, later.time_zone)
+}
+
+// This doesn't use the tests in `Game.launch`, since it's there to catch a slip in them.
+fn has_turn(game: Game, player: Player, now: Moment) -> Bool {
+  town = game.city
+  town.generation <= game.nights
+    and (game.next_night is none or game.next_night is some(due) and now < due)
+    and player.launched.all(id => town.launched_in(id) != town.generation)
 }
 
 // Returns the new game's id.

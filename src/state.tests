@@ -35,6 +35,17 @@ fn classroom() -> State {
   state
 }
 
+fn State.edit_game(edit self, make_edit: fn(edit Game)) {
+  _ = @games.update("g", game => make_edit(edit game))
+}
+
+// The same, with a midnight that's this long after the time of every change here.
+fn due_in(wait: Duration) -> State {
+  var state = classroom()
+  state.edit_game(game => { game.next_night = Moment.epoch() + wait })
+  state
+}
+
 fn is_allowed(user_id: Str, make_edit: fn(edit State)) -> Bool {
   is_allowed_from(classroom(), user_id, make_edit)
 }
@@ -74,10 +85,45 @@ fn State.force_launch(edit self, home: Place, charged_to: Str) {
 }
 
 test "a launch is made at home, and comes out of its player's allowance" {
-  expect is_allowed("ann", state => for _ in 0..2 { state.force_launch(0, "ann") })
+  var before = classroom()
+  before.edit_game(game => { game.nights = 5 })
+  for used in 0..3 {
+    expect is_allowed_from(before, "ann", state => state.force_launch(0, "ann")) == (used < 2)
+    before.force_launch(0, "ann")
+    before.force_nights(1)
+  }
+
   expect not is_allowed("ann", state => for _ in 0..3 { state.force_launch(0, "ann") })
   expect not is_allowed("ann", state => state.force_launch(1, "ann"))
   expect not is_allowed(each("ann", "tess"), state => state.force_launch(0, "nobody"))
+}
+
+test "a player launches once in a generation" {
+  expect not is_allowed("ann", state => for _ in 0..2 { state.force_launch(0, "ann") })
+
+  var before = classroom()
+  before.seat("g", "bo")
+  before.force_launch(0, "ann")
+  expect not is_allowed_from(before, "ann", state => state.force_launch(0, "ann"))
+  expect is_allowed_from(before, "bo", state => state.force_launch(0, "bo"))
+}
+
+test "nobody launches after the last night, or while one is due" {
+  nights = each(1, 2)
+  var before = classroom()
+  before.force_nights(nights)
+  expect is_allowed_from(before, "ann", state => state.force_launch(0, "ann")) == (nights == 1)
+
+  wait = each(0ms, 1ms)
+  expect is_allowed_from(due_in(wait), "ann", state => state.force_launch(0, "ann"))
+    == (wait == 1ms)
+}
+
+test "a game's allowance, length and time zone never change" {
+  expect is_allowed("tess", state => state.edit_game(game => { game.title = "Seatown" }))
+  expect not is_allowed("tess", state => state.edit_game(game => { game.launches_each = 3 }))
+  expect not is_allowed("tess", state => state.edit_game(game => { game.nights = 3 }))
+  expect not is_allowed("tess", state => state.edit_game(game => { game.time_zone = "Asia/Tokyo" }))
 }
 
 test "a launch can't be undone or given back, and a player can't move or swap goals" {
@@ -98,13 +144,37 @@ test "one generation passes at a time, at midnight or by the teacher" {
   expect not is_allowed("tess", state => state.force_nights(2))
   expect not is_allowed(each("ann", ""), state => state.force_nights(1))
 
-  var before = classroom()
   wait = each(0ms, 1ms)
-  _ = before.games.update("g", game => { game.next_night = Moment.epoch() + wait })
-  expect is_allowed_from(before, "", state => state.force_nights(1)) == (wait == 0ms)
+  var before = due_in(wait)
+  expect is_allowed_from(before, "", state => state.edit_game(game => game.pass_midnight()))
+    == (wait == 0ms)
 
   before.force_nights(2)
+  before.edit_game(game => { game.next_night = none })
   expect not is_allowed_from(before, "tess", state => state.force_nights(1))
+}
+
+test "a midnight that has come passes exactly one generation" {
+  nights = each(0, 1)
+  next = each(none, some(Moment.epoch()), some(Moment.epoch() + 24h), some(Moment.epoch() + 48h))
+  is_kept = is_allowed_from(due_in(0ms), each("tess", ""), state => {
+    state.force_nights(nights)
+    state.edit_game(game => { game.next_night = next })
+  })
+
+  expect is_kept == (next == Moment.epoch() + 24h * nights)
+}
+
+test "the last midnight leaves no other to come" {
+  var before = due_in(0ms)
+  before.force_nights(1)
+  next = each(none, some(Moment.epoch() + 24h))
+  is_kept = is_allowed_from(before, "", state => {
+    state.force_nights(1)
+    state.edit_game(game => { game.next_night = next })
+  })
+
+  expect is_kept == (next is none)
 }
 
 test "a game has at most 600 launches" {
