@@ -12,22 +12,28 @@ pub check Teacher { pub readonly game_id: Text }
 // A player, acting for themselves.
 pub check Seat { pub readonly game_id: Text, member: Text }
 
-// Anyone outside the class gets 404, as if there were no such game.
+// For a read.
 pub fn State.viewer(self, caller: SignedIn<Text>, game_id: Str) -> Viewer {
-  claim succeeds
-    == (@is_teacher(caller.id, game_id) or @players.row((game_id, caller.id)) is not none)
+  claim if succeeds { result.member == caller.id }
+
+  @admit(caller.id, game_id)
+}
+
+// For a write. The proofs of `State.rules` only know who a change is for by its `tx`.
+pub fn State.writer(self, tx: Tx, game_id: Str) -> Viewer { @admit(tx.user_id, game_id) }
+
+// Anyone outside the class gets 404, as if there were no such game.
+fn State.admit(self, member: Str, game_id: Str) -> Viewer {
+  claim succeeds == (@is_teacher(member, game_id) or @players.row((game_id, member)) is not none)
   claim if succeeds {
     result.game_id == game_id
-      and result.member == caller.id
-      and (result.role is :teacher) == @is_teacher(caller.id, game_id)
+      and result.member == member
+      and (result.role is :teacher) == @is_teacher(member, game_id)
   }
 
-  if @is_teacher(caller.id, game_id) {
-    return Viewer { game_id, role: :teacher, member: caller.id }
-  }
-
-  if not @players.has((game_id, caller.id)) { fail error.not_found() }
-  Viewer { game_id, role: :player, member: caller.id }
+  if @is_teacher(member, game_id) { return Viewer { game_id, role: :teacher, member } }
+  if not @players.has((game_id, member)) { fail error.not_found() }
+  Viewer { game_id, role: :player, member }
 }
 
 pub fn Viewer.as_teacher(self) -> Teacher {

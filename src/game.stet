@@ -126,13 +126,15 @@ pub fn Game.end_generation(edit self, generation: Int, now: Moment) {
 
 // Passes the night that's due. The next is counted from this one and not from the clock, so a
 // server that was down makes up each night that it missed.
-pub fn Game.pass_midnight(edit self) {
+pub fn Game.pass_midnight(edit self, now: Moment) {
   claim @is_one_night_after(old self)
   claim old @next_night is some(due)
+    and due <= now
     and @next_night
       == if old @city.generation == @nights { none } else { midnight.after(due, @time_zone) }
 
   due = @next_night else panic("only a game with a next night is due")
+  if now < due { panic("the job waits until a night is due") }
   if @is_over() { panic("a game that's over has no next night") }
   @next_night = midnight.after(due, @time_zone)
   @pass_night()

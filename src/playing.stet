@@ -16,13 +16,13 @@ data Joining is Json { code: Text, neighborhood: Text? }
 fn join(caller: SignedIn<Text>, request: Request, joining: Joining) -> Response {
   database.write(request, caller, (state, tx) => {
     id = state.join(tx, joining.code, joining.neighborhood)
-    Created(watching.game_view(state, state.viewer(caller, id))).respond()
+    Created(watching.game_view(state, state.writer(tx, id))).respond()
   })
 }
 
 fn launch(caller: SignedIn<Text>, request: Request, id: Str, change: SoundChange) -> Response {
   database.write(request, caller, (state, tx) => {
-    viewer = state.viewer(caller, id)
+    viewer = state.writer(tx, id)
     launched = state.launch(viewer.as_player(), change, tx.now)
     Created(watching.change_view(state.game(viewer).city, launched)).respond()
   })

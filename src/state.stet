@@ -60,13 +60,18 @@ pub State is saved_state.Stored {
         or (now is none and was?.teacher == tx.user_id)
     })
 
-    tx.guard_rule("only its teacher makes or deletes a game", only_its_teacher)
+    kept_teacher = tx.keeps_rule("only its teacher makes or deletes a game", only_its_teacher)
+    proved require kept_teacher
 
     only_own_seat = players.all_changes(before.players, ((game_id, member), _, now) => {
       member == tx.user_id or (now is none and before.is_teacher(tx.user_id, game_id))
     })
 
-    tx.guard_rule("only a player changes their seat, though a teacher may remove it", only_own_seat)
+    kept_own_seat = tx.keeps_rule(
+      "only a player changes their seat, though a teacher may remove it",
+      only_own_seat,
+    )
+    proved require kept_own_seat
 
     seats_have_games = players.all_changes(
       before.players,
@@ -76,7 +81,8 @@ pub State is saved_state.Stored {
         before.games,
         (id, _, now) => now is not none or players.count_under(id) == 0,
       )
-    tx.guard_rule("a seat is in a game that exists", seats_have_games)
+    kept_seats_game = tx.keeps_rule("a seat is in a game that exists", seats_have_games)
+    proved require kept_seats_game
 
     settings_are_kept = games.all_changes(before.games, (_, was, now) => match (was, now) {
       (some(earlier), some(later)) => later.launches_each == earlier.launches_each
@@ -85,14 +91,18 @@ pub State is saved_state.Stored {
       else => true
     })
 
-    tx.guard_rule("a game's allowance, length and time zone never change", settings_are_kept)
+    kept_settings =
+      tx.keeps_rule("a game's allowance, length and time zone never change", settings_are_kept)
+    proved require kept_settings
 
     history_is_kept = games.all_changes(before.games, (_, was, now) => match (was, now) {
       (some(earlier), some(later)) => later.city.continues(earlier.city)
       else => true
     })
 
-    tx.guard_rule("what a neighborhood has adopted is never undone or reordered", history_is_kept)
+    kept_history =
+      tx.keeps_rule("what a neighborhood has adopted is never undone or reordered", history_is_kept)
+    proved require kept_history
 
     nights_are_due = games.all_changes(before.games, (_, was, now) => match (was, now) {
       (some(earlier), some(later)) => {
@@ -104,14 +114,20 @@ pub State is saved_state.Stored {
       else => true
     })
 
-    tx.guard_rule("one generation passes at a time, at midnight or by the teacher", nights_are_due)
+    kept_nights = tx.keeps_rule(
+      "one generation passes at a time, at midnight or by the teacher",
+      nights_are_due,
+    )
+    proved require kept_nights
 
     midnights_are_kept = games.all_changes(before.games, (_, was, now) => match (was, now) {
       (some(earlier), some(later)) => keeps_midnight(earlier, later, tx.now)
       else => true
     })
 
-    tx.guard_rule("a midnight that has come passes exactly one generation", midnights_are_kept)
+    kept_midnights =
+      tx.keeps_rule("a midnight that has come passes exactly one generation", midnights_are_kept)
+    proved require kept_midnights
 
     launches_are_fair = games.all_changes(before.games, (id, was, now) => {
       game = now else return true
@@ -125,10 +141,11 @@ pub State is saved_state.Stored {
       }
     })
 
-    tx.guard_rule(
+    kept_allowance = tx.keeps_rule(
       "a launch is made at home, and comes out of its player's allowance",
       launches_are_fair,
     )
+    proved require kept_allowance
 
     launches_are_in_turn = games.all_changes(before.games, (id, was, now) => match (was, now) {
       (some(earlier), some(later)) => {
@@ -142,10 +159,11 @@ pub State is saved_state.Stored {
       else => true
     })
 
-    tx.guard_rule(
+    kept_turns = tx.keeps_rule(
       "a player launches once in a generation, until the last night",
       launches_are_in_turn,
     )
+    proved require kept_turns
 
     seat_is_kept = players.all_changes(before.players, (_, was, now) => match (was, now) {
       (some(earlier), some(later)) => later.home == earlier.home
@@ -154,7 +172,9 @@ pub State is saved_state.Stored {
       else => true
     })
 
-    tx.guard_rule("a player never moves, swaps goals or gets a launch back", seat_is_kept)
+    kept_seat =
+      tx.keeps_rule("a player never moves, swaps goals or gets a launch back", seat_is_kept)
+    proved require kept_seat
 
     // A request can break the rest, so they have messages.
     tx.guard_rule(
@@ -204,6 +224,8 @@ fn has_turn(game: Game, player: Player, now: Moment) -> Bool {
 
 // Returns the new game's id.
 pub fn State.add_game(edit self, edit tx: Tx, take game: Game) -> Text {
+  require game.city.launches.is_empty()
+
   id = tx.new_id()
   @games.insert(id, game)
   id
@@ -235,7 +257,9 @@ pub fn pass_midnights() {
   jobs.when_due(
     database,
     state => state.games.times(it => it.next_night),
-    (state, _, id) => { _ = state.games.update(id, game => game.pass_midnight()) },
+    (state, tx, id) => {
+      _ = state.games.update(id, game => game.pass_midnight(tx.now))
+    },
   )
 }
 
@@ -249,6 +273,13 @@ fn State.erase_game(edit self, id: Str) {
 // Deletes a removed member's games and seats. The library calls it as that member.
 pub fn State.remove_member(edit self, edit tx: Tx, _member_id: Str) {
   State { games: _, players: _ } = self  // A new table won't compile until it's listed here.
-  for id in @games.all_with_key(it => it.teacher, tx.user_id).keys() { @erase_game(id) }
+  for id in @games.all_with_key(it => it.teacher, tx.user_id).keys() {
+    invariant every other: Text {
+      @games.row(other) is none or identical(@games.row(other), (old @games).row(other))
+    }
+
+    @erase_game(id)
+  }
+
   for key in @players.all_with_key(it => it.member, tx.user_id).keys() { @players.remove(key) }
 }

@@ -146,8 +146,11 @@ test "one generation passes at a time, at midnight or by the teacher" {
 
   wait = each(0ms, 1ms)
   var before = due_in(wait)
-  expect is_allowed_from(before, "", state => state.edit_game(game => game.pass_midnight()))
-    == (wait == 0ms)
+  expect is_allowed_from(
+    before,
+    "",
+    state => state.edit_game(game => game.pass_midnight(Moment.epoch() + wait)),
+  ) == (wait == 0ms)
 
   before.force_nights(2)
   before.edit_game(game => { game.next_night = none })

@@ -41,7 +41,7 @@ fn create(caller: SignedIn<Text>, request: Request, new: NewGame) -> Response {
       city,
     })
 
-    Created(watching.game_view(state, state.viewer(caller, id))).respond()
+    Created(watching.game_view(state, state.writer(tx, id))).respond()
   })
 }
 
@@ -49,7 +49,7 @@ data Ending is Json { generation: Int }
 
 fn end_generation(caller: SignedIn<Text>, request: Request, id: Str, ending: Ending) -> Response {
   database.write(request, caller, (state, tx) => {
-    viewer = state.viewer(caller, id)
+    viewer = state.writer(tx, id)
     state.end_generation(viewer.as_teacher(), ending.generation, tx.now)
     http.json_of(200, watching.game_view(state, viewer))
   })
@@ -59,22 +59,22 @@ data Schedule is Json { nightly: Bool }
 
 fn set_schedule(caller: SignedIn<Text>, request: Request, id: Str, schedule: Schedule) -> Response {
   database.write(request, caller, (state, tx) => {
-    viewer = state.viewer(caller, id)
+    viewer = state.writer(tx, id)
     state.set_nightly(viewer.as_teacher(), schedule.nightly, tx.now)
     http.json_of(200, watching.game_view(state, viewer))
   })
 }
 
 fn delete(caller: SignedIn<Text>, request: Request, id: Str) -> Response {
-  database.write(request, caller, (state, _) => {
-    state.delete_game(state.viewer(caller, id).as_teacher())
+  database.write(request, caller, (state, tx) => {
+    state.delete_game(state.writer(tx, id).as_teacher())
     http.empty(204)
   })
 }
 
 fn remove_player(caller: SignedIn<Text>, request: Request, id: Str, name: Str) -> Response {
-  database.write(request, caller, (state, _) => {
-    state.remove_player(state.viewer(caller, id).as_teacher(), name)
+  database.write(request, caller, (state, tx) => {
+    state.remove_player(state.writer(tx, id).as_teacher(), name)
     http.empty(204)
   })
 }
