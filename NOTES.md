@@ -33,5 +33,5 @@
 - Between midnight and the passing of its generation, usually a moment, a launch gets 409 `night_is_falling`. So does a teacher who ends that generation or changes the schedule.
 - Players may join until the game is over. One who names no neighborhood goes to the emptiest. A teacher can't play in their own game.
 - Anyone may sign up and teach. A seat belongs to an account, so it's for the teacher to remove a student's second account.
-- The changes of a player who is removed, or deletes their account, stay in the city. A teacher who deletes their account deletes their games.
+- The changes of a player who is removed, or deletes their account, stay in the city. Either way the game gets a new code, so they can't come back with new launches and a new goal unless the teacher gives it to them. A teacher who deletes their account deletes their games.
 - A member may be in 200 games. A game holds 600 launches, including those of players who have left.

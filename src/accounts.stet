@@ -34,5 +34,14 @@ fn log_out(caller: SignedIn<Text>, request: Request) -> Response {
 // Ten minutes after logging in, a member has to send their password to do this.
 fn leave(caller: SignedIn<Text>, request: Request) -> Response {
   password = account.password_if_sent(request)
-  members.delete_account(request, caller, password, database, password_grace: 600s)
+  members.confirm_caller(request, caller, password, database, grace: 600s)
+
+  // This doesn't wait for `on_removed`, since their games' codes would work until it ran.
+  database.write(request, caller, (state, tx) => {
+    tx.allow_when_full()
+    id = copy tx.user_id
+    state.remove_member(edit tx, id)
+    members.remove_account(edit tx, id, members.as_self(), database)
+    http.empty(204)
+  })
 }

@@ -443,11 +443,60 @@ test "a player's changes outlive their account, and a teacher's game doesn't" wi
   })
 }
 
+test "a player can't start afresh by deleting their account and joining again" with scenarios {
+  with_server(() => {
+    tess = sign_up("tess")
+    game = make_game(tess)
+    code = tess.get(game).text_at("code")
+    ann = enroll("ann", tess, game, "Docks")
+    if each(true, false) { expect ann.post("{game}/changes", softening).status() == 201 }
+    expect ann.delete("/me").status() == 204
+
+    ann_again = sign_up("ann")
+    expect join(ann_again, code, "Docks").text_at("error") == "unknown_code"
+    expect tess.get(game).int_at("players.size") == 0
+    _ = enroll("bo", tess, game, "Hill")
+  })
+}
+
+test "whatever fails, the old code stops working as soon as the account is gone" with scenarios {
+  with_server(() => {
+    tess = sign_up("tess")
+    game = make_game(tess)
+    code = tess.get(game).text_at("code")
+    (ann, spare) = (enroll("ann", tess, game, "Docks"), sign_up("spare"))
+    joining = json.object().put("code", code).finish()
+    (left, joined) = simulate(() => (ann.delete("/me"), spare.post("/join", joining)))
+    expect not (left.end is :status(204) and joined.end is :status(201))
+
+    wait(2m)
+    is_gone = ann.get("/games").status() == 401
+    expect (tess.get(game).text_at("code") != code) == is_gone
+    expect tess.get(game).contains(`"name":"ann"`) == not is_gone
+  })
+}
+
+test "a deletion that can't be saved leaves the account, the seat and the code" with scenarios {
+  with_server(() => {
+    tess = sign_up("tess")
+    game = make_game(tess)
+    ann = enroll("ann", tess, game, "Docks")
+    before = tess.get(game).body
+    set_disk_fault(:full)
+    expect ann.delete("/me").status() == 507
+    set_disk_fault(:ok)
+    wait(1m)
+    expect tess.get(game).body == before
+    expect ann.delete("/me").status() == 204
+  })
+}
+
 test "an old session needs the password to delete the account" with scenarios {
   with_server(() => {
     ann = sign_up("ann")
     wait(day)
     expect ann.delete("/me").status() == 403
+    expect ann.call("DELETE", "/me", `{"password":"not her password"}`).status() == 403
     expect ann.call("DELETE", "/me", `{"password":"ann password"}`).status() == 204
   })
 }

@@ -14,6 +14,15 @@ pub fn new_join_code() -> Text {
   code
 }
 
+fn code_other_than(retired: Str) -> Text {
+  claim result != retired
+
+  loop {
+    code = new_join_code()
+    if code != retired { return code }
+  }
+}
+
 // Seats whoever the change is for, deals them a goal, and returns the game's id.
 pub fn State.join(edit self, tx: Tx, code: Str, neighborhood: Text?) -> Text {
   (id, game) = @games.find(it => it.code, code.trim().upper_ascii())
@@ -42,10 +51,14 @@ fn State.emptiest_place(self, game_id: Str, town: City) -> Place {
   headcounts.find_min_by(count => count) else panic("a city has neighborhoods")
 }
 
-// The game gets a new code, or the player could come straight back.
 pub fn State.remove_player(edit self, teacher: Teacher, name: Str) {
   seats = @players.all().under(teacher.game_id).to_list()
   (key, _) = error.found(seats.first_where(((_, player)) => player.name == name))
+  @unseat(key)
+}
+
+// The game gets a new code, or the player could come straight back with all of their launches.
+fn State.unseat(edit self, key: SeatKey) {
   @players.remove(key)
-  _ = @games.update(teacher.game_id, game => { game.code = new_join_code() })
+  _ = @games.update(key.0, game => { game.code = code_other_than(game.code) })
 }

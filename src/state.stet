@@ -176,6 +176,15 @@ pub State is saved_state.Stored {
       tx.keeps_rule("a player never moves, swaps goals or gets a launch back", seat_is_kept)
     proved require kept_seat
 
+    code_is_retired = players.all_changes(before.players, ((game_id, _), _, now) => {
+      now is not none
+        or not games.has(game_id)
+        or games.get(game_id)?.code != before.games.get(game_id)?.code
+    })
+
+    kept_code = tx.keeps_rule("a game gets a new code whenever a player leaves it", code_is_retired)
+    proved require kept_code
+
     // A request can break the rest, so they have messages.
     tx.guard_rule(
       "a member's games are limited",
@@ -270,16 +279,52 @@ fn State.erase_game(edit self, id: Str) {
   _ = @players.remove_range(:under(id))
 }
 
-// Deletes a removed member's games and seats. The library calls it as that member.
+// Deletes a removed member's games and seats, in a change that's made as that member.
 pub fn State.remove_member(edit self, edit tx: Tx, _member_id: Str) {
+  // A game that loses a player is either deleted or given a new code.
+  claim every key: SeatKey {
+    if (old @players).row(key) is not none
+        and @players.row(key) is none
+        and @games.row(key.0) is some(game) {
+      (old @games).row(key.0) is some(was) and was.code != game.code
+    }
+  }
+
   State { games: _, players: _ } = self  // A new table won't compile until it's listed here.
   for id in @games.all_with_key(it => it.teacher, tx.user_id).keys() {
     invariant every other: Text {
       @games.row(other) is none or identical(@games.row(other), (old @games).row(other))
     }
 
+    invariant every key: SeatKey {
+      @games.row(key.0) is none or @players.row(key) == (old @players).row(key)
+    }
+
     @erase_game(id)
   }
 
-  for key in @players.all_with_key(it => it.member, tx.user_id).keys() { @players.remove(key) }
+  spec before = self
+  seats = @players.all_with_key(it => it.member, tx.user_id).keys()
+
+  // Each seat is in a different game, so no game's code changes twice.
+  prove seats.all_distinct(seat => seat.0)
+  for done, key in seats {
+    invariant every id: Text {
+      match (before.games.row(id), @games.row(id)) {
+        (some(was), some(now)) => identical(now, Game { ..was, code: now.code })
+        (was, now) => was is none and now is none
+      }
+    }
+
+    invariant every at, seat in seats {
+      @games.row(seat.0) is none
+        or (@games.row(seat.0)?.code != before.games.row(seat.0)?.code) == (at < done)
+    }
+
+    invariant every other: SeatKey {
+      @players.row(other) == before.players.row(other) or seats[..done].has(other)
+    }
+
+    @unseat(key)
+  }
 }

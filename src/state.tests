@@ -68,8 +68,12 @@ test "only its teacher makes or deletes a game" {
 test "only a player changes their seat, though a teacher may remove it" {
   expect is_allowed("bo", state => state.seat("g", "bo"))
   expect not is_allowed(each("tess", "ann"), state => state.seat("g", "bo"))
-  expect is_allowed(each("tess", "ann"), state => state.players.remove(("g", "ann")))
-  expect not is_allowed("bo", state => state.players.remove(("g", "ann")))
+  expect is_allowed(each("tess", "ann"), state => state.unseat(("g", "ann")))
+  expect not is_allowed("bo", state => state.unseat(("g", "ann")))
+}
+
+test "a game gets a new code whenever a player leaves it" {
+  expect not is_allowed(each("tess", "ann"), state => state.players.remove(("g", "ann")))
 }
 
 test "a seat is in a game that exists" {
