@@ -3,6 +3,7 @@ import json
 import tasks
 import server/access_test { Customer }
 import server/request_search
+import server/two_worlds
 import server/scenarios {
   Reply, TestClient, anonymous, as_user, day, kill, move_clock, power_loss, set_disk_fault, start,
   wait,
@@ -421,6 +422,45 @@ test "goals are dealt at random, and nothing that the class sees gives them away
     }
 
     expect rivals == Set.of(["Docks", "Hill"]) and sights.size == 1
+  })
+}
+
+// Joins the Market, with the deal rigged to give this rival.
+fn join_against(player: TestClient, code: Str, rival: Str) -> Reply {
+  Random.below.answer_next(if rival == "Docks" { 0 } else { 1 })
+  joined = join(player, code, "Market")
+  goal = player.get("/games/{joined.text_at("id")}/goal")
+  expect goal.text_at("goal.distinctive.from") == rival
+  joined
+}
+
+test "nothing that the others are sent depends on Ann's goal" with scenarios {
+  set_time_limit(5m)
+  is_over = each(false, true)
+  two_worlds.run(with_server, worlds => {
+    (tess, ann, cy, eve) = (sign_up("tess"), sign_up("ann"), sign_up("cy"), sign_up("eve"))
+    game = make_game(tess)
+    bo = enroll("bo", tess, game, "Market")
+    code = tess.get(game).text_at("code")
+    _ = worlds.secretly_either(
+      owner: ann,
+      outsiders: if is_over { [bo, cy, eve] } else { [tess, bo, cy, eve] },
+      () => join_against(ann, code, "Docks"),
+      () => join_against(ann, code, "Hill"),
+    )
+
+    expect cy.post("/join", json.object().put("code", code).finish()).status() == 201
+    expect ann.post("{game}/changes", softening).status() == 201
+    for path in ["{game}/preview", "{game}/changes"] {
+      expect bo.post(path, softening).text_at("error") == "no_effect"
+      expect bo.post(path, clipping).status() < 300
+    }
+
+    expect bo.post("{game}/changes", softening).text_at("error") == "already_launched"
+    expect tess.put("{game}/schedule", `{"nightly":false}`).status() == 200
+    for generation in 1..=if is_over { 4 } else { 3 } {
+      expect end_generation(tess, game, generation).status() == 200
+    }
   })
 }
 
