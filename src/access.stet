@@ -85,7 +85,12 @@ pub fn State.final_players(self, teacher: Teacher) -> List<Player> {
     fail error.conflict("goals stay private until the game is over", code: "not_over")
   }
 
-  @players.all().under(teacher.game_id).values()
+  @players_of(teacher.game_id)
+}
+
+// This goes by the keys, since a proof can't tell that two walks find their rows in the same order.
+fn State.players_of(self, game_id: Str) -> List<Player> {
+  @players.keys_in(:under(game_id)).map(key => @players.get(key) else panic("a key has a row"))
 }
 
 // The ids of the games that the caller teaches, and then of those that they play.
@@ -98,8 +103,57 @@ pub fn State.game_ids(self, caller: SignedIn<Text>) -> List<Text> {
 pub data Classmate { name: Text, home: Place }
 
 pub fn State.classmates(self, viewer: Viewer) -> List<Classmate> {
-  players = @players.all().under(viewer.game_id).values()
-  players
+  @players_of(viewer.game_id)
     .map(player => Classmate { name: player.name, home: player.home })
     .sorted_by(mate => mate.name[..])
+}
+
+// ## For the proofs in privacy.stet
+
+// Whether `other` has the same games and players, though any of them may have another goal.
+pub spec fn State.is_same_but_for_goals(self, other: State) -> Bool {
+  identical(@games, other.games) and every key: SeatKey {
+    match (@players.row(key), other.players.row(key)) {
+      (some(ours), some(theirs)) => identical(ours, Player { ..theirs, goal: ours.goal })
+      (ours, theirs) => ours is none and theirs is none
+    }
+  }
+}
+
+// Whether the two agree on each goal that this member may know: their own, and those in a finished
+// game that they taught.
+pub spec fn State.agrees_on_goals_known_to(self, other: State, member: Str) -> Bool {
+  every key: SeatKey {
+    if key.1 == member or @has_debrief(member, key.0) {
+      @players.row(key)?.goal == other.players.row(key)?.goal
+    }
+  }
+}
+
+pub spec fn State.has_debrief(self, member: Str, game_id: Str) -> Bool {
+  @games.row(game_id) is some(game)
+    and game.teacher == member
+    and game.city.generation > game.nights
+}
+
+pub proof fn same_seats(a: State, b: State, game_id: Str) {
+  require a.is_same_but_for_goals(b)
+  claim a.players.keys_in(:under(game_id)) == b.players.keys_in(:under(game_id))
+
+  same_members_sorted(
+    a.players.keys_in(:under(game_id)),
+    b.players.keys_in(:under(game_id)),
+    (x, y) => x < y,
+  )
+}
+
+pub proof fn same_debrief(a: State, b: State, member: Str, game_id: Str) {
+  require a.is_same_but_for_goals(b) and a.agrees_on_goals_known_to(b, member)
+  claim if a.has_debrief(member, game_id) {
+    if a.players_of(game_id) returns ours {
+      if b.players_of(game_id) returns theirs { identical(ours, theirs) }
+    }
+  }
+
+  same_seats(a, b, game_id)
 }

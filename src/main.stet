@@ -12,6 +12,7 @@ import server/saved_state
 import ./accounts
 import ./alphabet
 import ./playing
+import ./privacy
 import ./scoring
 import ./state { database }
 import ./teaching

@@ -1,13 +1,13 @@
 // The routes that show progress toward goals.
 import json { Json }
-import server/http { Request, SignedIn }
+import server/http { Request, Response, SignedIn }
 import server/verbs { Verbs }
 import ./city { City }
 import ./game { Game, Player }
 import ./goals { Goal, Progress }
 import ./sound_change { SoundChange }
 import ./sounds
-import ./state { database }
+import ./state { database, State }
 import ./watching
 
 pub fn add_routes(edit router: http.Router<Text>) {
@@ -70,11 +70,13 @@ fn own_standing(game: Game, player: Player) -> Standing {
   standing(game, player, player.goal.progress(game.city, player.home))
 }
 
-fn show_goal(caller: SignedIn<Text>, request: Request, id: Str) -> Standing {
-  database.read(request, state => {
-    viewer = state.viewer(caller, id)
-    own_standing(state.game(viewer), state.player(viewer.as_player()))
-  })
+fn show_goal(caller: SignedIn<Text>, request: Request, id: Str) -> Response {
+  database.read(request, state => goal_reply(state, caller, id))
+}
+
+pub fn goal_reply(state: State, caller: SignedIn<Text>, id: Str) -> Response {
+  viewer = state.viewer(caller, id)
+  http.json_of(200, own_standing(state.game(viewer), state.player(viewer.as_player())))
 }
 
 data Alteration { meaning: Text, from: Text, to: Text }
@@ -82,41 +84,51 @@ data Preview is Json { words: List<Alteration>, goal: ProgressView }
 
 // What a change would do in the player's neighborhood today. It saves nothing, and is a POST only
 // so that it takes the same body as a launch.
-fn preview(caller: SignedIn<Text>, request: Request, id: Str, change: SoundChange) -> Preview {
-  database.read(request, state => {
-    viewer = state.viewer(caller, id)
-    player = state.player(viewer.as_player())
-    game = state.game(viewer)
-    if game.objection_to(change, player.home) is some(refusal) { fail refusal.to_error() }
+fn preview(caller: SignedIn<Text>, request: Request, id: Str, change: SoundChange) -> Response {
+  database.read(request, state => preview_reply(state, caller, id, change))
+}
 
-    var town = game.city
-    before = town.speech(player.home)
-    _ = town.launch(player.home, change)
+pub fn preview_reply(
+  state: State,
+  caller: SignedIn<Text>,
+  id: Str,
+  change: SoundChange,
+) -> Response {
+  viewer = state.viewer(caller, id)
+  player = state.player(viewer.as_player())
+  http.json_of(200, preview_of(state.game(viewer), player, change))
+}
 
-    var words = List<Alteration>()
-    for at, form in town.speech(player.home) {
-      if form == before[at] { continue }
-      words.push(Alteration {
-        meaning: town.words[at].meaning,
-        from: sounds.spell(before[at]),
-        to: sounds.spell(form),
-      })
-    }
+fn preview_of(game: Game, player: Player, change: SoundChange) -> Preview {
+  if game.objection_to(change, player.home) is some(refusal) { fail refusal.to_error() }
 
-    Preview {
-      words,
-      goal: progress_view(town, player.goal, player.goal.progress(town, player.home)),
-    }
-  })
+  var town = game.city
+  before = town.speech(player.home)
+  _ = town.launch(player.home, change)
+
+  var words = List<Alteration>()
+  for at, form in town.speech(player.home) {
+    if form == before[at] { continue }
+    words.push(Alteration {
+      meaning: town.words[at].meaning,
+      from: sounds.spell(before[at]),
+      to: sounds.spell(form),
+    })
+  }
+
+  Preview { words, goal: progress_view(town, player.goal, player.goal.progress(town, player.home)) }
 }
 
 data Results is Json { players: List<Standing> }
 
-fn show_results(caller: SignedIn<Text>, request: Request, id: Str) -> Results {
-  database.read(request, state => {
-    viewer = state.viewer(caller, id)
-    Results { players: ranking(state.game(viewer), state.final_players(viewer.as_teacher())) }
-  })
+fn show_results(caller: SignedIn<Text>, request: Request, id: Str) -> Response {
+  database.read(request, state => results_reply(state, caller, id))
+}
+
+pub fn results_reply(state: State, caller: SignedIn<Text>, id: Str) -> Response {
+  viewer = state.viewer(caller, id)
+  players = ranking(state.game(viewer), state.final_players(viewer.as_teacher()))
+  http.json_of(200, Results { players })
 }
 
 // The teacher is shown just what each player is, with the best score first.

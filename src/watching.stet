@@ -1,6 +1,6 @@
 // The routes by which a class watches its city.
 import json { Json }
-import server/http { Request, SignedIn }
+import server/http { Request, Response, SignedIn }
 import server/verbs { Verbs }
 import ./city { ChangeId, City, Place }
 import ./setup { ContactEntry }
@@ -46,8 +46,12 @@ pub data GameView is Json {
   players: List<PlayerView>,
 }
 
-fn show_game(caller: SignedIn<Text>, request: Request, id: Str) -> GameView {
-  database.read(request, state => game_view(state, state.viewer(caller, id)))
+fn show_game(caller: SignedIn<Text>, request: Request, id: Str) -> Response {
+  database.read(request, state => game_reply(state, caller, id))
+}
+
+pub fn game_reply(state: State, caller: SignedIn<Text>, id: Str) -> Response {
+  http.json_of(200, game_view(state, state.viewer(caller, id)))
 }
 
 pub fn game_view(state: State, viewer: Viewer) -> GameView {
@@ -98,17 +102,14 @@ data NeighborhoodView {
 
 data Neighborhoods is Json { generation: Int, neighborhoods: List<NeighborhoodView> }
 
-fn show_neighborhoods(caller: SignedIn<Text>, request: Request, id: Str) -> Neighborhoods {
-  database.read(request, state => {
-    town = state.game(state.viewer(caller, id)).city
-    Neighborhoods {
-      generation: town.generation,
-      neighborhoods: List.filled_by(
-        town.neighborhoods.size,
-        place => neighborhood_view(town, place),
-      ),
-    }
-  })
+fn show_neighborhoods(caller: SignedIn<Text>, request: Request, id: Str) -> Response {
+  database.read(request, state => neighborhoods_reply(state, caller, id))
+}
+
+pub fn neighborhoods_reply(state: State, caller: SignedIn<Text>, id: Str) -> Response {
+  town = state.game(state.viewer(caller, id)).city
+  neighborhoods = List.filled_by(town.neighborhoods.size, place => neighborhood_view(town, place))
+  http.json_of(200, Neighborhoods { generation: town.generation, neighborhoods })
 }
 
 fn neighborhood_view(town: City, place: Place) -> NeighborhoodView {
@@ -155,11 +156,14 @@ pub data Arrival { neighborhood: Text, generation: Int, caught_from: Text? }
 pub data ChangeView is Json { number: Int, change: SoundChange, reached: List<Arrival> }
 data Changes is Json { changes: List<ChangeView> }
 
-fn list_changes(caller: SignedIn<Text>, request: Request, id: Str) -> Changes {
-  database.read(request, state => {
-    town = state.game(state.viewer(caller, id)).city
-    Changes { changes: List.filled_by(town.launches.size, launched => change_view(town, launched)) }
-  })
+fn list_changes(caller: SignedIn<Text>, request: Request, id: Str) -> Response {
+  database.read(request, state => changes_reply(state, caller, id))
+}
+
+pub fn changes_reply(state: State, caller: SignedIn<Text>, id: Str) -> Response {
+  town = state.game(state.viewer(caller, id)).city
+  changes = List.filled_by(town.launches.size, launched => change_view(town, launched))
+  http.json_of(200, Changes { changes })
 }
 
 pub fn change_view(town: City, id: ChangeId) -> ChangeView {
