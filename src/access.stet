@@ -107,53 +107,3 @@ pub fn State.classmates(self, viewer: Viewer) -> List<Classmate> {
     .map(player => Classmate { name: player.name, home: player.home })
     .sorted_by(mate => mate.name[..])
 }
-
-// ## For the proofs in privacy.stet
-
-// Whether `other` has the same games and players, though any of them may have another goal.
-pub spec fn State.is_same_but_for_goals(self, other: State) -> Bool {
-  identical(@games, other.games) and every key: SeatKey {
-    match (@players.row(key), other.players.row(key)) {
-      (some(ours), some(theirs)) => identical(ours, Player { ..theirs, goal: ours.goal })
-      (ours, theirs) => ours is none and theirs is none
-    }
-  }
-}
-
-// Whether the two agree on each goal that this member may know: their own, and those in a finished
-// game that they taught.
-pub spec fn State.agrees_on_goals_known_to(self, other: State, member: Str) -> Bool {
-  every key: SeatKey {
-    if key.1 == member or @has_debrief(member, key.0) {
-      @players.row(key)?.goal == other.players.row(key)?.goal
-    }
-  }
-}
-
-pub spec fn State.has_debrief(self, member: Str, game_id: Str) -> Bool {
-  @games.row(game_id) is some(game)
-    and game.teacher == member
-    and game.city.generation > game.nights
-}
-
-pub proof fn same_seats(a: State, b: State, game_id: Str) {
-  require a.is_same_but_for_goals(b)
-  claim a.players.keys_in(:under(game_id)) == b.players.keys_in(:under(game_id))
-
-  same_members_sorted(
-    a.players.keys_in(:under(game_id)),
-    b.players.keys_in(:under(game_id)),
-    (x, y) => x < y,
-  )
-}
-
-pub proof fn same_debrief(a: State, b: State, member: Str, game_id: Str) {
-  require a.is_same_but_for_goals(b) and a.agrees_on_goals_known_to(b, member)
-  claim if a.has_debrief(member, game_id) {
-    if a.players_of(game_id) returns ours {
-      if b.players_of(game_id) returns theirs { identical(ours, theirs) }
-    }
-  }
-
-  same_seats(a, b, game_id)
-}

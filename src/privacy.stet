@@ -1,12 +1,17 @@
 // Proves that no reply gives a goal away. Nothing calls this code.
 import error
 import server/http { Response, SignedIn }
+import server/saved_state { Tx }
+import ./playing
 import ./scoring
 import ./sound_change { SoundChange }
 import ./state { State }
+import ./teaching
 import ./watching
 
 type Outcome = replied(Response) | refused(error.Error)
+
+// ## Reads
 
 // Every route that reads a game. Add a case for each new one.
 pub type Read = game | neighborhoods | changes | goal | preview(SoundChange) | results
@@ -43,4 +48,113 @@ pub fn no_read_shows_a_goal(
   proof state.same_debrief(a, b, caller.id, id)
   prove identical(ours, theirs) by { cases route }
   proof_only(identical(ours, theirs))
+}
+
+// ## Writes
+// No goal makes a difference to a write's reply, not even the caller's own. Nor does it leave a
+// trace in what's saved, where a later reply could show it. The prover needs a function for each.
+
+fn outcome_of_join(edit state: State, tx: Tx, joining: playing.Joining) -> Outcome {
+  reply = playing.join_reply(edit state, tx, joining) catch refusal { return :refused(refusal) }
+  :replied(reply)
+}
+
+pub fn no_join_shows_a_goal(
+  edit a: State,
+  edit b: State,
+  tx: Tx,
+  joining: playing.Joining,
+) -> ProofOnly<Bool> fails nothing {
+  proved require a.is_same_but_for_goals(b)
+  claim result
+
+  proof state.same_lookups(a, b)
+  proof state.same_seat_found(a, b, tx.user_id, joining.code, joining.neighborhood)
+  ours = outcome_of_join(edit a, tx, joining)
+  theirs = outcome_of_join(edit b, tx, joining)
+  proof same_views(a, b)
+  proof_only(identical(ours, theirs) and a.is_same_but_for_goals(b))
+}
+
+fn outcome_of_launch(edit state: State, tx: Tx, id: Str, change: SoundChange) -> Outcome {
+  reply = playing.launch_reply(edit state, tx, id, change) catch refusal {
+    return :refused(refusal)
+  }
+
+  :replied(reply)
+}
+
+pub fn no_launch_shows_a_goal(
+  edit a: State,
+  edit b: State,
+  tx: Tx,
+  id: Str,
+  change: SoundChange,
+) -> ProofOnly<Bool> fails nothing {
+  proved require a.is_same_but_for_goals(b)
+  claim result
+
+  ours = outcome_of_launch(edit a, tx, id, change)
+  theirs = outcome_of_launch(edit b, tx, id, change)
+  proof same_views(a, b)
+  proof_only(identical(ours, theirs) and a.is_same_but_for_goals(b))
+}
+
+fn outcome_of_night(edit state: State, tx: Tx, id: Str, generation: Int) -> Outcome {
+  reply = teaching.night_reply(edit state, tx, id, generation) catch refusal {
+    return :refused(refusal)
+  }
+
+  :replied(reply)
+}
+
+pub fn no_night_shows_a_goal(
+  edit a: State,
+  edit b: State,
+  tx: Tx,
+  id: Str,
+  generation: Int,
+) -> ProofOnly<Bool> fails nothing {
+  proved require a.is_same_but_for_goals(b)
+  claim result
+
+  ours = outcome_of_night(edit a, tx, id, generation)
+  theirs = outcome_of_night(edit b, tx, id, generation)
+  proof same_views(a, b)
+  proof_only(identical(ours, theirs) and a.is_same_but_for_goals(b))
+}
+
+fn outcome_of_schedule(edit state: State, tx: Tx, id: Str, is_nightly: Bool) -> Outcome {
+  reply = teaching.schedule_reply(edit state, tx, id, is_nightly) catch refusal {
+    return :refused(refusal)
+  }
+
+  :replied(reply)
+}
+
+pub fn no_schedule_shows_a_goal(
+  edit a: State,
+  edit b: State,
+  tx: Tx,
+  id: Str,
+  is_nightly: Bool,
+) -> ProofOnly<Bool> fails nothing {
+  proved require a.is_same_but_for_goals(b)
+  claim result
+
+  ours = outcome_of_schedule(edit a, tx, id, is_nightly)
+  theirs = outcome_of_schedule(edit b, tx, id, is_nightly)
+  proof same_views(a, b)
+  proof_only(identical(ours, theirs) and a.is_same_but_for_goals(b))
+}
+
+proof fn same_views(a: State, b: State) {
+  require a.is_same_but_for_goals(b)
+  claim every viewer: state.Viewer {
+    if watching.game_view(a, viewer) returns ours {
+      if watching.game_view(b, viewer) returns theirs { identical(ours, theirs) }
+    }
+  } by {
+    state.same_seats(a, b, viewer.game_id)
+  }
 }

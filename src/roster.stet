@@ -25,9 +25,19 @@ fn code_other_than(retired: Str) -> Text {
 
 // Seats whoever the change is for, deals them a goal, and returns the game's id.
 pub fn State.join(edit self, tx: Tx, code: Str, neighborhood: Text?) -> Text {
+  (id, home) = @find_seat(tx.user_id, code, neighborhood)
+  choices = @games.read(id, game => goals.choices(game.city, home)) else panic("the game was found")
+  goal = choices[Random.below(choices.size)]
+  member = tx.members.get(tx.user_id) else panic("a signed-in caller is a member")
+  @players.insert((id, tx.user_id), Player { name: member.name, home, goal })
+  id
+}
+
+// The game that a code opens to this member, and where they would live in it.
+fn State.find_seat(self, member: Str, code: Str, neighborhood: Text?) -> (Text, Place) {
   (id, game) = @games.find(it => it.code, code.trim().upper_ascii())
     else fail error.new(404, "no game has that code", code: "unknown_code")
-  if game.teacher == tx.user_id or @players.has((id, tx.user_id)) {
+  if game.teacher == member or @players.has((id, member)) {
     fail error.conflict("you're already in this game", code: "already_joined")
   }
 
@@ -35,19 +45,19 @@ pub fn State.join(edit self, tx: Tx, code: Str, neighborhood: Text?) -> Text {
 
   home = match neighborhood {
     some(name) => setup.find_place(game.city.names(), name, "neighborhood")
-    none => @emptiest_place(id, game.city)
+    none => emptiest_place(game.city, @homes_in(id))
   }
 
-  choices = goals.choices(game.city, home)
-  goal = choices[Random.below(choices.size)]
-  member = tx.members.get(tx.user_id) else panic("a signed-in caller is a member")
-  @players.insert((id, tx.user_id), Player { name: member.name, home, goal })
-  id
+  (id, home)
 }
 
-fn State.emptiest_place(self, game_id: Str, town: City) -> Place {
+fn State.homes_in(self, game_id: Str) -> List<Place> {
+  @players_of(game_id).map(player => player.home)
+}
+
+fn emptiest_place(town: City, homes: [Place]) -> Place {
   var headcounts = List.filled(town.neighborhoods.size, 0)
-  for player in @players.all().under(game_id).values() { headcounts[player.home] += 1 }
+  for home in homes { headcounts[home] += 1 }
   headcounts.find_min_by(count => count) else panic("a city has neighborhoods")
 }
 

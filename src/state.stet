@@ -1,6 +1,6 @@
 // The stored data, and the rules that every change to it has to pass. The tables are private, so
 // the routes reach them only through this module.
-part access, roster
+part access, hidden_goals, roster
 
 import error
 import server/http { SignedIn }

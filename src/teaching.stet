@@ -1,11 +1,12 @@
 // The routes by which a teacher sets up a game and runs it.
 import json { Json }
 import server/http { Created, Reply, Request, Response, SignedIn }
+import server/saved_state { Tx }
 import server/verbs { Verbs }
 import ./game { Allowance, Game, Nights }
 import ./midnight { TimeZone }
 import ./setup { ContactEntry, Name, Names, WordList }
-import ./state { database, new_join_code }
+import ./state { database, new_join_code, State }
 import ./watching
 
 pub fn add_routes(edit router: http.Router<Text>) {
@@ -48,21 +49,29 @@ fn create(caller: SignedIn<Text>, request: Request, new: NewGame) -> Response {
 data Ending is Json { generation: Int }
 
 fn end_generation(caller: SignedIn<Text>, request: Request, id: Str, ending: Ending) -> Response {
-  database.write(request, caller, (state, tx) => {
-    viewer = state.writer(tx, id)
-    state.end_generation(viewer.as_teacher(), ending.generation, tx.now)
-    http.json_of(200, watching.game_view(state, viewer))
-  })
+  database.write(request, caller, (state, tx) => night_reply(edit state, tx, id, ending.generation))
+}
+
+pub fn night_reply(edit state: State, tx: Tx, id: Str, generation: Int) -> Response {
+  viewer = state.writer(tx, id)
+  state.end_generation(viewer.as_teacher(), generation, tx.now)
+  http.json_of(200, watching.game_view(state, viewer))
 }
 
 data Schedule is Json { nightly: Bool }
 
 fn set_schedule(caller: SignedIn<Text>, request: Request, id: Str, schedule: Schedule) -> Response {
-  database.write(request, caller, (state, tx) => {
-    viewer = state.writer(tx, id)
-    state.set_nightly(viewer.as_teacher(), schedule.nightly, tx.now)
-    http.json_of(200, watching.game_view(state, viewer))
-  })
+  database.write(
+    request,
+    caller,
+    (state, tx) => schedule_reply(edit state, tx, id, schedule.nightly),
+  )
+}
+
+pub fn schedule_reply(edit state: State, tx: Tx, id: Str, is_nightly: Bool) -> Response {
+  viewer = state.writer(tx, id)
+  state.set_nightly(viewer.as_teacher(), is_nightly, tx.now)
+  http.json_of(200, watching.game_view(state, viewer))
 }
 
 fn delete(caller: SignedIn<Text>, request: Request, id: Str) -> Response {
