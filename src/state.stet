@@ -281,6 +281,13 @@ fn State.erase_game(edit self, id: Str) {
 
 // Deletes a removed member's games and seats, in a change that's made as that member.
 pub fn State.remove_member(edit self, edit tx: Tx, _member_id: Str) {
+  // Nobody else loses a seat, unless it's in a game that this member taught.
+  claim every key: SeatKey {
+    @players.row(key) == (old @players).row(key)
+      or (@players.row(key) is none
+        and (key.1 == tx.user_id or (old @games).row(key.0)?.teacher == tx.user_id))
+  }
+
   // A game that loses a player is either deleted or given a new code.
   claim every key: SeatKey {
     if (old @players).row(key) is not none
@@ -297,7 +304,10 @@ pub fn State.remove_member(edit self, edit tx: Tx, _member_id: Str) {
     }
 
     invariant every key: SeatKey {
-      @games.row(key.0) is none or @players.row(key) == (old @players).row(key)
+      @players.row(key) == (old @players).row(key)
+        or (@players.row(key) is none
+          and @games.row(key.0) is none
+          and (old @games).row(key.0)?.teacher == tx.user_id)
     }
 
     @erase_game(id)
@@ -322,7 +332,8 @@ pub fn State.remove_member(edit self, edit tx: Tx, _member_id: Str) {
     }
 
     invariant every other: SeatKey {
-      @players.row(other) == before.players.row(other) or seats[..done].has(other)
+      @players.row(other) == before.players.row(other)
+        or (@players.row(other) is none and seats[..done].has(other))
     }
 
     @unseat(key)
