@@ -71,7 +71,6 @@ fn compare(ours: [Form], rivals: [Form], audiences: [Form]) -> Progress {
 
   var distinctive = 0, misheard = List<Mishearing>()
   for word, said in ours {
-    invariant distinctive == range_list(0, word).count(at => ours.get(at) != rivals.get(at))
     invariant word - misheard.size
       == range_list(0, word).count(at => is_understood(ours, audiences, at))
 

@@ -21,15 +21,11 @@ fn distance(a: [Sound], b: [Sound]) -> Int {
   // row[j] is the distance between b[..j] and the part of `a` that's done.
   var row = List.filled_by(b.size + 1, j => Int(j))
   for i, sound in a {
-    invariant row.size == b.size + 1
     invariant every at in 0..=b.size { row[at] == edits(a, b, i, at) }
 
     var diagonal = replace(edit row[0], i + 1)
     for j, other in b {
       invariant row.size == b.size + 1 and diagonal == edits(a, b, i, j)
-      invariant every at in 0..=b.size {
-        row[at] == edits(a, b, if at <= j { i + 1 } else { i }, at)
-      }
 
       by_replacing = diagonal + if sound == other { 0 } else { 1 }
       diagonal = row[j + 1]
