@@ -6,6 +6,7 @@
 - **Is spread a matter of chance?** We assumed not, so that a class can work out why a change arrived when it did.
 - **What do "distinctive" and "understood" mean?** Both compare the way that two neighborhoods talk today. The thresholds are our guess, and the team may want to tune them.
 - **May a player launch any change at all?** We refuse the few kinds that would ruin the words for the whole class (see below). A team that wants to show such a collapse would have to lift that.
+- **Who is one player?** An account, since anyone may sign up and the spec has no class list. So rule 7 can't stop a student who has the current code from playing under two accounts. To close that, the teacher would have to approve each player, or be able to close the game to newcomers.
 
 ## Rules that must always hold
 1. My neighborhood says each word exactly as its adopted changes produce it, in the order that it adopted them. Nothing that it has adopted is ever undone, repeated or reordered.

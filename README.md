@@ -52,7 +52,7 @@ Send the token from `/signup` or `/login` as a bearer token. An error is `{"erro
 |-|-|-|
 | `POST /signup`, `POST /login` | anyone | Takes `name` and `password` |
 | `GET /sounds`, `GET /healthz` | anyone | Lists the sounds, or says that the server is up |
-| `POST /logout`, `DELETE /me` | a member | Ends the session, or the account. That may need the `password` |
+| `POST /logout`, `DELETE /me` | a member | Ends the session, or the account. That may need the `password`, and changes the code of each game that they played |
 | `POST /games` | a member | Makes a game that they teach, as in samples/rivertown.json. It also takes `nights` (10), `launches_each` (3), `time_zone` ("UTC") and `nightly` (true) |
 | `POST /join` | a member | Takes the teacher's `code`, and optionally a `neighborhood` |
 | `GET /games` | a member | Lists their games |
@@ -72,15 +72,36 @@ A game may have 250 words of 20 sounds, 20 neighborhoods, 60 players with 10 lau
 
 ## How we know that it's right
 
-**Proved**
-- A neighborhood's form of a word is the original with its changes applied one after another, and no word ever becomes empty. A launch or a night only adds to the end of its history. What a change does to a single sound, and looking up the changes in a history, are only tested.
-- A neighborhood only has a change if it was launched there, or if a place in contact had it in an earlier generation. It catches one exactly when its exposure reaches 100. Adding up the exposure is only tested, against a plain model.
-- A player's progress is the same in any two cities that talk alike today, whatever their original words were. The score is 100 just when both halves of the goal are met. Counting the distinctive and the understood words is only tested.
-- Words are grouped as sounding alike exactly when their forms are the same.
-- A launch that's accepted goes to the player's own neighborhood, and is within their allowance. Which launches are refused is only tested.
-- The teacher's request ends a generation exactly when it names the current one and the game isn't over.
-- The check that opens a game passes only its teacher and its players. A player's lookup gives only their own goal, and the teacher's gives none before the end. That the routes use these, and that no other reply gives a goal away, is only tested.
+The numbers are those of the rules in NOTES.md. The proofs cover calls that don't panic, and take the store and the time zone library on trust. "No route or job" marks a rule in `State.rules`, which is proved for all of them and also checked at every write.
 
-**Checked at every write,** whichever route or job makes it: no history is rewritten, one generation passes at a time, launches are made at home and within the allowance, and no player moves or swaps goals.
+**1. Words follow the history**
+- *Proved:* the form that a neighborhood's page shows is the original with its adopted changes applied one after another, in the order of its history. That includes which sounds a change acts on, and that no word becomes empty. Changes that arrive on one night are adopted in the order of their launch. No route or job undoes or reorders a history.
+- *Only tested:* which sounds are in each group, where each shift takes them, and reading and writing letters.
 
-**Only tested:** the requests and replies, midnights and time zones, players who act at the same moment, and what survives a crash or a full disk.
+**2. Changes spread by contact**
+- *Proved:* a neighborhood only has a change if it was launched there, or if a place in contact had it in an earlier generation. It catches one exactly when its days of contact add up to 100, and the place that it's caught from is one that it was heard from the most. The table of contacts has just what the teacher listed.
+- *Only tested:* that a new game is given that table, and the list of where each change has reached. Whole games of 2 to 20 neighborhoods are also compared with a plain model.
+
+**3. The original words don't count**
+- *Proved:* a player's progress is the same in any two cities that talk alike today, whatever their original words were. The counts of distinctive and understood words, the word that a listener picks, and the score are as "Goals" says above. The teacher's results show each player just what their own page does, best score first.
+- *Only tested:* the preview, the names and meanings beside the counts, and which goals are dealt.
+
+**4. Sound-alikes**
+- *Proved:* a neighborhood's page groups words exactly when their forms are the same, and lists none twice.
+- *Only tested:* that different forms are spelled differently.
+
+**5. Goals are private**
+- *Proved:* the check that opens a game passes only its teacher and its players. Dealing the others different goals makes no difference to what a caller is sent by any `GET` of a game or by a preview, refusals included. The exception is the teacher, once the game is over. No goal makes a difference to the reply to joining, launching, ending a generation or changing the schedule, or to anything else that those save.
+- *Only tested:* that each handler sends the reply that's proved, for the real caller, and that every route keeps outsiders out. So is the secrecy of `GET /games`, making a game and the removals, by playing a scene twice with two different goals and comparing every reply.
+- *Where it stops:* nothing covers how long a reply takes. And since the rules of the deal are public, a goal can be worked out where only one is possible: in a city of two, or in a city of three for a place with one contact.
+
+**6. One generation a night**
+- *Proved:* no route or job passes more than one generation at a time, or passes one unless it's midnight or the teacher asks. A midnight that has come stays due until exactly one generation passes for it. The next is then the start of the following local date, unless the game is over. The teacher's request succeeds exactly when it names the current generation, the game isn't over and no midnight is waiting.
+- *Only tested:* that the job runs at midnight and makes up for those that it missed, a new game's first midnight, and what survives a crash or a full disk.
+
+**7. Launches are fair**
+- *Proved:* a launch is accepted exactly when the game isn't over, no midnight is waiting, the player has a launch left and hasn't launched in this generation, and the change alters a word at home and is neither unnatural nor too sweeping. No route or job makes a launch away from home, over the allowance, twice in a generation or after the last night. None changes the allowance, moves a player, swaps their goal or gives a launch back, and none takes a player out of a game without changing its code.
+- *Only tested:* which changes are unnatural or too sweeping (a shift is proved to be neither), the reason given for a refusal, that the route accepts a valid launch, and players who act at the same moment.
+- *Where it stops:* the allowance belongs to an account, and the server can't tell that two accounts are one person. A student who has the current code can join with a second account, and get its launches and its goal. The teacher's list shows both while both exist. Deleting one changes the code, but leaves its changes in the city, and the list doesn't show who has left.
+
+**Checked at every write, and not proved:** the limits of 200 games for a member, and 60 players and 600 launches in a game. Reaching the last refuses a launch that rule 7 would otherwise accept.
