@@ -72,7 +72,7 @@ A game may have 250 words of 20 sounds, 20 neighborhoods, 60 players with 10 lau
 
 ## How we know that it's right
 
-The numbers are those of the rules in NOTES.md. The proofs cover calls that don't panic, and take the store and the time zone library on trust. "No route or job" marks a rule in `State.rules`, which is proved for all of them and also checked at every write.
+The numbers are those of the rules in NOTES.md. The proofs cover calls that don't panic, and take the store and the time zone library on trust. They stop at the value that a route replies with: reading a request, and sending that value as JSON, are only tested. "No route or job" marks a rule in `State.rules`, which is proved for all of them and also checked at every write.
 
 **1. Words follow the history**
 - *Proved:* the form that a neighborhood's page shows is the original with its adopted changes applied one after another, in the order of its history. That includes which sounds a change acts on, and that no word becomes empty. Changes that arrive on one night are adopted in the order of their launch. No route or job undoes or reorders a history.

@@ -150,13 +150,7 @@ fn City.exposures(self, place: Place, id: ChangeId) -> List<Int> {
 // Returns the place that a change was heard from the most, once it has been heard enough.
 fn City.source_tonight(self, place: Place, id: ChangeId) -> Place? {
   claim (result is not none) == @has_heard_enough(place, id)
-  claim if result is some(source) {
-    source < @neighborhoods.size
-      and @heard_from(source, place, id) > 0
-      and every other in 0..@neighborhoods.size {
-        @heard_from(other, place, id) <= @heard_from(source, place, id)
-      }
-  }
+  claim if result is some(source) { @is_heard_most(source, place, id) }
 
   exposures = @exposures(place, id)
 
@@ -178,12 +172,19 @@ spec fn City.has_heard_enough(self, place: Place, id: ChangeId) -> Bool {
   range_list(0, @neighborhoods.size).sum(speaker => @heard_from(speaker, place, id)) >= 100
 }
 
+spec fn City.is_heard_most(self, source: Place, place: Place, id: ChangeId) -> Bool {
+  source < @neighborhoods.size
+    and @heard_from(source, place, id) > 0
+    and every other in 0..@neighborhoods.size {
+      @heard_from(other, place, id) <= @heard_from(source, place, id)
+    }
+}
+
 spec fn City.is_caught_tonight(self, place: Place, id: ChangeId, adoption: Adoption) -> Bool {
   id < @launches.size
     and adoption.generation == @generation + 1
     and adoption.source is some(source)
-    and source < @neighborhoods.size
-    and @heard_from(source, place, id) > 0
+    and @is_heard_most(source, place, id)
 }
 
 // Whether the changes that `later` has gained since `earlier` are in the order of their launch.
@@ -241,6 +242,12 @@ pub fn City.pass_night(edit self) {
     every id in 0..@launches.size {
       @neighborhoods[place].adopted.has(id)
         == (was.adopted.has(id) or (old self).has_heard_enough(place, id))
+    }
+  }
+
+  claim every place, was in old @neighborhoods {
+    every id, adoption in @neighborhoods[place].adopted {
+      was.adopted.get(id) == adoption or (old self).is_caught_tonight(place, id, adoption)
     }
   }
 

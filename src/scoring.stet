@@ -64,7 +64,9 @@ fn own_standing(game: Game, player: Player) -> Standing {
   claim if player.goal.progress(game.city, player.home) returns progress {
     result.goal.score == progress.score()
       and result.goal.distinctive.words == progress.distinctive.words
+      and result.goal.distinctive.needed == progress.distinctive.needed
       and result.goal.understood.words == progress.understood.words
+      and result.goal.understood.needed == progress.understood.needed
   }
 
   standing(game, player, player.goal.progress(game.city, player.home))
