@@ -8,6 +8,7 @@ import server/scenarios {
   Reply, TestClient, anonymous, as_user, day, kill, move_clock, power_loss, set_disk_fault, start,
   wait,
 }
+import ./setup
 
 fn with_server(scenario: fn()) { scenarios.run(main, scenario) }
 
@@ -52,6 +53,7 @@ fn enroll(name: Str, teacher: TestClient, game: Str, neighborhood: Str) -> TestC
 
 const softening = `{"sound":"t","becomes":"softer","after":"vowel","before":"vowel"}`
 const clipping = `{"sound":"vowel","becomes":"nothing","before":"edge"}`
+const pausing = `{"nightly":false}`
 
 fn end_generation(teacher: TestClient, game: Str, generation: Int) -> Reply {
   teacher.post("{game}/nights", json.object().put("generation", generation).finish())
@@ -115,6 +117,53 @@ test "a game is made once for each idempotency key, even across a crash" with sc
     kill()
     start([])
     expect tess.post("/games", rivertown).text_at("id") == made.text_at("id")
+  })
+}
+
+// Every reply to this game's teacher names its contacts, and so takes about 40 KB.
+fn wordy_town() -> Text {
+  names = List.filled_by(20, place => "{place}".pad_end(80, '.'))
+  var contacts = List<setup.ContactEntry>()
+  for at, name in names {
+    for other in names[..at] {
+      contacts.push(setup.ContactEntry { between: (name, other), amount: 1 })
+    }
+  }
+
+  words = [setup.WordEntry { meaning: "river", form: "pata" }]
+  json.object()
+    .put("title", "Wordy")
+    .put("words", words)
+    .put("neighborhoods", names)
+    .put("contacts", contacts)
+    .finish()
+}
+
+test "a large reply isn't kept for a repeat, and its write is still done once" with scenarios {
+  with_server(() => {
+    tess = sign_up("tess").with_header("idempotency-key", "k")
+    expect tess.post("/games", wordy_town()).status() == 201
+    repeat = tess.post("/games", wordy_town())
+    expect repeat.status() == 409 and repeat.text_at("error") == "already_done"
+    expect tess.get("/games").int_at("games.size") == 1
+  })
+}
+
+// A player in 200 games, with 10 launches in each, needs 2,200.
+test "a member can have 5,000 replies kept in a day, and no more" with scenarios {
+  set_time_limit(120s)
+  with_server(() => {
+    (tess, ann) = (sign_up("tess"), sign_up("ann"))
+    game = make_game(tess)
+    for key in 1..=5_001 {
+      reply = tess.with_header("idempotency-key", "{key}").put("{game}/schedule", pausing)
+      expect reply.status() == if key <= 5_000 { 200 } else { 429 }
+    }
+
+    expect tess.put("{game}/schedule", pausing).status() == 200
+    expect ann.with_header("idempotency-key", "k").post("/games", rivertown).status() == 201
+    wait(day + 1h)
+    expect tess.with_header("idempotency-key", "k").put("{game}/schedule", pausing).status() == 200
   })
 }
 
@@ -252,7 +301,7 @@ test "nights that the server misses are made up, and those in a pause aren't" wi
   with_server(() => {
     tess = sign_up("tess")
     (running, paused) = (make_game(tess), make_game(tess))
-    expect tess.put("{paused}/schedule", `{"nightly":false}`).status() == 200
+    expect tess.put("{paused}/schedule", pausing).status() == 200
     power_loss()
     move_clock(day * 3)
     start([])
@@ -302,7 +351,7 @@ test "a late night passes one generation, whatever the teacher does meanwhile" w
     expect tess.get(game).int_at("generation") == 1
 
     reply = if each(true, false) {
-      tess.put("{game}/schedule", `{"nightly":false}`)
+      tess.put("{game}/schedule", pausing)
     } else {
       end_generation(tess, game, 1)
     }
@@ -457,7 +506,7 @@ test "nothing that the others are sent depends on Ann's goal" with scenarios {
     }
 
     expect bo.post("{game}/changes", softening).text_at("error") == "already_launched"
-    expect tess.put("{game}/schedule", `{"nightly":false}`).status() == 200
+    expect tess.put("{game}/schedule", pausing).status() == 200
     for generation in 1..=if is_over { 4 } else { 3 } {
       expect end_generation(tess, game, generation).status() == 200
     }
