@@ -33,6 +33,11 @@ fn sign_in(request: http.SignInRequest) -> auth.SignIn<Text> {
   members.identify_caller(request, database.members())
 }
 
+// A write's reply is kept in memory for a day, in case its idempotency key is repeated. Together
+// these hold a member to about 40 MB of replies.
+const max_kept_reply = 8_192
+const max_keys_each = 5_000
+
 // HOSTS lists the names that the server answers to, and DATA is the folder for its data.
 fn main() {
   system.private_file_modes()  // so that this machine's other users can't read what it saves
@@ -41,12 +46,14 @@ fn main() {
 
   http_config = http.Config {
     max_body: 65_536,
+    max_kept_response: max_kept_reply,
     logged_params: ["id"],  // The log shows each write's :id, so it mustn't be a secret.
   }
 
   // Check the settings first, since opening the data may upgrade it, and that can't be undone.
   http_config.validate(host)
-  with saved_state.Store = database.open() {
+  options = saved_state.Options { max_idempotency_keys_per_caller: max_keys_each }
+  with saved_state.Store = database.open(options) {
     cores.each(config.core_count(port), _ => {
       http.serve(
         host,
