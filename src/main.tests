@@ -219,6 +219,27 @@ test "a removed player can't get back in, and a deleted game is gone" with scena
   })
 }
 
+test "someone who has lost their seat isn't sent the game by repeating a write" with scenarios {
+  with_server(() => {
+    (tess, ann, bo) = (sign_up("tess"), sign_up("ann"), sign_up("bo"))
+    (game, other_game) = (make_game(tess), make_game(bo))
+    (code, other_code) = (tess.get(game).text_at("code"), bo.get(other_game).text_at("code"))
+    (joining, launching) =
+      (ann.with_header("idempotency-key", "j"), ann.with_header("idempotency-key", "l"))
+    cy = sign_up("cy").with_header("idempotency-key", "j")
+    for _ in 0..2 {
+      expect join(joining, code, "Docks").status() == 201
+      expect launching.post("{game}/changes", softening).status() == 201
+      expect join(cy, other_code, "Docks").status() == 201
+    }
+
+    expect tess.delete(each("{game}/players/ann", copy game, "/me")).status() == 204
+    expect join(joining, code, "Docks").status() == 409
+    expect launching.post("{game}/changes", softening).status() == 409
+    expect join(cy, other_code, "Docks").status() == 201
+  })
+}
+
 test "a player can be removed whatever their name is" with scenarios {
   with_server(() => {
     tess = sign_up("tess")
