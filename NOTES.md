@@ -36,4 +36,4 @@
 - Anyone may sign up and teach. A seat belongs to an account, so it's for the teacher to remove a student's second account.
 - The changes of a player who is removed, or deletes their account, stay in the city. Either way the game gets a new code, so they can't come back with new launches and a new goal unless the teacher gives it to them. A teacher who deletes their account deletes their games.
 - A member may be in 200 games. A game holds 600 launches, including those of players who have left.
-- A member may use 5,000 idempotency keys in a day, and gets 429 for another. A reply of over 8 KiB isn't kept, so its repeat gets 409 `already_done`.
+- A member may use 5,000 idempotency keys in a day, and gets 429 for another. A reply of over 8 KiB isn't kept, so its repeat gets 409 `already_done`. So does a repeat of any earlier write by someone who has since lost a seat.

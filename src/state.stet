@@ -51,6 +51,20 @@ const max_launches = 600
 pub State is saved_state.Stored {
   keeps_members = true
 
+  // A repeated write skips the checks on access, so whoever loses a seat loses their kept replies.
+  fn add_to_change(before: State, edit after: State, edit tx: Tx) {
+    // The proofs of the rules need to know this.
+    claim identical(after, old after) and tx.user_id == old tx.user_id and tx.now == old tx.now
+
+    var unseated = Set<Text>()
+    _ = after.players.all_changes(before.players, ((_, member), _, now) => {
+      if now is none { unseated.add(member) }
+      true
+    })
+
+    for member in unseated { tx.withhold_stored_responses(member) }
+  }
+
   fn rules(before: State, after: State, edit tx: Tx) {
     State { games, players } = after  // A new table won't compile until it's listed here.
 
