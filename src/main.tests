@@ -276,6 +276,32 @@ test "a launch changes the player's neighborhood, and can make words sound alike
   })
 }
 
+test "a removed player who joins again doesn't get their launches back" with scenarios {
+  with_server(() => {
+    tess = sign_up("tess")
+    game = make_game(tess)
+    ann = enroll("ann", tess, game, "Docks")
+    expect ann.post("{game}/changes", softening).status() == 201
+
+    // The class needs the new code for its latecomers, so Ann sees it too.
+    expect tess.delete("{game}/players/ann").status() == 204
+    expect join(ann, tess.get(game).text_at("code"), each("Docks", "Hill")).status() == 201
+    expect ann.post("{game}/changes", clipping).status() == 409
+    expect ann.get("{game}/goal").int_at("launches_left") == 1
+    expect end_generation(tess, game, 1).status() == 200
+    expect ann.post("{game}/changes", clipping).status() == 201
+
+    expect tess.delete("{game}/players/ann").status() == 204
+    expect end_generation(tess, game, 2).status() == 200
+    kill()
+    start([])
+    expect join(ann, tess.get(game).text_at("code"), "Market").status() == 201
+    expect ann.get("{game}/goal").json_at("launched") == "[1,2]"
+    expect ann.post("{game}/changes", `{"sound":"l","becomes":"r"}`).text_at("error")
+      == "no_launches_left"
+  })
+}
+
 test "when players launch at once, each gets one launch and none is lost" with scenarios {
   with_server(() => {
     tess = sign_up("tess")
