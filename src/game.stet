@@ -17,6 +17,9 @@ pub data Game {
   time_zone: TimeZone,
   next_night: Moment? = none,  // none while it's paused, and once it's over
   city: City,
+
+  // What each member had launched when they last lost their seat, if anything.
+  leavers: Map<Text, List<ChangeId>> = Map(),
 }
 
 pub data Player { name: Text, home: Place, goal: Goal, launched: List<ChangeId> = [] }

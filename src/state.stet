@@ -190,6 +190,26 @@ pub State is saved_state.Stored {
       tx.keeps_rule("a player never moves, swaps goals or gets a launch back", seat_is_kept)
     proved require kept_seat
 
+    launches_outlast_seats = players.all_changes(before.players, ((game_id, member), was, now) => {
+      game = games.get(game_id) else return true
+      remembered = game.leavers.get(member) else []
+      match (was, now) {
+        (some(leaving), none) => leaving.launched.all(id => remembered.has(id))
+        (none, some(joining)) => joining.launched == remembered
+        else => true
+      }
+    })
+      and games.all_changes(before.games, (id, was, now) => match (was, now) {
+        (some(earlier), some(later)) => every member, launched in earlier.leavers {
+          later.leavers.get(member) == launched or before.players.has((id, member))
+        }
+        else => true
+      })
+
+    kept_leavers =
+      tx.keeps_rule("a member's launches still count if they join again", launches_outlast_seats)
+    proved require kept_leavers
+
     code_is_retired = players.all_changes(before.players, ((game_id, _), _, now) => {
       now is not none
         or not games.has(game_id)

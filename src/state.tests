@@ -139,6 +139,24 @@ test "a launch can't be undone or given back, and a player can't move or swap go
   expect not is_allowed("ann", state => state.seat("g", "ann", rival: 0))
 }
 
+test "a member's launches still count if they join again" {
+  var seated = classroom()
+  seated.force_launch(0, "ann")
+  remembered: List<ChangeId> = each([], [0])
+  var removed = copy seated
+  removed.players.remove(("g", "ann"))
+  removed.edit_game(game => {
+    game.code = "new"
+    game.leavers["ann"] = remembered
+  })
+
+  expect is_allowed_from(seated, "tess", state => { state = copy removed }) == (remembered == [0])
+  expect is_allowed_from(removed, "ann", state => state.seat("g", "ann")) == remembered.is_empty()
+  expect not is_allowed_from(removed, "tess", state => state.edit_game(game => {
+    game.leavers = Map()
+  }))
+}
+
 fn State.force_nights(edit self, count: Int) {
   _ = @games.update("g", game => for _ in 0..count { game.city.pass_night() })
 }
