@@ -34,6 +34,7 @@
 - Between midnight and the passing of its generation, usually a moment, a launch gets 409 `night_is_falling`. So does a teacher who ends that generation or changes the schedule.
 - Players may join until the game is over. One who names no neighborhood goes to the emptiest. A teacher can't play in their own game.
 - Anyone may sign up and teach. A seat belongs to an account, so it's for the teacher to remove a student's second account.
-- The changes of a player who is removed, or deletes their account, stay in the city. Either way the game gets a new code, so they can't come back with new launches and a new goal unless the teacher gives it to them. A teacher who deletes their account deletes their games.
+- The changes of a player who is removed, or deletes their account, stay in the city. Either way the game gets a new code, which they need to come back. A teacher who deletes their account deletes their games.
+- A removed player who joins again chooses a neighborhood and is dealt a goal as a newcomer is, but the launches that they've made still count.
 - A member may be in 200 games. A game holds 600 launches, including those of players who have left.
 - A member may use 5,000 idempotency keys in a day, and gets 429 for another. A reply of over 8 KiB isn't kept, so its repeat gets 409 `already_done`. So does a repeat of any earlier write by someone who has since lost a seat.

@@ -23,13 +23,16 @@ fn code_other_than(retired: Str) -> Text {
   }
 }
 
-// Seats whoever the change is for, deals them a goal, and returns the game's id.
+// Seats whoever the change is for, deals them a goal, and returns the game's id. If they've played
+// it before, what they launched then still counts.
 pub fn State.join(edit self, tx: Tx, code: Str, neighborhood: Text?) -> Text {
   (id, home) = @find_seat(tx.user_id, code, neighborhood)
-  choices = @games.read(id, game => goals.choices(game.city, home)) else panic("the game was found")
+  game = @games.get(id) else panic("the game was found")
+  choices = goals.choices(game.city, home)
   goal = choices[Random.below(choices.size)]
   member = tx.members.get(tx.user_id) else panic("a signed-in caller is a member")
-  @players.insert((id, tx.user_id), Player { name: member.name, home, goal })
+  launched = game.leavers.get(tx.user_id) else []
+  @players.insert((id, tx.user_id), Player { name: member.name, home, goal, launched })
   id
 }
 
@@ -67,8 +70,12 @@ pub fn State.remove_player(edit self, teacher: Teacher, name: Str) {
   @unseat(key)
 }
 
-// The game gets a new code, or the player could come straight back with all of their launches.
+// The game gets a new code, or the player could come straight back under another account.
 fn State.unseat(edit self, key: SeatKey) {
+  player = @players.get(key) else panic("only a seat that exists is given up")
   @players.remove(key)
-  _ = @games.update(key.0, game => { game.code = code_other_than(game.code) })
+  _ = @games.update(key.0, game => {
+    game.code = code_other_than(game.code)
+    if not player.launched.is_empty() { game.leavers.put(key.1, player.launched) }
+  })
 }

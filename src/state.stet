@@ -331,6 +331,8 @@ pub fn State.remove_member(edit self, edit tx: Tx, _member_id: Str) {
     }
   }
 
+  claim every key: SeatKey { @remembers_launches(old self, key) }
+
   State { games: _, players: _ } = self  // A new table won't compile until it's listed here.
   for id in @games.all_with_key(it => it.teacher, tx.user_id).keys() {
     invariant every other: Text {
@@ -355,7 +357,8 @@ pub fn State.remove_member(edit self, edit tx: Tx, _member_id: Str) {
   for done, key in seats {
     invariant every id: Text {
       match (before.games.row(id), @games.row(id)) {
-        (some(was), some(now)) => identical(now, Game { ..was, code: now.code })
+        (some(was), some(now)) =>
+          identical(now, Game { ..was, code: now.code, leavers: now.leavers })
         (was, now) => was is none and now is none
       }
     }
@@ -370,6 +373,22 @@ pub fn State.remove_member(edit self, edit tx: Tx, _member_id: Str) {
         or (@players.row(other) is none and seats[..done].has(other))
     }
 
+    invariant every other: SeatKey { @remembers_launches(before, other) }
+
     @unseat(key)
   }
+}
+
+// Whether a game has recorded this seat's launches if it's been given up, and is otherwise as it
+// was.
+spec fn State.remembers_launches(self, earlier: State, key: SeatKey) -> Bool {
+  (game_id, member) = key
+  game = @games.row(game_id) else return true
+  if earlier.players.row(key) is some(player)
+      and @players.row(key) is none
+      and not player.launched.is_empty() {
+    return game.leavers.get(member) == player.launched
+  }
+
+  earlier.games.row(game_id) is some(was) and game.leavers.get(member) == was.leavers.get(member)
 }
