@@ -96,8 +96,8 @@ The numbers are those of the rules in NOTES.md. The proofs cover calls that don'
 - *Where it stops:* nothing covers how long a reply takes. And since the rules of the deal are public, a goal can be worked out where only one is possible: in a city of two, or in a city of three for a place with one contact.
 
 **6. One generation a night**
-- *Proved:* no route or job passes more than one generation at a time, or passes one unless it's midnight or the teacher asks. A midnight that has come stays due until exactly one generation passes for it. The next is then the start of the following local date, unless the game is over. The teacher's request succeeds exactly when it names the current generation, the game isn't over and no midnight is waiting.
-- *Only tested:* that the job runs at midnight and makes up for those that it missed, a new game's first midnight, and what survives a crash or a full disk.
+- *Proved:* no route or job passes more than one generation at a time, or passes one unless it's midnight or the request is the teacher's. Only the teacher starts or stops the nights, and the first is at the next local midnight. A midnight that's coming is never moved, and one that has come stays due until exactly one generation passes for it. The next is then the start of the following local date, unless the game is over. A game ends a generation by hand exactly when the request names the current generation, the game isn't over and no midnight is waiting.
+- *Only tested:* that the job runs at midnight and makes up for those that it missed, that the routes do what the teacher asks, and what survives a crash or a full disk.
 
 **7. Launches are fair**
 - *Proved:* a launch is accepted exactly when the game isn't over, no midnight is waiting, the player has a launch left and hasn't launched in this generation, and the change alters a word at home and is neither unnatural nor too sweeping. No route or job makes a launch away from home, over the allowance, twice in a generation or after the last night. None changes the allowance, or gives a launch back, even to a player who is removed and joins again. None moves a player or swaps their goal while they keep their seat, and none takes a player out of a game without changing its code.

@@ -143,6 +143,23 @@ pub State is saved_state.Stored {
       tx.keeps_rule("a midnight that has come passes exactly one generation", midnights_are_kept)
     proved require kept_midnights
 
+    schedule_is_kept = games.all_changes(before.games, (_, was, now) => {
+      game = now else return true
+      is_by_teacher = game.teacher == tx.user_id
+      match (was?.next_night, game.next_night) {
+        (none, none) => true
+        (none, some(first)) => is_by_teacher and first == midnight.after(tx.now, game.time_zone)
+        // The rule above says what follows a midnight that has come.
+        (some(due), next) => due <= tx.now or next == due or (next is none and is_by_teacher)
+      }
+    })
+
+    kept_schedule = tx.keeps_rule(
+      "only the teacher starts or stops the nights, and they start at the next midnight",
+      schedule_is_kept,
+    )
+    proved require kept_schedule
+
     launches_are_fair = games.all_changes(before.games, (id, was, now) => {
       game = now else return true
       seat = players.get((id, tx.user_id))

@@ -202,6 +202,24 @@ test "the last midnight leaves no other to come" {
   expect is_kept == (next is none)
 }
 
+test "only the teacher starts or stops the nights, and they start at the next midnight" {
+  user = each("tess", "ann")
+  night = Moment.epoch() + each(0ms, 1h, 24h, 48h)
+  is_midnight = night == Moment.epoch() + 24h
+  expect is_allowed(user, state => state.edit_game(game => { game.next_night = night }))
+    == (user == "tess" and is_midnight)
+  expect is_allowed(user, state => {
+    state.add("h", user)
+    _ = state.games.update("h", game => { game.next_night = night })
+  }) == is_midnight
+
+  // A night that's coming can be called off, and can't be moved.
+  next = each(some(night), none)
+  is_kept =
+    is_allowed_from(due_in(1h), user, state => state.edit_game(game => { game.next_night = next }))
+  expect is_kept == (next == Moment.epoch() + 1h or (next is none and user == "tess"))
+}
+
 test "a game has at most 600 launches" {
   made = each(599, 600)
   var before = classroom()
