@@ -83,7 +83,7 @@ The numbers are those of the rules in NOTES.md. The proofs cover calls that don'
 - *Only tested:* that a new game is given that table, and the list of where each change has reached. Whole games of 2 to 20 neighborhoods are also compared with a plain model.
 
 **3. The original words don't count**
-- *Proved:* a player's progress is the same in any two cities that talk alike today, whatever their original words were. The counts of distinctive and understood words, the word that a listener picks, and the score are as "Goals" says above. The teacher's results show each player just what their own page does, best score first.
+- *Proved:* a player's progress is the same in any two cities that talk alike today, whatever their original words were. The counts of distinctive and understood words, the word that a listener picks, and the score are as "Goals" says above. The teacher's results leave no player out, and show each just as their own page does, best score first.
 - *Only tested:* the preview, the names and meanings beside the counts, and which goals are dealt.
 
 **4. Sound-alikes**
@@ -91,7 +91,7 @@ The numbers are those of the rules in NOTES.md. The proofs cover calls that don'
 - *Only tested:* that different forms are spelled differently.
 
 **5. Goals are private**
-- *Proved:* the check that opens a game passes only its teacher and its players. Dealing the others different goals makes no difference to what a caller is sent by any `GET` of a game or by a preview, refusals included. The exception is the teacher, once the game is over. No goal makes a difference to the reply to joining, launching, ending a generation or changing the schedule, or to anything else that those save.
+- *Proved:* the check that opens a game passes only its teacher and its players, each in their own role. Joining takes the game's current code, which its page only has for the teacher. Dealing the others different goals makes no difference to what a caller is sent by any `GET` of a game or by a preview, refusals included. The exception is the teacher, once the game is over. No goal makes a difference to the reply to joining, launching, ending a generation or changing the schedule, or to anything else that those save.
 - *Only tested:* that each handler sends the reply that's proved, for the real caller, and that every route keeps outsiders out. So is the secrecy of `GET /games`, making a game and the removals, by playing a scene twice with two different goals and comparing every reply.
 - *Where it stops:* nothing covers how long a reply takes. And since the rules of the deal are public, a goal can be worked out where only one is possible: in a city of two, or in a city of three for a place with one contact.
 

@@ -14,13 +14,25 @@ pub check Seat { pub readonly game_id: Text, member: Text }
 
 // For a read.
 pub fn State.viewer(self, caller: SignedIn<Text>, game_id: Str) -> Viewer {
-  claim if succeeds { result.member == caller.id }
+  claim if succeeds { @is_pass_for(result, caller.id, game_id) }
 
   @admit(caller.id, game_id)
 }
 
 // For a write. The proofs of `State.rules` only know who a change is for by its `tx`.
-pub fn State.writer(self, tx: Tx, game_id: Str) -> Viewer { @admit(tx.user_id, game_id) }
+pub fn State.writer(self, tx: Tx, game_id: Str) -> Viewer {
+  claim if succeeds { @is_pass_for(result, tx.user_id, game_id) }
+
+  @admit(tx.user_id, game_id)
+}
+
+// Whether the Viewer is this member's, for this game, with the role that they really have in it.
+pub spec fn State.is_pass_for(self, viewer: Viewer, member: Str, game_id: Str) -> Bool {
+  viewer.member == member and viewer.game_id == game_id and match viewer.role {
+    :teacher => @games.row(game_id) is some(game) and game.teacher == member
+    :player => @players.row((game_id, member)) is not none
+  }
+}
 
 // Anyone outside the class gets 404, as if there were no such game.
 fn State.admit(self, member: Str, game_id: Str) -> Viewer {
@@ -65,6 +77,8 @@ fn State.is_teacher(self, member: Str, game_id: Str) -> Bool {
 }
 
 pub fn State.game(self, viewer: Viewer) -> Game {
+  claim @games.row(viewer.game_id) is some(game) and identical(result, game)
+
   @games.get(viewer.game_id) else panic("a Viewer's game exists")
 }
 
@@ -79,6 +93,13 @@ pub fn State.player(self, seat: Seat) -> Player {
 pub fn State.final_players(self, teacher: Teacher) -> List<Player> {
   claim if succeeds {
     @games.row(teacher.game_id) is some(game) and game.city.generation > game.nights
+  }
+
+  // Nobody is left out of the results, or listed twice.
+  claim if succeeds {
+    result.size == @players.count_in(:under(teacher.game_id)) and every member: Text {
+      if @players.row((teacher.game_id, member)) is some(player) { result.has(player) }
+    }
   }
 
   if @games.read(teacher.game_id, game => game.is_over()) != true {

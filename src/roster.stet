@@ -26,6 +26,9 @@ fn code_other_than(retired: Str) -> Text {
 // Seats whoever the change is for, deals them a goal, and returns the game's id. If they've played
 // it before, what they launched then still counts.
 pub fn State.join(edit self, tx: Tx, code: Str, neighborhood: Text?) -> Text {
+  claim if succeeds { @games.row(result)?.code == code.trim().upper_ascii() }
+  claim if succeeds { @players.differs_only_at(old @players, (result, tx.user_id)) }
+
   (id, home) = @find_seat(tx.user_id, code, neighborhood)
   game = @games.get(id) else panic("the game was found")
   choices = goals.choices(game.city, home)

@@ -55,6 +55,8 @@ pub fn game_reply(state: State, caller: SignedIn<Text>, id: Str) -> Response {
 }
 
 pub fn game_view(state: State, viewer: Viewer) -> GameView {
+  claim (result.code is not none) == (viewer.role is :teacher)
+
   game = state.game(viewer)
   GameView {
     id: viewer.game_id,
