@@ -212,6 +212,7 @@ fn City.after_night(self, place: Place) -> Neighborhood {
 
   var here = copy @neighborhoods[place]
   for id in 0..@launches.size {
+    // These are the claims above, for the changes that have been looked at so far.
     invariant begins_with(here.adopted.entry_list(), today.entry_list())
     invariant gains_oldest_first(@neighborhoods[place], here)
     invariant every at in today.size..here.adopted.size { here.adopted.entry_list()[at].key < id }
