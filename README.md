@@ -46,7 +46,7 @@ A player may launch one change in a generation, and three in a game unless the t
 
 ## Routes
 
-Send the token from `/signup` or `/login` as a bearer token. An error is `{"error", "message"}`, with the `field` if one is at fault. A write that repeats an `Idempotency-Key` header is only done once.
+Send the token from `/signup` or `/login` as a bearer token. An error is `{"error", "message"}`, with the `field` if one is at fault. A write that repeats an `Idempotency-Key` header is only done once. The repeat gets the same reply, or 409 `already_done` if that wasn't kept.
 
 | Route | Who | What it does |
 |-|-|-|
@@ -92,8 +92,8 @@ The numbers are those of the rules in NOTES.md. The proofs cover calls that don'
 
 **5. Goals are private**
 - *Proved:* the check that opens a game passes only its teacher and its players, each in their own role. Joining takes the game's current code, which its page only has for the teacher. Dealing the others different goals makes no difference to what a caller is sent by any `GET` of a game or by a preview, refusals included. The exception is the teacher, once the game is over. No goal makes a difference to the reply to joining, launching, ending a generation or changing the schedule, or to anything else that those save.
-- *Only tested:* that each handler sends the reply that's proved, for the real caller, and that every route keeps outsiders out. So is the secrecy of `GET /games`, making a game and the removals, by playing a scene twice with two different goals and comparing every reply.
-- *Where it stops:* nothing covers how long a reply takes. And since the rules of the deal are public, a goal can be worked out where only one is possible: in a city of two, or in a city of three for a place with one contact.
+- *Only tested:* that each handler sends the reply that's proved, for the real caller, and that every route keeps outsiders out, including a former player who repeats a write. So is the secrecy of `GET /games`, making a game and the removals, by playing a scene twice with two different goals and comparing every reply.
+- *Where it stops:* nothing covers how long a reply takes. And since the rules of the deal are public, anyone can tell the rival of a place that has one contact. In a city of three that gives the whole goal away, and a city of two has only one to deal.
 
 **6. One generation a night**
 - *Proved:* no route or job passes more than one generation at a time, or passes one unless it's midnight or the request is the teacher's. Only the teacher starts or stops the nights, and the first is at the next local midnight. A midnight that's coming is never moved, and one that has come stays due until exactly one generation passes for it. The next is then the start of the following local date, unless the game is over. A game ends a generation by hand exactly when the request names the current generation, the game isn't over and no midnight is waiting.
