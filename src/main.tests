@@ -469,6 +469,24 @@ test "a player watches their goal, and the teacher sees it only at the end" with
   })
 }
 
+const sample: Str = embed "../samples/rivertown.json"
+
+test "a Docks player can win the sample game, whichever goal they're dealt" with scenarios {
+  with_server(() => {
+    (tess, ann) = (sign_up("tess"), sign_up("ann"))
+    game = make_game(tess, sample.replace(`"title"`, `"nights": 1, "title"`))
+    code = tess.get(game).text_at("code")
+    Random.below.answer_next(each(0..4))
+    expect join(ann, code, "Docks").status() == 201
+    expect ann.post("{game}/changes", softening.replace(`"t"`, `"stop"`)).status() == 201
+    expect end_generation(tess, game, 1).int_at("nights_left") == 0
+
+    mine = ann.get("{game}/goal")
+    expect mine.int_at("goal.score") == 100 and mine.int_at("goal.distinctive.words") == 6
+    expect mine.text_at("goal.distinctive.from") is "Hill" | "Orchards"
+  })
+}
+
 test "a preview shows what a launch would do, and does nothing" with scenarios {
   with_server(() => {
     tess = sign_up("tess")
