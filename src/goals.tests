@@ -1,4 +1,4 @@
-import ./city { Word }
+import ./city { Contact, Word }
 import ./helpers { change, form }
 
 const goal = Goal { rival: 1, audience: 2 }
@@ -15,6 +15,37 @@ test "a goal names other places, and a rival that's in contact if there is one" 
   expect choices(town_of(["pata"], 2), 0) == [Goal { rival: 1, audience: 1 }]
   expect choices(town_of(["pata"], 4), 0) == [goal, Goal { rival: 1, audience: 3 }]
   expect choices(rivertown(), 2) == [Goal { rival: 0, audience: 1 }, Goal { rival: 1, audience: 0 }]
+}
+
+// A place's contact with the player's. Half are the most that there can be.
+type Tie = constant | amount(Contact)
+type Ties = List<Tie> where 1 <= it.size <= 19
+
+test "the rivals are the places that a launch doesn't reach overnight, if there are any" (
+  ties: Ties,
+  spot: u8,
+) {
+  size = ties.size + 1
+  home = Int(spot) % size
+  others = List.filled_by(ties.size, at => Size((home + 1 + at) % size))
+  var contacts = Map<(Place, Place), Contact>()
+  for at, place in others {
+    contacts.put(city.pair(home, place), if ties[at] is :amount(amount) { amount } else { 100 })
+    for other in others[..at] { contacts.put(city.pair(place, other), 100) }
+  }
+
+  var town = City(rivertown().words, List.filled_by(size, place => "{place}"), contacts)
+  dealt = choices(town, home)
+  _ = town.launch(home, change("t", "d"))
+  town.pass_night()
+  behind = others.filter(place => town.speech(place) != town.speech(home))
+  rivals = if behind.is_empty() { others } else { behind }
+  expect Set.of(dealt.map(choice => choice.rival)) == Set.of(rivals)
+
+  for rival in rivals {
+    audiences = dealt.filter(choice => choice.rival == rival).map(choice => choice.audience)
+    expect audiences.sorted() == others.filter(place => size == 2 or place != rival).sorted()
+  }
 }
 
 test "a city that hasn't changed is understood, and scores nothing" {

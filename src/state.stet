@@ -207,6 +207,20 @@ pub State is saved_state.Stored {
       tx.keeps_rule("a player never moves, swaps goals or gets a launch back", seat_is_kept)
     proved require kept_seat
 
+    // Only a new seat is looked at, since a goal that has been dealt stays.
+    rivals_are_fair = players.all_changes(before.players, ((game_id, _), was, now) => {
+      match (was, now, games.get(game_id)) {
+        (none, some(joining), some(game)) => has_fair_rival(joining, game.city)
+        else => true
+      }
+    })
+
+    kept_rivals = tx.keeps_rule(
+      "nobody is dealt a rival that catches their changes overnight, unless every place would",
+      rivals_are_fair,
+    )
+    proved require kept_rivals
+
     launches_outlast_seats = players.all_changes(before.players, ((game_id, member), was, now) => {
       game = games.get(game_id) else return true
       remembered = game.leavers.get(member) else []
@@ -280,6 +294,17 @@ fn has_turn(game: Game, player: Player, now: Moment) -> Bool {
   town.generation <= game.nights
     and (game.next_night is none or game.next_night is some(due) and now < due)
     and player.launched.all(id => town.launched_in(id) != town.generation)
+}
+
+// This doesn't use `goals.choices`, since it's there to catch a slip in that.
+fn has_fair_rival(player: Player, town: City) -> Bool {
+  (home, rival) = (player.home, player.goal.rival)
+  rival != home
+    and rival < town.neighborhoods.size
+    and (town.contact(home, rival) < city.exposure_needed
+      or every place in 0..town.neighborhoods.size {
+        place == home or town.contact(home, place) >= city.exposure_needed
+      })
 }
 
 // Returns the new game's id.

@@ -1,6 +1,6 @@
 // These tests break each rule in `State.rules` on purpose. The routes never do, so nothing else
 // would notice if a rule were weakened.
-import ./city { Word }
+import ./city { Contact, Word }
 import ./helpers { change, form }
 
 fn rivertown() -> City {
@@ -137,6 +137,19 @@ test "a launch can't be undone or given back, and a player can't move or swap go
   expect not is_allowed_from(before, "ann", state => state.seat("g", "ann"))
   expect not is_allowed("ann", state => state.seat("g", "ann", home: 1))
   expect not is_allowed("ann", state => state.seat("g", "ann", rival: 0))
+}
+
+test "nobody is dealt a rival that catches their changes overnight, unless every place would" {
+  (near, far) = (each(99, 100), each(0, 99, 100))
+  contacts = Map.of_pairs([(city.pair(0, 1), Contact(near)), (city.pair(0, 2), Contact(far))])
+  var before = classroom()
+  before.edit_game(game => { game.city = City(game.city.words, ["A", "B", "C"], contacts) })
+  expect is_allowed_from(before, "bo", state => state.seat("g", "bo", rival: 1))
+    == (near == 99 or far == 100)
+  expect not is_allowed_from(before, "bo", state => state.seat("g", "bo", rival: each(0, 3)))
+
+  // Ann already has that rival, and plays on.
+  expect is_allowed_from(before, "ann", state => state.force_launch(0, "ann"))
 }
 
 test "a member's launches still count if they join again" {
