@@ -3,8 +3,6 @@
 ## Open questions about the spec
 - **Who is one player?** An account, since anyone may sign up and the spec has no class list. So rule 7 can't stop a student who has the current code from playing under more accounts, or taking every free seat. If they delete such an account, its changes stay, the teacher's list has no trace of it, and the code on the blackboard stops working. To close that, the teacher would have to approve each player, or be able to close the game to newcomers.
 - **Who may teach?** Anyone who signs up. Each account's games are limited, but one address can make 600 accounts an hour, and finished games are kept until they're deleted. Twelve accounts filled a server of 400 MB in 40 s, and another class's launches then got 507. A server that strangers can reach needs a list of teachers, or invitations.
-- **Should every goal be within a player's reach?** It isn't now. The score is taken after the last night, and by then a rival whose contact is 100 has caught all that the player launched. So they only differ by changes that arrived last night or in another order. In samples/rivertown.json, everyone in the Docks has such a rival. The alternatives are to deal rivals of weaker contact, or to score before the last night's spread.
-- **May classmates work out a goal?** The deal's rules are public, so they can tell the rival of a place that has one contact, and the whole goal where only one can be dealt. Dealing the rival from every other place would hide it in a city of three or more, but some rivals would then take no resisting.
 - **What is a night?** We took it literally: a generation passes at midnight in the game's time zone. So that a game also fits in one lesson, the teacher can end a generation early, and can pause the midnights.
 - **How private is a goal?** Classmates never see it. The teacher sees it once the game is over, for the debrief, and not before, since the teacher's screen is often on the wall.
 - **Is spread a matter of chance?** We assumed not, so that a class can work out why a change arrived when it did.
@@ -19,6 +17,7 @@
 5. My classmates never see my goal, and nobody outside the class sees our game.
 6. Each night passes exactly one generation, even if the server restarts or the teacher clicks twice.
 7. Nobody gets more launches than I do, or launches in a neighborhood that isn't theirs.
+8. I'm never dealt a rival that catches my changes overnight from my own neighborhood, if there's any other place to deal.
 
 ## Other rules that a user would notice
 - A change acts on a whole word at once, so it never acts on its own results. If it would drop every sound of a word, that word stays as it is.
@@ -29,7 +28,7 @@
 - So is one that turns a vowel into a consonant or the reverse, except among i, y, u, j and w.
 - So is one that merges or drops a whole group in more places than there are words. Shifts and single sounds have no such limit.
 - A preview is refused for those three reasons too, but works when the player has no launch to make, even after the game.
-- A rival is a place in contact with the player's, if there's one. The audience is a third place, unless the city has only two. Neighbors may be dealt the same goal.
+- Each goal that a place may be dealt is as likely as the others, and neighbors may be dealt the same one.
 - Only the position after the last night counts. A goal that was met earlier can be lost.
 - The word list may have words that sound alike from the start. A listener never makes out a word that has a twin in their own speech.
 - The words and contacts can't be edited once the game is made. Places that aren't listed together have no contact.

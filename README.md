@@ -44,6 +44,10 @@ A player may launch one change in a generation, and three in a game unless the t
 
 **Goals.** Each player is dealt a rival neighborhood and an audience. Half of their words have to differ from the rival's, and the audience has to understand four in five. A listener takes a word for the nearest of their own, if no other is as near and at least half of the sounds match. The score, out of 100, is the weaker of the two halves.
 
+**The deal.** The rival is any other place whose contact with the player's is under 100, including those with no contact. The audience is any third place, or the rival in a city of two. When you draw a city, mind two limits:
+- A place whose contact with every other is 100 is dealt any of them. That rival catches each of its changes overnight, so its players may have no way to win.
+- A small city has so few goals that classmates can guess one. In a city of two there's one goal for each place, and in a city of three at most two. In any city, they can tell the rival of a place that has just one contact under 100, counting those of 0.
+
 ## Routes
 
 Send the token from `/signup` or `/login` as a bearer token. An error is `{"error", "message"}`, with the `field` if one is at fault. A write that repeats an `Idempotency-Key` header is only done once. The repeat gets the same reply, or 409 `already_done` if that wasn't kept.
@@ -84,7 +88,7 @@ The numbers are those of the rules in NOTES.md. The proofs cover calls that don'
 
 **3. The original words don't count**
 - *Proved:* a player's progress is the same in any two cities that talk alike today, whatever their original words were. The counts of distinctive and understood words, the word that a listener picks, and the score are as "Goals" says above. The teacher's results leave no player out, and show each just as their own page does, best score first.
-- *Only tested:* the preview, the names and meanings beside the counts, and which goals are dealt.
+- *Only tested:* the preview, and the names and meanings beside the counts.
 
 **4. Sound-alikes**
 - *Proved:* a neighborhood's page groups words exactly when their forms are the same, and lists none twice.
@@ -93,7 +97,7 @@ The numbers are those of the rules in NOTES.md. The proofs cover calls that don'
 **5. Goals are private**
 - *Proved:* the check that opens a game passes only its teacher and its players, each in their own role. Joining takes the game's current code, which its page only has for the teacher. Dealing the others different goals makes no difference to what a caller is sent by any `GET` of a game or by a preview, refusals included. The exception is the teacher, once the game is over. No goal makes a difference to the reply to joining, launching, ending a generation or changing the schedule, or to anything else that those save.
 - *Only tested:* that each handler sends the reply that's proved, for the real caller, and that every route keeps outsiders out, including a former player who repeats a write. So is the secrecy of `GET /games`, making a game and the removals, by playing a scene twice with two different goals and comparing every reply.
-- *Where it stops:* nothing covers how long a reply takes. And since the rules of the deal are public, anyone can tell the rival of a place that has one contact. In a city of three that gives the whole goal away, and a city of two has only one to deal.
+- *Where it stops:* nothing covers how long a reply takes. And since the rules of the deal are public, a goal can be guessed where there are few to deal, as "The deal" says above.
 
 **6. One generation a night**
 - *Proved:* no route or job passes more than one generation at a time, or passes one unless it's midnight or the request is the teacher's. Only the teacher starts or stops the nights, and the first is at the next local midnight. A midnight that's coming is never moved, and one that has come stays due until exactly one generation passes for it. The next is then the start of the following local date, unless the game is over. A game ends a generation by hand exactly when the request names the current generation, the game isn't over and no midnight is waiting.
@@ -103,5 +107,10 @@ The numbers are those of the rules in NOTES.md. The proofs cover calls that don'
 - *Proved:* a launch is accepted exactly when the game isn't over, no midnight is waiting, the player has a launch left and hasn't launched in this generation, and the change alters a word at home and is neither unnatural nor too sweeping. No route or job makes a launch away from home, over the allowance, twice in a generation or after the last night. None changes the allowance, or gives a launch back, even to a player who is removed and joins again. None moves a player or swaps their goal while they keep their seat, and none takes a player out of a game without changing its code.
 - *Only tested:* which changes are unnatural or too sweeping (a shift is proved to be neither), the reason given for a refusal, that the route accepts a valid launch, and players who act at the same moment.
 - *Where it stops:* the allowance belongs to an account, and the server can't tell that two accounts are one person. A student who has the current code can join with a second account, and get its launches and its goal. The teacher's list shows both while both exist. Deleting one changes the code, but leaves its changes in the city, and the list doesn't show who has left.
+
+**8. Rivals are fair**
+- *Proved:* no route or job seats a player whose rival is their own place, or has a contact of 100 with it, unless every other place has. By rule 2, any less takes more than one night.
+- *Only tested:* that every such rival can be dealt, and with every audience. Drawn cities of 2 to 20 neighborhoods are compared with where a launch really gets to overnight.
+- *Where it stops:* a fair rival isn't a promise that the goal can be met, since that depends on the words and on what classmates launch. A saved game keeps the goals that it has dealt, fair or not.
 
 **Checked at every write, and not proved:** the limits of 200 games for a member, and 60 players and 600 launches in a game. Reaching the last refuses a launch that rule 7 would otherwise accept.

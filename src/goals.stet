@@ -6,18 +6,30 @@ import ./sounds { Form }
 // To sound unlike the rival, and still be understood by the audience.
 pub data Goal { rival: Place, audience: Place }
 
-// Every goal that someone in `home` may be dealt. A rival is in contact if any place is, so that
-// there's something to resist. The audience is a third place, if the city has one.
+// Every goal that someone in `home` may be dealt. The score is taken after the last night, so a
+// rival is a place that takes longer than a night to catch a change, if there is one. The audience
+// is a third place, if the city has one.
 pub fn choices(town: City, home: Place) -> List<Goal> {
+  claim every goal in result { goal.has_fair_rival(town, home) }
+
   others =
     List.filled_by(town.neighborhoods.size, place => Size(place)).filter(place => place != home)
-  in_contact = others.filter(place => town.contact(home, place) > 0)
-  rivals = if in_contact.is_empty() { others } else { in_contact }
+  slower = others.filter(place => town.contact(home, place) < city.exposure_needed)
+  rivals = if slower.is_empty() { others } else { slower }
   rivals.flat_map(rival => {
     others
       .filter(place => place != rival or others.size == 1)
       .map(audience => Goal { rival, audience })
   })
+}
+
+// This doesn't use `choices`, since it's there to catch a slip in that.
+pub fn Goal.has_fair_rival(self, town: City, home: Place) -> Bool {
+  @rival != home
+    and @rival < town.neighborhoods.size
+    and (town.contact(home, @rival) < 100 or every place in 0..town.neighborhoods.size {
+      place == home or town.contact(home, place) == 100
+    })
 }
 
 // A count of words, and how many the goal asks for.

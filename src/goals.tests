@@ -11,10 +11,35 @@ fn town_of(spellings: [Str], size: Size = 3) -> City {
 
 fn rivertown() -> City { town_of(["pata", "pada", "kiti", "lumos", "senat", "wiru"]) }
 
-test "a goal names other places, and a rival that's in contact if there is one" {
+test "a goal names other places, whether or not they're in contact" {
   expect choices(town_of(["pata"], 2), 0) == [Goal { rival: 1, audience: 1 }]
-  expect choices(town_of(["pata"], 4), 0) == [goal, Goal { rival: 1, audience: 3 }]
+  expect choices(rivertown(), 0) == [goal, Goal { rival: 2, audience: 1 }]
   expect choices(rivertown(), 2) == [Goal { rival: 0, audience: 1 }, Goal { rival: 1, audience: 0 }]
+}
+
+// Each goal that a place may be dealt, as the initials of its rival and its audience.
+fn deals(initials: [Text], contacts: [((Place, Place), Contact)], home: Place) -> Text {
+  town = City(rivertown().words, initials, Map.of_pairs(contacts))
+  choices(town, home).map(dealt => initials[dealt.rival] + initials[dealt.audience]).join(" ")
+}
+
+test "in the sample, the Docks and the Market are never each other's rivals" {
+  places: List<Text> = ["D", "M", "H", "O"]
+  contacts: List<((Place, Place), Contact)> = [
+    ((0, 1), 100),
+    ((1, 2), 40),
+    ((1, 3), 10),
+    ((2, 3), 25),
+  ]
+  expect deals(places, contacts, 0) == "HM HO OM OH"
+  expect deals(places, contacts, 1) == "HD HO OD OH"
+  expect deals(places, contacts, 2) == "DM DO MD MO OD OM"
+}
+
+test "a rival's contact is only 100 if every place's is" {
+  expect deals(["A", "B", "C"], [((0, 1), 100), ((0, 2), 99)], 0) == "CB"
+  expect deals(["A", "B", "C"], [((0, 1), 100), ((0, 2), 100)], 0) == "BC CB"
+  expect deals(["A", "B"], [((0, 1), 100)], 0) == "BB"
 }
 
 // A place's contact with the player's. Half are the most that there can be.

@@ -431,22 +431,31 @@ test "whatever fails around midnight, a launch is made once and one night passes
 
 // ## Goals
 
+// Joins the Hill, with the deal rigged to give this rival.
+fn join_against(player: TestClient, code: Str, rival: Str) -> Reply {
+  Random.below.answer_next(if rival == "Docks" { 0 } else { 1 })
+  joined = join(player, code, "Hill")
+  goal = player.get("/games/{joined.text_at("id")}/goal")
+  expect goal.text_at("goal.distinctive.from") == rival
+  joined
+}
+
 test "a player watches their goal, and the teacher sees it only at the end" with scenarios {
   with_server(() => {
     tess = sign_up("tess")
     game = make_game(tess)
-    (ann, bo) = (enroll("ann", tess, game, "Hill"), enroll("bo", tess, game, "Docks"))
+    (ann, bo) = (sign_up("ann"), enroll("bo", tess, game, "Docks"))
+    _ = join_against(ann, tess.get(game).text_at("code"), "Market")
     expect ann.get("{game}/goal").int_at("goal.score") == 0
     expect ann.post("{game}/changes", softening).status() == 201
 
-    // The Hill only has contact with the Market, so there's just one goal that Ann can be dealt.
     mine = ann.get("{game}/goal")
     expect mine.json_at("launched") == "[1]" and mine.int_at("launches_left") == 1
     expect mine.json_at("goal.distinctive") == `{"from":"Market","words":2,"needed":2}`
     expect mine.json_at("goal.understood")
       == `{"by":"Docks","words":3,"needed":4,"misheard":[{"meaning":"river","heard_as":"bread"}]}`
     expect mine.int_at("goal.score") == 75
-    expect bo.get("{game}/goal").text_at("goal.understood.by") == "Hill"
+    expect bo.get("{game}/goal").text_at("goal.understood.by") == "Market"
     expect tess.get("{game}/goal").status() == 403
 
     for generation in 1..=4 {
@@ -461,8 +470,9 @@ test "a player watches their goal, and the teacher sees it only at the end" with
 
     results = tess.get("{game}/results")
     expect results.json_at("players.0") == ann.get("{game}/goal").body
+    expect results.json_at("players.1.goal.distinctive") == `{"from":"Hill","words":2,"needed":2}`
     expect results.int_at("players.0.goal.score") == 50
-      and results.int_at("players.1.goal.score") == 0
+      and results.int_at("players.1.goal.score") == 50
     expect bo.get("{game}/results").status() == 403
     expect join(sign_up("cy"), tess.get(game).text_at("code"), "Hill").text_at("error")
       == "game_over"
@@ -522,7 +532,9 @@ test "goals are dealt at random, and nothing that the class sees gives them away
     for _ in 0..24 {
       game = make_game(tess)
       code = tess.get(game).text_at("code")
-      expect join(ann, code, "Market").status() == 201 and join(bo, code, "Hill").status() == 201
+
+      // There's just one goal that Bo can be dealt, so only Ann's differs from game to game.
+      expect join(ann, code, "Hill").status() == 201 and join(bo, code, "Market").status() == 201
       expect ann.post("{game}/changes", softening).status() == 201
       rivals.add(ann.get("{game}/goal").text_at("goal.distinctive.from"))
 
@@ -535,17 +547,8 @@ test "goals are dealt at random, and nothing that the class sees gives them away
       sights.add(pages.join("\n").replace(game.trim_prefix("/games/"), "").replace(code, ""))
     }
 
-    expect rivals == Set.of(["Docks", "Hill"]) and sights.size == 1
+    expect rivals == Set.of(["Docks", "Market"]) and sights.size == 1
   })
-}
-
-// Joins the Market, with the deal rigged to give this rival.
-fn join_against(player: TestClient, code: Str, rival: Str) -> Reply {
-  Random.below.answer_next(if rival == "Docks" { 0 } else { 1 })
-  joined = join(player, code, "Market")
-  goal = player.get("/games/{joined.text_at("id")}/goal")
-  expect goal.text_at("goal.distinctive.from") == rival
-  joined
 }
 
 test "nothing that the others are sent depends on Ann's goal" with scenarios {
@@ -554,13 +557,13 @@ test "nothing that the others are sent depends on Ann's goal" with scenarios {
   two_worlds.run(with_server, worlds => {
     (tess, ann, cy, eve) = (sign_up("tess"), sign_up("ann"), sign_up("cy"), sign_up("eve"))
     game = make_game(tess)
-    bo = enroll("bo", tess, game, "Market")
+    bo = enroll("bo", tess, game, "Hill")
     code = tess.get(game).text_at("code")
     _ = worlds.secretly_either(
       owner: ann,
       outsiders: if is_over { [bo, cy, eve] } else { [tess, bo, cy, eve] },
       () => join_against(ann, code, "Docks"),
-      () => join_against(ann, code, "Hill"),
+      () => join_against(ann, code, "Market"),
     )
 
     expect cy.post("/join", json.object().put("code", code).finish()).status() == 201

@@ -210,7 +210,7 @@ pub State is saved_state.Stored {
     // Only a new seat is looked at, since a goal that has been dealt stays.
     rivals_are_fair = players.all_changes(before.players, ((game_id, _), was, now) => {
       match (was, now, games.get(game_id)) {
-        (none, some(joining), some(game)) => has_fair_rival(joining, game.city)
+        (none, some(joining), some(game)) => joining.goal.has_fair_rival(game.city, joining.home)
         else => true
       }
     })
@@ -294,17 +294,6 @@ fn has_turn(game: Game, player: Player, now: Moment) -> Bool {
   town.generation <= game.nights
     and (game.next_night is none or game.next_night is some(due) and now < due)
     and player.launched.all(id => town.launched_in(id) != town.generation)
-}
-
-// This doesn't use `goals.choices`, since it's there to catch a slip in that.
-fn has_fair_rival(player: Player, town: City) -> Bool {
-  (home, rival) = (player.home, player.goal.rival)
-  rival != home
-    and rival < town.neighborhoods.size
-    and (town.contact(home, rival) < city.exposure_needed
-      or every place in 0..town.neighborhoods.size {
-        place == home or town.contact(home, place) >= city.exposure_needed
-      })
 }
 
 // Returns the new game's id.
