@@ -1,13 +1,7 @@
 # Notes
 
 ## Open questions about the spec
-- **Who is one player?** An account, since anyone may sign up and the spec has no class list. So rule 7 can't stop a student who has the current code from playing under more accounts, or taking every free seat. If they delete such an account, its changes stay, the teacher's list has no trace of it, and the code on the blackboard stops working. To close that, the teacher would have to approve each player, or be able to close the game to newcomers.
-- **Who may teach?** Anyone who signs up. Each account's games are limited, but one address can make 600 accounts an hour, and finished games are kept until they're deleted. Twelve accounts filled a server of 400 MB in 40 s, and another class's launches then got 507. A server that strangers can reach needs a list of teachers, or invitations.
-- **What is a night?** We took it literally: a generation passes at midnight in the game's time zone. So that a game also fits in one lesson, the teacher can end a generation early, and can pause the midnights.
-- **How private is a goal?** Classmates never see it. The teacher sees it once the game is over, for the debrief, and not before, since the teacher's screen is often on the wall.
-- **Is spread a matter of chance?** We assumed not, so that a class can work out why a change arrived when it did.
-- **What do "distinctive" and "understood" mean?** Both compare the way that two neighborhoods talk today. The thresholds are our guess, and the team may want to tune them. If an audience still has the original words, staying near them helps a player to be understood. We don't count that against rule 3, since any words that the audience had would do the same.
-- **May a player launch any change at all?** We refuse a few kinds that would ruin the words for the whole class (see below). A team that wants to show such a collapse would have to lift that. Very short words aren't protected: one launch may turn *pa*, *ta* and *ka* all into *ha*.
+None.
 
 ## Rules that must always hold
 1. My neighborhood says each word exactly as its adopted changes produce it, in the order that it adopted them. Nothing that it has adopted is ever undone, repeated or reordered.
@@ -18,25 +12,31 @@
 6. Each night passes exactly one generation, even if the server restarts or the teacher clicks twice.
 7. Nobody gets more launches than I do, or launches in a neighborhood that isn't theirs.
 8. I'm never dealt a rival that catches my changes overnight from my own neighborhood, if there's any other place to deal.
+9. While my game is closed nobody gets a seat in it, and only I can open it.
+10. On a server with a key, nobody makes a game without it.
 
 ## Other rules that a user would notice
 - A change acts on a whole word at once, so it never acts on its own results. If it would drop every sound of a word, that word stays as it is.
+- Spread has no chance in it, so a class can work out why a change arrived when it did.
 - Changes that arrive on the same night are adopted in the order that they were launched.
 - A neighborhood adopts a change and passes it on, even if it alters none of the words there.
 - Two launches of the same change are two changes, so a sound may shift twice.
 - A launch is refused, and costs nothing, if it alters no word at home.
 - So is one that turns a vowel into a consonant or the reverse, except among i, y, u, j and w.
-- So is one that merges or drops a whole group in more places than there are words. Shifts and single sounds have no such limit.
+- So is one that merges or drops a whole group in more places than there are words. Shifts and single sounds have no such limit, and very short words have no more protection: one launch may turn *pa*, *ta* and *ka* all into *ha*.
 - A preview is refused for those three reasons too, but works when the player has no launch to make, even after the game.
 - Each goal that a place may be dealt is as likely as the others, and neighbors may be dealt the same one.
+- If an audience still has the original words, staying near them helps a player to be understood. That doesn't break rule 3, since any words that the audience had would do the same.
 - Only the position after the last night counts. A goal that was met earlier can be lost.
 - The word list may have words that sound alike from the start. A listener never makes out a word that has a twin in their own speech.
 - The words and contacts can't be edited once the game is made. Places that aren't listed together have no contact.
 - Meanings, and neighborhoods' names, have to differ by more than case, and may have 80 characters.
-- Midnights count from when the game is made, and still come on a day when the teacher has ended a generation. Those that the server misses are made up, and those in a pause aren't.
+- A night is midnight in the game's time zone, or the teacher's call. Midnights count from when the game is made, and still come on a day when the teacher has ended a generation. Those that the server misses are made up, and those in a pause aren't.
 - Between midnight and the passing of its generation, usually a moment, a launch gets 409 `night_is_falling`. So does a teacher who ends that generation or changes the schedule.
-- Players may join until the game is over. One who names no neighborhood goes to the emptiest. A teacher can't play in their own game.
-- Anyone may sign up and teach. A seat belongs to an account, so it's for the teacher to remove a student's second account.
+- Players may join until the game is closed or over. One who names no neighborhood goes to the emptiest. A teacher can't play in their own game.
+- A game can be closed or opened even while a midnight's generation is waiting to pass. A join that it refuses as `closed` gets that whatever neighborhood it names.
+- Anyone may sign up. A player is an account, so it's for the teacher to remove a student's second account, and to close the game.
+- On a server with a key, `not_a_teacher` comes before any mistake in a game's setup, and a `teacher_key` that isn't a string is a wrong key. On one without, the field may hold anything.
 - The changes of a player who is removed, or deletes their account, stay in the city. Either way the game gets a new code, which they need to come back. A teacher who deletes their account deletes their games.
 - A removed player who joins again chooses a neighborhood and is dealt a goal as a newcomer is, but the launches that they've made still count.
 - A member may be in 200 games. A game holds 600 launches, including those of players who have left.
