@@ -58,9 +58,9 @@ Send the token from `/signup` or `/login` as a bearer token. An error is `{"erro
 | `GET /sounds`, `GET /healthz` | anyone | Lists the sounds, or says that the server is up |
 | `POST /logout`, `DELETE /me` | a member | Ends the session, or the account. That may need the `password`, and changes the code of each game that they played |
 | `POST /games` | a member | Makes a game that they teach, as in samples/rivertown.json. It also takes `nights` (10), `launches_each` (3), `time_zone` ("UTC") and `nightly` (true) |
-| `POST /join` | a member | Takes the teacher's `code`, and optionally a `neighborhood` |
+| `POST /join` | a member | Takes the teacher's `code`, and optionally a `neighborhood`. A closed game gives 409 `closed` |
 | `GET /games` | a member | Lists their games |
-| `GET /games/:id` | the class | The generation, contacts and players. The teacher also gets the `code` |
+| `GET /games/:id` | the class | The generation, contacts, players and whether it's `open`. The teacher also gets the `code` |
 | `GET /games/:id/neighborhoods` | the class | Each one's adopted changes, its words, and those that sound alike |
 | `GET /games/:id/changes` | the class | Each change, and when and from where it reached each place |
 | `POST /games/:id/changes` | a player | Launches a change |
@@ -68,6 +68,7 @@ Send the token from `/signup` or `/login` as a bearer token. An error is `{"erro
 | `GET /games/:id/goal` | a player | Their goal, their progress, and which words are misheard |
 | `POST /games/:id/nights` | the teacher | Ends the current `generation` without waiting for midnight |
 | `PUT /games/:id/schedule` | the teacher | Pauses or resumes the midnights, by `nightly` |
+| `PUT /games/:id/joining` | the teacher | Closes the game to new players, or opens it again, by `open`. A game starts open |
 | `GET /games/:id/results` | the teacher | Everyone's goal and score, once the game is over |
 | `DELETE /games/:id/players/:name` | the teacher | Removes a player, and changes the code |
 | `DELETE /games/:id` | the teacher | Deletes the game |
@@ -95,7 +96,7 @@ The numbers are those of the rules in NOTES.md. The proofs cover calls that don'
 - *Only tested:* that different forms are spelled differently.
 
 **5. Goals are private**
-- *Proved:* the check that opens a game passes only its teacher and its players, each in their own role. Joining takes the game's current code, which its page only has for the teacher. Dealing the others different goals makes no difference to what a caller is sent by any `GET` of a game or by a preview, refusals included. The exception is the teacher, once the game is over. No goal makes a difference to the reply to joining, launching, ending a generation or changing the schedule, or to anything else that those save.
+- *Proved:* the check that opens a game passes only its teacher and its players, each in their own role. Joining takes the game's current code, which its page only has for the teacher. Dealing the others different goals makes no difference to what a caller is sent by any `GET` of a game or by a preview, refusals included. The exception is the teacher, once the game is over. No goal makes a difference to the reply to joining, launching, ending a generation, changing the schedule or closing and opening, or to anything else that those save.
 - *Only tested:* that each handler sends the reply that's proved, for the real caller, and that every route keeps outsiders out, including a former player who repeats a write. So is the secrecy of `GET /games`, making a game and the removals, by playing a scene twice with two different goals and comparing every reply.
 - *Where it stops:* nothing covers how long a reply takes. And since the rules of the deal are public, a goal can be guessed where there are few to deal, as "The deal" says above.
 
@@ -106,11 +107,15 @@ The numbers are those of the rules in NOTES.md. The proofs cover calls that don'
 **7. Launches are fair**
 - *Proved:* a launch is accepted exactly when the game isn't over, no midnight is waiting, the player has a launch left and hasn't launched in this generation, and the change alters a word at home and is neither unnatural nor too sweeping. No route or job makes a launch away from home, over the allowance, twice in a generation or after the last night. None changes the allowance, or gives a launch back, even to a player who is removed and joins again. None moves a player or swaps their goal while they keep their seat, and none takes a player out of a game without changing its code.
 - *Only tested:* which changes are unnatural or too sweeping (a shift is proved to be neither), the reason given for a refusal, that the route accepts a valid launch, and players who act at the same moment.
-- *Where it stops:* the allowance belongs to an account, and the server can't tell that two accounts are one person. A student who has the current code can join with a second account, and get its launches and its goal. The teacher's list shows both while both exist. Deleting one changes the code, but leaves its changes in the city, and the list doesn't show who has left.
+- *Where it stops:* the allowance belongs to an account, and the server can't tell that two accounts are one person. Until the teacher closes the game, a student who has the current code can join with a second account, and get its launches and its goal. The teacher's list shows both while both exist. Deleting one changes the code, but leaves its changes in the city, and the list doesn't show who has left.
 
 **8. Rivals are fair**
 - *Proved:* no route or job seats a player whose rival is their own place, or has a contact of 100 with it, unless every other place has. By rule 2, any less takes more than one night.
 - *Only tested:* that every such rival can be dealt, and with every audience. Drawn cities of 2 to 20 neighborhoods are compared with where a launch really gets to overnight.
 - *Where it stops:* a fair rival isn't a promise that the goal can be met, since that depends on the words and on what classmates launch. A saved game keeps the goals that it has dealt, fair or not.
+
+**9. A closed game stays closed**
+- *Proved:* no route or job gives anyone a seat in a closed game, or opens or closes one unless the request is its teacher's. Opening or closing is accepted exactly when the game isn't over, and changes nothing else in it.
+- *Only tested:* that the route does what the teacher asks, that their other requests leave the game closed, the reason given for a refusal, and players who join as it closes.
 
 **Checked at every write, and not proved:** the limits of 200 games for a member, and 60 players and 600 launches in a game. Reaching the last refuses a launch that rule 7 would otherwise accept.

@@ -11,7 +11,8 @@ pub type Nights = Int where 1 <= it <= city.max_nights
 pub data Game {
   teacher: Text,  // a member's id
   title: Text,
-  code: Text,  // what players join with
+  code: Text,            // what players join with
+  is_open: Bool = true,  // whether the code lets anyone in
   launches_each: Allowance,
   nights: Nights,
   time_zone: TimeZone,
@@ -26,6 +27,7 @@ pub data Player { name: Text, home: Place, goal: Goal, launched: List<ChangeId> 
 
 pub table Refusal  | reason: Literal {
   game_over        | "the game is over"
+  closed           | "the teacher has closed this game to new players"
   wrong_generation | "that isn't the current generation"
   night_is_falling | "a generation is passing, so try again in a moment"
   no_launches_left | "you've used all of your launches"
@@ -160,6 +162,15 @@ pub fn Game.set_nightly(edit self, is_nightly: Bool, now: Moment) {
   if @is_over() { fail Refusal.game_over }
   if @is_night_falling(now) { fail Refusal.night_is_falling }
   @next_night = if is_nightly { @next_night else midnight.after(now, @time_zone) } else { none }
+}
+
+// Lets new players join, or stops them. Those who have a seat play on.
+pub fn Game.set_open(edit self, is_open: Bool) {
+  claim succeeds == (old @city.generation <= old @nights)
+  claim identical(self, Game { ..old self, is_open: if succeeds { is_open } else { old @is_open } })
+
+  if @is_over() { fail Refusal.game_over }
+  @is_open = is_open
 }
 
 // ## What the claims compare with

@@ -148,6 +148,30 @@ pub fn no_schedule_shows_a_goal(
   proof_only(identical(ours, theirs) and a.is_same_but_for_goals(b))
 }
 
+fn outcome_of_door(edit state: State, tx: Tx, id: Str, is_open: Bool) -> Outcome {
+  reply = teaching.door_reply(edit state, tx, id, is_open) catch refusal {
+    return :refused(refusal)
+  }
+
+  :replied(reply)
+}
+
+pub fn no_door_shows_a_goal(
+  edit a: State,
+  edit b: State,
+  tx: Tx,
+  id: Str,
+  is_open: Bool,
+) -> ProofOnly<Bool> fails nothing {
+  proved require a.is_same_but_for_goals(b)
+  claim result
+
+  ours = outcome_of_door(edit a, tx, id, is_open)
+  theirs = outcome_of_door(edit b, tx, id, is_open)
+  proof same_views(a, b)
+  proof_only(identical(ours, theirs) and a.is_same_but_for_goals(b))
+}
+
 proof fn same_views(a: State, b: State) {
   require a.is_same_but_for_goals(b)
   claim every viewer: state.Viewer {

@@ -48,6 +48,7 @@ fn State.find_seat(self, member: Str, code: Str, neighborhood: Text?) -> (Text, 
   }
 
   if game.is_over() { fail Refusal.game_over.to_error() }
+  if not game.is_open { fail Refusal.closed.to_error() }
 
   home = match neighborhood {
     some(name) => setup.find_place(game.city.names(), name, "neighborhood")

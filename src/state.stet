@@ -250,6 +250,22 @@ pub State is saved_state.Stored {
     kept_code = tx.keeps_rule("a game gets a new code whenever a player leaves it", code_is_retired)
     proved require kept_code
 
+    closed_to_newcomers = players.all_changes(before.players, ((game_id, _), was, now) => {
+      was is not none or now is none or before.games.get(game_id)?.is_open == true
+    })
+
+    kept_closed = tx.keeps_rule("nobody gets a seat in a closed game", closed_to_newcomers)
+    proved require kept_closed
+
+    opened_by_teacher = games.all_changes(before.games, (_, was, now) => match (was, now) {
+      (some(earlier), some(later)) =>
+        later.is_open == earlier.is_open or earlier.teacher == tx.user_id
+      else => true
+    })
+
+    kept_opener = tx.keeps_rule("only its teacher opens or closes a game", opened_by_teacher)
+    proved require kept_opener
+
     // A request can break the rest, so they have messages.
     tx.guard_rule(
       "a member's games are limited",
@@ -322,6 +338,12 @@ pub fn State.end_generation(edit self, teacher: Teacher, generation: Int, now: M
 
 pub fn State.set_nightly(edit self, teacher: Teacher, is_nightly: Bool, now: Moment) {
   _ = @games.update(teacher.game_id, game => game.set_nightly(is_nightly, now)) catch refusal {
+    fail refusal.to_error()
+  }
+}
+
+pub fn State.set_open(edit self, teacher: Teacher, is_open: Bool) {
+  _ = @games.update(teacher.game_id, game => game.set_open(is_open)) catch refusal {
     fail refusal.to_error()
   }
 }

@@ -76,6 +76,23 @@ test "a game gets a new code whenever a player leaves it" {
   expect not is_allowed(each("tess", "ann"), state => state.players.remove(("g", "ann")))
 }
 
+test "nobody gets a seat in a closed game" {
+  var closed = classroom()
+  closed.edit_game(game => { game.is_open = false })
+  expect not is_allowed_from(closed, "bo", state => state.seat("g", "bo"))
+  expect is_allowed_from(closed, "ann", state => state.force_launch(0, "ann"))
+  expect is_allowed_from(closed, "ann", state => state.unseat(("g", "ann")))
+}
+
+test "only its teacher opens or closes a game" {
+  (user, was_open) = (each("tess", "ann", ""), each(true, false))
+  var before = classroom()
+  before.edit_game(game => { game.is_open = was_open })
+  expect is_allowed_from(before, user, state => state.edit_game(game => {
+    game.is_open = not was_open
+  })) == (user == "tess")
+}
+
 test "a seat is in a game that exists" {
   expect not is_allowed("bo", state => state.seat("h", "bo"))
   expect not is_allowed("tess", state => state.games.remove("g"))

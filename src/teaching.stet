@@ -13,6 +13,7 @@ pub fn add_routes(edit router: http.Router<Text>) {
   router.with(http.Options { max_body: 1 << 20 }, group => group.write("POST /games", create))
   router.write("POST /games/:id/nights", end_generation)
   router.write("PUT /games/:id/schedule", set_schedule)
+  router.write("PUT /games/:id/joining", set_joining)
   router.write("DELETE /games/:id", delete)
   router.write("DELETE /games/:id/players/:name", remove_player)
 }
@@ -71,6 +72,18 @@ fn set_schedule(caller: SignedIn<Text>, request: Request, id: Str, schedule: Sch
 pub fn schedule_reply(edit state: State, tx: Tx, id: Str, is_nightly: Bool) -> Response {
   viewer = state.writer(tx, id)
   state.set_nightly(viewer.as_teacher(), is_nightly, tx.now)
+  http.json_of(200, watching.game_view(state, viewer))
+}
+
+data Door is Json { open: Bool }
+
+fn set_joining(caller: SignedIn<Text>, request: Request, id: Str, door: Door) -> Response {
+  database.write(request, caller, (state, tx) => door_reply(edit state, tx, id, door.open))
+}
+
+pub fn door_reply(edit state: State, tx: Tx, id: Str, is_open: Bool) -> Response {
+  viewer = state.writer(tx, id)
+  state.set_open(viewer.as_teacher(), is_open)
   http.json_of(200, watching.game_view(state, viewer))
 }
 

@@ -36,6 +36,7 @@ pub data GameView is Json {
   title: Text,
   role: Role,
   code: Text?,  // only for the teacher
+  open: Bool,
   generation: Int,
   nights_left: Int,
   next_night: Moment?,
@@ -63,6 +64,7 @@ pub fn game_view(state: State, viewer: Viewer) -> GameView {
     title: game.title,
     role: viewer.role,
     code: if viewer.role is :teacher { game.code } else { none },
+    open: game.is_open,
     generation: game.city.generation,
     nights_left: game.nights_left(),
     next_night: game.next_night,
