@@ -36,7 +36,8 @@ None.
 - Players may join until the game is closed or over. One who names no neighborhood goes to the emptiest. A teacher can't play in their own game.
 - A game can be closed or opened even while a midnight's generation is waiting to pass. A join that it refuses as `closed` gets that whatever neighborhood it names.
 - Anyone may sign up. A player is an account, so it's for the teacher to remove a student's second account, and to close the game.
-- On a server with a key, `not_a_teacher` comes before any mistake in a game's setup, and a `teacher_key` that isn't a string is a wrong key. On one without, the field may hold anything.
+- On a server with a key, `not_a_teacher` comes before any mistake in a game's setup, unless the body can't be read as JSON, and a `teacher_key` that isn't a string is a wrong key. On one without, the field may hold anything.
+- A repeat of a write that made a game needs the server's current key too.
 - The changes of a player who is removed, or deletes their account, stay in the city. Either way the game gets a new code, which they need to come back. A teacher who deletes their account deletes their games.
 - A removed player who joins again chooses a neighborhood and is dealt a goal as a newcomer is, but the launches that they've made still count.
 - A member may be in 200 games. A game holds 600 launches, including those of players who have left.

@@ -6,7 +6,11 @@ An HTTP service for a classroom game about how accents form. A teacher supplies 
 
     stet build && tmp/main
 
-It listens on 127.0.0.1:8080 and saves its data in data/. `HOST`, `PORT` and `DATA` change those, and `HOSTS` lists the names that it answers to. Here's a first day, with curl and jq:
+It listens on 127.0.0.1:8080 and saves its data in data/. `HOST`, `PORT` and `DATA` change those, and `HOSTS` lists the names that it answers to.
+
+**Set `TEACHER_KEY` wherever strangers or students can reach the server.** Without it, anyone who signs up can fill the server with games, and stop other classes' launches. With it, making a game takes that key, and nothing else does. The server won't start if it's empty or has fewer than 12 characters. Wrong guesses aren't limited, so choose one that's hard to guess.
+
+Here's a first day on a server with no key, with curl and jq:
 
     url=http://127.0.0.1:8080
     sign_up() { curl -s $url/signup --json '{"name": "'$1'", "password": "a long password"}' | jq -r .token; }
@@ -57,7 +61,7 @@ Send the token from `/signup` or `/login` as a bearer token. An error is `{"erro
 | `POST /signup`, `POST /login` | anyone | Takes `name` and `password` |
 | `GET /sounds`, `GET /healthz` | anyone | Lists the sounds, or says that the server is up |
 | `POST /logout`, `DELETE /me` | a member | Ends the session, or the account. That may need the `password`, and changes the code of each game that they played |
-| `POST /games` | a member | Makes a game that they teach, as in samples/rivertown.json. It also takes `nights` (10), `launches_each` (3), `time_zone` ("UTC") and `nightly` (true) |
+| `POST /games` | a member | Makes a game that they teach, as in samples/rivertown.json. It also takes `nights` (10), `launches_each` (3), `time_zone` ("UTC") and `nightly` (true). If the server has a key, `teacher_key` has to be exactly that, or it's 403 `not_a_teacher` |
 | `POST /join` | a member | Takes the teacher's `code`, and optionally a `neighborhood`. A closed game gives 409 `closed` |
 | `GET /games` | a member | Lists their games |
 | `GET /games/:id` | the class | The generation, contacts, players and whether it's `open`. The teacher also gets the `code` |
@@ -117,5 +121,9 @@ The numbers are those of the rules in NOTES.md. The proofs cover calls that don'
 **9. A closed game stays closed**
 - *Proved:* no route or job gives anyone a seat in a closed game, or opens or closes one unless the request is its teacher's. Opening or closing is accepted exactly when the game isn't over, and changes nothing else in it.
 - *Only tested:* that the route does what the teacher asks, that their other requests leave the game closed, the reason given for a refusal, and players who join as it closes.
+
+**10. Making a game takes the key**
+- *Proved:* the check for making a game passes exactly when the server has no key, or what's offered equals it. The function that adds a game can't be called without passing that check.
+- *Only tested:* reading `TEACHER_KEY`, that the route gives the check that key and the request's, and that the key is in no reply, log line or saved data. package.stet lets just one small module see the server's copy.
 
 **Checked at every write, and not proved:** the limits of 200 games for a member, and 60 players and 600 launches in a game. Reaching the last refuses a launch that rule 7 would otherwise accept.

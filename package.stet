@@ -8,3 +8,5 @@ limits src/main.stet
   may edit ($DATA or data) including $MORE_DATA
   // Each rule in State.rules that is proved holds for every change, since none can skip its proof.
   nobody may use saved_state.Tx.skip_proof
+  // This keeps the teachers' key out of replies, the log and the saved data.
+  only src/teacher_key may use settings.Secret.expose

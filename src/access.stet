@@ -12,6 +12,19 @@ pub check Teacher { pub readonly game_id: Text }
 // A player, acting for themselves.
 pub check Seat { pub readonly game_id: Text, member: Text }
 
+// Someone who may make a game.
+pub check MayTeach {}
+
+pub fn may_teach(key: TeacherKey, offered: Str?) -> MayTeach {
+  claim succeeds == key.is_satisfied_by(offered)
+
+  if not key.accepts(offered) {
+    fail error.forbidden("making a game here takes the teachers' key", code: "not_a_teacher")
+  }
+
+  MayTeach {}
+}
+
 // For a read.
 pub fn State.viewer(self, caller: SignedIn<Text>, game_id: Str) -> Viewer {
   claim if succeeds { @is_pass_for(result, caller.id, game_id) }

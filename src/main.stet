@@ -15,6 +15,7 @@ import ./playing
 import ./privacy
 import ./scoring
 import ./state { database }
+import ./teacher_key
 import ./teaching
 import ./watching
 
@@ -38,11 +39,13 @@ fn sign_in(request: http.SignInRequest) -> auth.SignIn<Text> {
 const max_kept_reply = 8_192
 const max_keys_each = 5_000
 
-// HOSTS lists the names that the server answers to, and DATA is the folder for its data.
+// HOSTS lists the names that the server answers to, and DATA is the folder for its data. If
+// TEACHER_KEY is set, making a game takes that key.
 fn main() {
   system.private_file_modes()  // so that this machine's other users can't read what it saves
   host = settings.host("HOST") else "127.0.0.1"
   port = settings.port("PORT") else 8080
+  key = teacher_key.from_settings()
 
   http_config = http.Config {
     max_body: 65_536,
@@ -53,7 +56,7 @@ fn main() {
   // Check the settings first, since opening the data may upgrade it, and that can't be undone.
   http_config.validate(host)
   options = saved_state.Options { max_idempotency_keys_per_caller: max_keys_each }
-  with saved_state.Store = database.open(options) {
+  with saved_state.Store = database.open(options), settings.Given = settings.give(key) {
     cores.each(config.core_count(port), _ => {
       http.serve(
         host,

@@ -5,8 +5,8 @@ import server/access_test { Customer }
 import server/request_search
 import server/two_worlds
 import server/scenarios {
-  Reply, TestClient, anonymous, as_user, day, kill, move_clock, power_loss, set_disk_fault, start,
-  wait,
+  Reply, TestClient, anonymous, as_user, checkpoint, count_writes_containing, day, kill, move_clock,
+  power_loss, set_disk_fault, start, wait,
 }
 import ./setup
 
@@ -106,6 +106,7 @@ test "a mistake in the setup is refused, and its field is named" with scenarios 
       ("50", "-1", "contacts[1].amount"),
       ("Europe/Paris", "Europe/Rivertown", "time_zone"),
       (`"nights": 4`, `"nights": 0`, "nights"),
+      (`"nights": 4`, `"nights": 4, "nights": 5`, "nights"),
     ] {
       reply = tess.post("/games", rivertown.replace(good, bad))
       expect reply.status() == 400 and reply.text_at("field") == field
@@ -176,6 +177,105 @@ test "anyone can look up the sounds" with scenarios {
     alphabet = anonymous().get("/sounds")
     expect alphabet.text_at("groups.nasal") == "mnɲŋ"
     expect alphabet.text_at("shifts.softer.t") == "d"
+  })
+}
+
+// ## The teachers' key
+
+const chalk = "chalk and slate"
+
+fn with_keyed_server(scenario: fn()) {
+  scenarios.run(main, settings: ["TEACHER_KEY={chalk}"], scenario)
+}
+
+// Rivertown, with this JSON as its `teacher_key`.
+fn offering(key: Str) -> Text {
+  rivertown.replace(`"title"`, `"teacher_key": ` + key + `, "title"`)
+}
+
+test "on a server with a key, making a game takes exactly that, and playing doesn't"
+    with scenarios {
+  with_keyed_server(() => {
+    tess = sign_up("tess")
+    wrong =
+      ["Chalk and slate", "chalk and slat", "chalk and slate ", ""].map(key => json.quote(key))
+    for key in wrong + ["null", "true", "12", `["chalk and slate"]`] {
+      expect refusal(tess.post("/games", offering(key))) == "403 not_a_teacher"
+    }
+
+    expect refusal(tess.post("/games", rivertown)) == "403 not_a_teacher"
+    expect refusal(tess.post("/games", "\{}")) == "403 not_a_teacher"
+    expect tess.get("/games").int_at("games.size") == 0
+
+    made = tess.post("/games", offering(json.quote(chalk)))
+    expect made.status() == 201
+    game = "/games/{made.text_at("id")}"
+    expect enroll("ann", tess, game, "Docks").post("{game}/changes", softening).status() == 201
+    expect refusal(tess.post("/games", rivertown)) == "403 not_a_teacher"
+  })
+}
+
+test "with no key anyone may teach, and their games carry on once there is one" with scenarios {
+  with_server(() => {
+    tess = sign_up("tess")
+    game = make_game(tess)
+    for key in [`"anything"`, `""`, "null", "12", `{"a":[]}`] {
+      expect tess.post("/games", offering(key)).status() == 201
+    }
+
+    start(["TEACHER_KEY={chalk}"])
+    expect end_generation(tess, game, 1).status() == 200
+    expect refusal(tess.post("/games", rivertown)) == "403 not_a_teacher"
+  })
+}
+
+// test/empty_key.sh tries an empty one.
+test "a key of under 12 characters stops the server, and isn't shown" with scenarios {
+  key = each("chalk", "chalk slate", "ʃɔːk ən sle")
+  scenarios.run(main, autostart: false, settings: ["TEACHER_KEY={key}"], () => {
+    since = checkpoint()
+    start([])
+    expect since.exit_codes() == [2] and since.was_logged("TEACHER_KEY")
+    expect not (since.was_logged(key) or since.output().contains(key))
+
+    start(["TEACHER_KEY=twelve chars"])
+    expect sign_up("tess").post("/games", offering(`"twelve chars"`)).status() == 201
+  })
+}
+
+test "the key is never in a reply, the log or the saved data" with scenarios {
+  with_keyed_server(() => {
+    since = checkpoint()
+    tess = sign_up("tess").with_header("idempotency-key", "k")
+    setup = offering(json.quote(chalk))
+    for (status, body) in [
+      (403, offering(json.quote("{chalk}!"))),
+      (403, setup.replace("teacher_key", "teacherkey")),
+      (400, offering(chalk)),
+      (400, setup.replace("kiti", "Kiti")),
+      (400, setup.replace(`"title"`, `"teacher_key": "chalk and slate", "title"`)),
+      (201, copy setup),
+      (201, copy setup),
+      (409, setup.replace("Rivertown", "Seatown")),
+    ] {
+      reply = tess.post("/games", body)
+      expect reply.status() == status and not reply.contains(chalk)
+    }
+
+    expect since.places_reached(chalk).is_empty() and count_writes_containing(chalk) == 0
+    expect count_writes_containing("Rivertown") > 0
+  })
+}
+
+// The repeat would get `key_reused` if the key were in the saved hash of the request.
+test "a repeat makes one game, and nothing that's saved for it depends on the key" with scenarios {
+  with_keyed_server(() => {
+    tess = sign_up("tess").with_header("idempotency-key", "k")
+    made = tess.post("/games", offering(json.quote(chalk)))
+    start(["TEACHER_KEY=pencil and paper"])
+    expect refusal(tess.post("/games", offering(json.quote(chalk)))) == "403 not_a_teacher"
+    repeat = tess.post("/games", offering(`"pencil and paper"`))
+    expect repeat.status() == 201 and repeat.body == made.body
   })
 }
 
@@ -775,7 +875,7 @@ fn set_up_class(name: Str) -> Customer {
   // This one is over, so it has results.
   short = make_game(
     teacher,
-    rivertown.replace(`"nights": 4, "nightly": true`, `"nights": 1, "nightly": false`),
+    offering(`"ignored"`).replace(`"nights": 4, "nightly": true`, `"nights": 1, "nightly": false`),
   )
   expect join(player, teacher.get(short).text_at("code"), "Hill").status() == 201
   expect end_generation(teacher, short, 1).status() == 200

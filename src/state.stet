@@ -13,6 +13,7 @@ import ./goals
 import ./midnight
 import ./setup
 import ./sound_change { SoundChange }
+import ./teacher_key { TeacherKey }
 
 data GameIndexes { teacher: store.Index<Text>, code: store.Index<Text>, next_night: store.Due }
 
@@ -313,7 +314,7 @@ fn has_turn(game: Game, player: Player, now: Moment) -> Bool {
 }
 
 // Returns the new game's id.
-pub fn State.add_game(edit self, edit tx: Tx, take game: Game) -> Text {
+pub fn State.add_game(edit self, edit tx: Tx, _pass: MayTeach, take game: Game) -> Text {
   require game.city.launches.is_empty()
 
   id = tx.new_id()

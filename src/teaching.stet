@@ -1,12 +1,14 @@
 // The routes by which a teacher sets up a game and runs it.
 import json { Json }
-import server/http { Created, Reply, Request, Response, SignedIn }
+import settings { Given }
+import server/http { Created, Later, Reply, Request, Response, SignedIn }
 import server/saved_state { Tx }
 import server/verbs { Verbs }
 import ./game { Allowance, Game, Nights }
 import ./midnight { TimeZone }
 import ./setup { ContactEntry, Name, Names, WordList }
-import ./state { database, new_join_code, State }
+import ./state { database, may_teach, new_join_code, State }
+import ./teacher_key { TeacherKey }
 import ./watching
 
 pub fn add_routes(edit router: http.Router<Text>) {
@@ -27,12 +29,30 @@ data NewGame is Json {
   nights: Nights = 10,
   nightly: Bool = true,
   time_zone: TimeZone = "UTC",
+  teacher_key: json.RawJson?,  // any JSON, since a server with no key ignores it
 }
 
-fn create(caller: SignedIn<Text>, request: Request, new: NewGame) -> Response {
+fn create(
+  caller: SignedIn<Text>,
+  request: Request,
+  body: Later<json.Doc>,
+  new_game: Later<NewGame>,
+) -> Response {
+  sent = body.read() catch unreadable {
+    _ = new_game.read()  // Its failure says more, such as which field is at fault.
+    fail unreadable
+  }
+
+  // The key is checked before the setup, and outside the write, so that a repeat needs it too.
+  pass = may_teach(Given<TeacherKey>.get(), sent.at("teacher_key").as_text())
+  new = new_game.read()
   city = setup.build_city(new.words, new.neighborhoods, new.contacts)
-  database.write(request, caller, (state, tx) => {
-    id = state.add_game(edit tx, Game {
+
+  // A hash of the request is saved with its idempotency key, and guesses could be tried on that.
+  keyless = json.encode(NewGame { ..new, teacher_key: none })
+  saved_request = if new.teacher_key is none { request } else { request.with_body(keyless) }
+  database.write(saved_request, caller, (state, tx) => {
+    id = state.add_game(edit tx, pass, Game {
       teacher: tx.user_id,
       title: new.title,
       code: new_join_code(),

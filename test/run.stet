@@ -16,6 +16,7 @@ const place_count = 20
 const player_count = 60
 const launches_each = 10
 const nights = 100
+const teacher_key: Literal = "chalk and slate"
 
 data Word { meaning: Text, form: Text }
 data Contact { between: (Text, Text), amount: Int }
@@ -28,6 +29,7 @@ data Setup is Json {
   launches_each: Int,
   nights: Int,
   nightly: Bool,
+  teacher_key: Text,
 }
 
 data Session is Json { token: Text }
@@ -36,7 +38,13 @@ data Game is Json { id: Text, code: Text }
 // Starts the server, and waits until it says that it's ready.
 fn start() -> exec.Child {
   program = settings.program("PROGRAM") else panic("PROGRAM isn't set")
-  options = exec.Start { output: :pipe, error: :discard, overrides: exec.any_environment() }
+  options = exec.Start {
+    output: :pipe,
+    error: :discard,
+    settings: [exec.EnvVar { name: "TEACHER_KEY", value: "{teacher_key}" }],
+    overrides: exec.any_environment(),
+  }
+
   :started(server) = exec.start(program, options) else panic("the server didn't start")
   if Exec.stream(server, :output)?.next() is none { panic("the server didn't start") }
   server
@@ -79,6 +87,7 @@ fn largest_setup() -> Setup {
     launches_each,
     nights,
     nightly: false,
+    teacher_key,
   }
 }
 
@@ -108,6 +117,8 @@ fn main() {
     _ = player.post("/join", :json(json.object().put("code", game.code).finish()))
   }
 
+  closing = web.Request { method: "PUT", body: :json(`{"open":false}`) }
+  _ = timed("closing", () => teacher.request("/games/{game.id}/joining", closing))
   timed(
     "every launch and night",
     () => for generation in 1..=nights {
