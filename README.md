@@ -50,7 +50,7 @@ A player may launch one change in a generation, and three in a game unless the t
 
 **The deal.** The rival is any other place whose contact with the player's is under 100, including those with no contact. The audience is any third place, or the rival in a city of two. When you draw a city, mind two limits:
 - A place whose contact with every other is 100 is dealt any of them. That rival catches each of its changes overnight, so its players may have no way to win.
-- A small city has so few goals that classmates can guess one. In a city of two there's one goal for each place, and in a city of three at most two. In any city, they can tell the rival of a place that has just one contact under 100, counting those of 0.
+- A small city has so few goals that classmates can guess one. In a city of two there's one goal for each place, and in a city of three at most two. In any city, they can tell the rival of a place whose contact is 100 with all of the others but one.
 
 ## Routes
 
@@ -100,7 +100,7 @@ The numbers are those of the rules in NOTES.md. The proofs cover calls that don'
 - *Only tested:* that different forms are spelled differently.
 
 **5. Goals are private**
-- *Proved:* the check that opens a game passes only its teacher and its players, each in their own role. Joining takes the game's current code, which its page only has for the teacher. Dealing the others different goals makes no difference to what a caller is sent by any `GET` of a game or by a preview, refusals included. The exception is the teacher, once the game is over. No goal makes a difference to the reply to joining, launching, ending a generation, changing the schedule or closing and opening, or to anything else that those save.
+- *Proved:* the check on access to a game passes only its teacher and its players, each in their own role. Joining takes the game's current code, which its page only has for the teacher. Dealing the others different goals makes no difference to what a caller is sent by any `GET` of a game or by a preview, refusals included. The exception is the teacher, once the game is over. No goal makes a difference to the reply to joining, launching, ending a generation, changing the schedule or closing and opening, or to anything else that those save.
 - *Only tested:* that each handler sends the reply that's proved, for the real caller, and that every route keeps outsiders out, including a former player who repeats a write. So is the secrecy of `GET /games`, making a game and the removals, by playing a scene twice with two different goals and comparing every reply.
 - *Where it stops:* nothing covers how long a reply takes. And since the rules of the deal are public, a goal can be guessed where there are few to deal, as "The deal" says above.
 
@@ -114,12 +114,12 @@ The numbers are those of the rules in NOTES.md. The proofs cover calls that don'
 - *Where it stops:* the allowance belongs to an account, and the server can't tell that two accounts are one person. Until the teacher closes the game, a student who has the current code can join with a second account, and get its launches and its goal. The teacher's list shows both while both exist. Deleting one changes the code, but leaves its changes in the city, and the list doesn't show who has left.
 
 **8. Rivals are fair**
-- *Proved:* no route or job seats a player whose rival is their own place, or has a contact of 100 with it, unless every other place has. By rule 2, any less takes more than one night.
+- *Proved:* no route or job seats a player without another place as their rival. Its contact with theirs is under 100 if any place's is, so by rule 2 it can't catch a change on the night after they launch it.
 - *Only tested:* that every such rival can be dealt, and with every audience. Drawn cities of 2 to 20 neighborhoods are compared with where a launch really gets to overnight.
 - *Where it stops:* a fair rival isn't a promise that the goal can be met, since that depends on the words and on what classmates launch. A saved game keeps the goals that it has dealt, fair or not.
 
 **9. A closed game stays closed**
-- *Proved:* no route or job gives anyone a seat in a closed game, or opens or closes one unless the request is its teacher's. Opening or closing is accepted exactly when the game isn't over, and changes nothing else in it.
+- *Proved:* no route or job gives anyone a seat in a closed game, or opens or closes one unless the request is its teacher's. A game takes the change exactly when it isn't over, and nothing else in it is altered.
 - *Only tested:* that the route does what the teacher asks, that their other requests leave the game closed, the reason given for a refusal, and players who join as it closes.
 
 **10. Making a game takes the key**
