@@ -14,17 +14,25 @@ None.
 8. I'm never dealt a rival that catches my changes overnight from my own neighborhood, if there's any other place to deal.
 9. While my game is closed nobody gets a seat in it, and only I can open it.
 10. On a server with a key, nobody makes a game without it.
+11. While I resist a change, my neighborhood never adopts it, and no classmate can end my resistance.
+12. Nobody gets more resists than I do, or resists in a neighborhood that isn't theirs.
+13. If nobody acts in between, my forecast is exactly what the night brings.
 
 ## Other rules that a user would notice
 - A change acts on a whole word at once, so it never acts on its own results. If it would drop every sound of a word, that word stays as it is.
 - Spread has no chance in it, so a class can work out why a change arrived when it did.
 - Changes that arrive on the same night are adopted in the order that they were launched.
-- A neighborhood adopts a change and passes it on, even if it alters none of the words there.
+- A neighborhood adopts a change and passes it on, even if it alters none of the words there. It may be resisted all the same.
 - Two launches of the same change are two changes, so a sound may shift twice.
 - A launch is refused, and costs nothing, if it alters no word at home.
 - So is one that turns a vowel into a consonant or the reverse, except among i, y, u, j and w.
 - So is one that merges or drops a whole group in more places than there are words. Shifts and single sounds have no such limit, and very short words have no more protection: one launch may turn *pa*, *ta* and *ka* all into *ha*.
 - A preview is refused for those three reasons too, but works when the player has no launch to make, even after the game.
+- Resisting a change that a neighbor already resists costs a resist too, since either of them may give up.
+- Giving up a change that's adopted at home, or that only a neighbor resists, gets 200 and does nothing.
+- A change's number is written in digits alone. Anything else gets 404, including an empty `?resist=`.
+- Once the game is over, a forecast gets `game_over` whatever `?resist=` names. While a midnight's generation is waiting to pass, it shows that night.
+- Resistances still stand after the last night, so the pages and the results show them.
 - Each goal that a place may be dealt is as likely as the others, and neighbors may be dealt the same one.
 - If an audience still has the original words, staying near them helps a player to be understood. That doesn't break rule 3, since any words that the audience had would do the same.
 - Only the position after the last night counts. A goal that was met earlier can be lost.
@@ -32,13 +40,13 @@ None.
 - The words and contacts can't be edited once the game is made. Places that aren't listed together have no contact.
 - Meanings, and neighborhoods' names, have to differ by more than case, and may have 80 characters.
 - A night is midnight in the game's time zone, or the teacher's call. Midnights count from when the game is made, and still come on a day when the teacher has ended a generation. Those that the server misses are made up, and those in a pause aren't.
-- Between midnight and the passing of its generation, usually a moment, a launch gets 409 `night_is_falling`. So does a teacher who ends that generation or changes the schedule.
+- Between midnight and the passing of its generation, usually a moment, a launch gets 409 `night_is_falling`. So does resisting or giving up, and a teacher who ends that generation or changes the schedule.
 - Players may join until the game is closed or over. One who names no neighborhood goes to the emptiest. A teacher can't play in their own game.
 - A game can be closed or opened even while a midnight's generation is waiting to pass. A join that it refuses as `closed` gets that whatever neighborhood it names.
 - Anyone may sign up. A player is an account, so it's for the teacher to remove a student's second account, and to close the game.
 - On a server with a key, `not_a_teacher` comes before any mistake in a game's setup, unless the body can't be read as JSON, and a `teacher_key` that isn't a string is a wrong key. On one without, the field may hold anything.
 - A repeat of a write that made a game needs the server's current key too.
 - The changes of a player who is removed, or deletes their account, stay in the city. Either way the game gets a new code, which they need to come back. A teacher who deletes their account deletes their games.
-- A removed player who joins again chooses a neighborhood and is dealt a goal as a newcomer is, but the launches that they've made still count.
+- A removed player who joins again chooses a neighborhood and is dealt a goal as a newcomer is, but the launches that they've made and the resists that they've spent still count. They resist nothing until they spend another.
 - A member may be in 200 games. A game holds 600 launches, including those of players who have left.
 - A member may use 5,000 idempotency keys in a day, and gets 429 for another. A reply of over 8 KiB isn't kept, so its repeat gets 409 `already_done`. So does a repeat of any earlier write by someone who has since lost a seat.
