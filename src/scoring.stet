@@ -10,9 +10,16 @@ import ./sounds
 import ./state { database, State }
 import ./watching
 
+// For a route that scores a goal, which is slow in a large game. The time is the default, but a
+// route that doesn't state one gets 429 when more than eight slow requests share a core.
+pub const whole_class_at_once = http.Options { time_limit: 30s }
+
 pub fn add_routes(edit router: http.Router<Text>) {
-  router.read("GET /games/:id/goal", show_goal)
-  router.read("POST /games/:id/preview", preview)
+  router.with(whole_class_at_once, group => {
+    group.read("GET /games/:id/goal", show_goal)
+    group.read("POST /games/:id/preview", preview)
+  })
+
   router.read("GET /games/:id/results", show_results)
 }
 
