@@ -6,6 +6,7 @@ import ./midnight { TimeZone }
 import ./sound_change { SoundChange }
 
 pub type Allowance = Int where 1 <= it <= 10
+pub type ResistAllowance = Int where 0 <= it <= 10
 pub type Nights = Int where 1 <= it <= city.max_nights
 
 pub data Game {
@@ -14,6 +15,7 @@ pub data Game {
   code: Text,            // what players join with
   is_open: Bool = true,  // whether the code lets anyone in
   launches_each: Allowance,
+  resists_each: ResistAllowance = 0,  // The default is for games saved before there was resisting.
   nights: Nights,
   time_zone: TimeZone,
   next_night: Moment? = none,  // none while it's paused, and once it's over

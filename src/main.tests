@@ -781,6 +781,29 @@ test "nothing that the others are sent depends on Ann's goal" with scenarios {
   })
 }
 
+// ## Resisting
+
+// The sample game with no midnights, and with these fields too.
+fn sample_with(fields: Str) -> Text {
+  sample.replace(`"title"`, `"nightly": false, ` + fields + ` "title"`)
+}
+
+test "a game has two resists each, unless its teacher chooses from 0 to 10" with scenarios {
+  with_server(() => {
+    tess = sign_up("tess")
+    expect tess.get(make_game(tess)).int_at("resists_each") == 2
+    for count in [0, 10] {
+      game = make_game(tess, sample_with(`"resists_each": ` + "{count},"))
+      expect tess.get(game).int_at("resists_each") == count
+    }
+
+    for count in [11, -1] {
+      reply = tess.post("/games", sample_with(`"resists_each": ` + "{count},"))
+      expect reply.status() == 400 and reply.text_at("field") == "resists_each"
+    }
+  })
+}
+
 // ## Accounts
 
 test "a player's changes outlive their account, and a teacher's game doesn't" with scenarios {

@@ -101,13 +101,14 @@ pub State is saved_state.Stored {
 
     settings_are_kept = games.all_changes(before.games, (_, was, now) => match (was, now) {
       (some(earlier), some(later)) => later.launches_each == earlier.launches_each
+        and later.resists_each == earlier.resists_each
         and later.nights == earlier.nights
         and later.time_zone == earlier.time_zone
       else => true
     })
 
     kept_settings =
-      tx.keeps_rule("a game's allowance, length and time zone never change", settings_are_kept)
+      tx.keeps_rule("a game's allowances, length and time zone never change", settings_are_kept)
     proved require kept_settings
 
     history_is_kept = games.all_changes(before.games, (_, was, now) => match (was, now) {

@@ -140,9 +140,10 @@ test "nobody launches after the last night, or while one is due" {
     == (wait == 1ms)
 }
 
-test "a game's allowance, length and time zone never change" {
+test "a game's allowances, length and time zone never change" {
   expect is_allowed("tess", state => state.edit_game(game => { game.title = "Seatown" }))
   expect not is_allowed("tess", state => state.edit_game(game => { game.launches_each = 3 }))
+  expect not is_allowed("tess", state => state.edit_game(game => { game.resists_each = 3 }))
   expect not is_allowed("tess", state => state.edit_game(game => { game.nights = 3 }))
   expect not is_allowed("tess", state => state.edit_game(game => { game.time_zone = "Asia/Tokyo" }))
 }

@@ -4,7 +4,7 @@ import settings { Given }
 import server/http { Created, Later, Reply, Request, Response, SignedIn }
 import server/saved_state { Tx }
 import server/verbs { Verbs }
-import ./game { Allowance, Game, Nights }
+import ./game { Allowance, Game, Nights, ResistAllowance }
 import ./midnight { TimeZone }
 import ./setup { ContactEntry, Name, Names, WordList }
 import ./state { database, may_teach, new_join_code, State }
@@ -26,6 +26,7 @@ data NewGame is Json {
   neighborhoods: Names,
   contacts: List<ContactEntry>,
   launches_each: Allowance = 3,
+  resists_each: ResistAllowance = 2,
   nights: Nights = 10,
   nightly: Bool = true,
   time_zone: TimeZone = "UTC",
@@ -57,6 +58,7 @@ fn create(
       title: new.title,
       code: new_join_code(),
       launches_each: new.launches_each,
+      resists_each: new.resists_each,
       nights: new.nights,
       time_zone: new.time_zone,
       next_night: if new.nightly { midnight.after(tx.now, new.time_zone) } else { none },

@@ -42,6 +42,7 @@ pub data GameView is Json {
   next_night: Moment?,
   time_zone: Text,
   launches_each: Int,
+  resists_each: Int,
   neighborhoods: List<Text>,
   contacts: List<ContactEntry>,
   players: List<PlayerView>,
@@ -70,6 +71,7 @@ pub fn game_view(state: State, viewer: Viewer) -> GameView {
     next_night: game.next_night,
     time_zone: game.time_zone,
     launches_each: game.launches_each,
+    resists_each: game.resists_each,
     neighborhoods: game.city.names(),
     contacts: contact_entries(game.city),
     players: state.classmates(viewer)

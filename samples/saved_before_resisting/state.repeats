@@ -1,0 +1,1 @@
+Œ7lëÕØY¾šßGÝFxMgIePÎj§Sµû¯+¯´µ­é

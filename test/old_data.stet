@@ -1,0 +1,42 @@
+// Opens data that the release before resisting wrote. A scene can't, since its quick password
+// hashes don't match real ones.
+import exec
+import io
+import json
+import settings
+import web
+
+// Tess teaches the sample game, Bob is in the Market, and Ann has launched a softening of stops in
+// the Docks.
+const old_data = embed "../samples/saved_before_resisting/"
+
+fn start() -> exec.Child {
+  io.make_folders("data")
+  for (name, contents) in old_data { io.save("data/{name}", contents) }
+
+  program = settings.program("PROGRAM") else panic("PROGRAM isn't set")
+  options = exec.Start { output: :pipe, error: :discard, overrides: exec.any_environment() }
+  :started(server) = exec.start(program, options) else panic("the server didn't start")
+  if Exec.stream(server, :output)?.next() is none { panic("the server didn't start") }
+  server
+}
+
+fn log_in(name: Str) -> web.Client {
+  url = settings.url("URL") else panic("URL isn't set")
+  var client = web.Client { site: web.site(url), timeout: 1m }
+  login = json.object().put("name", name).put("password", "{name} password").finish()
+  session = json.parse(client.post("/login", :json(login)).body)
+  client.auth = web.bearer_from_secret(session.at("token").text(), url)
+  client
+}
+
+fn main() {
+  server = start()
+  bob = log_in("bob")
+  id = json.parse(bob.get("/games").body).at("games").item(0).at("id").text()
+  if json.parse(bob.get("/games/{id}").body).at("resists_each").int() != 0 {
+    panic("an old game has resists")
+  }
+
+  _ = exec.stop(server, :term, 10s)
+}
