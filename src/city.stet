@@ -20,6 +20,9 @@ pub type Place = Size
 // A position in `City.launches`.
 pub type ChangeId = Size
 
+// Each change that somebody is keeping out, with the place where they live.
+pub type Resisted = Set<(Place, ChangeId)>
+
 pub data Word { meaning: Text, original: Form }
 pub data Launch { change: SoundChange, home: Place }
 
@@ -172,6 +175,10 @@ spec fn City.has_heard_enough(self, place: Place, id: ChangeId) -> Bool {
   range_list(0, @neighborhoods.size).sum(speaker => @heard_from(speaker, place, id)) >= 100
 }
 
+spec fn City.is_let_in(self, place: Place, id: ChangeId, resisted: Resisted) -> Bool {
+  @has_heard_enough(place, id) and not resisted.has((place, id))
+}
+
 spec fn City.is_heard_most(self, source: Place, place: Place, id: ChangeId) -> Bool {
   source < @neighborhoods.size
     and @heard_from(source, place, id) > 0
@@ -196,7 +203,7 @@ spec fn gains_oldest_first(earlier: Neighborhood, later: Neighborhood) -> Bool {
 }
 
 // A neighborhood as it will be tomorrow. Changes that arrive together are adopted oldest first.
-fn City.after_night(self, place: Place) -> Neighborhood {
+fn City.after_night(self, place: Place, resisted: Resisted) -> Neighborhood {
   require place < @neighborhoods.size, @generation <= max_nights
   spec today = @neighborhoods[place].adopted
   claim begins_with(result.adopted.entry_list(), today.entry_list())
@@ -207,7 +214,7 @@ fn City.after_night(self, place: Place) -> Neighborhood {
   }
 
   claim every id in 0..@launches.size {
-    result.adopted.has(id) == (today.has(id) or @has_heard_enough(place, id))
+    result.adopted.has(id) == (today.has(id) or @is_let_in(place, id, resisted))
   }
 
   var here = copy @neighborhoods[place]
@@ -221,10 +228,11 @@ fn City.after_night(self, place: Place) -> Neighborhood {
     }
 
     invariant every done in 0..id {
-      here.adopted.has(done) == (today.has(done) or @has_heard_enough(place, done))
+      here.adopted.has(done) == (today.has(done) or @is_let_in(place, done, resisted))
     }
 
-    if not here.adopted.has(id) and @source_tonight(place, id) is some(source) {
+    if here.adopted.has(id) or resisted.has((place, id)) { continue }
+    if @source_tonight(place, id) is some(source) {
       here.adopted.put(id, Adoption { generation: @generation + 1, source })
     }
   }
@@ -233,8 +241,8 @@ fn City.after_night(self, place: Place) -> Neighborhood {
 }
 
 // Passes one generation. Every place is judged by how the city spoke today, so a change travels at
-// most one contact in a night.
-pub fn City.pass_night(edit self) {
+// most one contact in a night. A place goes on hearing what it resists, and doesn't adopt it.
+pub fn City.pass_night(edit self, resisted: Resisted) {
   require @generation <= max_nights
   claim @generation == old @generation + 1
   claim @launches == old @launches
@@ -242,7 +250,7 @@ pub fn City.pass_night(edit self) {
   claim every place, was in old @neighborhoods {
     every id in 0..@launches.size {
       @neighborhoods[place].adopted.has(id)
-        == (was.adopted.has(id) or (old self).has_heard_enough(place, id))
+        == (was.adopted.has(id) or (old self).is_let_in(place, id, resisted))
     }
   }
 
@@ -252,7 +260,7 @@ pub fn City.pass_night(edit self) {
     }
   }
 
-  tomorrow = List.filled_by(@neighborhoods.size, place => @after_night(place))
+  tomorrow = List.filled_by(@neighborhoods.size, place => @after_night(place, resisted))
   @neighborhoods = tomorrow
   @generation += 1
 }

@@ -60,8 +60,8 @@ test "a city doesn't continue one whose changes it has in another order" {
 
 // ## Spreading
 
-fn City.pass_nights(edit self, count: Int) {
-  for _ in 0..count { @pass_night() }
+fn City.pass_nights(edit self, count: Int, resisted: [(Place, ChangeId)] = []) {
+  for _ in 0..count { @pass_night(Set.of(resisted)) }
 }
 
 test "a change arrives once its days of contact add up to 100" {
@@ -70,7 +70,7 @@ test "a change arrives once its days of contact add up to 100" {
   _ = city.launch(docks, change("t", "d"))
   city.pass_nights(nights - 1)
   expect city.says(market) == "pata pada kiti"
-  city.pass_night()
+  city.pass_night(Set())
   expect city.says(market) == "pada pada kidi"
 }
 
@@ -78,9 +78,9 @@ test "a change travels one contact a night, in either direction" {
   (start, end) = each((docks, hill), (hill, docks))
   var city = rivertown([(docks, market, 100), (market, hill, 100)])
   id = city.launch(start, change("t", "d"))
-  city.pass_night()
+  city.pass_night(Set())
   expect city.accent(end).is_empty()
-  city.pass_night()
+  city.pass_night(Set())
   expect city.neighborhoods[end].adopted.get(id) == Adoption { generation: 3, source: market }
 }
 
@@ -113,12 +113,34 @@ test "changes that arrive on one night are adopted in the order of their launch"
   (slow, fast) = each((docks, hill), (hill, docks))
   var city = rivertown([(slow, market, 50), (fast, market, 100)])
   older = city.launch(slow, change("t", "d"))
-  city.pass_night()
+  city.pass_night(Set())
   local = city.launch(market, change("k", "g"))
   newer = city.launch(fast, change("d", "r"))
-  city.pass_night()
+  city.pass_night(Set())
   expect city.neighborhoods[market].adopted.keys() == [local, older, newer]
   expect city.says(market) == "para para giri"
+}
+
+test "a resisted change is neither adopted nor passed on, until it's let in" {
+  var city = rivertown([(docks, market, 25), (market, hill, 100)])
+  id = city.launch(docks, change("t", "d"))
+  city.pass_nights(9, resisted: [(market, id)])
+  expect city.accent(market).is_empty() and city.accent(hill).is_empty()
+
+  // The Market has been hearing it all along, so it doesn't take another four nights.
+  city.pass_nights(2)
+  expect city.neighborhoods[market].adopted.get(id) == Adoption { generation: 11, source: docks }
+  expect city.neighborhoods[hill].adopted.get(id) == Adoption { generation: 12, source: market }
+}
+
+test "a change that's let in takes its turn among that night's arrivals" {
+  var city = rivertown([(docks, market, 100), (hill, market, 50)])
+  older = city.launch(hill, change("k", "g"))
+  held = city.launch(docks, change("t", "d"))
+  city.pass_nights(1, resisted: [(market, held)])
+  newer = city.launch(docks, change("d", "r"))
+  city.pass_nights(1)
+  expect city.neighborhoods[market].adopted.keys() == [older, held, newer]
 }
 
 // ## A plain model, which keeps running totals and rewrites its words as it goes
@@ -127,9 +149,17 @@ type PlaceCount = Int where 2 <= it <= 20
 
 // A Spot wraps around a smaller city, so that steps there often name the same place.
 type Spot = Int where 0 <= it <= 19
-type Step = night | soften(Spot) | clip(Spot) | raise(Spot)
 
-type ModelPlace { forms: List<Form>, has: List<Int> = [], heard: Map<Int, Int> = Map() }
+// `resist` names a change by how many have been launched since. `relent` ends all of a place's.
+type Age = Int where 0 <= it <= 2
+type Step = night | soften(Spot) | clip(Spot) | raise(Spot) | resist(Spot, Age) | relent(Spot)
+
+type ModelPlace {
+  forms: List<Form>,
+  has: List<Int> = [],
+  heard: Map<Int, Int> = Map(),
+  resists: List<ChangeId> = [],
+}
 
 fn ModelPlace.adopt(edit self, id: Int, adopted: SoundChange) {
   @has.push(id)
@@ -154,6 +184,14 @@ fn compare_with_model(size: PlaceCount, ties: [(Spot, Spot, Contact)], steps: [S
   for step in steps.first_items(max_nights) {
     launched: (Spot, SoundChange)? = match step {
       :night => none
+      :resist(home, age) => {
+        if age < changes.size { model[home % size].resists.push(changes.size - 1 - age) }
+        continue
+      }
+      :relent(home) => {
+        model[home % size].resists.clear()
+        continue
+      }
       :soften(home) => (home, change("consonant", "softer", after: "vowel", before: "vowel"))
       :clip(home) => (home, change("vowel", "nothing", before: "edge"))
       :raise(home) => (home, change("vowel", "higher", before: "stop"))
@@ -164,7 +202,12 @@ fn compare_with_model(size: PlaceCount, ties: [(Spot, Spot, Contact)], steps: [S
       model[home % size].adopt(changes.size, new)
       changes.push(new)
     } else {
-      city.pass_night()
+      var resisted = Resisted()
+      for here, place in model {
+        for id in place.resists { resisted.add((here, id)) }
+      }
+
+      city.pass_night(resisted)
       spoken = model.map(place => place.has)
       for here in 0..size {
         for there in 0..size {
@@ -175,7 +218,7 @@ fn compare_with_model(size: PlaceCount, ties: [(Spot, Spot, Contact)], steps: [S
 
         for id, waiting in changes {
           is_caught = model[here].heard.get(id) is some(heard) and heard >= 100
-          if is_caught and not model[here].has.has(id) {
+          if is_caught and not model[here].has.has(id) and not model[here].resists.has(id) {
             model[here].adopt(id, waiting)
             catches += 1
           }
@@ -216,4 +259,18 @@ test "a long game among 20 places agrees with the model" {
   })
 
   expect compare_with_model(20, ties, steps) > 200
+}
+
+test "a long game with resisting agrees with the model" {
+  var rng = random.new(each(1, 2, 3))
+  ties = List.filled_by(12, _ => (Spot(rng.below(6)), Spot(rng.below(6)), Contact(rng.below(60))))
+  steps = List.filled_by(max_nights, at => match at % 8 {
+    0 => Step.soften(rng.below(6))
+    1 | 2 | 3 => Step.resist(rng.below(6), rng.below(2))
+    5 => Step.relent(rng.below(6))
+    else => Step.night
+  })
+
+  unresisted = steps.filter(step => step is not :resist(_, _))
+  expect 20 < compare_with_model(6, ties, steps) < compare_with_model(6, ties, unresisted)
 }

@@ -148,7 +148,7 @@ pub fn Game.pass_midnight(edit self, now: Moment) {
 }
 
 fn Game.pass_night(edit self) {
-  @city.pass_night()
+  @city.pass_night(Set())
   if @is_over() { @next_night = none }
 }
 

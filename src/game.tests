@@ -26,9 +26,9 @@ test "a player launches once in a generation, until their launches are used" {
   expect game.launch(edit ann, change("p", "b"), monday) fails :already_launched
   expect game.launch(edit bo, change("a", "o"), monday) == 1
 
-  game.city.pass_night()
+  game.city.pass_night(Set())
   expect game.launch(edit ann, change("p", "b"), monday) == 2
-  game.city.pass_night()
+  game.city.pass_night(Set())
   expect game.launch(edit ann, change("b", "v"), monday) fails :no_launches_left
   expect game.city.speech(1) == [form("bodo")] and game.city.speech(0) == [form("pata")]
 }

@@ -62,7 +62,7 @@ test "the rivals are the places that a launch doesn't reach overnight, if there 
   var town = City(rivertown().words, List.filled_by(size, place => "{place}"), contacts)
   dealt = choices(town, home)
   _ = town.launch(home, change("t", "d"))
-  town.pass_night()
+  town.pass_night(Set())
   behind = others.filter(place => town.speech(place) != town.speech(home))
   rivals = if behind.is_empty() { others } else { behind }
   expect Set.of(dealt.map(choice => choice.rival)) == Set.of(rivals)

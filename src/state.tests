@@ -189,7 +189,7 @@ test "a member's launches still count if they join again" {
 }
 
 fn State.force_nights(edit self, count: Int) {
-  _ = @games.update("g", game => for _ in 0..count { game.city.pass_night() })
+  _ = @games.update("g", game => for _ in 0..count { game.city.pass_night(Set()) })
 }
 
 test "one generation passes at a time, at midnight or by the teacher" {
