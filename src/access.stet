@@ -141,3 +141,10 @@ pub fn State.classmates(self, viewer: Viewer) -> List<Classmate> {
     .map(player => Classmate { name: player.name, home: player.home })
     .sorted_by(mate => mate.name[..])
 }
+
+// What each place is keeping out. The class may know that, but not who resists, or how many do.
+pub fn State.resisted(self, viewer: Viewer) -> Resisted { @resisted_in(viewer.game_id) }
+
+fn State.resisted_in(self, game_id: Str) -> Resisted {
+  Set.of(@players_of(game_id).flat_map(player => player.resisting.map(id => (player.home, id))))
+}

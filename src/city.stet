@@ -76,6 +76,10 @@ pub fn City.names(self) -> List<Text> { @neighborhoods.map(here => here.name) }
 
 pub fn City.contact(self, a: Place, b: Place) -> Contact { @contacts.get(pair(a, b)) else 0 }
 
+pub fn City.has_adopted(self, place: Place, id: ChangeId) -> Bool {
+  @neighborhoods[place].adopted.has(id)
+}
+
 // Whether this city is `earlier` with more history, and nothing undone or reordered.
 pub fn City.continues(self, earlier: City) -> Bool {
   @words == earlier.words

@@ -1,6 +1,6 @@
-// One class's game: when its players may launch a change, and when its nights pass.
+// One class's game: when its players may launch a change or resist one, and when its nights pass.
 import error
-import ./city { ChangeId, City, Place }
+import ./city { ChangeId, City, Place, Resisted }
 import ./goals { Goal }
 import ./midnight { TimeZone }
 import ./sound_change { SoundChange }
@@ -23,9 +23,20 @@ pub data Game {
 
   // What each member had launched when they last lost their seat, if anything.
   leavers: Map<Text, List<ChangeId>> = Map(),
+
+  // And how many resists they had spent, if any.
+  leavers_resists: Map<Text, Size> = Map(),
 }
 
-pub data Player { name: Text, home: Place, goal: Goal, launched: List<ChangeId> = [] }
+// A resistance is part of a seat, so it's always at the player's home, and ends when they leave.
+pub data Player {
+  name: Text,
+  home: Place,
+  goal: Goal,
+  launched: List<ChangeId> = [],
+  resisting: Set<ChangeId> = Set(),
+  resists_spent: Size = 0,
+}
 
 pub table Refusal  | reason: Literal {
   game_over        | "the game is over"
@@ -37,6 +48,8 @@ pub table Refusal  | reason: Literal {
   no_effect        | "that wouldn't change any word in your neighborhood"
   unnatural        | "a vowel has to stay a vowel, and a consonant a consonant"
   too_sweeping     | "that would merge or drop too many sounds, so narrow it with after or before"
+  already_adopted  | "your neighborhood has already adopted that change"
+  no_resists_left  | "you've used all of your resists"
 }
 
 pub fn Refusal.to_error(self) -> error.Error { error.conflict("{@reason}", code: "{self}") }
@@ -116,9 +129,48 @@ pub fn one_launch_a_generation(
   false
 }
 
+// Keeps a change out of the player's own neighborhood. Repeating that costs nothing.
+pub fn Game.resist(self, edit player: Player, id: ChangeId, now: Moment) {
+  require id < @city.launches.size
+  spec is_repeat = (old player).resisting.has(id)
+  claim succeeds
+    == (@is_daytime(now)
+      and not @city.neighborhoods[player.home].adopted.has(id)
+      and (is_repeat or old player.resists_spent < @resists_each))
+
+  claim if fails or is_repeat { identical(player, old player) }
+  claim if succeeds and not is_repeat { player.resists_spent == old player.resists_spent + 1 }
+  claim if succeeds {
+    every other: ChangeId {
+      player.resisting.has(other) == (other == id or (old player).resisting.has(other))
+    }
+  }
+
+  if @is_over() { fail Refusal.game_over }
+  if @is_night_falling(now) { fail Refusal.night_is_falling }
+  if @city.has_adopted(player.home, id) { fail Refusal.already_adopted }
+  if player.resisting.has(id) { return }
+  if player.resists_spent >= @resists_each { fail Refusal.no_resists_left }
+  player.resisting.add(id)
+  player.resists_spent += 1
+}
+
+// Ends the player's own resistance to a change, if they have one. Nothing is refunded.
+pub fn Game.give_up(self, edit player: Player, id: ChangeId, now: Moment) {
+  claim succeeds == @is_daytime(now)
+  claim identical(player, Player { ..old player, resisting: player.resisting })
+  claim every other: ChangeId {
+    player.resisting.has(other) == ((old player).resisting.has(other) and (fails or other != id))
+  }
+
+  if @is_over() { fail Refusal.game_over }
+  if @is_night_falling(now) { fail Refusal.night_is_falling }
+  player.resisting.swap_remove(id)
+}
+
 // Passes one night. The caller names the generation that it ends, so that a second click, or one
 // that crosses with midnight, doesn't end another.
-pub fn Game.end_generation(edit self, generation: Int, now: Moment) {
+pub fn Game.end_generation(edit self, generation: Int, resisted: Resisted, now: Moment) {
   claim succeeds == (generation == old @city.generation and (old self).is_daytime(now))
   claim if succeeds { @is_one_night_after(old self) } else { identical(self, old self) }
   claim if succeeds {
@@ -128,12 +180,12 @@ pub fn Game.end_generation(edit self, generation: Int, now: Moment) {
   if @is_over() { fail Refusal.game_over }
   if generation != @city.generation { fail Refusal.wrong_generation }
   if @is_night_falling(now) { fail Refusal.night_is_falling }
-  @pass_night()
+  @pass_night(resisted)
 }
 
 // Passes the night that's due. The next is counted from this one and not from the clock, so a
 // server that was down makes up each night that it missed.
-pub fn Game.pass_midnight(edit self, now: Moment) {
+pub fn Game.pass_midnight(edit self, resisted: Resisted, now: Moment) {
   claim @is_one_night_after(old self)
   claim old @next_night is some(due)
     and due <= now
@@ -144,11 +196,11 @@ pub fn Game.pass_midnight(edit self, now: Moment) {
   if now < due { panic("the job waits until a night is due") }
   if @is_over() { panic("a game that's over has no next night") }
   @next_night = midnight.after(due, @time_zone)
-  @pass_night()
+  @pass_night(resisted)
 }
 
-fn Game.pass_night(edit self) {
-  @city.pass_night(Set())
+fn Game.pass_night(edit self, resisted: Resisted) {
+  @city.pass_night(resisted)
   if @is_over() { @next_night = none }
 }
 

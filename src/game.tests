@@ -45,16 +45,16 @@ test "a launch after midnight waits for the night to pass" {
   game.set_nightly(true, monday)
   tuesday = moment("2027-03-02T00:00:00Z")
   expect game.launch(edit ann, change("t", "d"), tuesday) fails :night_is_falling
-  game.pass_midnight(tuesday)
+  game.pass_midnight(Set(), tuesday)
   expect game.city.launched_in(game.launch(edit ann, change("t", "d"), tuesday)) == 2
 }
 
 test "nothing happens after the last night" {
   var game = rivertown(), ann = on_the_hill("ann")
   game.set_nightly(true, monday)
-  for _ in 0..3 { game.pass_midnight(monday + 72h) }
+  for _ in 0..3 { game.pass_midnight(Set(), monday + 72h) }
   expect game.is_over() and game.next_night is none
-  expect game.end_generation(4, monday) fails :game_over
+  expect game.end_generation(4, Set(), monday) fails :game_over
   expect game.set_nightly(true, monday) fails :game_over
   expect game.launch(edit ann, change("t", "d"), monday) fails :game_over
 }

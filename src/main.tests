@@ -773,6 +773,18 @@ test "nothing that the others are sent depends on Ann's goal" with scenarios {
     }
 
     expect bo.post("{game}/changes", softening).text_at("error") == "already_launched"
+    expect cy.post("{game}/changes", `{"sound":"l","becomes":"r"}`).int_at("number") == 3
+    for (client, number, status) in [
+      (ann, "3", 200),
+      (bo, "3", 200),
+      (cy, "1", 200),
+      (tess, "1", 403),
+      (eve, "1", 404),
+    ] {
+      expect resist(client, game, number).status() == status
+      expect give_up(client, game, "1").status() == status
+    }
+
     expect tess.put("{game}/schedule", pausing).status() == 200
     expect tess.put("{game}/joining", closing).status() == 200
     for generation in 1..=if is_over { 4 } else { 3 } {
@@ -801,6 +813,143 @@ test "a game has two resists each, unless its teacher chooses from 0 to 10" with
       reply = tess.post("/games", sample_with(`"resists_each": ` + "{count},"))
       expect reply.status() == 400 and reply.text_at("field") == "resists_each"
     }
+  })
+}
+
+const stop_softening = `{"sound":"stop","becomes":"softer","after":"vowel","before":"vowel"}`
+
+// Ann has launched change 1 in the Docks. Bob and Cyd are in the Market, and Dee is on the Hill.
+data Class {
+  game: Text,
+  tess: TestClient,
+  ann: TestClient,
+  bob: TestClient,
+  cyd: TestClient,
+  dee: TestClient,
+}
+
+fn class_of(setup: Str = sample_with("")) -> Class {
+  tess = sign_up("tess")
+  game = make_game(tess, setup)
+  ann = enroll("ann", tess, game, "Docks")
+  expect ann.post("{game}/changes", stop_softening).int_at("number") == 1
+  (bob, cyd) = (enroll("bob", tess, game, "Market"), enroll("cyd", tess, game, "Market"))
+  dee = enroll("dee", tess, game, "Hill")
+  Class { game, tess, ann, bob, cyd, dee }
+}
+
+fn resist(player: TestClient, game: Str, number: Str) -> Reply {
+  player.put("{game}/resistances/{number}", "")
+}
+
+fn give_up(player: TestClient, game: Str, number: Str) -> Reply {
+  player.delete("{game}/resistances/{number}")
+}
+
+// What a goal page says that its player resists, and how many resists they have left.
+fn stand(page: Reply) -> (Text, Int) {
+  expect page.status() == 200
+  (page.json_at("resisting"), page.int_at("resists_left"))
+}
+
+// What a place has adopted, what it resists, and its word for "river".
+fn outlook(client: TestClient, game: Str, place: Int) -> Text {
+  city = client.get("{game}/neighborhoods")
+  lists = ["adopted", "resisted"].map(field => city.json_at("neighborhoods.{place}.{field}"))
+  "{lists.join(" ")} {city.text_at("neighborhoods.{place}.words.0.form")}"
+}
+
+fn end_generations(teacher: TestClient, game: Str, first: Int, last: Int) {
+  for generation in first..=last {
+    expect end_generation(teacher, game, generation).status() == 200
+  }
+}
+
+test "a resisted change waits outside, and comes in once its resister gives up" with scenarios {
+  with_server(() => {
+    Class { game, tess, bob, cyd, dee, .. } = class_of()
+    for _ in 0..2 {
+      page = resist(bob, game, "1")
+      expect stand(page) == ("[1]", 1) and page.int_at("launches_left") == 3
+      expect page.body == bob.get("{game}/goal").body
+    }
+
+    end_generations(tess, game, 1, 3)
+    power_loss()
+    start([])
+    expect outlook(dee, game, 1) == "[] [1] pata"
+    expect dee.get("{game}/changes").int_at("changes.0.reached.size") == 1
+    expect stand(cyd.get("{game}/goal")) == ("[]", 2)
+
+    expect bob.post("{game}/changes", clipping).int_at("number") == 2
+    expect stand(give_up(bob, game, "1")) == ("[]", 1)
+    end_generations(tess, game, 4, 4)
+    expect outlook(dee, game, 1) == "[2,1] [] pat" and outlook(dee, game, 0) == "[1,2] [] pad"
+
+    end_generations(tess, game, 5, 7)
+    changes = dee.get("{game}/changes")
+    expect changes.json_at("changes.0.reached.1")
+      == `{"neighborhood":"Market","generation":5,"caught_from":"Docks"}`
+    expect changes.json_at("changes.0.reached.2")
+      == `{"neighborhood":"Hill","generation":8,"caught_from":"Market"}`
+  })
+}
+
+test "a change is held back until its last resister gives up or loses their seat" with scenarios {
+  with_server(() => {
+    Class { game, tess, bob, cyd, .. } = class_of()
+    for player in [bob, cyd] { expect stand(resist(player, game, "1")) == ("[1]", 1) }
+    expect outlook(tess, game, 1) == "[] [1] pata"
+    for _ in 0..2 { expect stand(give_up(bob, game, "1")) == ("[]", 1) }
+    end_generations(tess, game, 1, 1)
+    expect outlook(tess, game, 1) == "[] [1] pata"
+
+    is_removed = each(true, false)
+    left = if is_removed { tess.delete("{game}/players/cyd") } else { cyd.delete("/me") }
+    expect left.status() == 204 and outlook(tess, game, 1) == "[] [] pata"
+    end_generations(tess, game, 2, 2)
+    expect tess.get("{game}/changes").json_at("changes.0.reached.1")
+      == `{"neighborhood":"Market","generation":3,"caught_from":"Docks"}`
+    if is_removed {
+      expect join(cyd, tess.get(game).text_at("code"), "Market").status() == 201
+      expect stand(cyd.get("{game}/goal")) == ("[]", 1)
+    }
+  })
+}
+
+test "a resist that's refused says why, and costs nothing" with scenarios {
+  with_server(() => {
+    Class { game, tess, ann, bob, cyd, .. } =
+      class_of(sample_with(`"nights": 2, "resists_each": 1,`))
+    eve = sign_up("eve")
+    expect refusal(resist(ann, game, "1")) == "409 already_adopted"
+    expect stand(give_up(ann, game, "1")) == ("[]", 1)
+    for method in ["PUT", "DELETE"] {
+      for number in ["2", "0", "x", "-1", "+1", "1.0", "18446744073709551615", "9".repeat(30)] {
+        expect bob.call(method, "{game}/resistances/{number}", "").status() == 404
+      }
+
+      for number in ["1", "x"] {
+        expect refusal(tess.call(method, "{game}/resistances/{number}", "")) == "403 players_only"
+        expect eve.call(method, "{game}/resistances/{number}", "").body == eve.get(game).body
+      }
+    }
+
+    for _ in 0..2 { expect stand(resist(bob, game, "1")) == ("[1]", 0) }
+    expect stand(give_up(bob, game, "1")) == ("[]", 0)
+    expect refusal(resist(bob, game, "1")) == "409 no_resists_left"
+    expect stand(resist(cyd, game, "1")) == ("[1]", 0)
+    expect bob.post("{game}/changes", clipping).status() == 201
+    expect refusal(resist(bob, game, "2")) == "409 already_adopted"
+
+    end_generations(tess, game, 1, 2)
+    for method in ["PUT", "DELETE"] {
+      expect refusal(cyd.call(method, "{game}/resistances/1", "")) == "409 game_over"
+      expect cyd.call(method, "{game}/resistances/3", "").status() == 404
+    }
+
+    page = cyd.get("{game}/goal")
+    expect stand(page) == ("[1]", 0) and tess.get("{game}/results").body.contains(page.body)
   })
 }
 
@@ -895,10 +1044,16 @@ fn set_up_class(name: Str) -> Customer {
   expect player.post("{game}/preview", softening.replace(`"t"`, `"d"`)).status() == 200
   expect end_generation(teacher, game, 1).status() == 200
 
+  // A change from the Hill, which the player can resist.
+  expect enroll("{name}-rival", teacher, game, "Hill").post("{game}/changes", clipping).status()
+    == 201
+  expect resist(player, game, "2").status() == 200
+
   // This one is over, so it has results.
   short = make_game(
     teacher,
-    offering(`"ignored"`).replace(`"nights": 4, "nightly": true`, `"nights": 1, "nightly": false`),
+    offering(`"ignored"`)
+      .replace(`"nights": 4, "nightly": true`, `"nights": 1, "nightly": false, "resists_each": 1`),
   )
   expect join(player, teacher.get(short).text_at("code"), "Hill").status() == 201
   expect end_generation(teacher, short, 1).status() == 200
@@ -909,7 +1064,7 @@ fn set_up_class(name: Str) -> Customer {
   Customer {
     people: [teacher, player],
     refused: [
-      (player, "DELETE PUT /games/*"),
+      (player, "DELETE PUT /games/* except /games/:id/resistances/*"),
       (player, "/games/:id/nights"),
       (player, "/games/:id/results"),
     ],

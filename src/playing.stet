@@ -3,6 +3,7 @@ import json { Json }
 import server/http { Created, Reply, Request, Response, SignedIn }
 import server/saved_state { Tx }
 import server/verbs { Verbs }
+import ./scoring
 import ./sound_change { SoundChange }
 import ./state { database, State }
 import ./watching
@@ -10,6 +11,10 @@ import ./watching
 pub fn add_routes(edit router: http.Router<Text>) {
   router.write("POST /join", join)
   router.write("POST /games/:id/changes", launch)
+  router.with(scoring.whole_class_at_once, group => {
+    group.write("PUT /games/:id/resistances/:number", resist)
+    group.write("DELETE /games/:id/resistances/:number", give_up)
+  })
 }
 
 pub data Joining is Json { code: Text, neighborhood: Text? }
@@ -31,4 +36,27 @@ pub fn launch_reply(edit state: State, tx: Tx, id: Str, change: SoundChange) -> 
   viewer = state.writer(tx, id)
   launched = state.launch(viewer.as_player(), change, tx.now)
   Created(watching.change_view(state.game(viewer).city, launched)).respond()
+}
+
+// The number is taken as text, so that the caller is checked before it is.
+fn resist(caller: SignedIn<Text>, request: Request, id: Str, number: Str) -> Response {
+  database.write(request, caller, (state, tx) => resist_reply(edit state, tx, id, number))
+}
+
+pub fn resist_reply(edit state: State, tx: Tx, id: Str, number: Str) -> Response {
+  viewer = state.writer(tx, id)
+  seat = viewer.as_player()
+  state.resist(seat, watching.find_change(state.game(viewer).city, number), tx.now)
+  scoring.goal_page(state, viewer)
+}
+
+fn give_up(caller: SignedIn<Text>, request: Request, id: Str, number: Str) -> Response {
+  database.write(request, caller, (state, tx) => give_up_reply(edit state, tx, id, number))
+}
+
+pub fn give_up_reply(edit state: State, tx: Tx, id: Str, number: Str) -> Response {
+  viewer = state.writer(tx, id)
+  seat = viewer.as_player()
+  state.give_up(seat, watching.find_change(state.game(viewer).city, number), tx.now)
+  scoring.goal_page(state, viewer)
 }

@@ -24,7 +24,7 @@ fn code_other_than(retired: Str) -> Text {
 }
 
 // Seats whoever the change is for, deals them a goal, and returns the game's id. If they've played
-// it before, what they launched then still counts.
+// it before, what they launched and spent then still counts.
 pub fn State.join(edit self, tx: Tx, code: Str, neighborhood: Text?) -> Text {
   claim if succeeds { @games.row(result)?.code == code.trim().upper_ascii() }
   claim if succeeds { @players.differs_only_at(old @players, (result, tx.user_id)) }
@@ -35,7 +35,15 @@ pub fn State.join(edit self, tx: Tx, code: Str, neighborhood: Text?) -> Text {
   goal = choices[Random.below(choices.size)]
   member = tx.members.get(tx.user_id) else panic("a signed-in caller is a member")
   launched = game.leavers.get(tx.user_id) else []
-  @players.insert((id, tx.user_id), Player { name: member.name, home, goal, launched })
+  resists_spent = game.leavers_resists.get(tx.user_id) else 0
+  @players.insert((id, tx.user_id), Player {
+    name: member.name,
+    home,
+    goal,
+    launched,
+    resists_spent,
+  })
+
   id
 }
 
@@ -81,5 +89,6 @@ fn State.unseat(edit self, key: SeatKey) {
   _ = @games.update(key.0, game => {
     game.code = code_other_than(game.code)
     if not player.launched.is_empty() { game.leavers.put(key.1, player.launched) }
+    if player.resists_spent > 0 { game.leavers_resists.put(key.1, player.resists_spent) }
   })
 }

@@ -7,7 +7,7 @@ import ./game { Game, Player }
 import ./goals { Goal, Progress }
 import ./sound_change { SoundChange }
 import ./sounds
-import ./state { database, State }
+import ./state { database, State, Viewer }
 import ./watching
 
 // For a route that scores a goal, which is slow in a large game. The time is the default, but a
@@ -53,6 +53,8 @@ data Standing is Json {
   neighborhood: Text,
   launched: List<Int>,
   launches_left: Int,
+  resisting: List<Int>,
+  resists_left: Int,
   goal: ProgressView,
 }
 
@@ -62,6 +64,8 @@ fn standing(game: Game, player: Player, progress: Progress) -> Standing {
     neighborhood: game.city.name(player.home),
     launched: player.launched.map(id => watching.change_number(id)),
     launches_left: game.launches_each - player.launched.size,
+    resisting: player.resisting.map(id => watching.change_number(id)).sorted(),
+    resists_left: game.resists_each - player.resists_spent,
     goal: progress_view(game.city, player.goal, progress),
   }
 }
@@ -84,7 +88,10 @@ fn show_goal(caller: SignedIn<Text>, request: Request, id: Str) -> Response {
 }
 
 pub fn goal_reply(state: State, caller: SignedIn<Text>, id: Str) -> Response {
-  viewer = state.viewer(caller, id)
+  goal_page(state, state.viewer(caller, id))
+}
+
+pub fn goal_page(state: State, viewer: Viewer) -> Response {
   http.json_of(200, own_standing(state.game(viewer), state.player(viewer.as_player())))
 }
 

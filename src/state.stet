@@ -7,7 +7,7 @@ import server/http { SignedIn }
 import server/jobs
 import server/saved_state { Tx }
 import server/store
-import ./city { ChangeId, City, Place }
+import ./city { ChangeId, City, Place, Resisted }
 import ./game { Game, Player, Refusal }
 import ./goals
 import ./midnight
@@ -332,10 +332,33 @@ pub fn State.launch(edit self, seat: Seat, change: SoundChange, now: Moment) -> 
   id
 }
 
+pub fn State.resist(edit self, seat: Seat, id: ChangeId, now: Moment) {
+  game = @games.get(seat.game_id) else panic("a Seat's game exists")
+  var player = @player(seat)
+  game.resist(edit player, id, now) catch refusal { fail refusal.to_error() }
+  @players.put((seat.game_id, seat.member), player)
+}
+
+pub fn State.give_up(edit self, seat: Seat, id: ChangeId, now: Moment) {
+  game = @games.get(seat.game_id) else panic("a Seat's game exists")
+  var player = @player(seat)
+  game.give_up(edit player, id, now) catch refusal { fail refusal.to_error() }
+  @players.put((seat.game_id, seat.member), player)
+}
+
 pub fn State.end_generation(edit self, teacher: Teacher, generation: Int, now: Moment) {
-  _ = @games.update(teacher.game_id, game => game.end_generation(generation, now)) catch refusal {
+  resisted = @resisted_in(teacher.game_id)
+  _ = @games.update(
+    teacher.game_id,
+    game => game.end_generation(generation, resisted, now),
+  ) catch refusal {
     fail refusal.to_error()
   }
+}
+
+fn State.pass_midnight(edit self, game_id: Str, now: Moment) {
+  resisted = @resisted_in(game_id)
+  _ = @games.update(game_id, game => game.pass_midnight(resisted, now))
 }
 
 pub fn State.set_nightly(edit self, teacher: Teacher, is_nightly: Bool, now: Moment) {
@@ -355,9 +378,7 @@ pub fn pass_midnights() {
   jobs.when_due(
     database,
     state => state.games.times(it => it.next_night),
-    (state, tx, id) => {
-      _ = state.games.update(id, game => game.pass_midnight(tx.now))
-    },
+    (state, tx, id) => state.pass_midnight(id, tx.now),
   )
 }
 
@@ -412,8 +433,12 @@ pub fn State.remove_member(edit self, edit tx: Tx, _member_id: Str) {
   for done, key in seats {
     invariant every id: Text {
       match (before.games.row(id), @games.row(id)) {
-        (some(was), some(now)) =>
-          identical(now, Game { ..was, code: now.code, leavers: now.leavers })
+        (some(was), some(now)) => identical(now, Game {
+          ..was,
+          code: now.code,
+          leavers: now.leavers,
+          leavers_resists: now.leavers_resists,
+        })
         (was, now) => was is none and now is none
       }
     }

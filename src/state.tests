@@ -202,7 +202,7 @@ test "one generation passes at a time, at midnight or by the teacher" {
   expect is_allowed_from(
     before,
     "",
-    state => state.edit_game(game => game.pass_midnight(Moment.epoch() + wait)),
+    state => state.edit_game(game => game.pass_midnight(Set(), Moment.epoch() + wait)),
   ) == (wait == 0ms)
 
   before.force_nights(2)

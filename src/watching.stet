@@ -1,8 +1,9 @@
 // The routes by which a class watches its city.
+import error
 import json { Json }
 import server/http { Request, Response, SignedIn }
 import server/verbs { Verbs }
-import ./city { ChangeId, City, Place }
+import ./city { ChangeId, City, Place, Resisted }
 import ./setup { ContactEntry }
 import ./sound_change { SoundChange }
 import ./sounds
@@ -102,6 +103,7 @@ data SoundAlikes { form: Text, meanings: List<Text> }
 data NeighborhoodView {
   name: Text,
   adopted: List<Int>,
+  resisted: List<Int>,
   words: List<WordView>,
   sound_alike: List<SoundAlikes>,
 }
@@ -113,12 +115,15 @@ fn show_neighborhoods(caller: SignedIn<Text>, request: Request, id: Str) -> Resp
 }
 
 pub fn neighborhoods_reply(state: State, caller: SignedIn<Text>, id: Str) -> Response {
-  town = state.game(state.viewer(caller, id)).city
-  neighborhoods = List.filled_by(town.neighborhoods.size, place => neighborhood_view(town, place))
+  viewer = state.viewer(caller, id)
+  town = state.game(viewer).city
+  resisted = state.resisted(viewer)
+  neighborhoods =
+    List.filled_by(town.neighborhoods.size, place => neighborhood_view(town, place, resisted))
   http.json_of(200, Neighborhoods { generation: town.generation, neighborhoods })
 }
 
-fn neighborhood_view(town: City, place: Place) -> NeighborhoodView {
+fn neighborhood_view(town: City, place: Place, resisted: Resisted) -> NeighborhoodView {
   require place < town.neighborhoods.size
   spec history = town.neighborhoods[place].adopted.entry_list()
   claim result.name == town.neighborhoods[place].name
@@ -141,6 +146,10 @@ fn neighborhood_view(town: City, place: Place) -> NeighborhoodView {
   NeighborhoodView {
     name: town.name(place),
     adopted: town.neighborhoods[place].adopted.keys().map(id => change_number(id)),
+    resisted: resisted.keys()
+      .filter(((home, _)) => home == place)
+      .map(((_, id)) => change_number(id))
+      .sorted(),
     words: List.filled_by(speech.size, at => WordView {
       meaning: town.words[at].meaning,
       original: sounds.spell(town.words[at].original),
@@ -157,6 +166,14 @@ fn neighborhood_view(town: City, place: Place) -> NeighborhoodView {
 
 // Players count from 1.
 pub fn change_number(id: ChangeId) -> Int { id + 1 }
+
+// The change whose number a client sent.
+pub fn find_change(town: City, number: Str) -> ChangeId {
+  claim if succeeds { result < town.launches.size }
+
+  if number.to_u64() is some(sent) and 1 <= sent <= u64(town.launches.size) { return Int(sent) - 1 }
+  fail error.new(404, "no change has that number")
+}
 
 pub data Arrival { neighborhood: Text, generation: Int, caught_from: Text? }
 pub data ChangeView is Json { number: Int, change: SoundChange, reached: List<Arrival> }

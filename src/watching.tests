@@ -15,7 +15,7 @@ test "the words listed as sounding alike are those that are spelled alike" (
 
   var town = City(words, ["Docks", "Hill"], Map())
   _ = town.launch(0, change("t", "d", before: "edge"))
-  view = neighborhood_view(town, each(0, 1))
+  view = neighborhood_view(town, each(0, 1), Set())
   for word in view.words {
     alike = view.words.filter(other => other.form == word.form).map(other => other.meaning)
     listed = view.sound_alike.filter(group => group.meanings.has(word.meaning))
