@@ -243,6 +243,51 @@ pub State is saved_state.Stored {
       tx.keeps_rule("a member's launches still count if they join again", launches_outlast_seats)
     proved require kept_leavers
 
+    // A seat's own player is the only one who can edit it, by the second rule above.
+    resisted_stay_out = games.all_changes(before.games, (id, was, now) => match (was, now) {
+      (some(earlier), some(later)) =>
+        before.players_of(id).all(player => is_held_out(player, earlier.city, later.city))
+      else => true
+    })
+
+    kept_out =
+      tx.keeps_rule("a neighborhood never adopts a change that's resisted there", resisted_stay_out)
+    proved require kept_out
+
+    resists_are_paid = players.all_changes(before.players, ((game_id, _), was, now) => {
+      match (was, now, games.get(game_id)) {
+        (some(earlier), some(later), some(game)) => pays_for_resists(earlier, later, game)
+        (none, some(joining), _) => joining.resisting.is_empty()
+        else => true
+      }
+    })
+
+    kept_resists = tx.keeps_rule(
+      "a resistance is to a change that could still arrive, and comes out of its player's allowance",
+      resists_are_paid,
+    )
+    proved require kept_resists
+
+    resists_outlast_seats = players.all_changes(before.players, ((game_id, member), was, now) => {
+      game = games.get(game_id) else return true
+      remembered = game.leavers_resists.get(member) else 0
+      match (was, now) {
+        (some(leaving), none) => leaving.resists_spent == 0 or remembered == leaving.resists_spent
+        (none, some(joining)) => joining.resists_spent == remembered
+        else => true
+      }
+    })
+      and games.all_changes(before.games, (id, was, now) => match (was, now) {
+        (some(earlier), some(later)) => every member, spent in earlier.leavers_resists {
+          later.leavers_resists.get(member) == spent or before.players.has((id, member))
+        }
+        else => true
+      })
+
+    kept_spent =
+      tx.keeps_rule("a member's resists still count if they join again", resists_outlast_seats)
+    proved require kept_spent
+
     code_is_retired = players.all_changes(before.players, ((game_id, _), _, now) => {
       now is not none
         or not games.has(game_id)
@@ -312,6 +357,30 @@ fn has_turn(game: Game, player: Player, now: Moment) -> Bool {
   town.generation <= game.nights
     and (game.next_night is none or game.next_night is some(due) and now < due)
     and player.launched.all(id => town.launched_in(id) != town.generation)
+}
+
+// Whether the player's home has gained none of the changes that they resist. The rule on paying for
+// a resistance sees to it that its change had been launched.
+fn is_held_out(player: Player, earlier: City, later: City) -> Bool {
+  player.resisting.all(id => {
+    id >= earlier.launches.size
+      or later.has_adopted(player.home, id) == earlier.has_adopted(player.home, id)
+  })
+}
+
+// Whether the player either begins no resistance and spends nothing, or begins one and pays for it.
+fn pays_for_resists(earlier: Player, later: Player, game: Game) -> Bool {
+  if earlier.resisting.has_all(later.resisting) {
+    return later.resists_spent == earlier.resists_spent
+  }
+
+  later.resists_spent == earlier.resists_spent + 1
+    and later.resists_spent <= game.resists_each
+    and later.resisting.any(new => {
+      new < game.city.launches.size
+        and not game.city.has_adopted(later.home, new)
+        and later.resisting.all(id => id == new or earlier.resisting.has(id))
+    })
 }
 
 // Returns the new game's id.
@@ -408,6 +477,7 @@ pub fn State.remove_member(edit self, edit tx: Tx, _member_id: Str) {
   }
 
   claim every key: SeatKey { @remembers_launches(old self, key) }
+  claim every key: SeatKey { @remembers_resists(old self, key) }
 
   State { games: _, players: _ } = self  // A new table won't compile until it's listed here.
   for id in @games.all_with_key(it => it.teacher, tx.user_id).keys() {
@@ -454,6 +524,7 @@ pub fn State.remove_member(edit self, edit tx: Tx, _member_id: Str) {
     }
 
     invariant every other: SeatKey { @remembers_launches(before, other) }
+    invariant every other: SeatKey { @remembers_resists(before, other) }
 
     @unseat(key)
   }
@@ -471,4 +542,18 @@ spec fn State.remembers_launches(self, earlier: State, key: SeatKey) -> Bool {
   }
 
   earlier.games.row(game_id) is some(was) and game.leavers.get(member) == was.leavers.get(member)
+}
+
+// The same for the resists that the seat had spent.
+spec fn State.remembers_resists(self, earlier: State, key: SeatKey) -> Bool {
+  (game_id, member) = key
+  game = @games.row(game_id) else return true
+  if earlier.players.row(key) is some(player)
+      and @players.row(key) is none
+      and player.resists_spent > 0 {
+    return game.leavers_resists.get(member) == player.resists_spent
+  }
+
+  earlier.games.row(game_id) is some(was)
+    and game.leavers_resists.get(member) == was.leavers_resists.get(member)
 }

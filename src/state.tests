@@ -251,6 +251,84 @@ test "only the teacher starts or stops the nights, and they start at the next mi
   expect is_kept == (next == Moment.epoch() + 1h or (next is none and user == "tess"))
 }
 
+// Ann lives in the Docks and has two resists. The Hill has launched changes 0 to 2, which would
+// reach her tonight, and the Docks have launched 3.
+fn under_pressure() -> State {
+  var state = classroom()
+  state.edit_game(game => {
+    game.resists_each = 2
+    game.city =
+      City(game.city.words, ["Docks", "Hill"], Map.of_pairs([(city.pair(0, 1), Contact(100))]))
+  })
+
+  for home in [1, 1, 1, 0] { state.force_launch(home, "someone who left") }
+  state
+}
+
+// Sets what Ann resists and has spent, without any of the checks in `Game.resist`.
+fn State.force_stand(edit self, resisting: [ChangeId], spent: Size) {
+  _ = @players.update(("g", "ann"), player => {
+    player.resisting = Set.of(resisting)
+    player.resists_spent = spent
+  })
+}
+
+test "a neighborhood never adopts a change that's resisted there" {
+  var before = under_pressure()
+  before.force_stand([1], 1)
+  (place, id) = (each(0, 1), each(0, 1))
+  is_kept = is_allowed_from(before, "tess", state => state.edit_game(game => {
+    game.city.pass_night(Set.of([(Place(place), ChangeId(id))]))
+  }))
+
+  expect is_kept == (place == 0 and id == 1)
+}
+
+test "only its player ends a resistance" {
+  var before = under_pressure()
+  before.seat("g", "bo")
+  before.force_stand([1], 1)
+  user = each("ann", "bo", "tess", "")
+  expect is_allowed_from(before, user, state => state.force_stand([], 1)) == (user == "ann")
+}
+
+test "a resistance is to a change that could still arrive, and comes out of its player's allowance" {
+  var before = under_pressure()
+  expect is_allowed_from(before, "ann", state => state.force_stand([0], 1))
+  expect not is_allowed_from(before, "ann", state => state.force_stand([0], each(0, 2)))
+  expect not is_allowed_from(before, "ann", state => state.force_stand([0, 1], 1))
+  expect not is_allowed_from(before, "ann", state => state.force_stand([each(3, 4)], 1))
+
+  before.force_stand([0, 1], 2)
+  expect not is_allowed_from(before, "ann", state => state.force_stand([0, 1, 2], 3))
+  expect not is_allowed_from(before, "ann", state => state.force_stand([0, 2], 2))
+  expect not is_allowed_from(before, "ann", state => state.force_stand([0], 1))
+}
+
+test "a member's resists still count if they join again, and their resistances don't" {
+  var seated = under_pressure()
+  seated.force_stand([0], 1)
+  remembered = each(0, 1)
+  var removed = copy seated
+  removed.players.remove(("g", "ann"))
+  removed.edit_game(game => {
+    game.code = "new"
+    game.leavers_resists["ann"] = remembered
+  })
+
+  expect is_allowed_from(seated, "tess", state => { state = copy removed }) == (remembered == 1)
+  resisting: List<ChangeId> = each([], [0])
+  is_seated = is_allowed_from(removed, "ann", state => {
+    state.seat("g", "ann")
+    state.force_stand(resisting, 1)
+  })
+
+  expect is_seated == (remembered == 1 and resisting.is_empty())
+  expect not is_allowed_from(removed, "tess", state => state.edit_game(game => {
+    game.leavers_resists = Map()
+  }))
+}
+
 test "a game has at most 600 launches" {
   made = each(599, 600)
   var before = classroom()
