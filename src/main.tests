@@ -8,6 +8,7 @@ import server/scenarios {
   Reply, TestClient, anonymous, as_user, checkpoint, count_writes_containing, day, kill, move_clock,
   power_loss, set_disk_fault, start, wait,
 }
+import ./city { Contact }
 import ./setup
 
 fn with_server(scenario: fn()) { scenarios.run(main, scenario) }
@@ -950,6 +951,126 @@ test "a resist that's refused says why, and costs nothing" with scenarios {
 
     page = cyd.get("{game}/goal")
     expect stand(page) == ("[1]", 0) and tess.get("{game}/results").body.contains(page.body)
+  })
+}
+
+// The sample game's words, in another city.
+fn city_of(neighborhoods: [Text], contacts: [setup.ContactEntry]) -> Text {
+  json.object()
+    .put("title", "Elsewhere")
+    .put("words", json.parse(sample).at("words").decode<List<setup.WordEntry>>())
+    .put("neighborhoods", neighborhoods)
+    .put("contacts", contacts)
+    .put("nightly", false)
+    .finish()
+}
+
+fn tie(a: Str, b: Str, amount: Contact) -> setup.ContactEntry {
+  setup.ContactEntry { between: (a, b), amount }
+}
+
+test "a resisted change can go another way, and a second launch of it gets through" with scenarios {
+  with_server(() => {
+    tess = sign_up("tess")
+    game = make_game(
+      tess,
+      city_of(["A", "B", "C"], [tie("A", "B", 100), tie("B", "C", 100), tie("A", "C", 25)]),
+    )
+    (ann, bob) = (enroll("ann", tess, game, "A"), enroll("bob", tess, game, "B"))
+    expect ann.post("{game}/changes", stop_softening).status() == 201
+    expect resist(bob, game, "1").status() == 200
+    end_generations(tess, game, 1, 1)
+    expect ann.post("{game}/changes", stop_softening).status() == 201
+    end_generations(tess, game, 2, 4)
+
+    city = bob.get("{game}/neighborhoods")
+    expect city.json_at("neighborhoods.1.adopted") == "[2]"
+    expect city.json_at("neighborhoods.2.adopted") == "[2,1]"
+    changes = bob.get("{game}/changes")
+    expect changes.json_at("changes.1.reached.2")
+      == `{"neighborhood":"C","generation":4,"caught_from":"B"}`
+    expect changes.json_at("changes.0.reached.1")
+      == `{"neighborhood":"C","generation":5,"caught_from":"A"}`
+  })
+}
+
+test "resistances are listed in order, and the class isn't told whose they are" with scenarios {
+  with_server(() => {
+    Class { game, tess, ann, bob, cyd, dee } = class_of()
+    expect dee.post("{game}/changes", clipping).int_at("number") == 2
+    expect stand(resist(bob, game, "2")) == ("[2]", 1)
+    expect stand(resist(bob, game, "1")) == ("[1,2]", 0)
+    expect outlook(dee, game, 1) == "[] [1,2] pata" and outlook(dee, game, 2) == "[2] [] pat"
+
+    // Change 1 is resisted by Bob, then by both, and then by Cyd.
+    var sights = Set<Text>()
+    for step in 0..3 {
+      if step == 1 { expect resist(cyd, game, "1").status() == 200 }
+      if step == 2 { expect give_up(bob, game, "1").status() == 200 }
+      pages = [tess, ann, dee].flat_map(client => {
+        ["", "/neighborhoods", "/changes", "/goal", "/results"].map(
+          page => client.get("{game}{page}").body
+        )
+      })
+
+      sights.add(pages.join("\n"))
+    }
+
+    expect sights.size == 1
+  })
+}
+
+test "a resistance holds at midnight, and can't begin or end while the night is late"
+    with scenarios {
+  with_server(() => {
+    Class { game, tess, ann, bob, cyd, .. } = class_of(sample)
+    expect resist(bob, game, "1").status() == 200
+    set_disk_fault(:full)
+    wait(16h)
+    set_disk_fault(:ok)
+    for reply in [give_up(bob, game, "1"), resist(cyd, game, "1"), resist(ann, game, "1")] {
+      expect refusal(reply) == "409 night_is_falling"
+    }
+
+    expect resist(cyd, game, "2").status() == 404
+    wait(2m)
+    expect tess.get(game).int_at("generation") == 2 and outlook(tess, game, 1) == "[] [1] pata"
+    expect stand(give_up(bob, game, "1")) == ("[]", 1)
+    wait(day)
+    expect outlook(tess, game, 1) == "[1] [] pada"
+  })
+}
+
+test "when players resist as a night passes, each is either in time or charged nothing"
+    with scenarios {
+  with_server(() => {
+    Class { game, tess, bob, cyd, dee, .. } = class_of(sample_with(`"resists_each": 1,`))
+    expect dee.post("{game}/changes", clipping).int_at("number") == 2
+    tries = [(bob, "1"), (bob, "2"), (cyd, "1")]
+    (night, replies) = simulate(
+      only: [],
+      () => tasks.all(
+        () => end_generation(tess, game, 1),
+        () => tasks.map_index(3, i => resist(tries[i].0, game, tries[i].1)),
+      ),
+    )
+
+    is_made = replies.map(reply => reply.status() == 200)
+    expect night.status() == 200 and is_made[0] != is_made[1]
+    expect stand(bob.get("{game}/goal")) == (if is_made[0] { "[1]" } else { "[2]" }, 0)
+    expect stand(cyd.get("{game}/goal")) == if is_made[2] { ("[1]", 0) } else { ("[]", 1) }
+    adopted = tess.get("{game}/neighborhoods").json_at("neighborhoods.1.adopted")
+    expect adopted == if is_made[0] or is_made[2] { "[]" } else { "[1]" }
+  })
+}
+
+test "whatever fails, a resist that's sent again is paid for once" with scenarios {
+  with_server(() => {
+    Class { game, tess, bob, .. } = class_of()
+    first_try = simulate(() => resist(bob, game, "1"))
+    wait(2m)
+    if first_try.end is :status(200) { expect outlook(tess, game, 1) == "[] [1] pata" }
+    expect stand(resist(bob, game, "1")) == ("[1]", 1)
   })
 }
 
