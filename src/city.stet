@@ -154,6 +154,16 @@ fn City.exposures(self, place: Place, id: ChangeId) -> List<Int> {
   })
 }
 
+// How much `place` has heard of a change in all, by the end of today.
+pub fn City.heard(self, place: Place, id: ChangeId) -> Int {
+  claim result == @total_heard(place, id)
+
+  exposures = @exposures(place, id)
+  prove exposures
+    == range_list(0, @neighborhoods.size).map(speaker => @heard_from(speaker, place, id))
+  exposures.sum()
+}
+
 // Returns the place that a change was heard from the most, once it has been heard enough.
 fn City.source_tonight(self, place: Place, id: ChangeId) -> Place? {
   claim (result is not none) == @has_heard_enough(place, id)
@@ -175,8 +185,12 @@ spec fn City.heard_from(self, speaker: Int, listener: Int, id: ChangeId) -> Int 
   daily * (@generation + 1 - adoption.generation)
 }
 
+pub spec fn City.total_heard(self, place: Place, id: ChangeId) -> Int {
+  range_list(0, @neighborhoods.size).sum(speaker => @heard_from(speaker, place, id))
+}
+
 spec fn City.has_heard_enough(self, place: Place, id: ChangeId) -> Bool {
-  range_list(0, @neighborhoods.size).sum(speaker => @heard_from(speaker, place, id)) >= 100
+  @total_heard(place, id) >= 100
 }
 
 spec fn City.is_let_in(self, place: Place, id: ChangeId, resisted: Resisted) -> Bool {

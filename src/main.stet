@@ -11,6 +11,7 @@ import server/members
 import server/saved_state
 import ./accounts
 import ./alphabet
+import ./forecasting
 import ./playing
 import ./privacy
 import ./scoring
@@ -22,6 +23,7 @@ import ./watching
 fn add_routes(edit router: http.Router<Text>) {
   accounts.add_routes(edit router)
   alphabet.add_routes(edit router)
+  forecasting.add_routes(edit router)
   playing.add_routes(edit router)
   scoring.add_routes(edit router)
   teaching.add_routes(edit router)

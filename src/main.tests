@@ -10,6 +10,7 @@ import server/scenarios {
 }
 import ./city { Contact }
 import ./setup
+import ./sound_change { SoundChange }
 
 fn with_server(scenario: fn()) { scenarios.run(main, scenario) }
 
@@ -313,7 +314,7 @@ test "a removed player can't get back in, and a deleted game is gone" with scena
     expect tess.delete("{game}/players/ann").status() == 204
     expect tess.delete("{game}/players/ann").status() == 404
     expect ann.get(game).status() == 404 and join(ann, code, "Docks").status() == 404
-    for page in ["neighborhoods", "changes", "goal", "results"] {
+    for page in ["neighborhoods", "changes", "goal", "forecast", "results"] {
       expect ann.get("{game}/{page}").status() == 404
     }
 
@@ -739,7 +740,7 @@ test "goals are dealt at random, and nothing that the class sees gives them away
       rivals.add(ann.get("{game}/goal").text_at("goal.distinctive.from"))
 
       pages = [tess, bo].flat_map(client => {
-        ["", "/neighborhoods", "/changes", "/goal", "/results"].map(
+        ["", "/neighborhoods", "/changes", "/goal", "/forecast", "/results"].map(
           page => client.get("{game}{page}").body
         )
       })
@@ -1008,7 +1009,7 @@ test "resistances are listed in order, and the class isn't told whose they are" 
       if step == 1 { expect resist(cyd, game, "1").status() == 200 }
       if step == 2 { expect give_up(bob, game, "1").status() == 200 }
       pages = [tess, ann, dee].flat_map(client => {
-        ["", "/neighborhoods", "/changes", "/goal", "/results"].map(
+        ["", "/neighborhoods", "/changes", "/goal", "/forecast", "/results"].map(
           page => client.get("{game}{page}").body
         )
       })
@@ -1033,6 +1034,7 @@ test "a resistance holds at midnight, and can't begin or end while the night is 
     }
 
     expect resist(cyd, game, "2").status() == 404
+    expect cyd.get("{game}/forecast").int_at("incoming.0.heard") == 100
     wait(2m)
     expect tess.get(game).int_at("generation") == 2 and outlook(tess, game, 1) == "[] [1] pata"
     expect stand(give_up(bob, game, "1")) == ("[]", 1)
@@ -1071,6 +1073,103 @@ test "whatever fails, a resist that's sent again is paid for once" with scenario
     wait(2m)
     if first_try.end is :status(200) { expect outlook(tess, game, 1) == "[] [1] pata" }
     expect stand(resist(bob, game, "1")) == ("[1]", 1)
+  })
+}
+
+// ## The forecast
+
+// A forecast's `incoming`, when that's just change 1.
+fn softening_at(heard: Int, resisted: Bool, arrives: Bool) -> Text {
+  entry = json.object()
+    .put("number", 1)
+    .put("change", json.parse(stop_softening).root().decode<SoundChange>())
+    .put("heard", heard)
+    .put("resisted", resisted)
+    .put("arrives", arrives)
+    .finish()
+  "[{entry}]"
+}
+
+test "a forecast shows what's coming, or what resisting would do, and does nothing" with scenarios {
+  with_server(() => {
+    Class { game, tess, bob, dee, .. } = class_of()
+    forecast = bob.get("{game}/forecast")
+    expect forecast.json_at("incoming") == softening_at(100, resisted: false, arrives: true)
+    expect forecast.int_at("words.size") == 6
+    expect forecast.json_at("words.0") == `{"meaning":"river","from":"pata","to":"pada"}`
+
+    what_if = bob.get("{game}/forecast?resist=1")
+    expect what_if.json_at("incoming") == softening_at(100, resisted: true, arrives: false)
+    expect what_if.json_at("words") == "[]" and stand(bob.get("{game}/goal")) == ("[]", 2)
+    expect outlook(tess, game, 1) == "[] [] pata"
+      and bob.get("{game}/forecast").body == forecast.body
+
+    expect dee.get("{game}/forecast").json_at("incoming") == "[]"
+    expect dee.get("{game}/forecast?resist=1").json_at("incoming") == "[]"
+    expect stand(resist(dee, game, "1")) == ("[1]", 1)
+  })
+}
+
+test "a forecast shows a change that isn't heard enough yet, or that a neighbor holds back"
+    with scenarios {
+  with_server(() => {
+    Class { game, tess, bob, cyd, dee, .. } = class_of()
+    expect resist(bob, game, "1").status() == 200
+    end_generations(tess, game, 1, 3)
+    kill()
+    start([])
+    expect cyd.get("{game}/forecast").json_at("incoming")
+      == softening_at(400, resisted: true, arrives: false)
+
+    expect give_up(bob, game, "1").status() == 200
+    end_generations(tess, game, 4, 5)
+    expect dee.get("{game}/forecast").json_at("incoming")
+      == softening_at(80, resisted: false, arrives: false)
+  })
+}
+
+test "a forecast's score counts the night in the whole city" with scenarios {
+  with_server(() => {
+    tess = sign_up("tess")
+    game = make_game(tess, city_of(["A", "B"], [tie("A", "B", 100)]))
+    (ann, bob) = (enroll("ann", tess, game, "A"), enroll("bob", tess, game, "B"))
+    expect ann.post("{game}/changes", stop_softening).status() == 201
+    expect ann.get("{game}/goal").int_at("goal.score") == 100
+    forecast = ann.get("{game}/forecast")
+    expect forecast.json_at("incoming") == "[]" and forecast.json_at("words") == "[]"
+    expect forecast.int_at("goal.score") == 0
+
+    expect resist(bob, game, "1").status() == 200
+    expect ann.get("{game}/forecast").int_at("goal.score") == 100
+    end_generations(tess, game, 1, 1)
+    expect ann.get("{game}/goal").int_at("goal.score") == 100
+  })
+}
+
+test "a forecast needs no resists, and one that's refused says why" with scenarios {
+  with_server(() => {
+    allowance = each(0, 1)
+    Class { game, tess, ann, bob, .. } =
+      class_of(sample_with(`"nights": 2, "resists_each": ` + "{allowance},"))
+    eve = sign_up("eve")
+    if allowance == 1 {
+      expect resist(bob, game, "1").status() == 200 and give_up(bob, game, "1").status() == 200
+    }
+
+    expect refusal(resist(bob, game, "1")) == "409 no_resists_left"
+    expect bob.get("{game}/forecast").json_at("incoming.0.arrives") == "true"
+    expect bob.get("{game}/forecast?resist=1").json_at("incoming.0.arrives") == "false"
+    expect refusal(ann.get("{game}/forecast?resist=1")) == "409 already_adopted"
+    for number in ["2", "0", "x", "-1", ""] {
+      expect bob.get("{game}/forecast?resist={number}").status() == 404
+    }
+
+    end_generations(tess, game, 1, 2)
+    for query in ["", "?resist=1", "?resist=x"] {
+      expect refusal(bob.get("{game}/forecast{query}")) == "409 game_over"
+      expect refusal(tess.get("{game}/forecast{query}")) == "403 players_only"
+      expect eve.get("{game}/forecast{query}").body == eve.get(game).body
+    }
   })
 }
 
@@ -1169,6 +1268,7 @@ fn set_up_class(name: Str) -> Customer {
   expect enroll("{name}-rival", teacher, game, "Hill").post("{game}/changes", clipping).status()
     == 201
   expect resist(player, game, "2").status() == 200
+  expect player.get("{game}/forecast?resist=2").status() == 200
 
   // This one is over, so it has results.
   short = make_game(

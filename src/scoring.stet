@@ -2,7 +2,7 @@
 import json { Json }
 import server/http { Request, Response, SignedIn }
 import server/verbs { Verbs }
-import ./city { City }
+import ./city { City, Place }
 import ./game { Game, Player }
 import ./goals { Goal, Progress }
 import ./sound_change { SoundChange }
@@ -23,12 +23,12 @@ pub fn add_routes(edit router: http.Router<Text>) {
   router.read("GET /games/:id/results", show_results)
 }
 
-data Distinctive { from: Text, words: Int, needed: Int }
-data Misheard { meaning: Text, heard_as: Text? }
-data Understood { by: Text, words: Int, needed: Int, misheard: List<Misheard> }
-data ProgressView { score: Int, distinctive: Distinctive, understood: Understood }
+pub data Distinctive { from: Text, words: Int, needed: Int }
+pub data Misheard { meaning: Text, heard_as: Text? }
+pub data Understood { by: Text, words: Int, needed: Int, misheard: List<Misheard> }
+pub data ProgressView { score: Int, distinctive: Distinctive, understood: Understood }
 
-fn progress_view(town: City, goal: Goal, progress: Progress) -> ProgressView {
+pub fn progress_view(town: City, goal: Goal, progress: Progress) -> ProgressView {
   ProgressView {
     score: progress.score(),
     distinctive: Distinctive {
@@ -95,7 +95,7 @@ pub fn goal_page(state: State, viewer: Viewer) -> Response {
   http.json_of(200, own_standing(state.game(viewer), state.player(viewer.as_player())))
 }
 
-data Alteration { meaning: Text, from: Text, to: Text }
+pub data Alteration { meaning: Text, from: Text, to: Text }
 data Preview is Json { words: List<Alteration>, goal: ProgressView }
 
 // What a change would do in the player's neighborhood today. It saves nothing, and is a POST only
@@ -119,20 +119,27 @@ fn preview_of(game: Game, player: Player, change: SoundChange) -> Preview {
   if game.objection_to(change, player.home) is some(refusal) { fail refusal.to_error() }
 
   var town = game.city
-  before = town.speech(player.home)
   _ = town.launch(player.home, change)
+  Preview {
+    words: alterations(game.city, town, player.home),
+    goal: progress_view(town, player.goal, player.goal.progress(town, player.home)),
+  }
+}
 
+// The words that a place says differently in `later`.
+pub fn alterations(earlier: City, later: City, place: Place) -> List<Alteration> {
+  before = earlier.speech(place)
   var words = List<Alteration>()
-  for at, form in town.speech(player.home) {
+  for at, form in later.speech(place) {
     if form == before[at] { continue }
     words.push(Alteration {
-      meaning: town.words[at].meaning,
+      meaning: later.words[at].meaning,
       from: sounds.spell(before[at]),
       to: sounds.spell(form),
     })
   }
 
-  Preview { words, goal: progress_view(town, player.goal, player.goal.progress(town, player.home)) }
+  words
 }
 
 data Results is Json { players: List<Standing> }

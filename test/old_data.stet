@@ -38,5 +38,15 @@ fn main() {
     panic("an old game has resists")
   }
 
+  resisting = bob.send("/games/{id}/resistances/1", web.Request { method: "PUT" })
+  if not (resisting is :response(reply)
+      and reply.status == 409
+      and reply.body.contains("no_resists_left")) {
+    panic("a resist isn't refused in an old game")
+  }
+
+  forecast = json.parse(bob.get("/games/{id}/forecast").body)
+  if not forecast.at("incoming").item(0).at("arrives").bool() { panic("the forecast is wrong") }
+
   _ = exec.stop(server, :term, 10s)
 }
