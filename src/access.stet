@@ -146,5 +146,42 @@ pub fn State.classmates(self, viewer: Viewer) -> List<Classmate> {
 pub fn State.resisted(self, viewer: Viewer) -> Resisted { @resisted_in(viewer.game_id) }
 
 fn State.resisted_in(self, game_id: Str) -> Resisted {
-  Set.of(@players_of(game_id).flat_map(player => player.resisting.map(id => (player.home, id))))
+  // Every seat's resistances count, at its own home, and nothing else does.
+  claim every member: Text {
+    if @players.row((game_id, member)) is some(player) {
+      every id in player.resisting { result.has((player.home, id)) }
+    }
+  }
+
+  claim every entry in result {
+    any key in @players.keys_in(:under(game_id)) {
+      @players.row(key) is some(player) and player.home == entry.0 and player.resisting.has(entry.1)
+    }
+  }
+
+  pool(@stands_in(game_id))
+}
+
+// A player's home and what they resist, without their goal.
+data Stand { home: Place, resisting: Set<ChangeId> }
+
+fn State.stands_in(self, game_id: Str) -> List<Stand> {
+  @players_of(game_id).map(player => Stand { home: player.home, resisting: player.resisting })
+}
+
+fn pool(stands: [Stand]) -> Resisted {
+  claim every stand in stands {
+    every id in stand.resisting { result.has((stand.home, id)) }
+  }
+
+  claim every entry in result {
+    any stand in stands { stand.home == entry.0 and stand.resisting.has(entry.1) }
+  }
+
+  var resisted = Resisted()
+  for stand in stands {
+    for id in stand.resisting { resisted.add((stand.home, id)) }
+  }
+
+  resisted
 }

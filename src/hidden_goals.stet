@@ -40,6 +40,18 @@ pub proof fn same_seats(a: State, b: State, game_id: Str) {
   same_members_sorted(ours, theirs, (first, second) => first < second)
 }
 
+pub proof fn same_resisted(a: State, b: State, game_id: Str) {
+  require a.is_same_but_for_goals(b)
+  claim if a.resisted_in(game_id) returns ours {
+    if b.resisted_in(game_id) returns theirs { identical(ours, theirs) }
+  }
+
+  same_seats(a, b, game_id)
+  prove if a.stands_in(game_id) returns ours {
+    if b.stands_in(game_id) returns theirs { identical(ours, theirs) }
+  }
+}
+
 pub proof fn same_debrief(a: State, b: State, member: Str, game_id: Str) {
   require a.is_same_but_for_goals(b) and a.agrees_on_goals_known_to(b, member)
   claim if a.has_debrief(member, game_id) {

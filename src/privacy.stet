@@ -2,6 +2,7 @@
 import error
 import server/http { Response, SignedIn }
 import server/saved_state { Tx }
+import ./forecasting
 import ./playing
 import ./scoring
 import ./sound_change { SoundChange }
@@ -14,7 +15,14 @@ type Outcome = replied(Response) | refused(error.Error)
 // ## Reads
 
 // Every route that reads a game. Add a case for each new one.
-pub type Read = game | neighborhoods | changes | goal | preview(SoundChange) | results
+pub type Read =
+  | game
+  | neighborhoods
+  | changes
+  | goal
+  | preview(SoundChange)
+  | forecast(Text?)
+  | results
 
 fn outcome_of_read(state: State, caller: SignedIn<Text>, id: Str, route: Read) -> Outcome {
   reply = match route {
@@ -23,6 +31,7 @@ fn outcome_of_read(state: State, caller: SignedIn<Text>, id: Str, route: Read) -
     :changes => watching.changes_reply(state, caller, id)
     :goal => scoring.goal_reply(state, caller, id)
     :preview(change) => scoring.preview_reply(state, caller, id, change)
+    :forecast(resist) => forecasting.forecast_reply(state, caller, id, resist)
     :results => scoring.results_reply(state, caller, id)
   } catch refusal {
     return :refused(refusal)
@@ -45,6 +54,7 @@ pub fn no_read_shows_a_goal(
   ours = outcome_of_read(a, caller, id, route)
   theirs = outcome_of_read(b, caller, id, route)
   proof state.same_seats(a, b, id)
+  proof state.same_resisted(a, b, id)
   proof state.same_debrief(a, b, caller.id, id)
   prove identical(ours, theirs) by { cases route }
   proof_only(identical(ours, theirs))
@@ -118,6 +128,7 @@ pub fn no_night_shows_a_goal(
   proved require a.is_same_but_for_goals(b)
   claim result
 
+  proof state.same_resisted(a, b, id)
   ours = outcome_of_night(edit a, tx, id, generation)
   theirs = outcome_of_night(edit b, tx, id, generation)
   proof same_views(a, b)
@@ -169,6 +180,54 @@ pub fn no_door_shows_a_goal(
   ours = outcome_of_door(edit a, tx, id, is_open)
   theirs = outcome_of_door(edit b, tx, id, is_open)
   proof same_views(a, b)
+  proof_only(identical(ours, theirs) and a.is_same_but_for_goals(b))
+}
+
+// These two reply with the caller's goal page, so only their own goal may make a difference.
+
+fn outcome_of_resist(edit state: State, tx: Tx, id: Str, number: Str) -> Outcome {
+  reply = playing.resist_reply(edit state, tx, id, number) catch refusal {
+    return :refused(refusal)
+  }
+
+  :replied(reply)
+}
+
+pub fn no_resist_shows_a_goal(
+  edit a: State,
+  edit b: State,
+  tx: Tx,
+  id: Str,
+  number: Str,
+) -> ProofOnly<Bool> fails nothing {
+  proved require a.is_same_but_for_goals(b) and a.agrees_on_goals_known_to(b, tx.user_id)
+  claim result
+
+  ours = outcome_of_resist(edit a, tx, id, number)
+  theirs = outcome_of_resist(edit b, tx, id, number)
+  proof_only(identical(ours, theirs) and a.is_same_but_for_goals(b))
+}
+
+fn outcome_of_giving_up(edit state: State, tx: Tx, id: Str, number: Str) -> Outcome {
+  reply = playing.give_up_reply(edit state, tx, id, number) catch refusal {
+    return :refused(refusal)
+  }
+
+  :replied(reply)
+}
+
+pub fn no_giving_up_shows_a_goal(
+  edit a: State,
+  edit b: State,
+  tx: Tx,
+  id: Str,
+  number: Str,
+) -> ProofOnly<Bool> fails nothing {
+  proved require a.is_same_but_for_goals(b) and a.agrees_on_goals_known_to(b, tx.user_id)
+  claim result
+
+  ours = outcome_of_giving_up(edit a, tx, id, number)
+  theirs = outcome_of_giving_up(edit b, tx, id, number)
   proof_only(identical(ours, theirs) and a.is_same_but_for_goals(b))
 }
 
