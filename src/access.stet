@@ -97,7 +97,7 @@ pub fn State.game(self, viewer: Viewer) -> Game {
 
 // A Player has their private goal. Only this and `final_players` give one out.
 pub fn State.player(self, seat: Seat) -> Player {
-  claim @players.row((seat.game_id, seat.member)) == result
+  claim @players.row((seat.game_id, seat.member)) is some(player) and identical(result, player)
 
   @players.get((seat.game_id, seat.member)) else panic("a Seat's player exists")
 }

@@ -2,7 +2,7 @@
 import json { Json }
 import server/http { Request, Response, SignedIn }
 import server/verbs { Verbs }
-import ./city { City, Resisted }
+import ./city { City, Place, Resisted }
 import ./game { Player, Refusal }
 import ./scoring { Alteration, ProgressView }
 import ./sound_change { SoundChange }
@@ -33,6 +33,10 @@ pub fn forecast_reply(state: State, caller: SignedIn<Text>, id: Str, resist: Tex
 
 // `resist` is the number of a change to treat as resisted too.
 pub fn forecast_for(state: State, viewer: Viewer, resist: Text?) -> Forecast {
+  claim if resist is none {
+    succeeds == (viewer.role is :player and not state.game(viewer).is_over())
+  }
+
   player = state.player(viewer.as_player())
   game = state.game(viewer)
   if game.is_over() { fail Refusal.game_over.to_error() }
@@ -44,31 +48,61 @@ pub fn forecast_for(state: State, viewer: Viewer, resist: Text?) -> Forecast {
     resisted.add((player.home, id))
   }
 
-  forecast(game.city, player, resisted)
+  // This is a real night, in a copy of the city, so that the forecast can't drift from the game.
+  var tomorrow = copy game.city
+  tomorrow.pass_night(resisted)
+  Forecast {
+    incoming: incoming(game.city, tomorrow, player.home, resisted),
+    words: scoring.alterations(game.city, tomorrow, player.home),
+    goal: scoring.progress_view(tomorrow, player.goal, player.goal.progress(tomorrow, player.home)),
+  }
 }
 
-// Passes a real night in a copy of the city, so that the forecast can't drift from the game.
-fn forecast(today: City, player: Player, resisted: Resisted) -> Forecast {
-  var tomorrow = today
-  tomorrow.pass_night(resisted)
+fn incoming(today: City, tomorrow: City, home: Place, resisted: Resisted) -> List<Incoming> {
+  claim every entry in result { entry.is_true_of(today, tomorrow, home, resisted) }
+  claim every id in 0..today.launches.size {
+    if is_incoming(today, home, id) { result.any(entry => entry.number == id + 1) }
+  }
 
-  var incoming = List<Incoming>()
+  claim every at in 1..result.size { result[at - 1].number < result[at].number }
+
+  var entries = List<Incoming>()
   for id, launch in today.launches {
-    if today.has_adopted(player.home, id) { continue }
-    heard = today.heard(player.home, id)
+    if today.has_adopted(home, id) { continue }
+    heard = today.heard(home, id)
     if heard == 0 { continue }
-    incoming.push(Incoming {
+    entries.push(Incoming {
       number: watching.change_number(id),
       change: launch.change,
       heard,
-      resisted: resisted.has((player.home, id)),
-      arrives: tomorrow.has_adopted(player.home, id),
+      resisted: resisted.has((home, id)),
+      arrives: tomorrow.has_adopted(home, id),
     })
   }
 
-  Forecast {
-    incoming,
-    words: scoring.alterations(today, tomorrow, player.home),
-    goal: scoring.progress_view(tomorrow, player.goal, player.goal.progress(tomorrow, player.home)),
-  }
+  entries
+}
+
+// ## What the claims compare with
+
+spec fn is_incoming(today: City, home: Place, id: Int) -> Bool {
+  0 <= id < today.launches.size
+    and today.neighborhoods.get(home) is some(here)
+    and not here.adopted.has(id)
+    and today.total_heard(home, id) > 0
+}
+
+spec fn Incoming.is_true_of(
+  self,
+  today: City,
+  tomorrow: City,
+  home: Place,
+  resisted: Resisted,
+) -> Bool {
+  id = @number - 1
+  is_incoming(today, home, id)
+    and @change == today.launches[id].change
+    and @heard == today.total_heard(home, id)
+    and @resisted == resisted.has((home, id))
+    and @arrives == (tomorrow.neighborhoods.get(home)?.adopted.has(id) == true)
 }

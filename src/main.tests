@@ -1,5 +1,6 @@
 // These tests run the real server on a simulated network, disk and clock.
 import json
+import random
 import tasks
 import server/access_test { Customer }
 import server/request_search
@@ -9,6 +10,8 @@ import server/scenarios {
   power_loss, set_disk_fault, start, wait,
 }
 import ./city { Contact }
+import ./forecasting { Forecast }
+import ./scoring { Alteration }
 import ./setup
 import ./sound_change { SoundChange }
 
@@ -1170,6 +1173,65 @@ test "a forecast needs no resists, and one that's refused says why" with scenari
       expect refusal(tess.get("{game}/forecast{query}")) == "403 players_only"
       expect eve.get("{game}/forecast{query}").body == eve.get(game).body
     }
+  })
+}
+
+test "in a busy game, every forecast is what its night brings" with scenarios {
+  var rng = random.new(each(1, 2))
+  with_server(() => {
+    Class { game, tess, ann, bob, dee, .. } =
+      class_of(sample_with(`"launches_each": 10, "resists_each": 10,`))
+    players = [ann, bob, dee]  // Each one's position is that of their neighborhood.
+    var arrivals = 0, held = 0
+    for generation in 1..=8 {
+      for player in players {
+        sound = rng.choice(["stop", "vowel", "fricative"]) else panic("there are sounds")
+        shift = if sound == "vowel" { "higher" } else { "softer" }
+        _ = player.post(
+          "{game}/changes",
+          json.object().put("sound", sound).put("becomes", shift).finish(),
+        )
+        count = tess.get("{game}/changes").int_at("changes.size")
+        _ = give_up(player, game, "{1 + rng.below(count)}")
+
+        number = "{count - rng.below(min(count, 3))}"
+        what_if = player.get("{game}/forecast?resist={number}")
+        if resist(player, game, number).status() == 200 {
+          expect player.get("{game}/forecast").body == what_if.body
+        }
+      }
+
+      forecasts = players.map(player => player.get("{game}/forecast"))
+      today = tess.get("{game}/neighborhoods")
+      end_generations(tess, game, generation, generation)
+      tomorrow = tess.get("{game}/neighborhoods")
+      for place, forecast in forecasts {
+        expect forecast.json_at("goal") == players[place].get("{game}/goal").json_at("goal")
+
+        shown = json.decode<Forecast>(forecast.body)
+        entries = shown.incoming
+        arriving = entries.filter(entry => entry.arrives).map(entry => entry.number)
+        adopted = [today, tomorrow].map(
+          city => json.decode<List<Int>>(city.json_at("neighborhoods.{place}.adopted"))
+        )
+        expect adopted[1] == adopted[0] + arriving
+        arrivals += arriving.size
+        held += entries.count(entry => entry.heard >= 100 and entry.resisted)
+
+        words = List.filled_by(12, word => {
+          path = "neighborhoods.{place}.words.{word}"
+          Alteration {
+            meaning: today.text_at("{path}.meaning"),
+            from: today.text_at("{path}.form"),
+            to: tomorrow.text_at("{path}.form"),
+          }
+        })
+
+        expect shown.words == words.filter(word => word.from != word.to)
+      }
+    }
+
+    expect arrivals > 5 and held > 5
   })
 }
 

@@ -48,7 +48,7 @@ pub fn progress_view(town: City, goal: Goal, progress: Progress) -> ProgressView
   }
 }
 
-data Standing is Json {
+pub data Standing is Json {
   name: Text,
   neighborhood: Text,
   launched: List<Int>,
@@ -71,7 +71,7 @@ fn standing(game: Game, player: Player, progress: Progress) -> Standing {
 }
 
 // What a player is shown of their own goal.
-fn own_standing(game: Game, player: Player) -> Standing {
+pub fn own_standing(game: Game, player: Player) -> Standing {
   claim if player.goal.progress(game.city, player.home) returns progress {
     result.goal.score == progress.score()
       and result.goal.distinctive.words == progress.distinctive.words
@@ -128,6 +128,21 @@ fn preview_of(game: Game, player: Player, change: SoundChange) -> Preview {
 
 // The words that a place says differently in `later`.
 pub fn alterations(earlier: City, later: City, place: Place) -> List<Alteration> {
+  require place < earlier.neighborhoods.size and place < later.neighborhoods.size
+  require earlier.words.size == later.words.size
+  spec was = earlier.speech(place)
+  spec now = later.speech(place)
+  claim result.size == range_list(0, now.size).count(at => was.get(at) != now.get(at))
+  claim every at, form in now {
+    if form != was[at] {
+      result.has(Alteration {
+        meaning: later.words[at].meaning,
+        from: sounds.spell(was[at]),
+        to: sounds.spell(form),
+      })
+    }
+  }
+
   before = earlier.speech(place)
   var words = List<Alteration>()
   for at, form in later.speech(place) {

@@ -1,6 +1,6 @@
 // The stored data, and the rules that every change to it has to pass. The tables are private, so
 // the routes reach them only through this module.
-part access, hidden_goals, roster
+part access, foresight, hidden_goals, roster
 
 import error
 import server/http { SignedIn }
@@ -8,9 +8,11 @@ import server/jobs
 import server/saved_state { Tx }
 import server/store
 import ./city { ChangeId, City, Place, Resisted }
+import ./forecasting
 import ./game { Game, Player, Refusal }
 import ./goals
 import ./midnight
+import ./scoring
 import ./setup
 import ./sound_change { SoundChange }
 import ./teacher_key { TeacherKey }
