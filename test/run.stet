@@ -1,6 +1,7 @@
-// Plays the largest game that the limits allow on the built server, for what a simulation can't
-// show: real sockets and files, and how long each route takes. The server that tests build takes
-// about four times as long as a release.
+// Plays a large game on the built server, for what a simulation can't show: real sockets and files,
+// and how long each route takes. The server that tests build takes about four times as long as a
+// release. The game is at every limit but those on launches and resists, which slow/largest.stet
+// reaches too.
 import error
 import exec
 import json { Json }
@@ -14,7 +15,6 @@ const word_count = 250
 const word_size = 20
 const place_count = 20
 const player_count = 60
-const launches_each = 10
 const nights = 100
 const teacher_key: Literal = "chalk and slate"
 
@@ -27,6 +27,7 @@ data Setup is Json {
   neighborhoods: List<Text>,
   contacts: List<Contact>,
   launches_each: Int,
+  resists_each: Int,
   nights: Int,
   nightly: Bool,
   teacher_key: Text,
@@ -60,7 +61,7 @@ fn sign_up(name: Str) -> web.Client {
 
 fn long_name(number: Int) -> Text { "{number.zero_pad(3)}{"語".repeat(77)}" }
 
-fn largest_setup() -> Setup {
+fn largest_setup(launches_each: Int) -> Setup {
   var rng = random.new(1), words = List<Word>(), contacts = List<Contact>()
   for number in 0..word_count {
     var form = ""
@@ -85,6 +86,7 @@ fn largest_setup() -> Setup {
     neighborhoods,
     contacts,
     launches_each,
+    resists_each: 10,
     nights,
     nightly: false,
     teacher_key,
@@ -108,11 +110,36 @@ fn timed<T: Owned>(what: Literal, work: fn() -> T fails error.Error) -> T {
   answer
 }
 
-fn main() {
+// The players live in the order of the neighborhoods. Of the changes that have just been launched,
+// from `first` on, each resister takes those of the next ten neighborhoods.
+fn resist_and_forecast(game: Game, resisters: [web.Client], first: Int) {
+  for step in 1..=10 {
+    _ = tasks.map_index(resisters.size, at => {
+      number = first + (at + step) % place_count
+      resisters[at].request("/games/{game.id}/resistances/{number}", web.Request { method: "PUT" })
+    })
+  }
+
+  (player, number) = (resisters[0], first + 1)
+  ending = web.Request { method: "DELETE" }
+  _ = timed("giving up", () => player.request("/games/{game.id}/resistances/{number}", ending))
+  forecast = timed("forecast", () => player.get("/games/{game.id}/forecast?resist={number}"))
+  if not forecast.body.contains(`"resisted":true,"arrives":false`) {
+    panic("the forecast holds nothing back")
+  }
+}
+
+fn main() { play(launches_each: 2, resister_count: 2) }
+
+// `launches_each` has to be even, for the preview to alter a word.
+pub fn play(launches_each: Int, resister_count: Int) {
   var server = start()
   teacher = sign_up("teacher")
   players = List.filled_by(player_count, number => sign_up("player{number}"))
-  game = timed("setup", () => teacher.post_json<Game>("/games", json.encode(largest_setup())))
+  game = timed(
+    "setup",
+    () => teacher.post_json<Game>("/games", json.encode(largest_setup(launches_each))),
+  )
   for player in players {
     _ = player.post("/join", :json(json.object().put("code", game.code).finish()))
   }
@@ -120,12 +147,16 @@ fn main() {
   closing = web.Request { method: "PUT", body: :json(`{"open":false}`) }
   _ = timed("closing", () => teacher.request("/games/{game.id}/joining", closing))
   timed(
-    "every launch and night",
+    "every launch, resist and night",
     () => for generation in 1..=nights {
       if generation <= launches_each {
         for number, player in players {
           _ = player.post("/games/{game.id}/changes", :json(change_for(generation, number)))
         }
+      }
+
+      if generation == launches_each {
+        resist_and_forecast(game, players[..resister_count], (generation - 1) * player_count + 1)
       }
 
       _ = teacher.post(
