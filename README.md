@@ -46,6 +46,26 @@ A player may launch one change in a generation, and three in a game unless the t
 
 **Colliding.** A neighborhood's changes apply in the order that it adopted them. If t softens before final vowels are lost, *pata* ends up as *pad*. The other way round, it's *pat*.
 
+**Resisting.** A player has two resists in a game, unless the teacher says otherwise, and none in a game that was saved before there was resisting. Each keeps one change out of their own neighborhood, whether or not it has been heard there yet, and uses no launch. While anyone there resists a change, the neighborhood doesn't adopt it or pass it on. It may still reach others by another way, and a second launch of the same change isn't held back.
+
+The neighborhood goes on hearing it. So once its last resister gives up or loses their seat, it's adopted on the first night that its total is at least 100. Nothing is refunded, and resisting it again costs another. The class sees what each place resists, but isn't told who resists it, or how many do.
+
+**The forecast** shows a player what the next night would bring if nobody did anything more: the changes that are `incoming`, the `words` that would change at home, and their `goal` after the whole city's night. With `?resist=N`, it shows the same as if they also resisted change N, and costs nothing.
+
+Say that Ann has just launched her change above, and the night hasn't passed. Bob joins the Market, sees it coming, and holds out:
+
+    bob="Authorization: Bearer $(sign_up bob)"
+    curl -s $url/join -H "$bob" --json "$(echo "$made" | jq '{code, neighborhood: "Market"}')"
+
+    curl -s $game/forecast -H "$bob"                 # change 1 has "heard": 100, "arrives": true
+    curl -s "$game/forecast?resist=1" -H "$bob"      # "arrives": false, and no words would change
+    curl -s -X PUT $game/resistances/1 -H "$bob"     # "resisting": [1], "resists_left": 1
+    curl -s $game/nights -H "$teacher" --json '{"generation": 1}'
+
+The Market still says *pata* for "river", and the Hill hears nothing of the change. To let it in, Bob sends `DELETE` to the same path.
+
+**For a big class, set `launches_each` to 1.** A full class wears its words down until nobody is understood. In simulated classes of 24 on Rivertown's map, almost nobody met their goal with three launches each, and about a third did with one.
+
 **Goals.** Each player is dealt a rival neighborhood and an audience. Half of their words have to differ from the rival's, and the audience has to understand four in five. A listener takes a word for the nearest of their own, if no other is as near and at least half of the sounds match. The score, out of 100, is the weaker of the two halves.
 
 **The deal.** The rival is any other place whose contact with the player's is under 100, including those with no contact. The audience is any third place, or the rival in a city of two. When you draw a city, mind two limits:
@@ -61,23 +81,26 @@ Send the token from `/signup` or `/login` as a bearer token. An error is `{"erro
 | `POST /signup`, `POST /login` | anyone | Takes `name` and `password` |
 | `GET /sounds`, `GET /healthz` | anyone | Lists the sounds, or says that the server is up |
 | `POST /logout`, `DELETE /me` | a member | Ends the session, or the account. That may need the `password`, and changes the code of each game that they played |
-| `POST /games` | a member | Makes a game that they teach, as in samples/rivertown.json. It also takes `nights` (10), `launches_each` (3), `time_zone` ("UTC") and `nightly` (true). If the server has a key, `teacher_key` has to be exactly that, or it's 403 `not_a_teacher` |
+| `POST /games` | a member | Makes a game that they teach, as in samples/rivertown.json. It also takes `nights` (10), `launches_each` (3), `resists_each` (2, from 0 to 10), `time_zone` ("UTC") and `nightly` (true). If the server has a key, `teacher_key` has to be exactly that, or it's 403 `not_a_teacher` |
 | `POST /join` | a member | Takes the teacher's `code`, and optionally a `neighborhood`. A closed game gives 409 `closed` |
 | `GET /games` | a member | Lists their games |
-| `GET /games/:id` | the class | The generation, contacts, players and whether it's `open`. The teacher also gets the `code` |
-| `GET /games/:id/neighborhoods` | the class | Each one's adopted changes, its words, and those that sound alike |
+| `GET /games/:id` | the class | The generation, contacts, players, allowances and whether it's `open`. The teacher also gets the `code` |
+| `GET /games/:id/neighborhoods` | the class | Each one's adopted and `resisted` changes, its words, and those that sound alike |
 | `GET /games/:id/changes` | the class | Each change, and when and from where it reached each place |
 | `POST /games/:id/changes` | a player | Launches a change |
 | `POST /games/:id/preview` | a player | Shows what a change would do to their words and their goal |
-| `GET /games/:id/goal` | a player | Their goal, their progress, and which words are misheard |
+| `GET /games/:id/goal` | a player | Their goal, their progress, which words are misheard, what they're `resisting`, and their `resists_left` |
+| `PUT /games/:id/resistances/:number` | a player | Resists a change, and replies with their goal page. A repeat costs nothing. It may get 409 `already_adopted` or `no_resists_left` |
+| `DELETE /games/:id/resistances/:number` | a player | Gives up their own resistance, if they have one, and replies with their goal page |
+| `GET /games/:id/forecast` | a player | What the next night would bring, optionally with `?resist=N`. Each incoming change has its `number`, `change`, `heard`, `resisted` and `arrives` |
 | `POST /games/:id/nights` | the teacher | Ends the current `generation` without waiting for midnight |
 | `PUT /games/:id/schedule` | the teacher | Pauses or resumes the midnights, by `nightly` |
 | `PUT /games/:id/joining` | the teacher | Closes the game to new players, or opens it again, by `open`. A game starts open |
-| `GET /games/:id/results` | the teacher | Everyone's goal and score, once the game is over |
+| `GET /games/:id/results` | the teacher | Everyone's goal, score and resistances, once the game is over |
 | `DELETE /games/:id/players/:name` | the teacher | Removes a player, and changes the code |
 | `DELETE /games/:id` | the teacher | Deletes the game |
 
-A game may have 250 words of 20 sounds, 20 neighborhoods, 60 players with 10 launches each, and 100 nights. At that size, the neighborhoods took 0.4 s to read on our machine, and the results 3 s.
+A game may have 250 words of 20 sounds, 20 neighborhoods, 60 players with 10 launches and 10 resists each, and 100 nights. At that size, the neighborhoods took 0.4 s to read on our machine, a forecast 0.2 s, and the results 3 s. Resisting or giving up took 0.13 s, and the server's other writes wait for that. slow/largest.stet plays such a game.
 
 ## How we know that it's right
 
@@ -88,7 +111,7 @@ The numbers are those of the rules in NOTES.md. The proofs cover calls that don'
 - *Only tested:* which sounds are in each group, where each shift takes them, and reading and writing letters.
 
 **2. Changes spread by contact**
-- *Proved:* a neighborhood only has a change if it was launched there, or if a place in contact had it in an earlier generation. It catches one exactly when its days of contact add up to 100, and the place that it's caught from is one that it was heard from the most. The table of contacts has just what the teacher listed.
+- *Proved:* a neighborhood only has a change if it was launched there, or if a place in contact had it in an earlier generation. It catches one exactly when its days of contact add up to 100 and nobody there resists it, and the place that it's caught from is one that it was heard from the most. The table of contacts has just what the teacher listed.
 - *Only tested:* that a new game is given that table, and the list of where each change has reached. Whole games of 2 to 20 neighborhoods are also compared with a plain model.
 
 **3. The original words don't count**
@@ -100,7 +123,7 @@ The numbers are those of the rules in NOTES.md. The proofs cover calls that don'
 - *Only tested:* that different forms are spelled differently.
 
 **5. Goals are private**
-- *Proved:* the check on access to a game passes only its teacher and its players, each in their own role. Joining takes the game's current code, which its page only has for the teacher. Dealing the others different goals makes no difference to what a caller is sent by any `GET` of a game or by a preview, refusals included. The exception is the teacher, once the game is over. No goal makes a difference to the reply to joining, launching, ending a generation, changing the schedule or closing and opening, or to anything else that those save.
+- *Proved:* the check on access to a game passes only its teacher and its players, each in their own role. Joining takes the game's current code, which its page only has for the teacher. Dealing the others different goals makes no difference to what a caller is sent by any `GET` of a game, or by a preview, resisting or giving up, refusals included. The exception is the teacher, once the game is over. No goal makes a difference to the reply to joining, launching, ending a generation, changing the schedule or closing and opening, or to anything else that those save.
 - *Only tested:* that each handler sends the reply that's proved, for the real caller, and that every route keeps outsiders out, including a former player who repeats a write. So is the secrecy of `GET /games`, making a game and the removals, by playing a scene twice with two different goals and comparing every reply.
 - *Where it stops:* nothing covers how long a reply takes. And since the rules of the deal are public, a goal can be guessed where there are few to deal, as "The deal" says above.
 
@@ -125,5 +148,19 @@ The numbers are those of the rules in NOTES.md. The proofs cover calls that don'
 **10. Making a game takes the key**
 - *Proved:* the check for making a game passes exactly when the server has no key, or what's offered equals it. The function that adds a game can't be called without passing that check.
 - *Only tested:* reading `TEACHER_KEY`, that the route gives the check that key and the request's, and that the key is in no reply, log line or saved data. package.stet lets just one small module see the server's copy.
+
+**11. A resistance holds**
+- *Proved:* no route or job has a neighborhood adopt a change that one of its players resists. None ends a resistance, unless the request is that player's own, or is the teacher's and takes their seat away. A night holds back just what the seated players resist, each at their own home. Giving up ends only the resistance that it names.
+- *Only tested:* reading a change's number, the `resisted` and `resisting` lists, that classmates aren't told who resists or how many do, and players who resist as a night passes.
+- *Where it stops:* where only one player lives, the class can tell who's resisting.
+
+**12. Resists are fair**
+- *Proved:* a resist is accepted exactly when the game isn't over, no midnight is waiting, the change isn't adopted at home, and the player has a resist left or already resists it. No route or job begins a resistance without charging its player one, or goes over the allowance. None changes the allowance or gives a resist back, even to a player who is removed and joins again. A resistance is stored in its player's seat, so it can't be anywhere but at their home.
+- *Only tested:* the reason given for a refusal, that the route accepts a valid resist, and the `resists_left` that's shown.
+- *Where it stops:* as with launches, a second account has its own allowance.
+
+**13. The forecast comes true**
+- *Proved:* a player gets a forecast exactly when the game isn't over. If the night then passes, at midnight or by the teacher, the changes that it says will arrive are just those that their neighborhood adopts, its words are just those that change there, and its goal is what their goal page then shows. `incoming` has each change that's been heard and not adopted, once and in order, with the right total.
+- *Only tested:* all that `?resist=N` does, which is compared with really resisting.
 
 **Checked at every write, and not proved:** the limits of 200 games for a member, and 60 players and 600 launches in a game. Reaching the last refuses a launch that rule 7 would otherwise accept.
