@@ -3,7 +3,7 @@ import json { Json }
 import server/http { Request, Response, SignedIn }
 import server/verbs { Verbs }
 import ./city { City, Place, Resisted }
-import ./game { Player, Refusal }
+import ./game { Game, Player, Refusal }
 import ./scoring { Alteration, ProgressView }
 import ./sound_change { SoundChange }
 import ./state { database, State, Viewer }
@@ -38,10 +38,13 @@ pub fn forecast_for(state: State, viewer: Viewer, resist: Text?) -> Forecast {
   }
 
   player = state.player(viewer.as_player())
-  game = state.game(viewer)
+  forecast_of(state.game(viewer), player, state.resisted(viewer), resist)
+}
+
+fn forecast_of(game: Game, player: Player, standing: Resisted, resist: Text?) -> Forecast {
   if game.is_over() { fail Refusal.game_over.to_error() }
 
-  var resisted = state.resisted(viewer)
+  var resisted = copy standing
   if resist is some(number) {
     id = watching.find_change(game.city, number)
     if game.city.has_adopted(player.home, id) { fail Refusal.already_adopted.to_error() }
