@@ -158,10 +158,7 @@ fn City.exposures(self, place: Place, id: ChangeId) -> List<Int> {
 pub fn City.heard(self, place: Place, id: ChangeId) -> Int {
   claim result == @total_heard(place, id)
 
-  exposures = @exposures(place, id)
-  prove exposures
-    == range_list(0, @neighborhoods.size).map(speaker => @heard_from(speaker, place, id))
-  exposures.sum()
+  @exposures(place, id).sum()
 }
 
 // Returns the place that a change was heard from the most, once it has been heard enough.

@@ -36,6 +36,5 @@ pub fn forecast_comes_true(
       == (game.city.has_adopted(player.home, id) and not today.has_adopted(player.home, id))
   }
 
-  prove same_arrivals
   proof_only(same_words and same_goal and same_arrivals)
 }

@@ -56,6 +56,8 @@ pub fn no_read_shows_a_goal(
   proof state.same_seats(a, b, id)
   proof state.same_resisted(a, b, id)
   proof state.same_debrief(a, b, caller.id, id)
+
+  // Each route is compared by itself.
   prove identical(ours, theirs) by { cases route }
   proof_only(identical(ours, theirs))
 }
