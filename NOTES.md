@@ -1,11 +1,11 @@
 # Notes
 
 ## Open questions about the spec
-None.
+- **May a change arrive by a road that has since closed?** A place that resisted a change can have heard 100 of it, and then lose contact with every place that has it. By its total it would adopt the change once it's let in, but rule 2 says that it can't. We keep rule 2: the change waits until a place in contact has it. For the same reason, it's never `caught_from` a place with no contact that night, even if that's where it was heard the most.
 
 ## Rules that must always hold
 1. My neighborhood says each word exactly as its adopted changes produce it, in the order that it adopted them. Nothing that it has adopted is ever undone, repeated or reordered.
-2. A change reaches my neighborhood only if one of us launched it, or from a place that we have contact with and that already had it.
+2. A change reaches my neighborhood only if one of us launched it, or from a place that we have contact with on that night and that already had it.
 3. No accent scores better for staying close to the original words.
 4. The words that are listed as sounding alike are exactly those that do.
 5. My classmates never see my goal, and nobody outside the class sees our game.
@@ -17,6 +17,8 @@ None.
 11. While I resist a change, my neighborhood never adopts it, and no classmate can end my resistance.
 12. Nobody gets more resists than I do, or resists in a neighborhood that isn't theirs.
 13. If nobody acts in between, my forecast is exactly what the night brings.
+14. Only I, the teacher, can change my city's contacts.
+15. Setting one pair's contact changes no other pair's.
 
 ## Other rules that a user would notice
 - A change acts on a whole word at once, so it never acts on its own results. If it would drop every sound of a word, that word stays as it is.
@@ -37,10 +39,13 @@ None.
 - If an audience still has the original words, staying near them helps a player to be understood. That doesn't break rule 3, since any words that the audience had would do the same.
 - Only the position after the last night counts. A goal that was met earlier can be lost.
 - The word list may have words that sound alike from the start. A listener never makes out a word that has a twin in their own speech.
-- The words and contacts can't be edited once the game is made. Places that aren't listed together have no contact.
+- The words and the neighborhoods can't be edited once the game is made. Places that aren't listed together have no contact.
+- A day that has passed keeps the contact that stood on its night. So a new bridge adds nothing for earlier days, and closing a road takes away nothing that was heard, even if the old amount was a typing mistake.
+- A goal stays even if a new contact of 100 lets its rival catch changes overnight. Rule 8 is about the deal.
+- When a contact is set, an outsider's 404 and a player's 403 come before any mistake in the entry, and a bad amount comes before a bad name. The amount that already stands gets 409 whenever another would.
 - Meanings, and neighborhoods' names, have to differ by more than case, and may have 80 characters.
 - A night is midnight in the game's time zone, or the teacher's call. Midnights count from when the game is made, and still come on a day when the teacher has ended a generation. Those that the server misses are made up, and those in a pause aren't.
-- Between midnight and the passing of its generation, usually a moment, a launch gets 409 `night_is_falling`. So does resisting or giving up, and a teacher who ends that generation or changes the schedule.
+- Between midnight and the passing of its generation, usually a moment, a launch gets 409 `night_is_falling`. So does resisting or giving up, and a teacher who ends that generation or changes the schedule or a contact.
 - Players may join until the game is closed or over. One who names no neighborhood goes to the emptiest. A teacher can't play in their own game.
 - A game can be closed or opened even while a midnight's generation is waiting to pass. A join that it refuses as `closed` gets that whatever neighborhood it names.
 - Anyone may sign up. A player is an account, so it's for the teacher to remove a student's second account, and to close the game.
