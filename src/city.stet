@@ -39,18 +39,22 @@ pub type City {
   contacts: Map<(Place, Place), Contact>,  // by `pair`
   pub readonly launches: List<Launch> = [],
   pub readonly generation: Generation = 1,
+
+  // For a pair whose contact has been changed, what it was in each generation before the latest
+  // change. The generations since then have had the amount in `contacts`.
+  past_contacts: Map<(Place, Place), List<Contact>> = Map(),
 }
-  // A change was either launched here, or caught from a place in contact that had it in an earlier
-  // generation. So its sources lead back, contact by contact, to where it was launched.
+  claim every _, past in @past_contacts { past.size < @generation }
+  // A change was either launched here, or caught from a place that had it in an earlier generation
+  // and was in contact that night. So its sources lead back, contact by contact, to its launch.
   claim every place in 0..@neighborhoods.size {
     every id, adoption in @neighborhoods[place].adopted {
       id < @launches.size and adoption.generation <= @generation and match adoption.source {
         none => @launches[id].home == place
         some(source) => source < @neighborhoods.size
-          and @contacts.get((min(place, source), max(place, source))) is some(amount)
-          and amount > 0
           and @neighborhoods[source].adopted.get(id) is some(earlier)
           and earlier.generation < adoption.generation
+          and @contact_in(adoption.generation - 1, place, source) > 0
       }
     }
   }
@@ -76,6 +80,58 @@ pub fn City.names(self) -> List<Text> { @neighborhoods.map(here => here.name) }
 
 pub fn City.contact(self, a: Place, b: Place) -> Contact { @contacts.get(pair(a, b)) else 0 }
 
+// Two places' contact in a generation. Only claims and rules use this, to catch a slip in the rest.
+pub fn City.contact_in(self, generation: Int, a: Int, b: Int) -> Contact {
+  key = (Place.of(min(a, b)) else return 0, Place.of(max(a, b)) else return 0)
+  if @past_contacts.get(key) is some(past) and 1 <= generation <= past.size {
+    return past[generation - 1]
+  }
+
+  @contacts.get(key) else 0
+}
+
+// Sets two places' contact from today on. The days that have passed keep the amounts that they had.
+pub fn City.set_contact(edit self, a: Place, b: Place, amount: Contact) {
+  require a < @neighborhoods.size and b < @neighborhoods.size and a != b
+  claim @is_with_contact(old self, a, b, amount)
+  claim if (old self).contact(a, b) == amount { identical(self, old self) }
+
+  standing = @contact(a, b)
+  if amount == standing { return }
+  @past_contacts.get_or_insert(pair(a, b), []).grow_to(@generation - 1, standing)
+  @contacts.put(pair(a, b), amount)
+}
+
+// Whether this city is `earlier`, but for the contact of these two places from today on.
+pub spec fn City.is_with_contact(self, earlier: City, a: Place, b: Place, amount: Contact) -> Bool {
+  @words == earlier.words
+    and identical(@neighborhoods, earlier.neighborhoods)
+    and @launches == earlier.launches
+    and @generation == earlier.generation
+    and every day in 1..=max_nights + 1 {
+      every one: Place {
+        every other: Place {
+          is_set = day >= @generation and ((one == a and other == b) or (one == b and other == a))
+          @contact_in(day, one, other)
+            == if is_set { amount } else { earlier.contact_in(day, one, other) }
+        }
+      }
+    }
+}
+
+pub fn City.has_contacts_of(self, other: City) -> Bool {
+  @contacts == other.contacts and @past_contacts == other.past_contacts
+}
+
+// Whether each day that had passed in `earlier` still has the contacts that it had.
+fn City.keeps_days_of(self, earlier: City) -> Bool {
+  @has_contacts_of(earlier) or every a in 0..@neighborhoods.size {
+    every b in 0..a {
+      every day in 1..earlier.generation { @contact_in(day, a, b) == earlier.contact_in(day, a, b) }
+    }
+  }
+}
+
 pub fn City.has_adopted(self, place: Place, id: ChangeId) -> Bool {
   @neighborhoods[place].adopted.has(id)
 }
@@ -83,7 +139,7 @@ pub fn City.has_adopted(self, place: Place, id: ChangeId) -> Bool {
 // Whether this city is `earlier` with more history, and nothing undone or reordered.
 pub fn City.continues(self, earlier: City) -> Bool {
   @words == earlier.words
-    and @contacts == earlier.contacts
+    and @keeps_days_of(earlier)
     and begins_with(@launches, earlier.launches)
     and @neighborhoods.size == earlier.neighborhoods.size
     and every place, was in earlier.neighborhoods {
@@ -134,7 +190,7 @@ pub fn City.launch(edit self, home: Place, change: SoundChange) -> ChangeId {
     place == home or identical(here, (old @neighborhoods)[place])
   }
 
-  claim @generation == old @generation
+  claim @generation == old @generation and @has_contacts_of(old self)
 
   id = @launches.size
   @launches.push(Launch { change, home })
@@ -142,14 +198,26 @@ pub fn City.launch(edit self, home: Place, change: SoundChange) -> ChangeId {
   id
 }
 
-// How much `place` has heard of a change from each neighborhood, by the end of today: their daily
-// contact, times the days that the other has spoken with it.
+// Two places' contact, added up over the days from `first` to the end of today.
+fn City.contact_since(self, first: Generation, a: Place, b: Place) -> Int {
+  require first <= @generation
+  claim result == range_list(first, @generation + 1).sum(day => @contact_in(day, a, b))
+
+  if @past_contacts.get(pair(a, b)) is some(past) and first <= past.size {
+    return past[first - 1..].sum() + @contact(a, b) * (@generation - past.size)
+  }
+
+  @contact(a, b) * (@generation - first + 1)
+}
+
+// How much `place` has heard of a change from each neighborhood, by the end of today: their contact
+// on each day that the other has spoken with it.
 fn City.exposures(self, place: Place, id: ChangeId) -> List<Int> {
   claim result.size == @neighborhoods.size
   claim every other, exposure in result { exposure == @heard_from(other, place, id) }
 
   List.filled_by(@neighborhoods.size, other => match @neighborhoods[other].adopted.get(id) {
-    some(adoption) => @contact(place, other) * (@generation - adoption.generation + 1)
+    some(adoption) => @contact_since(adoption.generation, other, place)
     none => 0
   })
 }
@@ -161,9 +229,10 @@ pub fn City.heard(self, place: Place, id: ChangeId) -> Int {
   @exposures(place, id).sum()
 }
 
-// Returns the place that a change was heard from the most, once it has been heard enough.
+// Once a change has been heard enough, returns the place in contact that it was heard from the
+// most. What was heard by a road that's now closed still counts, but nothing arrives by that road.
 fn City.source_tonight(self, place: Place, id: ChangeId) -> Place? {
-  claim (result is not none) == @has_heard_enough(place, id)
+  claim (result is not none) == @can_catch(place, id)
   claim if result is some(source) { @is_heard_most(source, place, id) }
 
   exposures = @exposures(place, id)
@@ -171,34 +240,49 @@ fn City.source_tonight(self, place: Place, id: ChangeId) -> Place? {
   prove exposures
     == range_list(0, @neighborhoods.size).map(speaker => @heard_from(speaker, place, id))
   if exposures.sum() < exposure_needed { return none }
-  exposures.find_max_by(exposure => exposure)
+  in_contact = List.filled_by(exposures.size, other => if @contact(place, other) > 0 {
+    exposures[other]
+  } else {
+    0
+  })
+
+  source = try in_contact.find_max_by(exposure => exposure)
+  if in_contact[source] > 0 { source } else { none }
 }
 
 // The claims count exposure for themselves, from the stored contacts and histories. Keep this apart
-// from `exposures` and `contact`, or one slip would change both.
+// from `exposures` and `contact_since`, or one slip would change both.
 spec fn City.heard_from(self, speaker: Int, listener: Int, id: ChangeId) -> Int {
   adoption = @neighborhoods.get(speaker)?.adopted.get(id) else return 0
-  daily = @contacts.get((min(speaker, listener), max(speaker, listener))) else return 0
-  daily * (@generation + 1 - adoption.generation)
+  range_list(adoption.generation, @generation + 1).sum(day => @contact_in(day, speaker, listener))
 }
 
 pub spec fn City.total_heard(self, place: Place, id: ChangeId) -> Int {
   range_list(0, @neighborhoods.size).sum(speaker => @heard_from(speaker, place, id))
 }
 
-spec fn City.has_heard_enough(self, place: Place, id: ChangeId) -> Bool {
+// Whether the speaker has the change, and is in contact with the listener today.
+spec fn City.can_pass_on(self, speaker: Int, listener: Int, id: ChangeId) -> Bool {
+  @neighborhoods.get(speaker)?.adopted.has(id) == true
+    and @contact_in(@generation, speaker, listener) > 0
+}
+
+spec fn City.can_catch(self, place: Place, id: ChangeId) -> Bool {
   @total_heard(place, id) >= 100
+    and any speaker in 0..@neighborhoods.size { @can_pass_on(speaker, place, id) }
 }
 
 spec fn City.is_let_in(self, place: Place, id: ChangeId, resisted: Resisted) -> Bool {
-  @has_heard_enough(place, id) and not resisted.has((place, id))
+  @can_catch(place, id) and not resisted.has((place, id))
 }
 
 spec fn City.is_heard_most(self, source: Place, place: Place, id: ChangeId) -> Bool {
   source < @neighborhoods.size
-    and @heard_from(source, place, id) > 0
+    and @can_pass_on(source, place, id)
     and every other in 0..@neighborhoods.size {
-      @heard_from(other, place, id) <= @heard_from(source, place, id)
+      if @can_pass_on(other, place, id) {
+        @heard_from(other, place, id) <= @heard_from(source, place, id)
+      }
     }
 }
 
@@ -260,7 +344,7 @@ fn City.after_night(self, place: Place, resisted: Resisted) -> Neighborhood {
 pub fn City.pass_night(edit self, resisted: Resisted) {
   require @generation <= max_nights
   claim @generation == old @generation + 1
-  claim @launches == old @launches
+  claim @launches == old @launches and @has_contacts_of(old self)
   claim every place, was in old @neighborhoods { gains_oldest_first(was, @neighborhoods[place]) }
   claim every place, was in old @neighborhoods {
     every id in 0..@launches.size {

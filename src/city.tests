@@ -143,6 +143,61 @@ test "a change that's let in takes its turn among that night's arrivals" {
   expect city.neighborhoods[market].adopted.keys() == [older, held, newer]
 }
 
+// ## Changing a contact
+
+test "a new contact counts from today, and the days that have passed keep theirs" {
+  (before, after, heard) = each((0, 50, 50), (10, 50, 80), (30, 5, 95), (30, 0, 90))
+  var city = rivertown(if before == 0 { [] } else { [(docks, market, before)] })
+  id = city.launch(docks, change("t", "d"))
+  city.pass_nights(3)
+  for amount in [100, after] { city.set_contact(market, docks, amount) }
+  expect city.heard(market, id) == heard
+  city.pass_nights(1)
+  expect city.accent(market).is_empty() and city.heard(market, id) == heard + after
+}
+
+test "a change isn't heard on the days before it was spoken, whatever the contact was" {
+  var city = rivertown([(docks, market, 90)])
+  city.pass_nights(2)
+  city.set_contact(docks, market, 20)
+  id = city.launch(docks, change("t", "d"))
+  city.pass_nights(2)
+  city.set_contact(docks, market, 3)
+  expect city.heard(market, id) == 43
+}
+
+test "closing a road undoes nothing that came by it" {
+  var city = rivertown([(docks, market, 100)])
+  id = city.launch(docks, change("t", "d"))
+  city.pass_nights(1)
+  city.set_contact(docks, market, 0)
+  city.pass_nights(1)
+  expect city.neighborhoods[market].adopted.get(id) == Adoption { generation: 2, source: docks }
+}
+
+test "a change that's been heard enough doesn't arrive until a place in contact has it" {
+  var city = rivertown([(docks, market, 100), (docks, hill, 100)])
+  id = city.launch(docks, change("t", "d"))
+  city.pass_nights(2, resisted: [(market, id)])
+  city.set_contact(docks, market, 0)
+  city.pass_nights(2)
+  expect city.accent(market).is_empty() and city.heard(market, id) == 200
+
+  // The Market has heard far more from the Docks, but it only meets the Hill.
+  city.set_contact(hill, market, 1)
+  city.pass_nights(1)
+  expect city.neighborhoods[market].adopted.get(id) == Adoption { generation: 6, source: hill }
+}
+
+test "a city doesn't continue one whose past days had other contacts" {
+  var earlier = rivertown([(docks, market, 10)])
+  earlier.pass_nights(1)
+  var later = copy earlier
+  later.set_contact(docks, market, 50)
+  expect later.continues(earlier)
+  expect not City { ..later, past_contacts: Map() }.continues(earlier)
+}
+
 // ## A plain model, which keeps running totals and rewrites its words as it goes
 
 type PlaceCount = Int where 2 <= it <= 20
@@ -152,7 +207,16 @@ type Spot = Int where 0 <= it <= 19
 
 // `resist` names a change by how many have been launched since. `relent` ends all of a place's.
 type Age = Int where 0 <= it <= 2
-type Step = night | soften(Spot) | clip(Spot) | raise(Spot) | resist(Spot, Age) | relent(Spot)
+
+type Step =
+  | night
+  | soften(Spot)
+  | clip(Spot)
+  | raise(Spot)
+  | resist(Spot, Age)
+  | relent(Spot)
+  | connect(Spot, Spot, Contact)
+  | cut(Spot, Spot)
 
 type ModelPlace {
   forms: List<Form>,
@@ -192,6 +256,15 @@ fn compare_with_model(size: PlaceCount, ties: [(Spot, Spot, Contact)], steps: [S
         model[home % size].resists.clear()
         continue
       }
+      :connect(one, other, _) | :cut(one, other) => {
+        (a, b) = (one % size, other % size)
+        if a == b { continue }
+        amount = if step is :connect(_, _, given) { given } else { 0 }
+        city.set_contact(a, b, amount)
+        contact[a][b] = amount
+        contact[b][a] = amount
+        continue
+      }
       :soften(home) => (home, change("consonant", "softer", after: "vowel", before: "vowel"))
       :clip(home) => (home, change("vowel", "nothing", before: "edge"))
       :raise(home) => (home, change("vowel", "higher", before: "stop"))
@@ -207,6 +280,7 @@ fn compare_with_model(size: PlaceCount, ties: [(Spot, Spot, Contact)], steps: [S
         for id in place.resists { resisted.add((here, id)) }
       }
 
+      today = copy city
       city.pass_night(resisted)
       spoken = model.map(place => place.has)
       for here in 0..size {
@@ -217,7 +291,9 @@ fn compare_with_model(size: PlaceCount, ties: [(Spot, Spot, Contact)], steps: [S
         }
 
         for id, waiting in changes {
-          is_caught = model[here].heard.get(id) is some(heard) and heard >= 100
+          expect today.heard(here, id) == (model[here].heard.get(id) else 0)
+          is_near = any there in 0..size { contact[here][there] > 0 and spoken[there].has(id) }
+          is_caught = is_near and model[here].heard.get(id) is some(heard) and heard >= 100
           if is_caught and not model[here].has.has(id) and not model[here].resists.has(id) {
             model[here].adopt(id, waiting)
             catches += 1
@@ -273,4 +349,18 @@ test "a long game with resisting agrees with the model" {
 
   unresisted = steps.filter(step => step is not :resist(_, _))
   expect 20 < compare_with_model(6, ties, steps) < compare_with_model(6, ties, unresisted)
+}
+
+test "a long game whose roads open and close agrees with the model" {
+  var rng = random.new(each(1..=8))
+  steps = List.filled_by(max_nights, at => match at % 10 {
+    0 => Step.soften(rng.below(4))
+    1 => Step.resist(rng.below(4), 0)
+    2 | 4 => Step.connect(rng.below(4), rng.below(4), rng.below(101))
+    6 => Step.cut(rng.below(4), rng.below(4))
+    7 => Step.relent(rng.below(4))
+    else => Step.night
+  })
+
+  expect compare_with_model(4, [], steps) > 10
 }
