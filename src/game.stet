@@ -1,6 +1,6 @@
 // One class's game: when its players may launch a change or resist one, and when its nights pass.
 import error
-import ./city { ChangeId, City, Place, Resisted }
+import ./city { ChangeId, City, Contact, Place, Resisted }
 import ./goals { Goal }
 import ./midnight { TimeZone }
 import ./sound_change { SoundChange }
@@ -225,6 +225,22 @@ pub fn Game.set_open(edit self, is_open: Bool) {
 
   if @is_over() { fail Refusal.game_over }
   @is_open = is_open
+}
+
+// Opens a bridge or closes a road. Today counts at whatever amount stands when its night comes.
+pub fn Game.set_contact(edit self, a: Place, b: Place, amount: Contact, now: Moment) {
+  require a < @city.neighborhoods.size and b < @city.neighborhoods.size and a != b
+  claim succeeds == (old self).is_daytime(now)
+  claim identical(self, Game { ..old self, city: @city })
+  claim if succeeds {
+    @city.is_with_contact(old @city, a, b, amount)
+  } else {
+    identical(self, old self)
+  }
+
+  if @is_over() { fail Refusal.game_over }
+  if @is_night_falling(now) { fail Refusal.night_is_falling }
+  @city.set_contact(a, b, amount)
 }
 
 // ## What the claims compare with

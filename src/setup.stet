@@ -55,6 +55,19 @@ pub fn find_place(names: [Text], name: Str, field: Str) -> Place {
     else fail error.with_field(error.bad_request("must name one of the neighborhoods"), field)
 }
 
+// The two places that an entry is between, as their `city.pair`.
+pub fn find_pair(names: [Text], entry: ContactEntry, field: Str) -> (Place, Place) {
+  claim if succeeds { says(entry, names, result, entry.amount) }
+
+  a = find_place(names, entry.between.0, field)
+  b = find_place(names, entry.between.1, field)
+  if a == b {
+    fail error.with_field(error.bad_request("must be two different neighborhoods"), field)
+  }
+
+  city.pair(a, b)
+}
+
 fn contact_table(names: [Text], entries: [ContactEntry]) -> Map<(Place, Place), Contact> {
   // No contact is made up, and none that the teacher listed is lost.
   claim if succeeds {
@@ -72,17 +85,12 @@ fn contact_table(names: [Text], entries: [ContactEntry]) -> Map<(Place, Place), 
   var contacts = Map<(Place, Place), Contact>()
   for at, entry in entries {
     field = "contacts[{at}].between"
-    a = find_place(names, entry.between.0, field)
-    b = find_place(names, entry.between.1, field)
-    if a == b {
-      fail error.with_field(error.bad_request("must be two different neighborhoods"), field)
-    }
-
-    if contacts.has(city.pair(a, b)) {
+    places = find_pair(names, entry, field)
+    if contacts.has(places) {
       fail error.with_field(error.bad_request("is listed twice"), field)
     }
 
-    contacts.put(city.pair(a, b), entry.amount)
+    contacts.put(places, entry.amount)
   }
 
   contacts

@@ -13,7 +13,7 @@ import ./game { Game, Player, Refusal }
 import ./goals
 import ./midnight
 import ./scoring
-import ./setup
+import ./setup { ContactEntry }
 import ./sound_change { SoundChange }
 import ./teacher_key { TeacherKey }
 
@@ -442,6 +442,13 @@ pub fn State.set_open(edit self, teacher: Teacher, is_open: Bool) {
   _ = @games.update(teacher.game_id, game => game.set_open(is_open)) catch refusal {
     fail refusal.to_error()
   }
+}
+
+pub fn State.set_contact(edit self, teacher: Teacher, entry: ContactEntry, now: Moment) {
+  var game = @games.get(teacher.game_id) else panic("a Teacher's game exists")
+  (a, b) = setup.find_pair(game.city.names(), entry, "between")
+  game.set_contact(a, b, entry.amount, now) catch refusal { fail refusal.to_error() }
+  @games.put(teacher.game_id, game)
 }
 
 // Passes each game's nights as they come, until the server stops.

@@ -16,6 +16,7 @@ pub fn add_routes(edit router: http.Router<Text>) {
   router.write("POST /games/:id/nights", end_generation)
   router.write("PUT /games/:id/schedule", set_schedule)
   router.write("PUT /games/:id/joining", set_joining)
+  router.write("PUT /games/:id/contacts", set_contact)
   router.write("DELETE /games/:id", delete)
   router.write("DELETE /games/:id/players/:name", remove_player)
 }
@@ -106,6 +107,23 @@ fn set_joining(caller: SignedIn<Text>, request: Request, id: Str, door: Door) ->
 pub fn door_reply(edit state: State, tx: Tx, id: Str, is_open: Bool) -> Response {
   viewer = state.writer(tx, id)
   state.set_open(viewer.as_teacher(), is_open)
+  http.json_of(200, watching.game_view(state, viewer))
+}
+
+// The entry is read later, so that the caller is checked before it is.
+fn set_contact(
+  caller: SignedIn<Text>,
+  request: Request,
+  id: Str,
+  entry: Later<ContactEntry>,
+) -> Response {
+  database.write(request, caller, (state, tx) => contact_reply(edit state, tx, id, entry))
+}
+
+pub fn contact_reply(edit state: State, tx: Tx, id: Str, entry: Later<ContactEntry>) -> Response {
+  viewer = state.writer(tx, id)
+  teacher = viewer.as_teacher()
+  state.set_contact(teacher, entry.read(), tx.now)
   http.json_of(200, watching.game_view(state, viewer))
 }
 
