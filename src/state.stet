@@ -118,8 +118,10 @@ pub State is saved_state.Stored {
       else => true
     })
 
-    kept_history =
-      tx.keeps_rule("what a neighborhood has adopted is never undone or reordered", history_is_kept)
+    kept_history = tx.keeps_rule(
+      "what a neighborhood has adopted or heard is never undone or reordered",
+      history_is_kept,
+    )
     proved require kept_history
 
     nights_are_due = games.all_changes(before.games, (_, was, now) => match (was, now) {
@@ -315,6 +317,21 @@ pub State is saved_state.Stored {
     kept_opener = tx.keeps_rule("only its teacher opens or closes a game", opened_by_teacher)
     proved require kept_opener
 
+    // The rule on history keeps the contacts of the days that have passed.
+    contacts_are_teachers = games.all_changes(before.games, (_, was, now) => match (was, now) {
+      (some(earlier), some(later)) => later.city.has_contacts_of(earlier.city)
+        or (earlier.teacher == tx.user_id
+          and later.city.generation == earlier.city.generation
+          and is_in_play(earlier, tx.now))
+      else => true
+    })
+
+    kept_contacts = tx.keeps_rule(
+      "only its teacher changes a city's contacts, and only between its nights",
+      contacts_are_teachers,
+    )
+    proved require kept_contacts
+
     // A request can break the rest, so they have messages.
     tx.guard_rule(
       "a member's games are limited",
@@ -353,12 +370,15 @@ fn keeps_midnight(earlier: Game, later: Game, now: Moment) -> Bool {
   later.next_night == midnight.after(due, later.time_zone)
 }
 
-// This doesn't use the tests in `Game.launch`, since it's there to catch a slip in them.
+// These two don't use the tests in game.stet, since they're there to catch a slip in them.
+fn is_in_play(game: Game, now: Moment) -> Bool {
+  game.city.generation <= game.nights
+    and (game.next_night is none or game.next_night is some(due) and now < due)
+}
+
 fn has_turn(game: Game, player: Player, now: Moment) -> Bool {
   town = game.city
-  town.generation <= game.nights
-    and (game.next_night is none or game.next_night is some(due) and now < due)
-    and player.launched.all(id => town.launched_in(id) != town.generation)
+  is_in_play(game, now) and player.launched.all(id => town.launched_in(id) != town.generation)
 }
 
 // Whether the player's home has gained none of the changes that they resist. The rule on paying for

@@ -329,6 +329,36 @@ test "a member's resists still count if they join again, and their resistances d
   }))
 }
 
+// Sets the contact without any of the checks in `Game.set_contact`.
+fn State.force_contact(edit self, amount: Contact) {
+  @edit_game(game => game.city.set_contact(0, 1, amount))
+}
+
+test "only its teacher changes a city's contacts, and only between its nights" {
+  user = each("tess", "ann", "eve", "")
+  expect is_allowed(user, state => state.force_contact(50)) == (user == "tess")
+  expect not is_allowed("tess", state => {
+    state.force_contact(50)
+    state.force_nights(1)
+  })
+
+  wait = each(0ms, 1ms)
+  expect is_allowed_from(due_in(wait), "tess", state => state.force_contact(50)) == (wait == 1ms)
+
+  nights = each(1, 2)
+  var before = classroom()
+  before.force_nights(nights)
+  expect is_allowed_from(before, "tess", state => state.force_contact(50)) == (nights == 1)
+}
+
+test "not even the teacher changes the contact of a day that has passed" {
+  var before = classroom(), rewritten = classroom()
+  rewritten.force_contact(50)
+  before.force_nights(1)
+  rewritten.force_nights(1)
+  expect not is_allowed_from(before, "tess", state => { state = copy rewritten })
+}
+
 test "a game has at most 600 launches" {
   made = each(599, 600)
   var before = classroom()
