@@ -48,5 +48,16 @@ fn main() {
   forecast = json.parse(bob.get("/games/{id}/forecast").body)
   if not forecast.at("incoming").item(0).at("arrives").bool() { panic("the forecast is wrong") }
 
+  narrowing = web.Request {
+    method: "PUT",
+    body: :json(`{"between":["Docks","Market"],"amount":30}`),
+  }
+
+  _ = log_in("tess").request("/games/{id}/contacts", narrowing)
+  narrowed = json.parse(bob.get("/games/{id}/forecast").body)
+  if narrowed.at("incoming").item(0).at("heard").int() != 30 {
+    panic("a contact isn't set in an old game")
+  }
+
   _ = exec.stop(server, :term, 10s)
 }

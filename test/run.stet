@@ -19,7 +19,7 @@ const nights = 100
 const teacher_key: Literal = "chalk and slate"
 
 data Word { meaning: Text, form: Text }
-data Contact { between: (Text, Text), amount: Int }
+data Contact is Json { between: (Text, Text), amount: Int }
 
 data Setup is Json {
   title: Text,
@@ -129,6 +129,19 @@ fn resist_and_forecast(game: Game, resisters: [web.Client], first: Int) {
   }
 }
 
+// On the last day, this leaves each pair with the longest past that it can have.
+fn set_every_contact(game: Game, teacher: web.Client, contacts: [Contact]) {
+  for contact in contacts {
+    body = json.encode(Contact { ..contact, amount: 1 })
+    _ = teacher.request("/games/{game.id}/contacts", web.Request {
+      method: "PUT",
+      body: :json(body),
+    })
+  }
+
+  if teacher.get("/games/{game.id}").body.contains(`"amount":100`) { panic("a contact wasn't set") }
+}
+
 fn main() { play(launches_each: 2, resister_count: 2) }
 
 // `launches_each` has to be even, for the preview to alter a word.
@@ -136,10 +149,8 @@ pub fn play(launches_each: Int, resister_count: Int) {
   var server = start()
   teacher = sign_up("teacher")
   players = List.filled_by(player_count, number => sign_up("player{number}"))
-  game = timed(
-    "setup",
-    () => teacher.post_json<Game>("/games", json.encode(largest_setup(launches_each))),
-  )
+  setup = largest_setup(launches_each)
+  game = timed("setup", () => teacher.post_json<Game>("/games", json.encode(setup)))
   for player in players {
     _ = player.post("/join", :json(json.object().put("code", game.code).finish()))
   }
@@ -157,6 +168,11 @@ pub fn play(launches_each: Int, resister_count: Int) {
 
       if generation == launches_each {
         resist_and_forecast(game, players[..resister_count], (generation - 1) * player_count + 1)
+      }
+
+      if generation == nights {
+        timed("every contact", () => set_every_contact(game, teacher, setup.contacts))
+        _ = timed("last forecast", () => players[0].get("/games/{game.id}/forecast"))
       }
 
       _ = teacher.post(
