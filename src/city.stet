@@ -54,7 +54,7 @@ pub type City {
         some(source) => source < @neighborhoods.size
           and @neighborhoods[source].adopted.get(id) is some(earlier)
           and earlier.generation < adoption.generation
-          and @contact_in(adoption.generation - 1, place, source) > 0
+          and amount_in(adoption.generation - 1, pair(place, source), @contacts, @past_contacts) > 0
       }
     }
   }
@@ -81,13 +81,22 @@ pub fn City.names(self) -> List<Text> { @neighborhoods.map(here => here.name) }
 pub fn City.contact(self, a: Place, b: Place) -> Contact { @contacts.get(pair(a, b)) else 0 }
 
 // Two places' contact in a generation. Only claims and rules use this, to catch a slip in the rest.
-pub fn City.contact_in(self, generation: Int, a: Int, b: Int) -> Contact {
-  key = (Place.of(min(a, b)) else return 0, Place.of(max(a, b)) else return 0)
-  if @past_contacts.get(key) is some(past) and 1 <= generation <= past.size {
+fn City.contact_in(self, generation: Int, a: Place, b: Place) -> Contact {
+  amount_in(generation, (min(a, b), max(a, b)), @contacts, @past_contacts)
+}
+
+// City's own claim is tested on data that's being read, so it can't call a method.
+fn amount_in(
+  generation: Int,
+  places: (Place, Place),
+  contacts: Map<(Place, Place), Contact>,
+  past_contacts: Map<(Place, Place), List<Contact>>,
+) -> Contact {
+  if past_contacts.get(places) is some(past) and 1 <= generation <= past.size {
     return past[generation - 1]
   }
 
-  @contacts.get(key) else 0
+  contacts.get(places) else 0
 }
 
 // Sets two places' contact from today on. The days that have passed keep the amounts that they had.
@@ -203,11 +212,28 @@ fn City.contact_since(self, first: Generation, a: Place, b: Place) -> Int {
   require first <= @generation
   claim result == range_list(first, @generation + 1).sum(day => @contact_in(day, a, b))
 
+  proof days_add_up(self, first, @generation + 1, a, b)
   if @past_contacts.get(pair(a, b)) is some(past) and first <= past.size {
     return past[first - 1..].sum() + @contact(a, b) * (@generation - past.size)
   }
 
   @contact(a, b) * (@generation - first + 1)
+}
+
+// The days up to `end` add up to those that are recorded, and the standing amount for the rest.
+proof fn days_add_up(town: City, first: Generation, end: Int, a: Place, b: Place) {
+  require first <= end <= town.generation + 1
+
+  spec past = town.past_contacts.get(pair(a, b)) else []
+  spec recorded = min(past.size, end - 1)
+  claim range_list(first, end).sum(day => town.contact_in(day, a, b))
+    == if first <= recorded {
+      past[first - 1..recorded].sum() + town.contact(a, b) * (end - 1 - recorded)
+    } else {
+      town.contact(a, b) * (end - first)
+    }
+
+  if first < end { days_add_up(town, first, end - 1, a, b) }
 }
 
 // How much `place` has heard of a change from each neighborhood, by the end of today: their contact
@@ -252,7 +278,7 @@ fn City.source_tonight(self, place: Place, id: ChangeId) -> Place? {
 
 // The claims count exposure for themselves, from the stored contacts and histories. Keep this apart
 // from `exposures` and `contact_since`, or one slip would change both.
-spec fn City.heard_from(self, speaker: Int, listener: Int, id: ChangeId) -> Int {
+spec fn City.heard_from(self, speaker: Int, listener: Place, id: ChangeId) -> Int {
   adoption = @neighborhoods.get(speaker)?.adopted.get(id) else return 0
   range_list(adoption.generation, @generation + 1).sum(day => @contact_in(day, speaker, listener))
 }
@@ -262,7 +288,7 @@ pub spec fn City.total_heard(self, place: Place, id: ChangeId) -> Int {
 }
 
 // Whether the speaker has the change, and is in contact with the listener today.
-spec fn City.can_pass_on(self, speaker: Int, listener: Int, id: ChangeId) -> Bool {
+spec fn City.can_pass_on(self, speaker: Int, listener: Place, id: ChangeId) -> Bool {
   @neighborhoods.get(speaker)?.adopted.has(id) == true
     and @contact_in(@generation, speaker, listener) > 0
 }

@@ -1,10 +1,11 @@
 // Proves that no reply gives a goal away. Nothing calls this code.
 import error
-import server/http { Response, SignedIn }
+import server/http { Later, Response, SignedIn }
 import server/saved_state { Tx }
 import ./forecasting
 import ./playing
 import ./scoring
+import ./setup { ContactEntry }
 import ./sound_change { SoundChange }
 import ./state { State }
 import ./teaching
@@ -181,6 +182,30 @@ pub fn no_door_shows_a_goal(
 
   ours = outcome_of_door(edit a, tx, id, is_open)
   theirs = outcome_of_door(edit b, tx, id, is_open)
+  proof same_views(a, b)
+  proof_only(identical(ours, theirs) and a.is_same_but_for_goals(b))
+}
+
+fn outcome_of_contact(edit state: State, tx: Tx, id: Str, entry: Later<ContactEntry>) -> Outcome {
+  reply = teaching.contact_reply(edit state, tx, id, entry) catch refusal {
+    return :refused(refusal)
+  }
+
+  :replied(reply)
+}
+
+pub fn no_contact_shows_a_goal(
+  edit a: State,
+  edit b: State,
+  tx: Tx,
+  id: Str,
+  entry: Later<ContactEntry>,
+) -> ProofOnly<Bool> fails nothing {
+  proved require a.is_same_but_for_goals(b)
+  claim result
+
+  ours = outcome_of_contact(edit a, tx, id, entry)
+  theirs = outcome_of_contact(edit b, tx, id, entry)
   proof same_views(a, b)
   proof_only(identical(ours, theirs) and a.is_same_but_for_goals(b))
 }

@@ -465,6 +465,17 @@ pub fn State.set_open(edit self, teacher: Teacher, is_open: Bool) {
 }
 
 pub fn State.set_contact(edit self, teacher: Teacher, entry: ContactEntry, now: Moment) {
+  // The pair that the entry names gets its amount, and no other pair or game is touched.
+  claim if succeeds {
+    (old @games).row(teacher.game_id) is some(was)
+      and @games.row(teacher.game_id) is some(game)
+      and setup.find_pair(was.city.names(), entry, "between") returns places
+      and game.city.is_with_contact(was.city, places.0, places.1, entry.amount)
+  }
+
+  claim @games.differs_only_at(old @games, teacher.game_id)
+  claim if fails { identical(self, old self) }
+
   var game = @games.get(teacher.game_id) else panic("a Teacher's game exists")
   (a, b) = setup.find_pair(game.city.names(), entry, "between")
   game.set_contact(a, b, entry.amount, now) catch refusal { fail refusal.to_error() }
