@@ -48,7 +48,7 @@ A player may launch one change in a generation, and three in a game unless the t
 
 **Resisting.** A player has two resists in a game, unless the teacher says otherwise, and none in a game that was saved before there was resisting. Each keeps one change out of their own neighborhood, whether or not it has been heard there yet, and uses no launch. While anyone there resists a change, the neighborhood doesn't adopt it or pass it on. It may still reach others by another way, and a second launch of the same change isn't held back.
 
-The neighborhood goes on hearing it. So once its last resister gives up or loses their seat, it's adopted on the first night that its total is at least 100. Nothing is refunded, and resisting it again costs another. The class sees what each place resists, but isn't told who resists it, or how many do.
+The neighborhood goes on hearing it. So once its last resister gives up or loses their seat, it's adopted on the first night that its total is at least 100 and a place in contact has it. Nothing is refunded, and resisting it again costs another. The class sees what each place resists, but isn't told who resists it, or how many do.
 
 **The forecast** shows a player what the next night would bring if nobody did anything more: the changes that are `incoming`, the `words` that would change at home, and their `goal` after the whole city's night. With `?resist=N`, it shows the same as if they also resisted change N, and costs nothing.
 
@@ -63,6 +63,14 @@ Say that Ann has just launched her change above, and the night hasn't passed. Bo
     curl -s $game/nights -H "$teacher" --json '{"generation": 1}'
 
 The Market still says *pata* for "river", and the Hill hears nothing of the change. To let it in, Bob sends `DELETE` to the same path.
+
+**Bridges and closed roads.** The teacher may set any pair's contact until the game is over, even if it's closed or paused. This opens a bridge, and an amount of 0 would close it again:
+
+    curl -s -X PUT $game/contacts -H "$teacher" --json '{"between": ["Docks", "Hill"], "amount": 50}'
+
+The names may be in either order and any case. Today counts at the amount that stands when the night comes, and each earlier day keeps the amount that it had. So the Hill starts to hear Ann's change at 50 a day, and adopts it on the second night.
+
+Closing a road takes away nothing that was heard or adopted, but nothing more arrives by it. A change whose total has reached 100 waits until a place in contact has it, and is caught from one of those. Players keep their goals, and a newcomer is dealt one by the contacts as they then stand.
 
 **For a big class, set `launches_each` to 1.** A full class wears its words down until nobody is understood. In simulated classes of 24 on Rivertown's map, almost nobody met their goal with three launches each, and about a third did with one.
 
@@ -96,6 +104,7 @@ Send the token from `/signup` or `/login` as a bearer token. An error is `{"erro
 | `POST /games/:id/nights` | the teacher | Ends the current `generation` without waiting for midnight |
 | `PUT /games/:id/schedule` | the teacher | Pauses or resumes the midnights, by `nightly` |
 | `PUT /games/:id/joining` | the teacher | Closes the game to new players, or opens it again, by `open`. A game starts open |
+| `PUT /games/:id/contacts` | the teacher | Sets the `amount` of contact, from 0 to 100, `between` two neighborhoods, and replies with the game's page. It may get 409 `game_over` or `night_is_falling` |
 | `GET /games/:id/results` | the teacher | Everyone's goal, score and resistances, once the game is over |
 | `DELETE /games/:id/players/:name` | the teacher | Removes a player, and changes the code |
 | `DELETE /games/:id` | the teacher | Deletes the game |
@@ -111,7 +120,7 @@ The numbers are those of the rules in NOTES.md. The proofs cover calls that don'
 - *Only tested:* which sounds are in each group, where each shift takes them, and reading and writing letters.
 
 **2. Changes spread by contact**
-- *Proved:* a neighborhood only has a change if it was launched there, or if a place in contact had it in an earlier generation. It catches one exactly when its days of contact add up to 100 and nobody there resists it, and the place that it's caught from is one that it was heard from the most. The table of contacts has just what the teacher listed.
+- *Proved:* a neighborhood only has a change if it was launched there, or if a place that was in contact on the night that it arrived already had it. It catches one exactly when its days of contact add up to 100, each at its own amount, a place in contact has it, and nobody there resists it. Of the places in contact, it's caught from one that it was heard from the most. The setup's table of contacts has just what the teacher listed.
 - *Only tested:* that a new game is given that table, and the list of where each change has reached. Whole games of 2 to 20 neighborhoods are also compared with a plain model.
 
 **3. The original words don't count**
@@ -123,7 +132,7 @@ The numbers are those of the rules in NOTES.md. The proofs cover calls that don'
 - *Only tested:* that different forms are spelled differently.
 
 **5. Goals are private**
-- *Proved:* the check on access to a game passes only its teacher and its players, each in their own role. Joining takes the game's current code, which its page only has for the teacher. Dealing the others different goals makes no difference to what a caller is sent by any `GET` of a game, or by a preview, resisting or giving up, refusals included. The exception is the teacher, once the game is over. No goal makes a difference to the reply to joining, launching, ending a generation, changing the schedule or closing and opening, or to anything else that those save.
+- *Proved:* the check on access to a game passes only its teacher and its players, each in their own role. Joining takes the game's current code, which its page only has for the teacher. Dealing the others different goals makes no difference to what a caller is sent by any `GET` of a game, or by a preview, resisting or giving up, refusals included. The exception is the teacher, once the game is over. No goal makes a difference to the reply to joining, launching, ending a generation, changing the schedule, setting a contact or closing and opening, or to anything else that those save.
 - *Only tested:* that each handler sends the reply that's proved, for the real caller, and that every route keeps outsiders out, including a former player who repeats a write. So is the secrecy of `GET /games`, making a game and the removals, by playing a scene twice with two different goals and comparing every reply.
 - *Where it stops:* nothing covers how long a reply takes. And since the rules of the deal are public, a goal can be guessed where there are few to deal, as "The deal" says above.
 
@@ -137,9 +146,9 @@ The numbers are those of the rules in NOTES.md. The proofs cover calls that don'
 - *Where it stops:* the allowance belongs to an account, and the server can't tell that two accounts are one person. Until the teacher closes the game, a student who has the current code can join with a second account, and get its launches and its goal. The teacher's list shows both while both exist. Deleting one changes the code, but leaves its changes in the city, and the list doesn't show who has left.
 
 **8. Rivals are fair**
-- *Proved:* no route or job seats a player without another place as their rival. Its contact with theirs is under 100 if any place's is, so by rule 2 it can't catch a change on the night after they launch it.
+- *Proved:* no route or job seats a player without another place as their rival. When they join, its contact with theirs is under 100 if any place's is. While that stands, by rule 2 it can't catch a change on the night after they launch it.
 - *Only tested:* that every such rival can be dealt, and with every audience. Drawn cities of 2 to 20 neighborhoods are compared with where a launch really gets to overnight.
-- *Where it stops:* a fair rival isn't a promise that the goal can be met, since that depends on the words and on what classmates launch. A saved game keeps the goals that it has dealt, fair or not.
+- *Where it stops:* a fair rival isn't a promise that the goal can be met, since that depends on the words and on what classmates launch. A game keeps the goals that it has dealt, fair or not, even if the teacher raises a rival's contact to 100.
 
 **9. A closed game stays closed**
 - *Proved:* no route or job gives anyone a seat in a closed game, or opens or closes one unless the request is its teacher's. A game takes the change exactly when it isn't over, and nothing else in it is altered.
@@ -162,5 +171,13 @@ The numbers are those of the rules in NOTES.md. The proofs cover calls that don'
 **13. The forecast comes true**
 - *Proved:* a player gets a forecast exactly when the game isn't over. If the night then passes, at midnight or by the teacher, the changes that it says will arrive are just those that their neighborhood adopts, its words are just those that change there, and its goal is what their goal page then shows. `incoming` has each change that's been heard and not adopted, once and in order, with the right total.
 - *Only tested:* all that `?resist=N` does, which is compared with really resisting.
+
+**14. Only the teacher changes the contacts**
+- *Proved:* no route or job changes a city's contacts unless the request is its teacher's, the game isn't over and no midnight is waiting. None changes the contact of a day that has passed. Launches and nights leave the contacts alone.
+- *Only tested:* the reason given for a refusal, that the route accepts a valid entry, and contacts that are set as a night passes.
+
+**15. One pair at a time**
+- *Proved:* setting a contact gives the two places that the entry names its amount, from today on. It changes no other pair's contact, no word or history, and no other game. A refusal changes nothing, and nor does the amount that already stands.
+- *Only tested:* the list of contacts on the game's page.
 
 **Checked at every write, and not proved:** the limits of 200 games for a member, and 60 players and 600 launches in a game. Reaching the last refuses a launch that rule 7 would otherwise accept.
