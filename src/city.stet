@@ -346,12 +346,13 @@ fn City.after_night(self, place: Place, resisted: Resisted) -> Neighborhood {
   for id in 0..@launches.size {
     // These are the claims above, for the changes that have been looked at so far.
     invariant begins_with(here.adopted.entry_list(), today.entry_list())
-    invariant gains_oldest_first(@neighborhoods[place], here)
+    invariant gains_oldest_first(@neighborhoods[place], here)  // The order of launch is kept.
     invariant every at in today.size..here.adopted.size { here.adopted.entry_list()[at].key < id }
     invariant every held, adoption in here.adopted {
       today.get(held) == adoption or (held < id and @is_caught_tonight(place, held, adoption))
     }
 
+    // Each change so far has been adopted just if it's let in.
     invariant every done in 0..id {
       here.adopted.has(done) == (today.has(done) or @is_let_in(place, done, resisted))
     }

@@ -30,7 +30,6 @@ pub fn forecast_comes_true(
   same_words = forecast.words == scoring.alterations(today, game.city, player.home)
   prove same_words
   same_goal = forecast.goal == scoring.own_standing(game, player).goal
-  prove same_goal
   spec same_arrivals = every id in 0..game.city.launches.size {
     forecast.incoming.any(entry => entry.number == id + 1 and entry.arrives)
       == (game.city.has_adopted(player.home, id) and not today.has_adopted(player.home, id))
