@@ -113,15 +113,21 @@ A game may have 250 words of 20 sounds, 20 neighborhoods, 60 players with 10 lau
 
 ## How we know that it's right
 
-The numbers are those of the rules in NOTES.md. The proofs cover calls that don't panic, and take the store and the time zone library on trust. They stop at the value that a route replies with: reading a request, and sending that value as JSON, are only tested. "No route or job" marks a rule in `State.rules`, which is proved for all of them and also checked at every write.
+The numbers are those of the rules in NOTES.md. The proofs cover calls that don't panic, and take the store and the libraries for time zones and names on trust.
+
+"No route or job" marks a rule that's proved for every write, and also checked at each one. The other proofs are about the code that decides something or works it out. So for every rule, these are *only tested*:
+- that a route reads the request rightly, passes it to the proved code for the real caller, and saves and sends the whole answer
+- which reason a refusal gives
+- requests that come at the same moment, or as a night passes
+- what survives a crash or a full disk
 
 **1. Words follow the history**
 - *Proved:* the form that a neighborhood's page shows is the original with its adopted changes applied one after another, in the order of its history. That includes which sounds a change acts on, and that no word becomes empty. Changes that arrive on one night are adopted in the order of their launch. No route or job undoes or reorders a history.
-- *Only tested:* which sounds are in each group, where each shift takes them, and reading and writing letters.
+- *Only tested:* that a new game starts with the teacher's words, which sounds are in each group, where each shift takes them, and reading and writing letters.
 
 **2. Changes spread by contact**
-- *Proved:* a neighborhood only has a change if it was launched there, or if a place that was in contact on the night that it arrived already had it. It catches one exactly when its days of contact add up to 100, each at its own amount, a place in contact has it, and nobody there resists it. Of the places in contact, it's caught from one that it was heard from the most. The setup's table of contacts has just what the teacher listed.
-- *Only tested:* that a new game is given that table, and the list of where each change has reached. Whole games of 2 to 20 neighborhoods are also compared with a plain model.
+- *Proved:* a neighborhood only has a change if it was launched there, or if a place that was in contact on the night that it arrived already had it. It catches one exactly when three things hold: what it has heard, day by day, adds up to at least 100; a place in contact has the change; and none of its own players resists it. Of the places in contact, it's caught from one that it was heard from the most. The contacts that are read from the setup are just those that the teacher listed.
+- *Only tested:* that a new game starts with those contacts, and the list of where each change has reached. Whole games of 2 to 20 neighborhoods are also compared with a plain model.
 
 **3. The original words don't count**
 - *Proved:* a player's progress is the same in any two cities that talk alike today, whatever their original words were. The counts of distinctive and understood words, the word that a listener picks, and the score are as "Goals" says above. The teacher's results leave no player out, and show each just as their own page does, best score first.
@@ -132,27 +138,28 @@ The numbers are those of the rules in NOTES.md. The proofs cover calls that don'
 - *Only tested:* that different forms are spelled differently.
 
 **5. Goals are private**
-- *Proved:* the check on access to a game passes only its teacher and its players, each in their own role. Joining takes the game's current code, which its page only has for the teacher. Dealing the others different goals makes no difference to what a caller is sent by any `GET` of a game, or by a preview, resisting or giving up, refusals included. The exception is the teacher, once the game is over. No goal makes a difference to the reply to joining, launching, ending a generation, changing the schedule, setting a contact or closing and opening, or to anything else that those save.
-- *Only tested:* that each handler sends the reply that's proved, for the real caller, and that every route keeps outsiders out, including a former player who repeats a write. So is the secrecy of `GET /games`, making a game and the removals, by playing a scene twice with two different goals and comparing every reply.
+- *Proved, of who gets in:* the check on access to a game passes only its teacher and its players, each in their own role. Joining takes the game's current code, and only the teacher's page shows that.
+- *Proved, of what they're sent:* reading a game, previewing, resisting and giving up get the same reply or refusal whatever other people's goals are. The exception is the teacher, once the game is over. Joining, launching, and the teacher's nights, schedule, contacts, closing and opening get the same reply whatever anyone's goal is. None of these writes leaves a trace of a goal in the rest of the game.
+- *Only tested:* that the goal a newcomer is dealt says nothing of a classmate's, and that `GET /games`, making a game and the removals give none away. For those, a scene is played twice with two different goals, and every reply is compared. It's also only tested that every route keeps outsiders out, including a former player who repeats a write.
 - *Where it stops:* nothing covers how long a reply takes. And since the rules of the deal are public, a goal can be guessed where there are few to deal, as "The deal" says above.
 
 **6. One generation a night**
-- *Proved:* no route or job passes more than one generation at a time, or passes one unless it's midnight or the request is the teacher's. Only the teacher starts or stops the nights, and the first is at the next local midnight. A midnight that's coming is never moved, and one that has come stays due until exactly one generation passes for it. The next is then the start of the following local date, unless the game is over. A game ends a generation by hand exactly when the request names the current generation, the game isn't over and no midnight is waiting.
-- *Only tested:* that the job runs at midnight and makes up for those that it missed, that the routes do what the teacher asks, and what survives a crash or a full disk.
+- *Proved:* no route or job passes more than one generation at a time, or passes one unless it's midnight or the request is the teacher's. Only the teacher starts or stops the nights, and the first is at the next local midnight. A midnight that's coming can be paused but not moved, and one that has come stays due until exactly one generation passes for it. The next is then the start of the following local date, unless the game is over. The teacher can end a generation exactly when they name the current one, the game isn't over and no midnight is waiting.
+- *Only tested:* that the job runs at midnight and makes up for those that it missed.
 
 **7. Launches are fair**
 - *Proved:* a launch is accepted exactly when the game isn't over, no midnight is waiting, the player has a launch left and hasn't launched in this generation, and the change alters a word at home and is neither unnatural nor too sweeping. No route or job makes a launch away from home, over the allowance, twice in a generation or after the last night. None changes the allowance, or gives a launch back, even to a player who is removed and joins again. None moves a player or swaps their goal while they keep their seat, and none takes a player out of a game without changing its code.
-- *Only tested:* which changes are unnatural or too sweeping (a shift is proved to be neither), the reason given for a refusal, that the route accepts a valid launch, and players who act at the same moment.
-- *Where it stops:* the allowance belongs to an account, and the server can't tell that two accounts are one person. Until the teacher closes the game, a student who has the current code can join with a second account, and get its launches and its goal. The teacher's list shows both while both exist. Deleting one changes the code, but leaves its changes in the city, and the list doesn't show who has left.
+- *Only tested:* which changes are unnatural or too sweeping (a shift is proved to be neither), and the `launches_left` that's shown.
+- *Where it stops, here and in rule 12:* an allowance belongs to an account, and the server can't tell that two accounts are one person. Until the teacher closes the game, a student who has the current code can join with a second account, and get its launches, its resists and its goal. The teacher's list shows both while both exist. Deleting one changes the code, but leaves its changes in the city, and the list doesn't show who has left.
 
 **8. Rivals are fair**
 - *Proved:* no route or job seats a player without another place as their rival. When they join, its contact with theirs is under 100 if any place's is. While that stands, by rule 2 it can't catch a change on the night after they launch it.
-- *Only tested:* that every such rival can be dealt, and with every audience. Drawn cities of 2 to 20 neighborhoods are compared with where a launch really gets to overnight.
+- *Only tested:* that the audience is a third place, and that every such rival can be dealt with every audience. Drawn cities of 2 to 20 neighborhoods are compared with where a launch really gets to overnight.
 - *Where it stops:* a fair rival isn't a promise that the goal can be met, since that depends on the words and on what classmates launch. A game keeps the goals that it has dealt, fair or not, even if the teacher raises a rival's contact to 100.
 
 **9. A closed game stays closed**
-- *Proved:* no route or job gives anyone a seat in a closed game, or opens or closes one unless the request is its teacher's. A game takes the change exactly when it isn't over, and nothing else in it is altered.
-- *Only tested:* that the route does what the teacher asks, that their other requests leave the game closed, the reason given for a refusal, and players who join as it closes.
+- *Proved:* no route or job gives anyone a seat in a closed game, or opens or closes one unless the request is its teacher's. A game can be closed or opened exactly when it isn't over, and that alters nothing else in it.
+- *Only tested:* that the teacher's other requests leave the game closed.
 
 **10. Making a game takes the key**
 - *Proved:* the check for making a game passes exactly when the server has no key, or what's offered equals it. The function that adds a game can't be called without passing that check.
@@ -160,21 +167,19 @@ The numbers are those of the rules in NOTES.md. The proofs cover calls that don'
 
 **11. A resistance holds**
 - *Proved:* no route or job has a neighborhood adopt a change that one of its players resists. None ends a resistance, unless the request is that player's own, or is the teacher's and takes their seat away. A night holds back just what the seated players resist, each at their own home. Giving up ends only the resistance that it names.
-- *Only tested:* reading a change's number, the `resisted` and `resisting` lists, that classmates aren't told who resists or how many do, and players who resist as a night passes.
+- *Only tested:* reading a change's number, the `resisted` and `resisting` lists, and that classmates aren't told who resists or how many do.
 - *Where it stops:* where only one player lives, the class can tell who's resisting.
 
 **12. Resists are fair**
 - *Proved:* a resist is accepted exactly when the game isn't over, no midnight is waiting, the change isn't adopted at home, and the player has a resist left or already resists it. No route or job begins a resistance without charging its player one, or goes over the allowance. None changes the allowance or gives a resist back, even to a player who is removed and joins again. A resistance is stored in its player's seat, so it can't be anywhere but at their home.
-- *Only tested:* the reason given for a refusal, that the route accepts a valid resist, and the `resists_left` that's shown.
-- *Where it stops:* as with launches, a second account has its own allowance.
+- *Only tested:* the `resists_left` that's shown.
 
 **13. The forecast comes true**
-- *Proved:* a player gets a forecast exactly when the game isn't over. If the night then passes, at midnight or by the teacher, the changes that it says will arrive are just those that their neighborhood adopts, its words are just those that change there, and its goal is what their goal page then shows. `incoming` has each change that's been heard and not adopted, once and in order, with the right total.
+- *Proved:* a player gets a forecast exactly when the game isn't over. If nobody acts before the night passes, at midnight or by the teacher, it comes true. Their neighborhood adopts just the changes that it said would arrive, just the words that it listed change there, and their goal page shows the progress that it showed. `incoming` has each change that's been heard and not adopted, once and in order, with the right total.
 - *Only tested:* all that `?resist=N` does, which is compared with really resisting.
 
 **14. Only the teacher changes the contacts**
 - *Proved:* no route or job changes a city's contacts unless the request is its teacher's, the game isn't over and no midnight is waiting. None changes the contact of a day that has passed. Launches and nights leave the contacts alone.
-- *Only tested:* the reason given for a refusal, that the route accepts a valid entry, and contacts that are set as a night passes.
 
 **15. One pair at a time**
 - *Proved:* setting a contact gives the two places that the entry names its amount, from today on. It changes no other pair's contact, no word or history, and no other game. A refusal changes nothing, and nor does the amount that already stands.
