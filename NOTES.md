@@ -1,11 +1,11 @@
 # Notes
 
 ## Open questions about the spec
-- **May a change arrive by a road that has since closed?** A place that resisted a change can have heard 100 of it, and then lose contact with every place that has it. By its total it would adopt the change once it's let in, but rule 2 says that it can't. We keep rule 2: the change waits until a place in contact has it. For the same reason, it's never `caught_from` a place with no contact that night, even if that's where it was heard the most.
+None.
 
 ## Rules that must always hold
 1. My neighborhood says each word exactly as its adopted changes produce it, in the order that it adopted them. Nothing that it has adopted is ever undone, repeated or reordered.
-2. A change reaches my neighborhood only if one of us launched it, or from a place that we have contact with on that night and that already had it.
+2. A change reaches my neighborhood only if one of us launched it, or from a place that we have contact with on that night and that already had it. It never arrives by a road that has since closed, however much we heard by that road.
 3. No accent scores better for staying close to the original words.
 4. The words that are listed as sounding alike are exactly those that do.
 5. My classmates never see my goal, and nobody outside the class sees our game.
@@ -41,6 +41,7 @@
 - The word list may have words that sound alike from the start. A listener never makes out a word that has a twin in their own speech.
 - The words and the neighborhoods can't be edited once the game is made. Places that aren't listed together have no contact.
 - A day that has passed keeps the contact that stood on its night. So a new bridge adds nothing for earlier days, and closing a road takes away nothing that was heard, even if the old amount was a typing mistake.
+- A place that has heard 100 of a change, and lost contact with every place that has it, waits until a place in contact has it. A change is never `caught_from` a place with no contact that night, even if that's where it was heard the most.
 - A goal stays even if a new contact of 100 lets its rival catch changes overnight. Rule 8 is about the deal.
 - When a contact is set, an outsider's 404 and a player's 403 come before any mistake in the entry, and a bad amount comes before a bad name. The amount that already stands gets 409 whenever another would.
 - Meanings, and neighborhoods' names, have to differ by more than case, and may have 80 characters.
