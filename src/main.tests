@@ -480,6 +480,24 @@ test "a launch changes the player's neighborhood, and can make words sound alike
   })
 }
 
+test "a player has one launch, unless the teacher gives more" with scenarios {
+  with_server(() => {
+    (fields, allowance) = each(("", 1), (`"launches_each": 3,`, 3))
+    Class { game, tess, ann, .. } = class_of(sample_with(fields))
+    page = tess.get(game)
+    expect page.int_at("launches_each") == allowance and page.int_at("resists_each") == 2
+    expect ann.get("{game}/goal").int_at("launches_left") == allowance - 1
+
+    end_generations(tess, game, 1, 1)
+    second = ann.post("{game}/changes", `{"sound":"h","becomes":"x"}`)
+    if allowance == 1 {
+      expect refusal(second) == "409 no_launches_left"
+    } else {
+      expect second.status() == 201
+    }
+  })
+}
+
 test "a removed player who joins again doesn't get their launches back" with scenarios {
   with_server(() => {
     tess = sign_up("tess")

@@ -6,8 +6,8 @@ import json
 import settings
 import web
 
-// Tess teaches the sample game, Bob is in the Market, and Ann has launched a softening of stops in
-// the Docks.
+// Tess teaches the sample game, with that release's default of three launches. Bob is in the
+// Market, and Ann has launched a softening of stops in the Docks.
 const old_data = embed "../samples/saved_before_resisting/"
 
 fn start() -> exec.Child {
@@ -34,9 +34,9 @@ fn main() {
   server = start()
   bob = log_in("bob")
   id = json.parse(bob.get("/games").body).at("games").item(0).at("id").text()
-  if json.parse(bob.get("/games/{id}").body).at("resists_each").int() != 0 {
-    panic("an old game has resists")
-  }
+  page = json.parse(bob.get("/games/{id}").body)
+  if page.at("resists_each").int() != 0 { panic("an old game has resists") }
+  if page.at("launches_each").int() != 3 { panic("an old game has lost its launches") }
 
   resisting = bob.send("/games/{id}/resistances/1", web.Request { method: "PUT" })
   if not (resisting is :response(reply)
