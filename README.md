@@ -40,7 +40,7 @@ The Docks and the Market now say *pada* for both "river" and "bread". The Hill a
 | `becomes` | A letter, `nothing`, or a shift: `softer`, `voiced`, `voiceless`, `higher` or `lower` |
 | `after`, `before` | What has to be on its left, and on its right: a letter, a group, the word's `edge`, or by default `anything` |
 
-A player may launch one change in a generation, and three in a game unless the teacher says otherwise. Their own neighborhood adopts it at once.
+A player may launch one change in a generation, and just one in a game unless the teacher allows more. Their own neighborhood adopts it at once.
 
 **Spreading.** Contact is a number from 0 to 100, and goes both ways. Each day, a neighborhood hears a change from every place that has it, by the amount of their contact. It adopts the change on the night that the total reaches 100. So a contact of 100 takes one night, and one of 25 takes four.
 
@@ -72,7 +72,7 @@ The names may be in either order and any case. Today counts at the amount that s
 
 Closing a road takes away nothing that was heard or adopted, but nothing more arrives by it. A change whose total has reached 100 waits until a place in contact has it, and is caught from one of those. Players keep their goals, and a newcomer is dealt one by the contacts as they then stand.
 
-**For a big class, set `launches_each` to 1.** A full class wears its words down until nobody is understood. In simulated classes of 24 on Rivertown's map, almost nobody met their goal with three launches each, and about a third did with one.
+**For a big class, leave `launches_each` at 1.** With more, a full class wears its words down until nobody is understood. In the simulated Rivertown classes of 24 in src/teaching.tests, 12% meet their goal with one launch each, and under 1% with three.
 
 **Goals.** Each player is dealt a rival neighborhood and an audience. Half of their words have to differ from the rival's, and the audience has to understand four in five. A listener takes a word for the nearest of their own, if no other is as near and at least half of the sounds match. The score, out of 100, is the weaker of the two halves.
 
@@ -89,7 +89,7 @@ Send the token from `/signup` or `/login` as a bearer token. An error is `{"erro
 | `POST /signup`, `POST /login` | anyone | Takes `name` and `password` |
 | `GET /sounds`, `GET /healthz` | anyone | Lists the sounds, or says that the server is up |
 | `POST /logout`, `DELETE /me` | a member | Ends the session, or the account. That may need the `password`, and changes the code of each game that they played |
-| `POST /games` | a member | Makes a game that they teach, as in samples/rivertown.json. It also takes `nights` (10), `launches_each` (3), `resists_each` (2, from 0 to 10), `time_zone` ("UTC") and `nightly` (true). If the server has a key, `teacher_key` has to be exactly that, or it's 403 `not_a_teacher` |
+| `POST /games` | a member | Makes a game that they teach, as in samples/rivertown.json. It also takes `nights` (10), `launches_each` (1, from 1 to 10), `resists_each` (2, from 0 to 10), `time_zone` ("UTC") and `nightly` (true). If the server has a key, `teacher_key` has to be exactly that, or it's 403 `not_a_teacher` |
 | `POST /join` | a member | Takes the teacher's `code`, and optionally a `neighborhood`. A closed game gives 409 `closed` |
 | `GET /games` | a member | Lists their games |
 | `GET /games/:id` | the class | The generation, contacts, players, allowances and whether it's `open`. The teacher also gets the `code` |

@@ -897,7 +897,7 @@ fn end_generations(teacher: TestClient, game: Str, first: Int, last: Int) {
 
 test "a resisted change waits outside, and comes in once its resister gives up" with scenarios {
   with_server(() => {
-    Class { game, tess, bob, cyd, dee, .. } = class_of()
+    Class { game, tess, bob, cyd, dee, .. } = class_of(sample_with(`"launches_each": 3,`))
     for _ in 0..2 {
       page = resist(bob, game, "1")
       expect stand(page) == ("[1]", 1) and page.int_at("launches_left") == 3
@@ -1001,10 +1001,8 @@ fn tie(a: Str, b: Str, amount: Contact) -> setup.ContactEntry {
 test "a resisted change can go another way, and a second launch of it gets through" with scenarios {
   with_server(() => {
     tess = sign_up("tess")
-    game = make_game(
-      tess,
-      city_of(["A", "B", "C"], [tie("A", "B", 100), tie("B", "C", 100), tie("A", "C", 25)]),
-    )
+    triangle = city_of(["A", "B", "C"], [tie("A", "B", 100), tie("B", "C", 100), tie("A", "C", 25)])
+    game = make_game(tess, triangle.replace(`"title"`, `"launches_each": 3, "title"`))
     (ann, bob) = (enroll("ann", tess, game, "A"), enroll("bob", tess, game, "B"))
     expect ann.post("{game}/changes", stop_softening).status() == 201
     expect resist(bob, game, "1").status() == 200

@@ -26,7 +26,7 @@ data NewGame is Json {
   words: WordList,
   neighborhoods: Names,
   contacts: List<ContactEntry>,
-  launches_each: Allowance = 3,
+  launches_each: Allowance = 1,
   resists_each: ResistAllowance = 2,
   nights: Nights = 10,
   nightly: Bool = true,
