@@ -119,6 +119,49 @@ test "a mistake in the setup is refused, and its field is named" with scenarios 
   })
 }
 
+// The sample game with no midnights, and with these words. Their meanings are w0, w1 and so on.
+fn town_saying(spellings: Str) -> Text {
+  forms = spellings.words().list()
+  words = List.filled_by(forms.size, at => setup.WordEntry { meaning: "w{at}", form: forms[at] })
+  json.object()
+    .put("title", "Rivertown")
+    .put("words", words)
+    .put("neighborhoods", json.parse(sample).at("neighborhoods").decode<List<Text>>())
+    .put("contacts", json.parse(sample).at("contacts").decode<List<setup.ContactEntry>>())
+    .put("nightly", false)
+    .finish()
+}
+
+test "a word list is refused if more than a fifth of it sounds alike, and says why" with scenarios {
+  with_server(() => {
+    tess = sign_up("tess")
+    one_pair = sample_with("").replace("pada", "pata")
+    game = make_game(tess, one_pair)
+    page = enroll("ann", tess, game, "Docks").get("{game}/goal")
+    expect page.int_at("goal.understood.words") == 10
+      and page.int_at("goal.understood.needed") == 10
+
+    nine = "pa pa ki lumo senat wiru dokan nipo bolika"
+    for (body, count, most, first, second) in [
+      (one_pair.replace("senad", "senat"), 4, 2, "river", "bread"),
+      (one_pair.replace("kiti", "pata"), 3, 2, "river", "bread"),
+      (town_saying(nine), 2, 1, "w0", "w1"),
+      (town_saying("ga ɡa ki lumo"), 2, 0, "w0", "w1"),
+      (town_saying("ki pa lumo pa"), 2, 0, "w1", "w3"),
+    ] {
+      reply = tess.post("/games", body)
+      expect refusal(reply) == "400 bad_request" and reply.text_at("field") == "words"
+      expect reply.text_at("message")
+        == "words: {count} words sound alike, such as \"{first}\" and \"{second}\", and at most {most} may"
+    }
+
+    expect tess.get("/games").int_at("games.size") == 1
+    for spellings in ["{nine} gantel", "pa"] {
+      expect tess.post("/games", town_saying(spellings)).status() == 201
+    }
+  })
+}
+
 test "a game is made once for each idempotency key, even across a crash" with scenarios {
   with_server(() => {
     tess = sign_up("tess").with_header("idempotency-key", "k")
