@@ -1,5 +1,5 @@
 // A player's goal of being distinctive yet understood, and how near it they are.
-import ./city { City, Place }
+import ./city { City, Place, Word }
 import ./listening
 import ./sounds { Form }
 
@@ -30,6 +30,13 @@ pub fn Goal.has_fair_rival(self, town: City, home: Place) -> Bool {
     and (town.contact(home, @rival) < 100 or every place in 0..town.neighborhoods.size {
       place == home or town.contact(home, place) == 100
     })
+}
+
+// Whether an audience could make out four in five of these words. No change parts two words that
+// begin alike, and a listener makes out neither. This is there to catch a slip in the setup's check.
+pub fn can_be_understood(words: [Word]) -> Bool {
+  clear = words.count(word => words.count(other => other.original == word.original) == 1)
+  5 * clear >= 4 * words.size
 }
 
 // A count of words, and how many the goal asks for.

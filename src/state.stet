@@ -113,6 +113,18 @@ pub State is saved_state.Stored {
       tx.keeps_rule("a game's allowances, length and time zone never change", settings_are_kept)
     proved require kept_settings
 
+    // Only a new game is looked at, since one that was saved with such words plays on.
+    goals_can_be_met = games.all_changes(before.games, (_, was, now) => match (was, now) {
+      (none, some(game)) => goals.can_be_understood(game.city.words)
+      else => true
+    })
+
+    kept_winnable = tx.keeps_rule(
+      "a game begins with enough different words for its players to be understood",
+      goals_can_be_met,
+    )
+    proved require kept_winnable
+
     history_is_kept = games.all_changes(before.games, (_, was, now) => match (was, now) {
       (some(earlier), some(later)) => later.city.continues(earlier.city)
       else => true

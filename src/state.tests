@@ -65,6 +65,25 @@ test "only its teacher makes or deletes a game" {
   expect not is_allowed("ann", state => state.add("g", "ann"))
 }
 
+// Gives Tess a game "h" with these words.
+fn State.add_saying(edit self, spellings: Str) {
+  words = spellings.words().map(spelling => Word { meaning: spelling, original: form(spelling) })
+  @add("h", "tess")
+  _ = @games.update("h", game => { game.city = City(words, ["Docks", "Hill"], Map()) })
+}
+
+test "a game begins with enough different words, though a saved one without them plays on" {
+  nine = "pa pa ki lu se wi do ni bo"
+  expect is_allowed("tess", state => state.add_saying("{nine} ga"))
+  expect not is_allowed("tess", state => state.add_saying(nine))
+
+  var saved = classroom()
+  saved.add_saying(nine)
+  expect is_allowed_from(saved, "tess", state => {
+    _ = state.games.update("h", game => game.city.pass_night(Set()))
+  })
+}
+
 test "only a player changes their seat, though a teacher may remove it" {
   expect is_allowed("bo", state => state.seat("g", "bo"))
   expect not is_allowed(each("tess", "ann"), state => state.seat("g", "bo"))
