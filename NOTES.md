@@ -19,6 +19,7 @@ None.
 13. If nobody acts in between, my forecast is exactly what the night brings.
 14. Only I, the teacher, can change my city's contacts.
 15. Setting one pair's contact changes no other pair's.
+16. No new game begins with so many words alike that its goals can't be met.
 
 ## Other rules that a user would notice
 - A change acts on a whole word at once, so it never acts on its own results. If it would drop every sound of a word, that word stays as it is.
@@ -38,7 +39,7 @@ None.
 - Each goal that a place may be dealt is as likely as the others, and neighbors may be dealt the same one.
 - If an audience still has the original words, staying near them helps a player to be understood. That doesn't break rule 3, since any words that the audience had would do the same.
 - Only the position after the last night counts. A goal that was met earlier can be lost.
-- The word list may have words that sound alike from the start. A listener never makes out a word that has a twin in their own speech.
+- A word list with too many words alike is refused only if the setup has no other mistake. A game that was saved with such a list plays on. A listener never makes out a word that has a twin in their own speech.
 - The words and the neighborhoods can't be edited once the game is made. Places that aren't listed together have no contact.
 - A day that has passed keeps the contact that stood on its night. So a new bridge adds nothing for earlier days, and closing a road takes away nothing that was heard, even if the old amount was a typing mistake.
 - A place that has heard 100 of a change, and lost contact with every place that has it, waits until a place in contact has it. A change is never `caught_from` a place with no contact that night, even if that's where it was heard the most.

@@ -30,7 +30,7 @@ The Docks and the Market now say *pada* for both "river" and "bread". The Hill a
 
 ## The game
 
-**Words** are written with one IPA letter for each sound: a to z, and ʔ θ ð ʃ ʒ ɣ ɲ ŋ ø ɛ æ ə ɔ.
+**Words** are written with one IPA letter for each sound: a to z, and ʔ θ ð ʃ ʒ ɣ ɲ ŋ ø ɛ æ ə ɔ. No change can part two words that sound the same, so at most a fifth of the teacher's list may sound like another word in it. A list with more gets 400, which says how many do and how many may, and names two. During play, words may merge without limit.
 
 **A change** has up to four fields. `GET /sounds` lists what's in each group, and what each shift does.
 

@@ -33,10 +33,14 @@ pub fn Goal.has_fair_rival(self, town: City, home: Place) -> Bool {
 }
 
 // Whether an audience could make out four in five of these words. No change parts two words that
-// begin alike, and a listener makes out neither. This is there to catch a slip in the setup's check.
+// begin alike, and a listener makes out neither. This is there to catch a slip in the setup's
+// check.
 pub fn can_be_understood(words: [Word]) -> Bool {
-  clear = words.count(word => words.count(other => other.original == word.original) == 1)
-  5 * clear >= 4 * words.size
+  5 * words.count(word => is_unique(word, words)) >= 4 * words.size
+}
+
+pub fn is_unique(word: Word, words: [Word]) -> Bool {
+  words.count(other => other.original == word.original) == 1
 }
 
 // A count of words, and how many the goal asks for.

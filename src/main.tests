@@ -78,10 +78,18 @@ fn speech(client: TestClient, game: Str) -> List<Text> {
 
 // ## Setting up
 
+// These bring the list to ten, of which two may sound alike.
+const more_words = `, {"meaning": "boat", "form": "senat"}, {"meaning": "friend", "form": "wiru"}`
+  + `, {"meaning": "market", "form": "dokan"}, {"meaning": "rain", "form": "hasume"}`
+  + `, {"meaning": "child", "form": "nipo"}, {"meaning": "lamp", "form": "bolika"}`
+
 test "every neighborhood starts with the teacher's words" with scenarios {
   with_server(() => {
     tess = sign_up("tess")
-    game = make_game(tess, rivertown.replace("kiti", "pata"))
+    game = make_game(
+      tess,
+      rivertown.replace("kiti", "pata").replace(`"lumos"}`, `"lumos"}` + more_words),
+    )
     expect tess.get(game).json_at("contacts.1") == `{"between":["Market","Hill"],"amount":50}`
 
     city = tess.get("{game}/neighborhoods")
@@ -155,6 +163,9 @@ test "a word list is refused if more than a fifth of it sounds alike, and says w
         == "words: {count} words sound alike, such as \"{first}\" and \"{second}\", and at most {most} may"
     }
 
+    expect tess.post("/games", town_saying("pa pa").replace("w1", "søn \{1}"))
+      .text_at("message")
+      .contains(`"w0" and "søn {1}"`)
     expect tess.get("/games").int_at("games.size") == 1
     for spellings in ["{nine} gantel", "pa"] {
       expect tess.post("/games", town_saying(spellings)).status() == 201

@@ -3,6 +3,7 @@ import error
 import json { Json }
 import unicode
 import ./city { City, Contact, Place, Word }
+import ./goals
 import ./sounds
 
 pub type Name = Text
@@ -33,6 +34,27 @@ pub fn build_city(words: WordList, names: Names, contacts: [ContactEntry]) -> Ci
   })
 
   City(vocabulary, names, contact_table(names, contacts))
+}
+
+// `count` words sound the same as another, where `most` may. Two of them have these `meanings`.
+pub data TooAlike { count: Size, most: Size, meanings: (Text, Text) }
+
+// At most a fifth of a new game's words may sound the same as another.
+pub fn check_alikes(words: [Word]) {
+  claim succeeds == goals.can_be_understood(words)
+
+  var alike = List<Word>()
+  for at, word in words {
+    invariant at - alike.size == words[..at].count(done => goals.is_unique(done, words))
+
+    if words.count(other => other.original == word.original) > 1 { alike.push(word) }
+  }
+
+  most = words.size / 5
+  if alike.size <= most { return }
+
+  twins = alike.filter(word => word.original == alike[0].original)
+  fail TooAlike { count: alike.size, most, meanings: (twins[0].meaning, twins[1].meaning) }
 }
 
 fn first_repeat(names: [Text]) -> Size? {

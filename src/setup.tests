@@ -1,5 +1,4 @@
 import ./goals { Goal }
-import ./helpers { form }
 import ./sounds { Sound }
 
 // A word that's unlike any other, or one of a few that may be repeated. The last two sound alike.
@@ -17,11 +16,11 @@ test "a word list is accepted just if its players begin by being understood" (
   words = WordList.of(entries) else return
   names: Names = ["Docks", "Hill"]
 
-  vocabulary = words.map(word => Word { meaning: word.meaning, original: form(word.form) })
-  understood = Goal { rival: 1, audience: 1 }.progress(City(vocabulary, names, Map()), 0).understood
+  town = build_city(words, names, [])
+  understood = Goal { rival: 1, audience: 1 }.progress(town, 0).understood
   if understood.words >= understood.needed {
-    expect build_city(words, names, []).words == vocabulary
+    check_alikes(town.words)
   } else {
-    expect build_city(words, names, []) fails error.Error { status: 400, .. }
+    expect check_alikes(town.words) fails TooAlike { .. }
   }
 }

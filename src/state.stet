@@ -421,6 +421,7 @@ fn pays_for_resists(earlier: Player, later: Player, game: Game) -> Bool {
 pub fn State.add_game(edit self, edit tx: Tx, _pass: MayTeach, take game: Game) -> Text {
   require game.city.launches.is_empty()
 
+  setup.check_alikes(game.city.words)
   id = tx.new_id()
   @games.insert(id, game)
   id

@@ -6,7 +6,7 @@ import server/saved_state { Tx }
 import server/verbs { Verbs }
 import ./game { Allowance, Game, Nights, ResistAllowance }
 import ./midnight { TimeZone }
-import ./setup { ContactEntry, Name, Names, WordList }
+import ./setup { ContactEntry, Name, Names, TooAlike, WordList }
 import ./state { database, may_teach, new_join_code, State }
 import ./teacher_key { TeacherKey }
 import ./watching
@@ -64,10 +64,27 @@ fn create(
       time_zone: new.time_zone,
       next_night: if new.nightly { midnight.after(tx.now, new.time_zone) } else { none },
       city,
-    })
+    }) catch TooAlike(alike) {
+      return too_alike_reply(alike)
+    }
 
     Created(watching.game_view(state, state.writer(tx, id))).respond()
   })
+}
+
+// This has the shape of any other error. It isn't one, since those can't quote what a client wrote.
+fn too_alike_reply(alike: TooAlike) -> Response {
+  examples = "\"{alike.meanings.0}\" and \"{alike.meanings.1}\""
+  message =
+    "words: {alike.count} words sound alike, such as {examples}, and at most {alike.most} may"
+  http.json(
+    400,
+    json.object()
+      .put("error", "bad_request")
+      .put("message", message)
+      .put("field", "words")
+      .finish(),
+  )
 }
 
 data Ending is Json { generation: Int }
