@@ -288,6 +288,53 @@ test "with no key anyone may teach, and their games carry on once there is one" 
   })
 }
 
+fn try_key(client: TestClient, key: Str) -> Reply {
+  client.post("/games", offering(json.quote(key)))
+}
+
+test "an account has ten tries at the key, and one comes back each hour" with scenarios {
+  with_keyed_server(() => {
+    (eve, tess) = (sign_up("eve"), sign_up("tess"))
+    for guess in 0..9 {
+      expect refusal(try_key(eve, "guess {guess}")) == "403 not_a_teacher"
+    }
+
+    wordless = json.object().put("teacher_key", chalk).put("title", "Rivertown").finish()
+    expect eve.post("/games", wordless).status() == 400
+    expect try_key(eve, chalk).status() == 201
+    expect refusal(eve.post("/games", rivertown)) == "403 not_a_teacher"
+
+    (wrong, right) = (try_key(eve, "guess"), try_key(eve, chalk))
+    for reply in [wrong, right, eve.post("/games", "not JSON")] {
+      expect reply.status() == 429 and reply.body == wrong.body
+      expect reply.header("retry-after").to_int() is some(seconds) and 3_590 <= seconds <= 3_600
+    }
+
+    expect eve.get("/games").int_at("games.size") == 1
+    for _ in 0..12 { expect try_key(tess, chalk).status() == 201 }
+    _ = join(eve, tess.get(make_game(tess, offering(json.quote(chalk)))).text_at("code"), "Hill")
+    expect eve.get("/games").int_at("games.size") == 2
+
+    wait(61m)
+    expect try_key(eve, "guess").status() == 403 and try_key(eve, "guess").status() == 429
+  })
+}
+
+test "of 30 wrong keys that are sent at once, ten are tried" with scenarios {
+  with_keyed_server(() => {
+    eve = sign_up("eve")
+    statuses = tasks.map_index(30, guess => try_key(eve, "guess {guess}").status())
+    expect statuses.sorted() == List.filled(10, 403) + List.filled(20, 429)
+  })
+}
+
+test "on a server with no key, no key is wrong however often it's sent" with scenarios {
+  with_server(() => {
+    tess = sign_up("tess")
+    for _ in 0..12 { expect try_key(tess, "wrong").status() == 201 }
+  })
+}
+
 // test/empty_key.sh tries an empty one.
 test "a key of under 12 characters stops the server, and isn't shown" with scenarios {
   key = each("chalk", "chalk slate", "ʃɔːk ən sle")
