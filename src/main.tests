@@ -328,6 +328,45 @@ test "of 30 wrong keys that are sent at once, ten are tried" with scenarios {
   })
 }
 
+test "each account's tries agree with a plain model" with scenarios {
+  var rng = random.new(each(1, 2, 3))
+  with_keyed_server(() => {
+    clients = [sign_up("eve"), sign_up("tess")]
+    var credit = [600, 600]  // in minutes, of which a try takes 60
+    for _ in 0..60 {
+      (who, count) = (rng.below(2), rng.between(1, 12))
+      tried = min(count, credit[who] / 60)
+      statuses = tasks.map_index(count, _ => try_key(clients[who], "guess").status())
+      expect statuses.sorted() == List.filled(tried, 403) + List.filled(count - tried, 429)
+      credit[who] -= 60 * tried
+
+      minutes = rng.below(if rng.chance(0.2) { 900 } else { 90 })
+      wait(1m * minutes)
+      for at, client in clients {
+        credit[at] = min(600, credit[at] + minutes)
+        expect try_key(client, chalk).status() == if credit[at] >= 60 { 201 } else { 429 }
+      }
+    }
+  })
+}
+
+test "with one try left, right keys that come at once all pass, and just one wrong key is tried"
+    with scenarios {
+  with_keyed_server(() => {
+    eve = sign_up("eve")
+    for _ in 0..9 { expect try_key(eve, "guess").status() == 403 }
+    (right, wrong) = simulate(
+      only: [],
+      () => (
+        tasks.map_index(2, _ => try_key(eve, chalk).status()),
+        tasks.map_index(2, _ => try_key(eve, "guess").status()),
+      ),
+    )
+
+    expect right == [201, 201] and wrong.sorted() == [403, 429]
+  })
+}
+
 test "on a server with no key, no key is wrong however often it's sent" with scenarios {
   with_server(() => {
     tess = sign_up("tess")
