@@ -20,6 +20,7 @@ None.
 14. Only I, the teacher, can change my city's contacts.
 15. Setting one pair's contact changes no other pair's.
 16. No new game begins with so many words alike that its goals can't be met.
+17. Guesses at the key are limited, even when they're sent all at once, and nobody else's guesses lock me out.
 
 ## Other rules that a user would notice
 - A change acts on a whole word at once, so it never acts on its own results. If it would drop every sound of a word, that word stays as it is.
@@ -52,7 +53,8 @@ None.
 - A game can be closed or opened even while a midnight's generation is waiting to pass. A join that it refuses as `closed` gets that whatever neighborhood it names.
 - Anyone may sign up. A player is an account, so it's for the teacher to remove a student's second account, and to close the game.
 - On a server with a key, `not_a_teacher` comes before any mistake in a game's setup, unless the body can't be read as JSON, and a `teacher_key` that isn't a string is a wrong key. On one without, the field may hold anything.
-- A repeat of a write that made a game needs the server's current key too.
+- An account with no tries left gets 429 before anything in its `POST /games` is looked at. With one left, a body that can't be read as JSON uses none.
+- A repeat of a write that made a game needs the server's current key too, and a try left.
 - The changes of a player who is removed, or deletes their account, stay in the city. Either way the game gets a new code, which they need to come back. A teacher who deletes their account deletes their games.
 - A removed player who joins again chooses a neighborhood and is dealt a goal as a newcomer is, but the launches that they've made and the resists that they've spent still count. They resist nothing until they spend another.
 - A member may be in 200 games. A game holds 600 launches, including those of players who have left.

@@ -8,7 +8,9 @@ An HTTP service for a classroom game about how accents form. A teacher supplies 
 
 It listens on 127.0.0.1:8080 and saves its data in data/. `HOST`, `PORT` and `DATA` change those, and `HOSTS` lists the names that it answers to.
 
-**Set `TEACHER_KEY` wherever strangers or students can reach the server.** Without it, anyone who signs up can fill the server with games, and stop other classes' launches. With it, making a game takes that key, and nothing else does. The server won't start if it's empty or has fewer than 12 characters. Wrong guesses aren't limited, so choose one that's hard to guess.
+**Set `TEACHER_KEY` wherever strangers or students can reach the server.** Without it, anyone who signs up can fill the server with games, and stop other classes' launches. With it, making a game takes that key, and nothing else does. The server won't start if it's empty or has fewer than 12 characters.
+
+Each account has ten tries at the key. A wrong or missing key uses one, and one comes back each hour, up to ten. With none left, that account's `POST /games` gets 429 with `Retry-After`, even with the right key. The right key neither uses a try nor gives any back, and a restart forgets the counts. Each new account has its own tries, and anyone may sign up, so still choose a key that's hard to guess.
 
 Here's a first day on a server with no key, with curl and jq:
 
@@ -89,7 +91,7 @@ Send the token from `/signup` or `/login` as a bearer token. An error is `{"erro
 | `POST /signup`, `POST /login` | anyone | Takes `name` and `password` |
 | `GET /sounds`, `GET /healthz` | anyone | Lists the sounds, or says that the server is up |
 | `POST /logout`, `DELETE /me` | a member | Ends the session, or the account. That may need the `password`, and changes the code of each game that they played |
-| `POST /games` | a member | Makes a game that they teach, as in samples/rivertown.json. It also takes `nights` (10), `launches_each` (1, from 1 to 10), `resists_each` (2, from 0 to 10), `time_zone` ("UTC") and `nightly` (true). If the server has a key, `teacher_key` has to be exactly that, or it's 403 `not_a_teacher` |
+| `POST /games` | a member | Makes a game that they teach, as in samples/rivertown.json. It also takes `nights` (10), `launches_each` (1, from 1 to 10), `resists_each` (2, from 0 to 10), `time_zone` ("UTC") and `nightly` (true). If the server has a key, `teacher_key` has to be exactly that, or it's 403 `not_a_teacher`, and 429 once the account has no tries left |
 | `POST /join` | a member | Takes the teacher's `code`, and optionally a `neighborhood`. A closed game gives 409 `closed` |
 | `GET /games` | a member | Lists their games |
 | `GET /games/:id` | the class | The generation, contacts, players, allowances and whether it's `open`. The teacher also gets the `code` |
@@ -162,7 +164,7 @@ The numbers are those of the rules in NOTES.md. The proofs cover calls that don'
 - *Only tested:* that the teacher's other requests leave the game closed.
 
 **10. Making a game takes the key**
-- *Proved:* the check for making a game passes exactly when the server has no key, or what's offered equals it. The function that adds a game can't be called without passing that check.
+- *Proved:* the check for making a game passes only if the server has no key, or what's offered equals it. It refuses the right key only if the account is found to have no tries left. The function that adds a game can't be called without passing that check.
 - *Only tested:* reading `TEACHER_KEY`, that the route gives the check that key and the request's, and that the key is in no reply, log line or saved data. package.stet lets just one small module see the server's copy.
 
 **11. A resistance holds**

@@ -15,10 +15,11 @@ pub check Seat { pub readonly game_id: Text, member: Text }
 // Someone who may make a game.
 pub check MayTeach {}
 
-pub fn may_teach(key: TeacherKey, offered: Str?) -> MayTeach {
-  claim succeeds == key.is_satisfied_by(offered)
+pub fn may_teach(key: TeacherKey, caller: SignedIn<Text>, offered: Str?) -> MayTeach {
+  claim if succeeds { key.is_satisfied_by(offered) }
+  claim if key.is_satisfied_by(offered) { succeeds or teacher_key.check_tries(caller.id) failed _ }
 
-  if not key.accepts(offered) {
+  if not key.accepts(caller.id, offered) {
     fail error.forbidden("making a game here takes the teachers' key", code: "not_a_teacher")
   }
 

@@ -266,6 +266,7 @@ test "on a server with a key, making a game takes exactly that, and playing does
     expect refusal(tess.post("/games", "\{}")) == "403 not_a_teacher"
     expect tess.get("/games").int_at("games.size") == 0
 
+    wait(1h)  // That was all ten of her tries.
     made = tess.post("/games", offering(json.quote(chalk)))
     expect made.status() == 201
     game = "/games/{made.text_at("id")}"

@@ -1,6 +1,9 @@
-// The key that a server may ask of whoever makes a game. Only this module can see its text.
+// The key that a server may ask of whoever makes a game. Only this module can see its text,
+// so every guess at it is counted here.
 import settings { Secret }
 import sha256
+import system
+import server/rate
 
 // `secret` is none on a server where anyone may teach.
 pub type TeacherKey { secret: Secret? }
@@ -20,11 +23,36 @@ pub fn from_settings() -> TeacherKey {
   TeacherKey { secret }
 }
 
-pub fn TeacherKey.accepts(self, offered: Str?) -> Bool {
-  claim result == @is_satisfied_by(offered)
+// Each account's tries. Past `max_keys`, accounts would share a count and lock each other out.
+const tries = rate.Rate { name: "teacher key", n: 1, per: 1h, burst: 10, max_keys: system.no_limit }
+
+// Fails with 429 if the account has used all of its tries.
+pub fn check_tries(account: Str) {
+  if rate.remaining(tries, account).n == 0 { fail rate.over_limit_error(tries, account) }
+}
+
+// A wrong key uses one of the account's tries. With none left, any key fails with 429.
+pub fn TeacherKey.accepts(self, account: Str, offered: Str?) -> Bool {
+  claim if succeeds { result == @is_satisfied_by(offered) }
+
+  // Nobody learns whether a key is right unless they have a try, and only a wrong key uses one.
+  claim if succeeds and @secret is not none {
+    if result {
+      check_tries(account) returned _
+    } else {
+      rate.enforce(tries, account, 1) returned _
+    }
+  }
+
+  claim if @is_satisfied_by(offered) { rate.enforce never called }
 
   secret = @secret else return true
-  offered is some(text) and sha256.constant_time_eq(text, secret.expose())
+  is_right = offered is some(text) and sha256.constant_time_eq(text, secret.expose())
+
+  // Either way one look at the count decides, so keys that come at once are judged as if in turn.
+  // Charging a right key and refunding it could refuse another right key in between.
+  if is_right { check_tries(account) } else { rate.enforce(tries, account) }
+  is_right
 }
 
 pub spec fn TeacherKey.is_satisfied_by(self, offered: Str?) -> Bool {

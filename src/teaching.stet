@@ -40,13 +40,14 @@ fn create(
   body: Later<json.Doc>,
   new_game: Later<NewGame>,
 ) -> Response {
+  teacher_key.check_tries(caller.id)
   sent = body.read() catch unreadable {
     _ = new_game.read()  // Its failure says more, such as which field is at fault.
     fail unreadable
   }
 
   // The key is checked before the setup, and outside the write, so that a repeat needs it too.
-  pass = may_teach(Given<TeacherKey>.get(), sent.at("teacher_key").as_text())
+  pass = may_teach(Given<TeacherKey>.get(), caller, sent.at("teacher_key").as_text())
   new = new_game.read()
   city = setup.build_city(new.words, new.neighborhoods, new.contacts)
 
