@@ -1340,6 +1340,34 @@ test "a forecast needs no resists, and one that's refused says why" with scenari
   })
 }
 
+fn field_at_fault(reply: Reply) -> Text { "{reply.status()} {reply.text_at("field")}" }
+
+test "a misspelled what-if is refused, and its name is given" with scenarios {
+  with_server(() => {
+    Class { game, tess, bob, .. } = class_of(sample_with(`"nights": 1,`))
+    for (query, name) in [
+      ("resists=1", "resists"),
+      ("Resist=1", "Resist"),
+      ("resist=1&x=1", "x"),
+      ("resist=9&x", "x"),
+    ] {
+      expect field_at_fault(bob.get("{game}/forecast?{query}")) == "400 {name}"
+    }
+
+    for (query, arrives) in [("?resist=1", "false"), ("", "true"), ("?", "true")] {
+      expect bob.get("{game}/forecast{query}").json_at("incoming.0.arrives") == arrives
+    }
+
+    expect sign_up("eve").get("{game}/forecast?resists=1").status() == 404
+    expect refusal(tess.get("{game}/forecast?resists=1")) == "403 players_only"
+    expect bob.get("{game}/goal?resists=1").status() == 200
+
+    end_generations(tess, game, 1, 1)
+    expect field_at_fault(bob.get("{game}/forecast?resists=1")) == "400 resists"
+    expect refusal(bob.get("{game}/forecast?resist=1")) == "409 game_over"
+  })
+}
+
 test "in a busy game, every forecast is what its night brings" with scenarios {
   var rng = random.new(each(1, 2))
   with_server(() => {
