@@ -1368,6 +1368,42 @@ test "a misspelled what-if is refused, and its name is given" with scenarios {
   })
 }
 
+// Parts of a query, each with the name that it's read as.
+const query_parts: List<(Text, Text)> = [
+  ("resist=1", "resist"),
+  ("%72esist=1", "resist"),
+  ("resist=%ff", "resist"),
+  ("resist", "resist"),
+  ("RESIST=1", "RESIST"),
+  ("resist+=1", "resist "),
+  ("resist%5B%5D=1", "resist[]"),
+  ("resist%3D1", "resist=1"),
+  ("?resist=1", "?resist"),
+  ("r%C3%A9sist=1", "résist"),
+  ("1", "1"),
+  ("x=", "x"),
+  ("=1", ""),
+  ("x".repeat(300), "x".repeat(300)),
+]
+
+test "a forecast never answers as if part of its query weren't there" with scenarios {
+  var rng = random.new(1)
+  with_server(() => {
+    Class { game, tess, bob, .. } = class_of()
+    (eve, plain) = (sign_up("eve"), bob.get("{game}/forecast").body)
+    for _ in 0..300 {
+      parts = rng.sample(query_parts, rng.between(1, 4))
+      path = "{game}/forecast?{parts.map(part => part.0).join("&")}"
+      reply = bob.get(path)
+      expect reply.body != plain
+      if parts.first_where(part => part.1 != "resist") is some((_, name)) {
+        expect field_at_fault(reply) == "400 {name}"
+        expect eve.get(path).status() == 404 and tess.get(path).status() == 403
+      }
+    }
+  })
+}
+
 test "in a busy game, every forecast is what its night brings" with scenarios {
   var rng = random.new(each(1, 2))
   with_server(() => {
