@@ -35,6 +35,7 @@ None.
 - Resisting a change that a neighbor already resists costs a resist too, since either of them may give up.
 - Giving up a change that's adopted at home, or that only a neighbor resists, gets 200 and does nothing.
 - A change's number is written in digits alone. Anything else gets 404, including an empty `?resist=`.
+- A name in a forecast's query is read after its escapes, so `%72esist` is `resist`. A value with no name, as in `?=1`, gets 400 with no `field`. An unknown name comes after an outsider's 404 and the teacher's 403, and before `game_over` or anything about the number.
 - Once the game is over, a forecast gets `game_over` whatever `?resist=` names. While a midnight's generation is waiting to pass, it shows that night.
 - Resistances still stand after the last night, so the pages and the results show them.
 - Each goal that a place may be dealt is as likely as the others, and neighbors may be dealt the same one.

@@ -52,7 +52,7 @@ A player may launch one change in a generation, and just one in a game unless th
 
 The neighborhood goes on hearing it. So once its last resister gives up or loses their seat, it's adopted on the first night that its total is at least 100 and a place in contact has it. Nothing is refunded, and resisting it again costs another. The class sees what each place resists, but isn't told who resists it, or how many do.
 
-**The forecast** shows a player what the next night would bring if nobody did anything more: the changes that are `incoming`, the `words` that would change at home, and their `goal` after the whole city's night. With `?resist=N`, it shows the same as if they also resisted change N, and costs nothing.
+**The forecast** shows a player what the next night would bring if nobody did anything more: the changes that are `incoming`, the `words` that would change at home, and their `goal` after the whole city's night. With `?resist=N`, it shows the same as if they also resisted change N, and costs nothing. Any other name in its query gets 400, with the first such name as its `field`.
 
 Say that Ann has just launched her change above, and the night hasn't passed. Bob joins the Market, sees it coming, and holds out:
 
@@ -177,8 +177,8 @@ The numbers are those of the rules in NOTES.md. The proofs cover calls that don'
 - *Only tested:* the `resists_left` that's shown.
 
 **13. The forecast comes true**
-- *Proved:* a player gets a forecast exactly when the game isn't over. If nobody acts before the night passes, at midnight or by the teacher, it comes true. Their neighborhood adopts just the changes that it said would arrive, just the words that it listed change there, and their goal page shows the progress that it showed. `incoming` has each change that's been heard and not adopted, once and in order, with the right total.
-- *Only tested:* all that `?resist=N` does, which is compared with really resisting.
+- *Proved:* a player who sends no query gets a forecast exactly when the game isn't over. If nobody acts before the night passes, at midnight or by the teacher, it comes true. Their neighborhood adopts just the changes that it said would arrive, just the words that it listed change there, and their goal page shows the progress that it showed. `incoming` has each change that's been heard and not adopted, once and in order, with the right total.
+- *Only tested:* all that `?resist=N` does, which is compared with really resisting, and that any other name in the query is refused.
 
 **14. Only the teacher changes the contacts**
 - *Proved:* no route or job changes a city's contacts unless the request is its teacher's, the game isn't over and no midnight is waiting. None changes the contact of a day that has passed. Launches and nights leave the contacts alone.

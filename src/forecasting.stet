@@ -1,6 +1,8 @@
 // The route that shows a player what the next night would bring.
+import error
 import json { Json }
-import server/http { Request, Response, SignedIn }
+import url
+import server/http { Later, Request, Response, SignedIn }
 import server/verbs { Verbs }
 import ./city { City, Place, Resisted }
 import ./game { Game, Player, Refusal }
@@ -20,32 +22,63 @@ pub fn add_routes(edit router: http.Router<Text>) {
 data WhatIf { resist: Text? }
 WhatIf is http.Query { null_is_none = false }
 
+// What a query asks. `:unknown` holds its first name that isn't `resist`.
+pub type Question = tonight | if_resisting(Text) | unknown(Text)
+
 pub data Incoming { number: Int, change: SoundChange, heard: Int, resisted: Bool, arrives: Bool }
 pub data Forecast is Json { incoming: List<Incoming>, words: List<Alteration>, goal: ProgressView }
 
-fn show_forecast(caller: SignedIn<Text>, request: Request, id: Str, what_if: WhatIf) -> Response {
-  database.read(request, state => forecast_reply(state, caller, id, what_if.resist))
+fn show_forecast(
+  caller: SignedIn<Text>,
+  request: Request,
+  id: Str,
+  what_if: Later<WhatIf>,
+) -> Response {
+  question = read_question(request, what_if)
+  database.read(request, state => forecast_reply(state, caller, id, question))
 }
 
-pub fn forecast_reply(state: State, caller: SignedIn<Text>, id: Str, resist: Text?) -> Response {
-  http.json_of(200, forecast_for(state, state.viewer(caller, id), resist))
+// Reading a WhatIf skips the names that it doesn't know, so those are looked for first.
+fn read_question(request: Request, what_if: Later<WhatIf>) -> Question {
+  (_, query) = request.target().cut('?')
+  params = url.parse_query(query else "")
+  if params.first_where(param => param.name != "resist") is some(param) {
+    return :unknown(param.name)
+  }
+
+  if what_if.read().resist is some(number) { :if_resisting(number) } else { :tonight }
 }
 
-// `resist` is the number of a change to treat as resisted too.
-pub fn forecast_for(state: State, viewer: Viewer, resist: Text?) -> Forecast {
-  claim if resist is none {
+pub fn forecast_reply(
+  state: State,
+  caller: SignedIn<Text>,
+  id: Str,
+  question: Question,
+) -> Response {
+  http.json_of(200, forecast_for(state, state.viewer(caller, id), question))
+}
+
+pub fn forecast_for(state: State, viewer: Viewer, question: Question) -> Forecast {
+  claim if question is :tonight {
     succeeds == (viewer.role is :player and not state.game(viewer).is_over())
   }
 
   player = state.player(viewer.as_player())
-  forecast_of(state.game(viewer), player, state.resisted(viewer), resist)
+  forecast_of(state.game(viewer), player, state.resisted(viewer), question)
 }
 
-fn forecast_of(game: Game, player: Player, standing: Resisted, resist: Text?) -> Forecast {
+fn forecast_of(game: Game, player: Player, standing: Resisted, question: Question) -> Forecast {
+  if question is :unknown(name) {
+    fail error.with_field(
+      error.bad_request("isn't known, since a forecast only takes resist"),
+      name,
+    )
+  }
+
   if game.is_over() { fail Refusal.game_over.to_error() }
 
   var resisted = copy standing
-  if resist is some(number) {
+  if question is :if_resisting(number) {
     id = watching.find_change(game.city, number)
     if game.city.has_adopted(player.home, id) { fail Refusal.already_adopted.to_error() }
     resisted.add((player.home, id))

@@ -12,7 +12,7 @@ pub fn forecast_comes_true(
   claim result
 
   seat = viewer.as_player() catch _ { return proof_only(true) }
-  forecast = forecasting.forecast_for(state, viewer, none) catch _ { return proof_only(true) }
+  forecast = forecasting.forecast_for(state, viewer, :tonight) catch _ { return proof_only(true) }
   today = state.game(viewer).city
   var tomorrow = copy today
   tomorrow.pass_night(state.resisted(viewer))

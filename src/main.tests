@@ -1397,7 +1397,8 @@ test "a forecast never answers as if part of its query weren't there" with scena
       reply = bob.get(path)
       expect reply.body != plain
       if parts.first_where(part => part.1 != "resist") is some((_, name)) {
-        expect field_at_fault(reply) == "400 {name}"
+        field = json.parse(reply.body).at("field").opt_text()
+        expect reply.status() == 400 and field == if name.is_empty() { none } else { some(name) }
         expect eve.get(path).status() == 404 and tess.get(path).status() == 403
       }
     }

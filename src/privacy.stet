@@ -22,7 +22,7 @@ pub type Read =
   | changes
   | goal
   | preview(SoundChange)
-  | forecast(Text?)
+  | forecast(forecasting.Question)
   | results
 
 fn outcome_of_read(state: State, caller: SignedIn<Text>, id: Str, route: Read) -> Outcome {
@@ -32,7 +32,7 @@ fn outcome_of_read(state: State, caller: SignedIn<Text>, id: Str, route: Read) -
     :changes => watching.changes_reply(state, caller, id)
     :goal => scoring.goal_reply(state, caller, id)
     :preview(change) => scoring.preview_reply(state, caller, id, change)
-    :forecast(resist) => forecasting.forecast_reply(state, caller, id, resist)
+    :forecast(question) => forecasting.forecast_reply(state, caller, id, question)
     :results => scoring.results_reply(state, caller, id)
   } catch refusal {
     return :refused(refusal)
