@@ -888,6 +888,35 @@ test "a change that would wreck the language can't be launched or previewed" wit
   })
 }
 
+test "a word that would lose every sound doesn't make a change too sweeping" with scenarios {
+  with_server(() => {
+    (tess, ann) = (sign_up("tess"), sign_up("ann"))
+    for (words, sound, becomes, outcome) in [
+      ("o pono kuku lima", "back_vowel", "nothing", some("o pn kk lima")),
+      ("ai pa ta ki", "vowel", "nothing", some("ai p t k")),
+      ("o pono kuku lumo", "back_vowel", "nothing", none),
+      ("o pono kuku lima", "back_vowel", "a", none),
+    ] {
+      game = make_game(tess, town_saying(words))
+      expect join(ann, tess.get(game).text_at("code"), "Docks").status() == 201
+      change = json.object().put("sound", sound).put("becomes", becomes).finish()
+      (preview, launch) = (ann.post("{game}/preview", change), ann.post("{game}/changes", change))
+      said = outcome else {
+        expect refusal(preview) == "409 too_sweeping" and refusal(launch) == "409 too_sweeping"
+        continue
+      }
+
+      expect preview.status() == 200 and launch.status() == 201 and speech(ann, game)[0] == said
+      listed = List.filled_by(preview.int_at("words.size"), at => {
+        "{preview.text_at("words.{at}.from")} {preview.text_at("words.{at}.to")}"
+      })
+
+      expect listed.join(", ")
+        == if sound == "vowel" { "pa p, ta t, ki k" } else { "pono pn, kuku kk" }
+    }
+  })
+}
+
 test "goals are dealt at random, and nothing that the class sees gives them away" with scenarios {
   with_server(() => {
     (tess, ann, bo) = (sign_up("tess"), sign_up("ann"), sign_up("bo"))
