@@ -87,6 +87,11 @@ pub fn SoundChange.is_unnatural(self) -> Bool {
 // Whether it merges or drops a whole group, in more places than there are words. A change at the
 // edge of a word never does.
 pub fn SoundChange.is_sweeping(self, speech: [Form]) -> Bool {
+  claim result
+    == (@sound is :any_of(_)
+      and @becomes is not :shifted(_)
+      and speech.sum(form => sounds_altered(form, changed(self, form))) > speech.size)
+
   if @sound is :exactly(_) or @becomes is :shifted(_) { return false }
   var altered = 0
   for form in speech {
@@ -138,6 +143,12 @@ spec fn changed_start(change: SoundChange, form: [Sound], count: Int) -> [Sound]
 pub spec fn changed(change: SoundChange, form: [Sound]) -> [Sound] {
   kept = changed_start(change, form, form.size)
   if kept.size == 0 { form } else { kept }
+}
+
+// How many of a word's sounds have gone or been replaced, going only by how it's said afterward.
+spec fn sounds_altered(was: [Sound], now: [Sound]) -> Int {
+  if now.size != was.size { return was.size - now.size }
+  range_list(0, was.size).count(at => was.get(at) != now.get(at))
 }
 
 // The latest change acts on what all the earlier ones have produced.
