@@ -21,6 +21,7 @@ None.
 15. Setting one pair's contact changes no other pair's.
 16. No new game begins with so many words alike that its goals can't be met.
 17. Guesses at the key are limited, even when they're sent all at once, and nobody else's guesses lock me out.
+18. A change is too sweeping only by what it really does to our words.
 
 ## Other rules that a user would notice
 - A change acts on a whole word at once, so it never acts on its own results. If it would drop every sound of a word, that word stays as it is.
@@ -30,7 +31,7 @@ None.
 - Two launches of the same change are two changes, so a sound may shift twice.
 - A launch is refused, and costs nothing, if it alters no word at home.
 - So is one that turns a vowel into a consonant or the reverse, except among i, y, u, j and w.
-- So is one that merges or drops a whole group in more places than there are words. Shifts and single sounds have no such limit, and very short words have no more protection: one launch may turn *pa*, *ta* and *ka* all into *ha*.
+- So is one that merges or drops a whole group in more places than there are words. Only sounds that really change or go count, so those of a word that stays as it is don't. Shifts and single sounds have no such limit, and very short words have no more protection: one launch may turn *pa*, *ta* and *ka* all into *ha*.
 - A preview is refused for those three reasons too, but works when the player has no launch to make, even after the game.
 - Resisting a change that a neighbor already resists costs a resist too, since either of them may give up.
 - Giving up a change that's adopted at home, or that only a neighbor resists, gets 200 and does nothing.

@@ -151,7 +151,7 @@ The numbers are those of the rules in NOTES.md. The proofs cover calls that don'
 
 **7. Launches are fair**
 - *Proved:* a launch is accepted exactly when the game isn't over, no midnight is waiting, the player has a launch left and hasn't launched in this generation, and the change alters a word at home and is neither unnatural nor too sweeping. No route or job makes a launch away from home, over the allowance, twice in a generation or after the last night. None changes the allowance, or gives a launch back, even to a player who is removed and joins again. None moves a player or swaps their goal while they keep their seat, and none takes a player out of a game without changing its code.
-- *Only tested:* which changes are unnatural or too sweeping (a shift is proved to be neither), and the `launches_left` that's shown.
+- *Only tested:* which changes are unnatural (a shift is proved not to be), and the `launches_left` that's shown.
 - *Where it stops, here and in rule 12:* an allowance belongs to an account, and the server can't tell that two accounts are one person. Until the teacher closes the game, a student who has the current code can join with a second account, and get its launches, its resists and its goal. The teacher's list shows both while both exist. Deleting one changes the code, but leaves its changes in the city, and the list doesn't show who has left.
 
 **8. Rivals are fair**

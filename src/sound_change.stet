@@ -93,14 +93,29 @@ pub fn SoundChange.is_sweeping(self, speech: [Form]) -> Bool {
       and speech.sum(form => sounds_altered(form, changed(self, form))) > speech.size)
 
   if @sound is :exactly(_) or @becomes is :shifted(_) { return false }
+  speech.sum(form => @count_altered(form)) > speech.size
+}
+
+// How many of a word's sounds the change replaces or drops.
+fn SoundChange.count_altered(self, form: [Sound]) -> Size {
+  claim result == sounds_altered(form, changed(self, form))
+
   var altered = 0
-  for form in speech {
-    for at, sound in form {
-      if @outcome(form.get(at - 1), sound, form.get(at + 1)) != sound { altered += 1 }
+  for at, sound in form {
+    invariant if altered == 0 { changed_start(self, form, at) == form[..at] }
+    invariant if @becomes is :dropped {
+      altered == at - changed_start(self, form, at).size
+    } else {
+      changed_start(self, form, at).size == at
+        and altered == range_list(0, at)
+          .count(done => form.get(done) != changed_start(self, form, at).get(done))
     }
+
+    if @outcome(form.get(at - 1), sound, form.get(at + 1)) != sound { altered += 1 }
   }
 
-  altered > speech.size
+  // A word that would lose every sound stays as it is.
+  if @becomes is :dropped and altered == form.size { 0 } else { altered }
 }
 
 // ## What the claims compare with
