@@ -187,4 +187,17 @@ The numbers are those of the rules in NOTES.md. The proofs cover calls that don'
 - *Proved:* setting a contact gives the two places that the entry names its amount, from today on. It changes no other pair's contact, no word or history, and no other game. A refusal changes nothing, and nor does the amount that already stands.
 - *Only tested:* the list of contacts on the game's page.
 
+**16. A new game's words can be told apart**
+- *Proved:* no route or job makes a game unless four in five of its words sound like no other in the list. The check on a list refuses no list that has that many.
+- *Only tested:* that those are just the lists whose players begin by being understood well enough, the refusal's numbers and meanings, and that a game saved with more words alike plays on. So is that a class of 24 can win the sample game with the default settings.
+- *Where it stops:* it's no promise that a goal can be met. Words that are all very short or very near may leave no change that's both distinctive and understood.
+
+**17. Guesses at the key are limited**
+- *Proved:* the comparison says that a key is wrong only after using one of that account's tries, and that it's right only after finding that the account has one left. The right key never uses a try.
+- *Only tested:* the counting, which is the library's: ten tries, one back each hour, and each account by itself. It's compared with a plain model, and tried with keys that come at once and with 300,000 other accounts.
+- *Where it stops:* someone who signs up for more accounts gets ten tries with each.
+
+**18. Too sweeping means what it does**
+- *Proved:* a change is too sweeping exactly when it replaces or drops a group of sounds, and more sounds differ between the home's words before and after it than there are words.
+
 **Checked at every write, and not proved:** the limits of 200 games for a member, and 60 players and 600 launches in a game. Reaching the last refuses a launch that rule 7 would otherwise accept.
