@@ -193,8 +193,8 @@ The numbers are those of the rules in NOTES.md. The proofs cover calls that don'
 - *Where it stops:* it's no promise that a goal can be met. Words that are all very short or very near may leave no change that's both distinctive and understood.
 
 **17. Guesses at the key are limited**
-- *Proved:* the comparison says that a key is wrong only after using one of that account's tries, and that it's right only after finding that the account has one left. The right key never uses a try.
-- *Only tested:* the counting, which is the library's: ten tries, one back each hour, and each account by itself. It's compared with a plain model, and tried with keys that come at once and with 300,000 other accounts.
+- *Proved:* the comparison says that a key is wrong only after using one of that account's tries, and that it's right only after finding that the account has one left.
+- *Only tested:* that the right key uses no try, and the counting, which is the library's: ten tries, one back each hour, and each account by itself. It's compared with a plain model, and tried with keys that come at once and with 300,000 other accounts.
 - *Where it stops:* someone who signs up for more accounts gets ten tries with each.
 
 **18. Too sweeping means what it does**

@@ -348,6 +348,8 @@ fn City.after_night(self, place: Place, resisted: Resisted) -> Neighborhood {
     invariant begins_with(here.adopted.entry_list(), today.entry_list())
     invariant gains_oldest_first(@neighborhoods[place], here)  // The order of launch is kept.
     invariant every at in today.size..here.adopted.size { here.adopted.entry_list()[at].key < id }
+
+    // Each adoption is either an old one, or was rightly caught tonight.
     invariant every held, adoption in here.adopted {
       today.get(held) == adoption or (held < id and @is_caught_tonight(place, held, adoption))
     }
