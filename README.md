@@ -113,91 +113,28 @@ Send the token from `/signup` or `/login` as a bearer token. An error is `{"erro
 
 A game may have 250 words of 20 sounds, 20 neighborhoods, 60 players with 10 launches and 10 resists each, and 100 nights. At that size, the neighborhoods took 0.4 s to read on our machine, a forecast 0.2 s, and the results 3 s. Resisting or giving up took 0.13 s, and the server's other writes wait for that. slow/largest.stet plays such a game.
 
-## How we know that it's right
+## What's proved, and what's only tested
 
-The numbers are those of the rules in NOTES.md. The proofs cover calls that don't panic, and take the store and the libraries for time zones and names on trust.
+The proofs cover calls that don't panic, and take the store and the libraries for time zones and names on trust. "No write" marks a rule that's proved for every route and job, and checked again at each write. The other proofs are about the code that works an answer out.
 
-"No route or job" marks a rule that's proved for every write, and also checked at each one. The other proofs are about the code that decides something or works it out. So for every rule, these are *only tested*:
-- that a route reads the request rightly, passes it to the proved code for the real caller, and saves and sends the whole answer
-- which reason a refusal gives
-- requests that come at the same moment, or as a night passes
-- what survives a crash or a full disk
+So for every rule, tests alone cover that a route reads the request rightly, gives it to the proved code for the real caller, and saves and sends the whole answer. They alone cover which reason a refusal gives, requests that come at the same moment, and crashes and full disks.
 
-**1. Words follow the history**
-- *Proved:* the form that a neighborhood's page shows is the original with its adopted changes applied one after another, in the order of its history. That includes which sounds a change acts on, and that no word becomes empty. Changes that arrive on one night are adopted in the order of their launch. No route or job undoes or reorders a history.
-- *Only tested:* that a new game starts with the teacher's words, which sounds are in each group, where each shift takes them, and reading and writing letters.
+The numbers are those of the rules in NOTES.md.
 
-**2. Changes spread by contact**
-- *Proved:* a neighborhood only has a change if it was launched there, or if a place that was in contact on the night that it arrived already had it. It catches one exactly when three things hold: what it has heard, day by day, adds up to at least 100; a place in contact has the change; and none of its own players resists it. Of the places in contact, it's caught from one that it was heard from the most. The contacts that are read from the setup are just those that the teacher listed.
-- *Only tested:* that a new game starts with those contacts, and the list of where each change has reached. Whole games of 2 to 20 neighborhoods are also compared with a plain model.
+1. **Words.** It's proved that a neighborhood's words are the originals with its changes applied in order, and that no write undoes or reorders a history. That a game starts with the teacher's words is only tested, as are the groups, the shifts and the spelling.
+2. **Spreading.** It's proved that a place catches a change exactly when it has heard 100 of it, a place in contact has it, and nobody at home resists it. That a game starts with the teacher's contacts is only tested, as is the list of where each change has reached.
+3. **Scores.** It's proved that progress is as "Goals" says, whatever the original words were, and that the results show every player as their own page does. The preview, and the names and meanings beside the counts, are only tested.
+4. **Sound-alikes.** It's proved that words are grouped exactly when their forms are the same. That different forms are spelled differently is only tested.
+5. **Privacy.** It's proved that the check on access passes only a game's teacher and players, and that no reply depends on anyone else's goal, except the teacher's once the game is over. For `GET /games`, making a game and the removals, that's only tested. So is that every route keeps outsiders out, and that a newcomer's goal says nothing of a classmate's. Nothing covers how long a reply takes, and a goal can be guessed in a small city.
+6. **Nights.** No write passes more than one generation, or passes one unless it's midnight or the teacher asks. A midnight that has come stays due until its generation passes. That the job runs at midnight, and makes up those that it missed, is only tested.
+7. **Allowances.** No write launches or resists away from home or over the allowance, launches twice in a generation, or gives anything back to a player who leaves and joins again. Which changes are unnatural is only tested, as are the counts that a page shows. An allowance belongs to an account, so until the game is closed, a student who has the code can get another with a second account. The teacher's list shows both only while both exist.
+8. **Rivals.** No write deals a rival whose contact with the player's place is 100, unless every place's is. That the audience is a third place, and that every such goal can be dealt, is only tested. A goal stays even if the teacher later raises that contact to 100.
+9. **Closing.** No write seats anyone in a closed game, or lets anyone but its teacher open or close it. That the teacher's other requests leave it closed is only tested.
+10. **The key.** It's proved that adding a game takes a check, which on a server with a key passes only that key, and that a key is judged only if the account has a try. Reading `TEACHER_KEY`, counting the tries, and keeping the key out of replies, logs and saved data are only tested. Someone with more accounts has more tries.
+11. **Resisting.** No write has a place adopt a change that's resisted there, and none ends a resistance unless its player asks or loses their seat. The lists of resistances are only tested, as is that the class isn't told who resists. Where one player lives alone, the class can tell.
+12. **Forecasts.** It's proved that a plain forecast's arrivals, words and goal come true if nobody acts before the night. All that a query does, including `?resist=N`, is only tested.
+13. **Contacts.** No write changes a contact unless the teacher asks while the game is in play, or changes that of a day that has passed. It's proved that setting one pair's changes no other's. The list on the game's page is only tested.
+14. **Word lists.** No write makes a game unless four in five of its words sound like no other. The refusal's wording is only tested, as is that an older game with more words alike plays on. Neither this rule nor rule 8 promises that a goal can be met, since that depends on the words and on what classmates launch.
+15. **Sweeping changes.** It's proved that a change is too sweeping exactly when it replaces or drops a group, and alters more sounds at home than there are words.
 
-**3. The original words don't count**
-- *Proved:* a player's progress is the same in any two cities that talk alike today, whatever their original words were. The counts of distinctive and understood words, the word that a listener picks, and the score are as "Goals" says above. The teacher's results leave no player out, and show each just as their own page does, best score first.
-- *Only tested:* the preview, and the names and meanings beside the counts.
-
-**4. Sound-alikes**
-- *Proved:* a neighborhood's page groups words exactly when their forms are the same, and lists none twice.
-- *Only tested:* that different forms are spelled differently.
-
-**5. Goals are private**
-- *Proved, of who gets in:* the check on access to a game passes only its teacher and its players, each in their own role. Joining takes the game's current code, and only the teacher's page shows that.
-- *Proved, of what they're sent:* reading a game, previewing, resisting and giving up get the same reply or refusal whatever other people's goals are. The exception is the teacher, once the game is over. Joining, launching, and the teacher's nights, schedule, contacts, closing and opening get the same reply whatever anyone's goal is. None of these writes leaves a trace of a goal in the rest of the game.
-- *Only tested:* that the goal a newcomer is dealt says nothing of a classmate's, and that `GET /games`, making a game and the removals give none away. For those, a scene is played twice with two different goals, and every reply is compared. It's also only tested that every route keeps outsiders out, including a former player who repeats a write.
-- *Where it stops:* nothing covers how long a reply takes. And since the rules of the deal are public, a goal can be guessed where there are few to deal, as "The deal" says above.
-
-**6. One generation a night**
-- *Proved:* no route or job passes more than one generation at a time, or passes one unless it's midnight or the request is the teacher's. Only the teacher starts or stops the nights, and the first is at the next local midnight. A midnight that's coming can be paused but not moved, and one that has come stays due until exactly one generation passes for it. The next is then the start of the following local date, unless the game is over. The teacher can end a generation exactly when they name the current one, the game isn't over and no midnight is waiting.
-- *Only tested:* that the job runs at midnight and makes up for those that it missed.
-
-**7. Launches are fair**
-- *Proved:* a launch is accepted exactly when the game isn't over, no midnight is waiting, the player has a launch left and hasn't launched in this generation, and the change alters a word at home and is neither unnatural nor too sweeping. No route or job makes a launch away from home, over the allowance, twice in a generation or after the last night. None changes the allowance, or gives a launch back, even to a player who is removed and joins again. None moves a player or swaps their goal while they keep their seat, and none takes a player out of a game without changing its code.
-- *Only tested:* which changes are unnatural (a shift is proved not to be), and the `launches_left` that's shown.
-- *Where it stops, here and in rule 12:* an allowance belongs to an account, and the server can't tell that two accounts are one person. Until the teacher closes the game, a student who has the current code can join with a second account, and get its launches, its resists and its goal. The teacher's list shows both while both exist. Deleting one changes the code, but leaves its changes in the city, and the list doesn't show who has left.
-
-**8. Rivals are fair**
-- *Proved:* no route or job seats a player without another place as their rival. When they join, its contact with theirs is under 100 if any place's is. While that stands, by rule 2 it can't catch a change on the night after they launch it.
-- *Only tested:* that the audience is a third place, and that every such rival can be dealt with every audience. Drawn cities of 2 to 20 neighborhoods are compared with where a launch really gets to overnight.
-- *Where it stops:* a fair rival isn't a promise that the goal can be met, since that depends on the words and on what classmates launch. A game keeps the goals that it has dealt, fair or not, even if the teacher raises a rival's contact to 100.
-
-**9. A closed game stays closed**
-- *Proved:* no route or job gives anyone a seat in a closed game, or opens or closes one unless the request is its teacher's. A game can be closed or opened exactly when it isn't over, and that alters nothing else in it.
-- *Only tested:* that the teacher's other requests leave the game closed.
-
-**10. Making a game takes the key**
-- *Proved:* the check for making a game passes only if the server has no key, or what's offered equals it. It refuses the right key only if the account is found to have no tries left. The function that adds a game can't be called without passing that check.
-- *Only tested:* reading `TEACHER_KEY`, that the route gives the check that key and the request's, and that the key is in no reply, log line or saved data. package.stet lets just one small module see the server's copy.
-
-**11. A resistance holds**
-- *Proved:* no route or job has a neighborhood adopt a change that one of its players resists. None ends a resistance, unless the request is that player's own, or is the teacher's and takes their seat away. A night holds back just what the seated players resist, each at their own home. Giving up ends only the resistance that it names.
-- *Only tested:* reading a change's number, the `resisted` and `resisting` lists, and that classmates aren't told who resists or how many do.
-- *Where it stops:* where only one player lives, the class can tell who's resisting.
-
-**12. Resists are fair**
-- *Proved:* a resist is accepted exactly when the game isn't over, no midnight is waiting, the change isn't adopted at home, and the player has a resist left or already resists it. No route or job begins a resistance without charging its player one, or goes over the allowance. None changes the allowance or gives a resist back, even to a player who is removed and joins again. A resistance is stored in its player's seat, so it can't be anywhere but at their home.
-- *Only tested:* the `resists_left` that's shown.
-
-**13. The forecast comes true**
-- *Proved:* a player who sends no query gets a forecast exactly when the game isn't over. If nobody acts before the night passes, at midnight or by the teacher, it comes true. Their neighborhood adopts just the changes that it said would arrive, just the words that it listed change there, and their goal page shows the progress that it showed. `incoming` has each change that's been heard and not adopted, once and in order, with the right total.
-- *Only tested:* all that `?resist=N` does, which is compared with really resisting, and that any other name in the query is refused.
-
-**14. Only the teacher changes the contacts**
-- *Proved:* no route or job changes a city's contacts unless the request is its teacher's, the game isn't over and no midnight is waiting. None changes the contact of a day that has passed. Launches and nights leave the contacts alone.
-
-**15. One pair at a time**
-- *Proved:* setting a contact gives the two places that the entry names its amount, from today on. It changes no other pair's contact, no word or history, and no other game. A refusal changes nothing, and nor does the amount that already stands.
-- *Only tested:* the list of contacts on the game's page.
-
-**16. A new game's words can be told apart**
-- *Proved:* no route or job makes a game unless four in five of its words sound like no other in the list. The check on a list refuses no list that has that many.
-- *Only tested:* that those are just the lists whose players begin by being understood well enough, the refusal's numbers and meanings, and that a game saved with more words alike plays on. So is that a class of 24 can win the sample game with the default settings.
-- *Where it stops:* it's no promise that a goal can be met. Words that are all very short or very near may leave no change that's both distinctive and understood.
-
-**17. Guesses at the key are limited**
-- *Proved:* the comparison says that a key is wrong only after using one of that account's tries, and that it's right only after finding that the account has one left.
-- *Only tested:* that the right key uses no try, and the counting, which is the library's: ten tries, one back each hour, and each account by itself. It's compared with a plain model, and tried with keys that come at once and with 300,000 other accounts.
-- *Where it stops:* someone who signs up for more accounts gets ten tries with each.
-
-**18. Too sweeping means what it does**
-- *Proved:* a change is too sweeping exactly when it replaces or drops a group of sounds, and more sounds differ between the home's words before and after it than there are words.
-
-**Checked at every write, and not proved:** the limits of 200 games for a member, and 60 players and 600 launches in a game. Reaching the last refuses a launch that rule 7 would otherwise accept.
+The limits of 200 games for a member, and of 60 players and 600 launches in a game, are checked at every write and aren't proved. A game that holds 600 launches refuses another, even from a player who has one left.
