@@ -4,16 +4,15 @@ import random
 import tasks
 import server/access_test { Customer }
 import server/request_search
-import server/two_worlds
 import server/scenarios {
   Reply, TestClient, anonymous, as_user, checkpoint, count_writes_containing, day, kill, move_clock,
   power_loss, set_disk_fault, start, wait,
 }
-import ./city { Contact }
+import server/two_worlds
 import ./forecasting { Forecast }
 import ./scoring { Alteration }
-import ./setup
 import ./sound_change { SoundChange }
+import ./scenes/setups { Setup, Tie, Word, hamlet, rivertown, tie, word_list }
 
 fn with_server(scenario: fn()) { scenarios.run(main, scenario) }
 
@@ -27,22 +26,11 @@ fn log_in(name: Str) -> TestClient {
   as_user(name).with_login(reply)
 }
 
-// The Docks and the Market mix every day, and the Hill meets the Market half as much.
-const rivertown = """
-  \{"title": "Rivertown",
-   "words": [
-     \{"meaning": "river", "form": "pata"}, \{"meaning": "bread", "form": "pada"},
-     \{"meaning": "night", "form": "kiti"}, \{"meaning": "song", "form": "lumos"}],
-   "neighborhoods": ["Docks", "Market", "Hill"],
-   "launches_each": 2, "nights": 4, "nightly": true, "time_zone": "Europe/Paris",
-   "contacts": [
-     \{"between": ["Docks", "Market"], "amount": 100},
-     \{"between": ["hill", "market"], "amount": 50}]}
-  """
+fn post_game(teacher: TestClient, setup: Setup) -> Reply { teacher.post("/games", setup.json()) }
 
 // Returns the new game's path.
-fn make_game(teacher: TestClient, setup: Str = rivertown) -> Text {
-  "/games/{teacher.post("/games", setup).text_at("id")}"
+fn make_game(teacher: TestClient, setup: Setup) -> Text {
+  "/games/{post_game(teacher, setup).text_at("id")}"
 }
 
 fn join(player: TestClient, code: Str, neighborhood: Str) -> Reply {
@@ -78,18 +66,13 @@ fn speech(client: TestClient, game: Str) -> List<Text> {
 
 // ## Setting up
 
-// These bring the list to ten, of which two may sound alike.
-const more_words = `, {"meaning": "boat", "form": "senat"}, {"meaning": "friend", "form": "wiru"}`
-  + `, {"meaning": "market", "form": "dokan"}, {"meaning": "rain", "form": "hasume"}`
-  + `, {"meaning": "child", "form": "nipo"}, {"meaning": "lamp", "form": "bolika"}`
-
 test "every neighborhood starts with the teacher's words" with scenarios {
   with_server(() => {
     tess = sign_up("tess")
-    game = make_game(
-      tess,
-      rivertown.replace("kiti", "pata").replace(`"lumos"}`, `"lumos"}` + more_words),
-    )
+
+    // This brings the list to ten, of which two may sound alike.
+    words = hamlet.saying("night", "pata").words + word_list("senat wiru dokan hasume nipo bolika")
+    game = make_game(tess, Setup { ..hamlet, words })
     expect tess.get(game).json_at("contacts.1") == `{"between":["Market","Hill"],"amount":50}`
 
     city = tess.get("{game}/neighborhoods")
@@ -111,64 +94,52 @@ test "a mistake in the setup is refused, and its field is named" with scenarios 
       ("kiti", "kitikitikitikitikitik", "words[2].form"),
       ("bread", "River", "words[1].meaning"),
       (`"Hill"]`, `"docks"]`, "neighborhoods[2]"),
-      (`, "Market", "Hill"]`, "]", "neighborhoods"),
+      (`,"Market","Hill"]`, "]", "neighborhoods"),
       ("hill", "harbor", "contacts[1].between"),
       ("hill", "market", "contacts[1].between"),
-      (`"hill", "market"`, `"market", "docks"`, "contacts[1].between"),
+      (`"hill","market"`, `"market","docks"`, "contacts[1].between"),
       ("50", "101", "contacts[1].amount"),
       ("50", "-1", "contacts[1].amount"),
-      ("Europe/Paris", "Europe/Rivertown", "time_zone"),
-      (`"nights": 4`, `"nights": 0`, "nights"),
-      (`"nights": 4`, `"nights": 4, "nights": 5`, "nights"),
+      ("Europe/Paris", "Europe/Hamlet", "time_zone"),
+      (`"nights":4`, `"nights":0`, "nights"),
+      (`"nights":4`, `"nights":4,"nights":5`, "nights"),
     ] {
-      reply = tess.post("/games", rivertown.replace(good, bad))
+      reply = tess.post("/games", hamlet.json().replace(good, bad))
       expect reply.status() == 400 and reply.text_at("field") == field
     }
   })
 }
 
-// The sample game with no midnights, and with these words. Their meanings are w0, w1 and so on.
-fn town_saying(spellings: Str) -> Text {
-  forms = spellings.words().list()
-  words = List.filled_by(forms.size, at => setup.WordEntry { meaning: "w{at}", form: forms[at] })
-  json.object()
-    .put("title", "Rivertown")
-    .put("words", words)
-    .put("neighborhoods", json.parse(sample).at("neighborhoods").decode<List<Text>>())
-    .put("contacts", json.parse(sample).at("contacts").decode<List<setup.ContactEntry>>())
-    .put("nightly", false)
-    .finish()
-}
-
 test "a word list is refused if more than a fifth of it sounds alike, and says why" with scenarios {
   with_server(() => {
     tess = sign_up("tess")
-    one_pair = sample_with("").replace("pada", "pata")
+    one_pair = rivertown.saying("bread", "pata")
     game = make_game(tess, one_pair)
     page = enroll("ann", tess, game, "Docks").get("{game}/goal")
     expect page.int_at("goal.understood.words") == 10
       and page.int_at("goal.understood.needed") == 10
 
     nine = "pa pa ki lumo senat wiru dokan nipo bolika"
-    for (body, count, most, first, second) in [
-      (one_pair.replace("senad", "senat"), 4, 2, "river", "bread"),
-      (one_pair.replace("kiti", "pata"), 3, 2, "river", "bread"),
-      (town_saying(nine), 2, 1, "w0", "w1"),
-      (town_saying("ga ɡa ki lumo"), 2, 0, "w0", "w1"),
-      (town_saying("ki pa lumo pa"), 2, 0, "w1", "w3"),
+    for (words, count, most, first, second) in [
+      (one_pair.saying("salt", "senat").words, 4, 2, "river", "bread"),
+      (one_pair.saying("night", "pata").words, 3, 2, "river", "bread"),
+      (word_list(nine), 2, 1, "w0", "w1"),
+      (word_list("ga ɡa ki lumo"), 2, 0, "w0", "w1"),
+      (word_list("ki pa lumo pa"), 2, 0, "w1", "w3"),
     ] {
-      reply = tess.post("/games", body)
+      reply = post_game(tess, Setup { ..rivertown, words })
       expect refusal(reply) == "400 bad_request" and reply.text_at("field") == "words"
       expect reply.text_at("message")
         == "words: {count} words sound alike, such as \"{first}\" and \"{second}\", and at most {most} may"
     }
 
-    expect tess.post("/games", town_saying("pa pa").replace("w1", "søn \{1}"))
+    odd_meaning = word_list("pa") + [Word { meaning: "søn \{1}", form: "pa" }]
+    expect post_game(tess, Setup { ..rivertown, words: odd_meaning })
       .text_at("message")
       .contains(`"w0" and "søn {1}"`)
     expect tess.get("/games").int_at("games.size") == 1
     for spellings in ["{nine} gantel", "pa"] {
-      expect tess.post("/games", town_saying(spellings)).status() == 201
+      expect post_game(tess, Setup { ..rivertown, words: word_list(spellings) }).status() == 201
     }
   })
 }
@@ -176,38 +147,28 @@ test "a word list is refused if more than a fifth of it sounds alike, and says w
 test "a game is made once for each idempotency key, even across a crash" with scenarios {
   with_server(() => {
     tess = sign_up("tess").with_header("idempotency-key", "k")
-    made = tess.post("/games", rivertown)
+    made = post_game(tess, hamlet)
     expect made.status() == 201
     kill()
     start([])
-    expect tess.post("/games", rivertown).text_at("id") == made.text_at("id")
+    expect post_game(tess, hamlet).text_at("id") == made.text_at("id")
   })
-}
-
-// Every reply to this game's teacher names its contacts, and so takes about 40 KB.
-fn wordy_town() -> Text {
-  names = List.filled_by(20, place => "{place}".pad_end(80, '.'))
-  var contacts = List<setup.ContactEntry>()
-  for at, name in names {
-    for other in names[..at] {
-      contacts.push(setup.ContactEntry { between: (name, other), amount: 1 })
-    }
-  }
-
-  words = [setup.WordEntry { meaning: "river", form: "pata" }]
-  json.object()
-    .put("title", "Wordy")
-    .put("words", words)
-    .put("neighborhoods", names)
-    .put("contacts", contacts)
-    .finish()
 }
 
 test "a large reply isn't kept for a repeat, and its write is still done once" with scenarios {
   with_server(() => {
     tess = sign_up("tess").with_header("idempotency-key", "k")
-    expect tess.post("/games", wordy_town()).status() == 201
-    repeat = tess.post("/games", wordy_town())
+
+    // Every reply to this game's teacher names its contacts, and so takes about 40 KB.
+    neighborhoods = List.filled_by(20, place => "{place}".pad_end(80, '.'))
+    var contacts = List<Tie>()
+    for at, name in neighborhoods {
+      for other in neighborhoods[..at] { contacts.push(tie(name, other, 1)) }
+    }
+
+    large = Setup { ..hamlet, neighborhoods, contacts }
+    expect post_game(tess, large).status() == 201
+    repeat = post_game(tess, large)
     expect repeat.status() == 409 and repeat.text_at("error") == "already_done"
     expect tess.get("/games").int_at("games.size") == 1
   })
@@ -218,14 +179,14 @@ test "a member can have 5,000 replies kept in a day, and no more" with scenarios
   set_time_limit(120s)
   with_server(() => {
     (tess, ann) = (sign_up("tess"), sign_up("ann"))
-    game = make_game(tess)
+    game = make_game(tess, hamlet)
     for key in 1..=5_001 {
       reply = tess.with_header("idempotency-key", "{key}").put("{game}/schedule", pausing)
       expect reply.status() == if key <= 5_000 { 200 } else { 429 }
     }
 
     expect tess.put("{game}/schedule", pausing).status() == 200
-    expect ann.with_header("idempotency-key", "k").post("/games", rivertown).status() == 201
+    expect post_game(ann.with_header("idempotency-key", "k"), hamlet).status() == 201
     wait(day + 1h)
     expect tess.with_header("idempotency-key", "k").put("{game}/schedule", pausing).status() == 200
   })
@@ -247,50 +208,49 @@ fn with_keyed_server(scenario: fn()) {
   scenarios.run(main, settings: ["TEACHER_KEY={chalk}"], scenario)
 }
 
-// Rivertown, with this JSON as its `teacher_key`.
-fn offering(key: Str) -> Text {
-  rivertown.replace(`"title"`, `"teacher_key": ` + key + `, "title"`)
+fn try_key(client: TestClient, key: Str) -> Reply {
+  post_game(client, Setup { ..hamlet, teacher_key: json.encode_raw(key) })
 }
 
 test "on a server with a key, making a game takes exactly that, and playing doesn't"
     with scenarios {
   with_keyed_server(() => {
     tess = sign_up("tess")
-    wrong =
-      ["Chalk and slate", "chalk and slat", "chalk and slate ", ""].map(key => json.quote(key))
-    for key in wrong + ["null", "true", "12", `["chalk and slate"]`] {
-      expect refusal(tess.post("/games", offering(key))) == "403 not_a_teacher"
+    for key in ["Chalk and slate", "chalk and slat", "chalk and slate ", ""] {
+      expect refusal(try_key(tess, key)) == "403 not_a_teacher"
     }
 
-    expect refusal(tess.post("/games", rivertown)) == "403 not_a_teacher"
+    for value in ["null", "true", "12", `["chalk and slate"]`] {
+      setup = Setup { ..hamlet, teacher_key: json.RawJson.read_json(value) }
+      expect refusal(post_game(tess, setup)) == "403 not_a_teacher"
+    }
+
+    expect refusal(post_game(tess, hamlet)) == "403 not_a_teacher"
     expect refusal(tess.post("/games", "\{}")) == "403 not_a_teacher"
     expect tess.get("/games").int_at("games.size") == 0
 
     wait(1h)  // That was all ten of her tries.
-    made = tess.post("/games", offering(json.quote(chalk)))
+    made = try_key(tess, chalk)
     expect made.status() == 201
     game = "/games/{made.text_at("id")}"
     expect enroll("ann", tess, game, "Docks").post("{game}/changes", softening).status() == 201
-    expect refusal(tess.post("/games", rivertown)) == "403 not_a_teacher"
+    expect refusal(post_game(tess, hamlet)) == "403 not_a_teacher"
   })
 }
 
 test "with no key anyone may teach, and their games carry on once there is one" with scenarios {
   with_server(() => {
     tess = sign_up("tess")
-    game = make_game(tess)
-    for key in [`"anything"`, `""`, "null", "12", `{"a":[]}`] {
-      expect tess.post("/games", offering(key)).status() == 201
+    game = make_game(tess, hamlet)
+    for value in [`"anything"`, `""`, "null", "12", `{"a":[]}`] {
+      setup = Setup { ..hamlet, teacher_key: json.RawJson.read_json(value) }
+      expect post_game(tess, setup).status() == 201
     }
 
     start(["TEACHER_KEY={chalk}"])
     expect end_generation(tess, game, 1).status() == 200
-    expect refusal(tess.post("/games", rivertown)) == "403 not_a_teacher"
+    expect refusal(post_game(tess, hamlet)) == "403 not_a_teacher"
   })
-}
-
-fn try_key(client: TestClient, key: Str) -> Reply {
-  client.post("/games", offering(json.quote(key)))
 }
 
 test "an account has ten tries at the key, and one comes back each hour" with scenarios {
@@ -303,7 +263,7 @@ test "an account has ten tries at the key, and one comes back each hour" with sc
     wordless = json.object().put("teacher_key", chalk).put("title", "Rivertown").finish()
     expect eve.post("/games", wordless).status() == 400
     expect try_key(eve, chalk).status() == 201
-    expect refusal(eve.post("/games", rivertown)) == "403 not_a_teacher"
+    expect refusal(post_game(eve, hamlet)) == "403 not_a_teacher"
 
     (wrong, right) = (try_key(eve, "guess"), try_key(eve, chalk))
     for reply in [wrong, right, eve.post("/games", "not JSON")] {
@@ -313,7 +273,7 @@ test "an account has ten tries at the key, and one comes back each hour" with sc
 
     expect eve.get("/games").int_at("games.size") == 1
     for _ in 0..12 { expect try_key(tess, chalk).status() == 201 }
-    _ = join(eve, tess.get(make_game(tess, offering(json.quote(chalk)))).text_at("code"), "Hill")
+    _ = join(eve, try_key(tess, chalk).text_at("code"), "Hill")
     expect eve.get("/games").int_at("games.size") == 2
 
     wait(61m)
@@ -385,7 +345,7 @@ test "a key of under 12 characters stops the server, and isn't shown" with scena
     expect not (since.was_logged(key) or since.output().contains(key))
 
     start(["TEACHER_KEY=twelve chars"])
-    expect sign_up("tess").post("/games", offering(`"twelve chars"`)).status() == 201
+    expect try_key(sign_up("tess"), "twelve chars").status() == 201
   })
 }
 
@@ -393,23 +353,23 @@ test "the key is never in a reply, the log or the saved data" with scenarios {
   with_keyed_server(() => {
     since = checkpoint()
     tess = sign_up("tess").with_header("idempotency-key", "k")
-    setup = offering(json.quote(chalk))
+    setup = Setup { ..hamlet, teacher_key: json.encode_raw(chalk) }.json()
     for (status, body) in [
-      (403, offering(json.quote("{chalk}!"))),
+      (403, setup.replace(chalk, "{chalk}!")),
       (403, setup.replace("teacher_key", "teacherkey")),
-      (400, offering(chalk)),
+      (400, setup.replace(json.quote(chalk), chalk)),
       (400, setup.replace("kiti", "Kiti")),
-      (400, setup.replace(`"title"`, `"teacher_key": "chalk and slate", "title"`)),
+      (400, setup.replace(`"teacher_key"`, `"teacher_key":"chalk and slate","teacher_key"`)),
       (201, copy setup),
       (201, copy setup),
-      (409, setup.replace("Rivertown", "Seatown")),
+      (409, setup.replace("Hamlet", "Seatown")),
     ] {
       reply = tess.post("/games", body)
       expect reply.status() == status and not reply.contains(chalk)
     }
 
     expect since.places_reached(chalk).is_empty() and count_writes_containing(chalk) == 0
-    expect count_writes_containing("Rivertown") > 0
+    expect count_writes_containing("Hamlet") > 0
   })
 }
 
@@ -417,10 +377,10 @@ test "the key is never in a reply, the log or the saved data" with scenarios {
 test "a repeat makes one game, and nothing that's saved for it depends on the key" with scenarios {
   with_keyed_server(() => {
     tess = sign_up("tess").with_header("idempotency-key", "k")
-    made = tess.post("/games", offering(json.quote(chalk)))
+    made = try_key(tess, chalk)
     start(["TEACHER_KEY=pencil and paper"])
-    expect refusal(tess.post("/games", offering(json.quote(chalk)))) == "403 not_a_teacher"
-    repeat = tess.post("/games", offering(`"pencil and paper"`))
+    expect refusal(try_key(tess, chalk)) == "403 not_a_teacher"
+    repeat = try_key(tess, "pencil and paper")
     expect repeat.status() == 201 and repeat.body == made.body
   })
 }
@@ -430,7 +390,7 @@ test "a repeat makes one game, and nothing that's saved for it depends on the ke
 test "players join once by the code, which only the teacher sees" with scenarios {
   with_server(() => {
     (tess, ann, bo) = (sign_up("tess"), sign_up("ann"), sign_up("bo"))
-    game = make_game(tess)
+    game = make_game(tess, hamlet)
     code = tess.get(game).text_at("code")
     expect join(ann, "AAAAAAAAAA", "Docks").status() == 404
     expect join(ann, code, "Harbor").status() == 400
@@ -450,7 +410,7 @@ test "players join once by the code, which only the teacher sees" with scenarios
 test "a removed player can't get back in, and a deleted game is gone" with scenarios {
   with_server(() => {
     tess = sign_up("tess")
-    game = make_game(tess)
+    game = make_game(tess, hamlet)
     code = tess.get(game).text_at("code")
     (ann, bo) = (enroll("ann", tess, game, "Docks"), enroll("bo", tess, game, "Hill"))
     expect bo.delete("{game}/players/ann").status() == 403 and bo.delete(game).status() == 403
@@ -472,7 +432,7 @@ test "a removed player can't get back in, and a deleted game is gone" with scena
 test "someone who has lost their seat isn't sent the game by repeating a write" with scenarios {
   with_server(() => {
     (tess, ann, bo) = (sign_up("tess"), sign_up("ann"), sign_up("bo"))
-    (game, other_game) = (make_game(tess), make_game(bo))
+    (game, other_game) = (make_game(tess, hamlet), make_game(bo, hamlet))
     (code, other_code) = (tess.get(game).text_at("code"), bo.get(other_game).text_at("code"))
     (joining, launching) =
       (ann.with_header("idempotency-key", "j"), ann.with_header("idempotency-key", "l"))
@@ -493,7 +453,7 @@ test "someone who has lost their seat isn't sent the game by repeating a write" 
 test "a player can be removed whatever their name is" with scenarios {
   with_server(() => {
     tess = sign_up("tess")
-    game = make_game(tess)
+    game = make_game(tess, hamlet)
     for name in ["ann@school.example", "Zoë Li"] {
       _ = enroll(name, tess, game, "Docks")
       expect tess.delete("{game}/players/{name.percent_encode()}").status() == 204
@@ -506,7 +466,7 @@ test "a player can be removed whatever their name is" with scenarios {
 test "a closed game seats nobody until it's opened, and its players play on" with scenarios {
   with_server(() => {
     (tess, bob) = (sign_up("tess"), sign_up("bob"))
-    game = make_game(tess)
+    game = make_game(tess, hamlet)
     code = tess.get(game).text_at("code")
     ann = enroll("ann", tess, game, "Docks")
     expect ann.get(game).json_at("open") == "true"
@@ -536,7 +496,7 @@ test "a closed game seats nobody until it's opened, and its players play on" wit
 test "a game stays closed whatever else happens, unless its teacher opens it" with scenarios {
   with_server(() => {
     tess = sign_up("tess")
-    game = make_game(tess)
+    game = make_game(tess, hamlet)
     (ann, bo) = (enroll("ann", tess, game, "Docks"), enroll("bo", tess, game, "Hill"))
     old_code = tess.put("{game}/joining", closing).text_at("code")
     expect refusal(ann.put("{game}/joining", opening)) == "403 teacher_only"
@@ -565,7 +525,7 @@ test "a game stays closed whatever else happens, unless its teacher opens it" wi
 test "whoever joins as a game closes is either on the teacher's list or refused" with scenarios {
   with_server(() => {
     tess = sign_up("tess")
-    game = make_game(tess)
+    game = make_game(tess, hamlet)
     code = tess.get(game).text_at("code")
     students = [sign_up("ann"), sign_up("bo")]
     (closed, joins) = simulate(
@@ -585,7 +545,7 @@ test "whoever joins as a game closes is either on the teacher's list or refused"
 test "a game can be closed while its night is late" with scenarios {
   with_server(() => {
     tess = sign_up("tess")
-    game = make_game(tess)
+    game = make_game(tess, hamlet)
     set_disk_fault(:full)
     wait(15h)
     set_disk_fault(:ok)
@@ -601,7 +561,7 @@ test "a game can be closed while its night is late" with scenarios {
 test "a launch changes the player's neighborhood, and can make words sound alike" with scenarios {
   with_server(() => {
     tess = sign_up("tess")
-    game = make_game(tess)
+    game = make_game(tess, hamlet)
     ann = enroll("ann", tess, game, "Market")
     expect tess.post("{game}/changes", softening).status() == 403
     expect ann.post("{game}/changes", `{"sound":"th","becomes":"d"}`).text_at("field") == "sound"
@@ -623,8 +583,8 @@ test "a launch changes the player's neighborhood, and can make words sound alike
 
 test "a player has one launch, unless the teacher gives more" with scenarios {
   with_server(() => {
-    (fields, allowance) = each(("", 1), (`"launches_each": 3,`, 3))
-    Class { game, tess, ann, .. } = class_of(sample_with(fields))
+    (launches_each, allowance) = each((none, 1), (some(3), 3))
+    Class { game, tess, ann, .. } = class_after_launch(Setup { ..rivertown, launches_each })
     page = tess.get(game)
     expect page.int_at("launches_each") == allowance and page.int_at("resists_each") == 2
     expect ann.get("{game}/goal").int_at("launches_left") == allowance - 1
@@ -642,7 +602,7 @@ test "a player has one launch, unless the teacher gives more" with scenarios {
 test "a removed player who joins again doesn't get their launches back" with scenarios {
   with_server(() => {
     tess = sign_up("tess")
-    game = make_game(tess)
+    game = make_game(tess, hamlet)
     ann = enroll("ann", tess, game, "Docks")
     expect ann.post("{game}/changes", softening).status() == 201
 
@@ -668,7 +628,7 @@ test "a removed player who joins again doesn't get their launches back" with sce
 test "when players launch at once, each gets one launch and none is lost" with scenarios {
   with_server(() => {
     tess = sign_up("tess")
-    game = make_game(tess)
+    game = make_game(tess, hamlet)
     (ann, bo) = (enroll("ann", tess, game, "Docks"), enroll("bo", tess, game, "Docks"))
     tries = [(ann, softening), (ann, clipping), (bo, `{"sound":"l","becomes":"r"}`)]
     statuses = simulate(
@@ -685,7 +645,7 @@ test "when players launch at once, each gets one launch and none is lost" with s
 test "changes spread and collide as the midnights pass, until the last" with scenarios {
   with_server(() => {
     tess = sign_up("tess")
-    game = make_game(tess)
+    game = make_game(tess, hamlet)
     (ann, bo) = (enroll("ann", tess, game, "Docks"), enroll("bo", tess, game, "Hill"))
     expect ann.post("{game}/changes", softening).status() == 201
     expect bo.post("{game}/changes", clipping).status() == 201
@@ -710,7 +670,7 @@ test "changes spread and collide as the midnights pass, until the last" with sce
 test "nights that the server misses are made up, and those in a pause aren't" with scenarios {
   with_server(() => {
     tess = sign_up("tess")
-    (running, paused) = (make_game(tess), make_game(tess))
+    (running, paused) = (make_game(tess, hamlet), make_game(tess, hamlet))
     expect tess.put("{paused}/schedule", pausing).status() == 200
     power_loss()
     move_clock(day * 3)
@@ -727,7 +687,7 @@ test "nights that the server misses are made up, and those in a pause aren't" wi
 test "whatever fails while missed nights are made up, each passes once" with scenarios {
   with_server(() => {
     tess = sign_up("tess")
-    game = make_game(tess)
+    game = make_game(tess, hamlet)
     simulate(() => {
       move_clock(day * 2)
       wait(3s)
@@ -743,7 +703,7 @@ test "whatever fails while missed nights are made up, each passes once" with sce
 test "a teacher who clicks twice ends one generation" with scenarios {
   with_server(() => {
     tess = sign_up("tess")
-    game = make_game(tess)
+    game = make_game(tess, hamlet)
     statuses =
       simulate(only: [], () => tasks.map_index(2, _ => end_generation(tess, game, 1).status()))
     expect statuses.sorted() == [200, 409] and tess.get(game).int_at("generation") == 2
@@ -754,7 +714,7 @@ test "a teacher who clicks twice ends one generation" with scenarios {
 test "a late night passes one generation, whatever the teacher does meanwhile" with scenarios {
   with_server(() => {
     tess = sign_up("tess")
-    game = make_game(tess)
+    game = make_game(tess, hamlet)
     set_disk_fault(:full)
     wait(15h)
     set_disk_fault(:ok)
@@ -775,7 +735,7 @@ test "a late night passes one generation, whatever the teacher does meanwhile" w
 test "whatever fails around midnight, a launch is made once and one night passes" with scenarios {
   with_server(() => {
     tess = sign_up("tess")
-    game = make_game(tess)
+    game = make_game(tess, hamlet)
     ann = enroll("ann", tess, game, "Docks").with_header("idempotency-key", "k")
     first_try = simulate(() => {
       reply = ann.post("{game}/changes", softening)
@@ -806,7 +766,7 @@ fn join_against(player: TestClient, code: Str, rival: Str) -> Reply {
 test "a player watches their goal, and the teacher sees it only at the end" with scenarios {
   with_server(() => {
     tess = sign_up("tess")
-    game = make_game(tess)
+    game = make_game(tess, hamlet)
     (ann, bo) = (sign_up("ann"), enroll("bo", tess, game, "Docks"))
     _ = join_against(ann, tess.get(game).text_at("code"), "Market")
     expect ann.get("{game}/goal").int_at("goal.score") == 0
@@ -842,12 +802,10 @@ test "a player watches their goal, and the teacher sees it only at the end" with
   })
 }
 
-const sample: Str = embed "../samples/rivertown.json"
-
 test "a Docks player can win the sample game, whichever goal they're dealt" with scenarios {
   with_server(() => {
     (tess, ann) = (sign_up("tess"), sign_up("ann"))
-    game = make_game(tess, sample.replace(`"title"`, `"nights": 1, "title"`))
+    game = make_game(tess, Setup { ..rivertown, nights: 1 })
     code = tess.get(game).text_at("code")
     Random.below.answer_next(each(0..4))
     expect join(ann, code, "Docks").status() == 201
@@ -863,7 +821,7 @@ test "a Docks player can win the sample game, whichever goal they're dealt" with
 test "a preview shows what a launch would do, and does nothing" with scenarios {
   with_server(() => {
     tess = sign_up("tess")
-    game = make_game(tess)
+    game = make_game(tess, hamlet)
     ann = enroll("ann", tess, game, "Hill")
     preview = ann.post("{game}/preview", softening)
     expect preview.int_at("words.size") == 2
@@ -878,7 +836,7 @@ test "a preview shows what a launch would do, and does nothing" with scenarios {
 test "a change that would wreck the language can't be launched or previewed" with scenarios {
   with_server(() => {
     tess = sign_up("tess")
-    game = make_game(tess)
+    game = make_game(tess, hamlet)
     ann = enroll("ann", tess, game, "Hill")
     for path in ["{game}/preview", "{game}/changes"] {
       expect ann.post(path, `{"sound":"consonant","becomes":"h"}`).text_at("error")
@@ -897,7 +855,7 @@ test "a word that would lose every sound doesn't make a change too sweeping" wit
       ("o pono kuku lumo", "back_vowel", "nothing", none),
       ("o pono kuku lima", "back_vowel", "a", none),
     ] {
-      game = make_game(tess, town_saying(words))
+      game = make_game(tess, Setup { ..rivertown, words: word_list(words) })
       expect join(ann, tess.get(game).text_at("code"), "Docks").status() == 201
       change = json.object().put("sound", sound).put("becomes", becomes).finish()
       (preview, launch) = (ann.post("{game}/preview", change), ann.post("{game}/changes", change))
@@ -922,7 +880,7 @@ test "goals are dealt at random, and nothing that the class sees gives them away
     (tess, ann, bo) = (sign_up("tess"), sign_up("ann"), sign_up("bo"))
     var rivals = Set<Text>(), sights = Set<Text>()
     for _ in 0..24 {
-      game = make_game(tess)
+      game = make_game(tess, hamlet)
       code = tess.get(game).text_at("code")
 
       // There's just one goal that Bo can be dealt, so only Ann's differs from game to game.
@@ -948,7 +906,7 @@ test "nothing that the others are sent depends on Ann's goal" with scenarios {
   is_over = each(false, true)
   two_worlds.run(with_server, worlds => {
     (tess, ann, cy, eve) = (sign_up("tess"), sign_up("ann"), sign_up("cy"), sign_up("eve"))
-    game = make_game(tess)
+    game = make_game(tess, hamlet)
     bo = enroll("bo", tess, game, "Hill")
     code = tess.get(game).text_at("code")
     _ = worlds.secretly_either(
@@ -989,22 +947,17 @@ test "nothing that the others are sent depends on Ann's goal" with scenarios {
 
 // ## Resisting
 
-// The sample game with no midnights, and with these fields too.
-fn sample_with(fields: Str) -> Text {
-  sample.replace(`"title"`, `"nightly": false, ` + fields + ` "title"`)
-}
-
 test "a game has two resists each, unless its teacher chooses from 0 to 10" with scenarios {
   with_server(() => {
     tess = sign_up("tess")
-    expect tess.get(make_game(tess)).int_at("resists_each") == 2
+    expect tess.get(make_game(tess, hamlet)).int_at("resists_each") == 2
     for count in [0, 10] {
-      game = make_game(tess, sample_with(`"resists_each": ` + "{count},"))
+      game = make_game(tess, Setup { ..rivertown, resists_each: count })
       expect tess.get(game).int_at("resists_each") == count
     }
 
     for count in [11, -1] {
-      reply = tess.post("/games", sample_with(`"resists_each": ` + "{count},"))
+      reply = post_game(tess, Setup { ..rivertown, resists_each: count })
       expect reply.status() == 400 and reply.text_at("field") == "resists_each"
     }
   })
@@ -1022,7 +975,7 @@ data Class {
   dee: TestClient,
 }
 
-fn new_class(setup: Str = sample_with("")) -> Class {
+fn seat_class(setup: Setup) -> Class {
   tess = sign_up("tess")
   game = make_game(tess, setup)
   ann = enroll("ann", tess, game, "Docks")
@@ -1031,9 +984,9 @@ fn new_class(setup: Str = sample_with("")) -> Class {
   Class { game, tess, ann, bob, cyd, dee }
 }
 
-// The same, once Ann has launched change 1.
-fn class_of(setup: Str = sample_with("")) -> Class {
-  class = new_class(setup)
+// The same class, once Ann has launched `stop_softening` as change 1.
+fn class_after_launch(setup: Setup) -> Class {
+  class = seat_class(setup)
   expect class.ann.post("{class.game}/changes", stop_softening).int_at("number") == 1
   class
 }
@@ -1067,7 +1020,8 @@ fn end_generations(teacher: TestClient, game: Str, first: Int, last: Int) {
 
 test "a resisted change waits outside, and comes in once its resister gives up" with scenarios {
   with_server(() => {
-    Class { game, tess, bob, cyd, dee, .. } = class_of(sample_with(`"launches_each": 3,`))
+    Class { game, tess, bob, cyd, dee, .. } =
+      class_after_launch(Setup { ..rivertown, launches_each: 3 })
     for _ in 0..2 {
       page = resist(bob, game, "1")
       expect stand(page) == ("[1]", 1) and page.int_at("launches_left") == 3
@@ -1097,7 +1051,7 @@ test "a resisted change waits outside, and comes in once its resister gives up" 
 
 test "a change is held back until its last resister gives up or loses their seat" with scenarios {
   with_server(() => {
-    Class { game, tess, bob, cyd, .. } = class_of()
+    Class { game, tess, bob, cyd, .. } = class_after_launch(rivertown)
     for player in [bob, cyd] { expect stand(resist(player, game, "1")) == ("[1]", 1) }
     expect outlook(tess, game, 1) == "[] [1] pata"
     for _ in 0..2 { expect stand(give_up(bob, game, "1")) == ("[]", 1) }
@@ -1120,7 +1074,7 @@ test "a change is held back until its last resister gives up or loses their seat
 test "a resist that's refused says why, and costs nothing" with scenarios {
   with_server(() => {
     Class { game, tess, ann, bob, cyd, .. } =
-      class_of(sample_with(`"nights": 2, "resists_each": 1,`))
+      class_after_launch(Setup { ..rivertown, nights: 2, resists_each: 1 })
     eve = sign_up("eve")
     expect refusal(resist(ann, game, "1")) == "409 already_adopted"
     expect stand(give_up(ann, game, "1")) == ("[]", 1)
@@ -1153,26 +1107,16 @@ test "a resist that's refused says why, and costs nothing" with scenarios {
   })
 }
 
-// The sample game's words, in another city.
-fn city_of(neighborhoods: [Text], contacts: [setup.ContactEntry]) -> Text {
-  json.object()
-    .put("title", "Elsewhere")
-    .put("words", json.parse(sample).at("words").decode<List<setup.WordEntry>>())
-    .put("neighborhoods", neighborhoods)
-    .put("contacts", contacts)
-    .put("nightly", false)
-    .finish()
-}
-
-fn tie(a: Str, b: Str, amount: Contact) -> setup.ContactEntry {
-  setup.ContactEntry { between: (a, b), amount }
-}
-
 test "a resisted change can go another way, and a second launch of it gets through" with scenarios {
   with_server(() => {
     tess = sign_up("tess")
-    triangle = city_of(["A", "B", "C"], [tie("A", "B", 100), tie("B", "C", 100), tie("A", "C", 25)])
-    game = make_game(tess, triangle.replace(`"title"`, `"launches_each": 3, "title"`))
+    game = make_game(tess, Setup {
+      ..rivertown,
+      neighborhoods: ["A", "B", "C"],
+      contacts: [tie("A", "B", 100), tie("B", "C", 100), tie("A", "C", 25)],
+      launches_each: 3,
+    })
+
     (ann, bob) = (enroll("ann", tess, game, "A"), enroll("bob", tess, game, "B"))
     expect ann.post("{game}/changes", stop_softening).status() == 201
     expect resist(bob, game, "1").status() == 200
@@ -1193,7 +1137,7 @@ test "a resisted change can go another way, and a second launch of it gets throu
 
 test "resistances are listed in order, and the class isn't told whose they are" with scenarios {
   with_server(() => {
-    Class { game, tess, ann, bob, cyd, dee } = class_of()
+    Class { game, tess, ann, bob, cyd, dee } = class_after_launch(rivertown)
     expect dee.post("{game}/changes", clipping).int_at("number") == 2
     expect stand(resist(bob, game, "2")) == ("[2]", 1)
     expect stand(resist(bob, game, "1")) == ("[1,2]", 0)
@@ -1220,7 +1164,8 @@ test "resistances are listed in order, and the class isn't told whose they are" 
 test "a resistance holds at midnight, and can't begin or end while the night is late"
     with scenarios {
   with_server(() => {
-    Class { game, tess, ann, bob, cyd, .. } = class_of(sample)
+    Class { game, tess, ann, bob, cyd, .. } =
+      class_after_launch(Setup { ..rivertown, nightly: none })
     expect resist(bob, game, "1").status() == 200
     set_disk_fault(:full)
     wait(16h)
@@ -1242,7 +1187,8 @@ test "a resistance holds at midnight, and can't begin or end while the night is 
 test "when players resist as a night passes, each is either in time or charged nothing"
     with scenarios {
   with_server(() => {
-    Class { game, tess, bob, cyd, dee, .. } = class_of(sample_with(`"resists_each": 1,`))
+    Class { game, tess, bob, cyd, dee, .. } =
+      class_after_launch(Setup { ..rivertown, resists_each: 1 })
     expect dee.post("{game}/changes", clipping).int_at("number") == 2
     tries = [(bob, "1"), (bob, "2"), (cyd, "1")]
     (night, replies) = simulate(
@@ -1264,7 +1210,7 @@ test "when players resist as a night passes, each is either in time or charged n
 
 test "whatever fails, a resist that's sent again is paid for once" with scenarios {
   with_server(() => {
-    Class { game, tess, bob, .. } = class_of()
+    Class { game, tess, bob, .. } = class_after_launch(rivertown)
     first_try = simulate(() => resist(bob, game, "1"))
     wait(2m)
     if first_try.end is :status(200) { expect outlook(tess, game, 1) == "[] [1] pata" }
@@ -1288,7 +1234,7 @@ fn softening_at(heard: Int, resisted: Bool, arrives: Bool) -> Text {
 
 test "a forecast shows what's coming, or what resisting would do, and does nothing" with scenarios {
   with_server(() => {
-    Class { game, tess, bob, dee, .. } = class_of()
+    Class { game, tess, bob, dee, .. } = class_after_launch(rivertown)
     forecast = bob.get("{game}/forecast")
     expect forecast.json_at("incoming") == softening_at(100, resisted: false, arrives: true)
     expect forecast.int_at("words.size") == 6
@@ -1309,7 +1255,7 @@ test "a forecast shows what's coming, or what resisting would do, and does nothi
 test "a forecast shows a change that isn't heard enough yet, or that a neighbor holds back"
     with scenarios {
   with_server(() => {
-    Class { game, tess, bob, cyd, dee, .. } = class_of()
+    Class { game, tess, bob, cyd, dee, .. } = class_after_launch(rivertown)
     expect resist(bob, game, "1").status() == 200
     end_generations(tess, game, 1, 3)
     kill()
@@ -1327,7 +1273,12 @@ test "a forecast shows a change that isn't heard enough yet, or that a neighbor 
 test "a forecast's score counts the night in the whole city" with scenarios {
   with_server(() => {
     tess = sign_up("tess")
-    game = make_game(tess, city_of(["A", "B"], [tie("A", "B", 100)]))
+    game = make_game(tess, Setup {
+      ..rivertown,
+      neighborhoods: ["A", "B"],
+      contacts: [tie("A", "B", 100)],
+    })
+
     (ann, bob) = (enroll("ann", tess, game, "A"), enroll("bob", tess, game, "B"))
     expect ann.post("{game}/changes", stop_softening).status() == 201
     expect ann.get("{game}/goal").int_at("goal.score") == 100
@@ -1346,7 +1297,7 @@ test "a forecast needs no resists, and one that's refused says why" with scenari
   with_server(() => {
     allowance = each(0, 1)
     Class { game, tess, ann, bob, .. } =
-      class_of(sample_with(`"nights": 2, "resists_each": ` + "{allowance},"))
+      class_after_launch(Setup { ..rivertown, nights: 2, resists_each: allowance })
     eve = sign_up("eve")
     if allowance == 1 {
       expect resist(bob, game, "1").status() == 200 and give_up(bob, game, "1").status() == 200
@@ -1373,7 +1324,7 @@ fn field_at_fault(reply: Reply) -> Text { "{reply.status()} {reply.text_at("fiel
 
 test "a misspelled what-if is refused, and its name is given" with scenarios {
   with_server(() => {
-    Class { game, tess, bob, .. } = class_of(sample_with(`"nights": 1,`))
+    Class { game, tess, bob, .. } = class_after_launch(Setup { ..rivertown, nights: 1 })
     for (query, name) in [
       ("resists=1", "resists"),
       ("Resist=1", "Resist"),
@@ -1418,7 +1369,7 @@ const query_parts: List<(Text, Text)> = [
 test "a forecast never answers as if part of its query weren't there" with scenarios {
   var rng = random.new(1)
   with_server(() => {
-    Class { game, tess, bob, .. } = class_of()
+    Class { game, tess, bob, .. } = class_after_launch(rivertown)
     (eve, plain) = (sign_up("eve"), bob.get("{game}/forecast").body)
     for _ in 0..300 {
       parts = rng.sample(query_parts, rng.between(1, 4))
@@ -1438,7 +1389,7 @@ test "in a busy game, every forecast is what its night brings" with scenarios {
   var rng = random.new(each(1, 2))
   with_server(() => {
     Class { game, tess, ann, bob, dee, .. } =
-      class_of(sample_with(`"launches_each": 10, "resists_each": 10,`))
+      class_after_launch(Setup { ..rivertown, launches_each: 10, resists_each: 10 })
     players = [ann, bob, dee]  // Each one's position is that of their neighborhood.
     var arrivals = 0, held = 0
     for generation in 1..=8 {
@@ -1495,14 +1446,14 @@ test "in a busy game, every forecast is what its night brings" with scenarios {
 
 // ## Changing a contact
 
-fn set_contact(client: TestClient, game: Str, a: Str, b: Str, amount: Contact) -> Reply {
+fn set_contact(client: TestClient, game: Str, a: Str, b: Str, amount: Int) -> Reply {
   client.put("{game}/contacts", json.encode(tie(a, b, amount)))
 }
 
 // The contacts that a game's page lists.
 fn roads(page: Reply) -> Text {
   expect page.status() == 200
-  json.decode<List<setup.ContactEntry>>(page.json_at("contacts"))
+  json.decode<List<Tie>>(page.json_at("contacts"))
     .map(entry => "{entry.between.0}-{entry.between.1} {entry.amount}")
     .join(", ")
 }
@@ -1515,7 +1466,7 @@ fn incoming(player: TestClient, game: Str) -> Text {
 
 test "a new bridge is listed, outlasts a restart and carries a change" with scenarios {
   with_server(() => {
-    Class { game, tess, ann, dee, .. } = new_class()
+    Class { game, tess, ann, dee, .. } = seat_class(rivertown)
     goal = dee.get("{game}/goal").body
     bridged = set_contact(tess, game, "hill", "Docks", 50)
     expect roads(bridged) == "Docks-Market 100, Docks-Hill 50, {inland_roads}"
@@ -1539,7 +1490,7 @@ test "a new bridge is listed, outlasts a restart and carries a change" with scen
 
 test "a closed road isn't listed, and carries nothing" with scenarios {
   with_server(() => {
-    Class { game, tess, ann, bob, .. } = new_class()
+    Class { game, tess, ann, bob, .. } = seat_class(rivertown)
     expect roads(set_contact(tess, game, "Docks", "Market", 0)) == inland_roads
     expect ann.post("{game}/changes", stop_softening).status() == 201
     end_generations(tess, game, 1, 3)
@@ -1550,7 +1501,7 @@ test "a closed road isn't listed, and carries nothing" with scenarios {
 
 test "today counts at the amount that stands when the night comes" with scenarios {
   with_server(() => {
-    Class { game, tess, bob, .. } = class_of()
+    Class { game, tess, bob, .. } = class_after_launch(rivertown)
     expect incoming(bob, game) == softening_at(100, resisted: false, arrives: true)
     for amount in [10, 50] {
       expect set_contact(tess, game, "Docks", "Market", amount).status() == 200
@@ -1565,7 +1516,7 @@ test "today counts at the amount that stands when the night comes" with scenario
 
 test "what was heard outlasts a closed road and a restart, and waits for contact" with scenarios {
   with_server(() => {
-    Class { game, tess, bob, .. } = class_of()
+    Class { game, tess, bob, .. } = class_after_launch(rivertown)
     expect resist(bob, game, "1").status() == 200
     end_generations(tess, game, 1, 2)
     expect set_contact(tess, game, "Docks", "Market", 0).status() == 200
@@ -1586,7 +1537,12 @@ test "what was heard outlasts a closed road and a restart, and waits for contact
 test "a newcomer is dealt a goal by the contacts as they stand, and keeps it" with scenarios {
   with_server(() => {
     tess = sign_up("tess")
-    game = make_game(tess, city_of(["A", "B", "C"], [tie("A", "B", 100)]))
+    game = make_game(tess, Setup {
+      ..rivertown,
+      neighborhoods: ["A", "B", "C"],
+      contacts: [tie("A", "B", 100)],
+    })
+
     expect set_contact(tess, game, "A", "B", 20).status() == 200
     expect set_contact(tess, game, "A", "C", 100).status() == 200
     ann = enroll("ann", tess, game, "A")
@@ -1601,7 +1557,7 @@ test "a newcomer is dealt a goal by the contacts as they stand, and keeps it" wi
 
 test "a contact that's refused says why, and changes nothing" with scenarios {
   with_server(() => {
-    Class { game, tess, ann, .. } = new_class(sample_with(`"nights": 1,`))
+    Class { game, tess, ann, .. } = seat_class(Setup { ..rivertown, nights: 1 })
     eve = sign_up("eve")
     good = `{"between":["Docks","Hill"],"amount":50}`
     mistakes = [
@@ -1645,7 +1601,7 @@ test "a contact that's refused says why, and changes nothing" with scenarios {
 
 test "a contact counts at midnight, and can't be set while the night is late" with scenarios {
   with_server(() => {
-    Class { game, tess, bob, .. } = class_of(sample)
+    Class { game, tess, bob, .. } = class_after_launch(Setup { ..rivertown, nightly: none })
     expect set_contact(tess, game, "Docks", "Market", 30).status() == 200
     set_disk_fault(:full)
     wait(16h)
@@ -1663,7 +1619,7 @@ test "a contact counts at midnight, and can't be set while the night is late" wi
 test "when contacts are set as a night passes, none is lost, and each counts from its own day"
     with scenarios {
   with_server(() => {
-    Class { game, tess, bob, .. } = class_of()
+    Class { game, tess, bob, .. } = class_after_launch(rivertown)
     expect set_contact(tess, game, "Docks", "Market", 30).status() == 200
     ties = [tie("Docks", "Market", 5), tie("Docks", "Hill", 50)]
     (night, replies) = simulate(
@@ -1686,7 +1642,7 @@ test "when contacts are set as a night passes, none is lost, and each counts fro
 test "a player's changes outlive their account, and a teacher's game doesn't" with scenarios {
   with_server(() => {
     tess = sign_up("tess")
-    game = make_game(tess)
+    game = make_game(tess, hamlet)
     (ann, bo) = (enroll("ann", tess, game, "Docks"), enroll("bo", tess, game, "Hill"))
     expect ann.post("{game}/changes", softening).status() == 201
     expect ann.delete("/me").status() == 204
@@ -1703,7 +1659,7 @@ test "a player's changes outlive their account, and a teacher's game doesn't" wi
 test "a player can't start afresh by deleting their account and joining again" with scenarios {
   with_server(() => {
     tess = sign_up("tess")
-    game = make_game(tess)
+    game = make_game(tess, hamlet)
     code = tess.get(game).text_at("code")
     ann = enroll("ann", tess, game, "Docks")
     if each(true, false) { expect ann.post("{game}/changes", softening).status() == 201 }
@@ -1719,7 +1675,7 @@ test "a player can't start afresh by deleting their account and joining again" w
 test "whatever fails, the old code stops working as soon as the account is gone" with scenarios {
   with_server(() => {
     tess = sign_up("tess")
-    game = make_game(tess)
+    game = make_game(tess, hamlet)
     code = tess.get(game).text_at("code")
     (ann, spare) = (enroll("ann", tess, game, "Docks"), sign_up("spare"))
     joining = json.object().put("code", code).finish()
@@ -1736,7 +1692,7 @@ test "whatever fails, the old code stops working as soon as the account is gone"
 test "a deletion that can't be saved leaves the account, the seat and the code" with scenarios {
   with_server(() => {
     tess = sign_up("tess")
-    game = make_game(tess)
+    game = make_game(tess, hamlet)
     ann = enroll("ann", tess, game, "Docks")
     before = tess.get(game).body
     set_disk_fault(:full)
@@ -1763,15 +1719,20 @@ test "an old session needs the password to delete the account" with scenarios {
 // A customer is one class.
 fn set_up_class(name: Str) -> Customer {
   teacher = sign_up(name)
-  game = make_game(
-    teacher,
-    rivertown.replace("Rivertown", name).replace("song", name).replace("Docks", "{name} Docks"),
-  )
-  player = enroll("{name}-player", teacher, game, "{name} Docks")
+  docks = "{name} Docks"
+  game = make_game(teacher, Setup {
+    ..hamlet,
+    title: name,
+    words: hamlet.words[..3] + [Word { meaning: name, form: "lumos" }],
+    neighborhoods: [docks, "Market", "Hill"],
+    contacts: [tie(docks, "Market", 100), tie("hill", "market", 50)],
+  })
+
+  player = enroll("{name}-player", teacher, game, docks)
   expect player.post("{game}/changes", softening).status() == 201
   expect player.post("{game}/preview", softening.replace(`"t"`, `"d"`)).status() == 200
   expect end_generation(teacher, game, 1).status() == 200
-  expect set_contact(teacher, game, "{name} Docks", "Hill", 20).status() == 200
+  expect set_contact(teacher, game, docks, "Hill", 20).status() == 200
 
   // A change from the Hill, which the player can resist.
   expect enroll("{name}-rival", teacher, game, "Hill").post("{game}/changes", clipping).status()
@@ -1780,11 +1741,14 @@ fn set_up_class(name: Str) -> Customer {
   expect player.get("{game}/forecast?resist=2").status() == 200
 
   // This one is over, so it has results.
-  short = make_game(
-    teacher,
-    offering(`"ignored"`)
-      .replace(`"nights": 4, "nightly": true`, `"nights": 1, "nightly": false, "resists_each": 1`),
-  )
+  short = make_game(teacher, Setup {
+    ..hamlet,
+    resists_each: 1,
+    nights: 1,
+    nightly: false,
+    teacher_key: json.encode_raw("ignored"),
+  })
+
   expect join(player, teacher.get(short).text_at("code"), "Hill").status() == 201
   expect end_generation(teacher, short, 1).status() == 200
 
