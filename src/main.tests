@@ -5,64 +5,21 @@ import tasks
 import server/access_test { Customer }
 import server/request_search
 import server/scenarios {
-  Reply, TestClient, anonymous, as_user, checkpoint, count_writes_containing, day, kill, move_clock,
+  Reply, TestClient, anonymous, checkpoint, count_writes_containing, day, kill, move_clock,
   power_loss, set_disk_fault, start, wait,
 }
 import server/two_worlds
 import ./forecasting { Forecast }
 import ./scoring { Alteration }
-import ./sound_change { SoundChange }
 import ./scenes/setups { Setup, Tie, Word, hamlet, rivertown, tie, word_list }
-
-fn with_server(scenario: fn()) { scenarios.run(main, scenario) }
-
-fn sign_up(name: Str) -> TestClient {
-  reply = anonymous().post("/signup", "name={name}&password={name}+password", :form)
-  as_user(name).with_login(reply)
+import ./scenes/steps {
+  Class, class_after_launch, clipping, closing, end_generation, end_generations, enroll,
+  field_at_fault, give_up, incoming, join, join_against, log_in, make_game, opening, outlook,
+  pausing, post_game, refusal, resist, seat_class, set_contact, sign_up, softening, softening_at,
+  speech, stand, stop_softening,
 }
 
-fn log_in(name: Str) -> TestClient {
-  reply = anonymous().post("/login", "name={name}&password={name}+password", :form)
-  as_user(name).with_login(reply)
-}
-
-fn post_game(teacher: TestClient, setup: Setup) -> Reply { teacher.post("/games", setup.json()) }
-
-// Returns the new game's path.
-fn make_game(teacher: TestClient, setup: Setup) -> Text {
-  "/games/{post_game(teacher, setup).text_at("id")}"
-}
-
-fn join(player: TestClient, code: Str, neighborhood: Str) -> Reply {
-  player.post("/join", json.object().put("code", code).put("neighborhood", neighborhood).finish())
-}
-
-// Signs someone up, and has them join the teacher's game.
-fn enroll(name: Str, teacher: TestClient, game: Str, neighborhood: Str) -> TestClient {
-  player = sign_up(name)
-  expect join(player, teacher.get(game).text_at("code"), neighborhood).status() == 201
-  player
-}
-
-const softening = `{"sound":"t","becomes":"softer","after":"vowel","before":"vowel"}`
-const clipping = `{"sound":"vowel","becomes":"nothing","before":"edge"}`
-const pausing = `{"nightly":false}`
-const closing = `{"open":false}`
-const opening = `{"open":true}`
-
-fn end_generation(teacher: TestClient, game: Str, generation: Int) -> Reply {
-  teacher.post("{game}/nights", json.object().put("generation", generation).finish())
-}
-
-fn refusal(reply: Reply) -> Text { "{reply.status()} {reply.text_at("error")}" }
-
-// How the Docks, the Market and the Hill say the words.
-fn speech(client: TestClient, game: Str) -> List<Text> {
-  city = client.get("{game}/neighborhoods")
-  List.filled_by(3, place => {
-    List.filled_by(4, word => city.text_at("neighborhoods.{place}.words.{word}.form")).join(" ")
-  })
-}
+pub fn with_server(scenario: fn()) { scenarios.run(main, scenario) }
 
 // ## Setting up
 
@@ -754,15 +711,6 @@ test "whatever fails around midnight, a launch is made once and one night passes
 
 // ## Goals
 
-// Joins the Hill, with the deal rigged to give this rival.
-fn join_against(player: TestClient, code: Str, rival: Str) -> Reply {
-  Random.below.answer_next(if rival == "Docks" { 0 } else { 1 })
-  joined = join(player, code, "Hill")
-  goal = player.get("/games/{joined.text_at("id")}/goal")
-  expect goal.text_at("goal.distinctive.from") == rival
-  joined
-}
-
 test "a player watches their goal, and the teacher sees it only at the end" with scenarios {
   with_server(() => {
     tess = sign_up("tess")
@@ -961,61 +909,6 @@ test "a game has two resists each, unless its teacher chooses from 0 to 10" with
       expect reply.status() == 400 and reply.text_at("field") == "resists_each"
     }
   })
-}
-
-const stop_softening = `{"sound":"stop","becomes":"softer","after":"vowel","before":"vowel"}`
-
-// Ann is in the Docks, Bob and Cyd are in the Market, and Dee is on the Hill.
-data Class {
-  game: Text,
-  tess: TestClient,
-  ann: TestClient,
-  bob: TestClient,
-  cyd: TestClient,
-  dee: TestClient,
-}
-
-fn seat_class(setup: Setup) -> Class {
-  tess = sign_up("tess")
-  game = make_game(tess, setup)
-  ann = enroll("ann", tess, game, "Docks")
-  (bob, cyd) = (enroll("bob", tess, game, "Market"), enroll("cyd", tess, game, "Market"))
-  dee = enroll("dee", tess, game, "Hill")
-  Class { game, tess, ann, bob, cyd, dee }
-}
-
-// The same class, once Ann has launched `stop_softening` as change 1.
-fn class_after_launch(setup: Setup) -> Class {
-  class = seat_class(setup)
-  expect class.ann.post("{class.game}/changes", stop_softening).int_at("number") == 1
-  class
-}
-
-fn resist(player: TestClient, game: Str, number: Str) -> Reply {
-  player.put("{game}/resistances/{number}", "")
-}
-
-fn give_up(player: TestClient, game: Str, number: Str) -> Reply {
-  player.delete("{game}/resistances/{number}")
-}
-
-// What a goal page says that its player resists, and how many resists they have left.
-fn stand(page: Reply) -> (Text, Int) {
-  expect page.status() == 200
-  (page.json_at("resisting"), page.int_at("resists_left"))
-}
-
-// What a place has adopted, what it resists, and its word for "river".
-fn outlook(client: TestClient, game: Str, place: Int) -> Text {
-  city = client.get("{game}/neighborhoods")
-  lists = ["adopted", "resisted"].map(field => city.json_at("neighborhoods.{place}.{field}"))
-  "{lists.join(" ")} {city.text_at("neighborhoods.{place}.words.0.form")}"
-}
-
-fn end_generations(teacher: TestClient, game: Str, first: Int, last: Int) {
-  for generation in first..=last {
-    expect end_generation(teacher, game, generation).status() == 200
-  }
 }
 
 test "a resisted change waits outside, and comes in once its resister gives up" with scenarios {
@@ -1220,18 +1113,6 @@ test "whatever fails, a resist that's sent again is paid for once" with scenario
 
 // ## The forecast
 
-// A forecast's `incoming`, when that's just change 1.
-fn softening_at(heard: Int, resisted: Bool, arrives: Bool) -> Text {
-  entry = json.object()
-    .put("number", 1)
-    .put("change", json.parse(stop_softening).root().decode<SoundChange>())
-    .put("heard", heard)
-    .put("resisted", resisted)
-    .put("arrives", arrives)
-    .finish()
-  "[{entry}]"
-}
-
 test "a forecast shows what's coming, or what resisting would do, and does nothing" with scenarios {
   with_server(() => {
     Class { game, tess, bob, dee, .. } = class_after_launch(rivertown)
@@ -1319,8 +1200,6 @@ test "a forecast needs no resists, and one that's refused says why" with scenari
     }
   })
 }
-
-fn field_at_fault(reply: Reply) -> Text { "{reply.status()} {reply.text_at("field")}" }
 
 test "a misspelled what-if is refused, and its name is given" with scenarios {
   with_server(() => {
@@ -1446,10 +1325,6 @@ test "in a busy game, every forecast is what its night brings" with scenarios {
 
 // ## Changing a contact
 
-fn set_contact(client: TestClient, game: Str, a: Str, b: Str, amount: Int) -> Reply {
-  client.put("{game}/contacts", json.encode(tie(a, b, amount)))
-}
-
 // The contacts that a game's page lists.
 fn roads(page: Reply) -> Text {
   expect page.status() == 200
@@ -1459,10 +1334,6 @@ fn roads(page: Reply) -> Text {
 }
 
 const inland_roads = "Market-Hill 40, Market-Orchards 10, Hill-Orchards 25"
-
-fn incoming(player: TestClient, game: Str) -> Text {
-  player.get("{game}/forecast").json_at("incoming")
-}
 
 test "a new bridge is listed, outlasts a restart and carries a change" with scenarios {
   with_server(() => {
