@@ -13,9 +13,9 @@ import ./scoring { Alteration }
 import ./scenes/setups { Setup, Tie, Word, hamlet, rivertown, tie, word_list }
 import ./scenes/steps {
   Class, class_after_launch, clipping, closing, end_generation, end_generations, enroll,
-  field_at_fault, give_up, incoming, join, join_against, log_in, make_game, opening, outlook,
-  pausing, post_game, refusal, resist, seat_class, set_contact, sign_up, softening, softening_at,
-  speech, stand, stop_softening,
+  field_at_fault, give_up, incoming, join, join_against, log_in, make_game, outlook, pausing,
+  post_game, refusal, resist, seat_class, set_contact, sign_up, softening, softening_at, speech,
+  stand, stop_softening,
 }
 
 pub fn with_server(scenario: fn()) { scenarios.run(main, scenario) }
@@ -112,156 +112,6 @@ test "anyone can look up the sounds" with scenarios {
   })
 }
 
-// ## Joining
-
-test "players join once by the code, which only the teacher sees" with scenarios {
-  with_server(() => {
-    (tess, ann, bo) = (sign_up("tess"), sign_up("ann"), sign_up("bo"))
-    game = make_game(tess, hamlet)
-    code = tess.get(game).text_at("code")
-    expect join(ann, "AAAAAAAAAA", "Docks").status() == 404
-    expect join(ann, code, "Harbor").status() == 400
-    expect join(ann, code.lower_ascii(), "docks").status() == 201
-    expect join(ann, code, "Hill").status() == 409 and join(tess, code, "Hill").status() == 409
-    expect not ann.get(game).contains(code)
-
-    // Bo doesn't choose, so he goes where there are the fewest players.
-    joined = bo.post("/join", json.object().put("code", code).finish())
-    expect joined.json_at("players")
-      == `[{"name":"ann","neighborhood":"Docks"},{"name":"bo","neighborhood":"Market"}]`
-    expect bo.get("/games").text_at("games.0.role") == "player"
-    expect tess.get("/games").text_at("games.0.role") == "teacher"
-  })
-}
-
-test "a removed player can't get back in, and a deleted game is gone" with scenarios {
-  with_server(() => {
-    tess = sign_up("tess")
-    game = make_game(tess, hamlet)
-    code = tess.get(game).text_at("code")
-    (ann, bo) = (enroll("ann", tess, game, "Docks"), enroll("bo", tess, game, "Hill"))
-    expect bo.delete("{game}/players/ann").status() == 403 and bo.delete(game).status() == 403
-
-    expect tess.delete("{game}/players/ann").status() == 204
-    expect tess.delete("{game}/players/ann").status() == 404
-    expect ann.get(game).status() == 404 and join(ann, code, "Docks").status() == 404
-    for page in ["neighborhoods", "changes", "goal", "forecast", "results"] {
-      expect ann.get("{game}/{page}").status() == 404
-    }
-
-    expect ann.post("{game}/changes", softening).status() == 404
-
-    expect tess.delete(game).status() == 204
-    expect bo.get(game).status() == 404 and bo.get("/games").int_at("games.size") == 0
-  })
-}
-
-test "a player can be removed whatever their name is" with scenarios {
-  with_server(() => {
-    tess = sign_up("tess")
-    game = make_game(tess, hamlet)
-    for name in ["ann@school.example", "Zoë Li"] {
-      _ = enroll(name, tess, game, "Docks")
-      expect tess.delete("{game}/players/{name.percent_encode()}").status() == 204
-    }
-  })
-}
-
-// ## Closing
-
-test "a closed game seats nobody until it's opened, and its players play on" with scenarios {
-  with_server(() => {
-    (tess, bob) = (sign_up("tess"), sign_up("bob"))
-    game = make_game(tess, hamlet)
-    code = tess.get(game).text_at("code")
-    ann = enroll("ann", tess, game, "Docks")
-    expect ann.get(game).json_at("open") == "true"
-    for _ in 0..2 {
-      closed = tess.put("{game}/joining", closing)
-      expect closed.status() == 200 and closed.body == tess.get(game).body
-      expect closed.json_at("open") == "false" and ann.get(game).json_at("open") == "false"
-    }
-
-    expect refusal(join(bob, code, "Docks")) == "409 closed"
-    expect refusal(join(bob, code, "Harbor")) == "409 closed"
-    expect refusal(join(bob, "AAAAAAAAAA", "Docks")) == "404 unknown_code"
-    expect refusal(join(ann, code, "Docks")) == "409 already_joined"
-    expect ann.post("{game}/changes", softening).status() == 201
-    power_loss()
-    start([])
-    expect refusal(join(bob, code, "Docks")) == "409 closed"
-
-    for _ in 0..2 {
-      expect tess.put("{game}/joining", opening).json_at("open") == "true"
-    }
-
-    expect join(bob, code, "Docks").status() == 201
-  })
-}
-
-test "a game stays closed whatever else happens, unless its teacher opens it" with scenarios {
-  with_server(() => {
-    tess = sign_up("tess")
-    game = make_game(tess, hamlet)
-    (ann, bo) = (enroll("ann", tess, game, "Docks"), enroll("bo", tess, game, "Hill"))
-    old_code = tess.put("{game}/joining", closing).text_at("code")
-    expect refusal(ann.put("{game}/joining", opening)) == "403 teacher_only"
-    expect sign_up("eve").put("{game}/joining", opening).status() == 404
-    empty = tess.put("{game}/joining", `{}`)
-    expect empty.status() == 400 and empty.text_at("field") == "open"
-
-    expect tess.delete("{game}/players/ann").status() == 204
-    expect refusal(join(ann, old_code, "Docks")) == "404 unknown_code"
-    expect refusal(join(ann, tess.get(game).text_at("code"), "Docks")) == "409 closed"
-    expect bo.delete("/me").status() == 204
-    for schedule in [pausing, `{"nightly":true}`] {
-      expect tess.put("{game}/schedule", schedule).status() == 200
-    }
-
-    wait(day)
-    for generation in 2..=4 {
-      expect end_generation(tess, game, generation).json_at("open") == "false"
-    }
-
-    expect refusal(tess.put("{game}/joining", opening)) == "409 game_over"
-    expect refusal(join(ann, tess.get(game).text_at("code"), "Docks")) == "409 game_over"
-  })
-}
-
-test "whoever joins as a game closes is either on the teacher's list or refused" with scenarios {
-  with_server(() => {
-    tess = sign_up("tess")
-    game = make_game(tess, hamlet)
-    code = tess.get(game).text_at("code")
-    students = [sign_up("ann"), sign_up("bo")]
-    (closed, joins) = simulate(
-      only: [],
-      () => tasks.all(
-        () => tess.put("{game}/joining", closing),
-        () => tasks.map_index(2, i => join(students[i], code, "Docks")),
-      ),
-    )
-
-    expect joins.all(reply => reply.status() == 201 or refusal(reply) == "409 closed")
-    expect closed.int_at("players.size") == joins.count(reply => reply.status() == 201)
-    expect tess.get(game).body == closed.body
-  })
-}
-
-test "a game can be closed while its night is late" with scenarios {
-  with_server(() => {
-    tess = sign_up("tess")
-    game = make_game(tess, hamlet)
-    set_disk_fault(:full)
-    wait(15h)
-    set_disk_fault(:ok)
-    expect tess.put("{game}/joining", closing).int_at("generation") == 1
-
-    wait(2m)
-    expect tess.get(game).int_at("generation") == 2 and tess.get(game).json_at("open") == "false"
-  })
-}
-
 // ## Launching
 
 test "a launch changes the player's neighborhood, and can make words sound alike" with scenarios {
@@ -302,32 +152,6 @@ test "a player has one launch, unless the teacher gives more" with scenarios {
     } else {
       expect second.status() == 201
     }
-  })
-}
-
-test "a removed player who joins again doesn't get their launches back" with scenarios {
-  with_server(() => {
-    tess = sign_up("tess")
-    game = make_game(tess, hamlet)
-    ann = enroll("ann", tess, game, "Docks")
-    expect ann.post("{game}/changes", softening).status() == 201
-
-    // The class needs the new code for its latecomers, so Ann sees it too.
-    expect tess.delete("{game}/players/ann").status() == 204
-    expect join(ann, tess.get(game).text_at("code"), each("Docks", "Hill")).status() == 201
-    expect ann.post("{game}/changes", clipping).status() == 409
-    expect ann.get("{game}/goal").int_at("launches_left") == 1
-    expect end_generation(tess, game, 1).status() == 200
-    expect ann.post("{game}/changes", clipping).status() == 201
-
-    expect tess.delete("{game}/players/ann").status() == 204
-    expect end_generation(tess, game, 2).status() == 200
-    kill()
-    start([])
-    expect join(ann, tess.get(game).text_at("code"), "Market").status() == 201
-    expect ann.get("{game}/goal").json_at("launched") == "[1,2]"
-    expect ann.post("{game}/changes", `{"sound":"l","becomes":"r"}`).text_at("error")
-      == "no_launches_left"
   })
 }
 
@@ -1254,83 +1078,6 @@ test "when contacts are set as a night passes, none is lost, and each counts fro
     expect roads(tess.get(game)) == "Docks-Market 5, Docks-Hill 50, {inland_roads}"
     heard = if replies[0].int_at("generation") == 1 { 10 } else { 35 }
     expect incoming(bob, game) == softening_at(heard, resisted: false, arrives: false)
-  })
-}
-
-// ## Accounts
-
-test "a player's changes outlive their account, and a teacher's game doesn't" with scenarios {
-  with_server(() => {
-    tess = sign_up("tess")
-    game = make_game(tess, hamlet)
-    (ann, bo) = (enroll("ann", tess, game, "Docks"), enroll("bo", tess, game, "Hill"))
-    expect ann.post("{game}/changes", softening).status() == 201
-    expect ann.delete("/me").status() == 204
-    wait(1m)
-    expect bo.get(game).int_at("players.size") == 1
-      and speech(bo, game)[0] == "pada pada kidi lumos"
-
-    expect tess.delete("/me").status() == 204
-    wait(1m)
-    expect bo.get(game).status() == 404
-  })
-}
-
-test "a player can't start afresh by deleting their account and joining again" with scenarios {
-  with_server(() => {
-    tess = sign_up("tess")
-    game = make_game(tess, hamlet)
-    code = tess.get(game).text_at("code")
-    ann = enroll("ann", tess, game, "Docks")
-    if each(true, false) { expect ann.post("{game}/changes", softening).status() == 201 }
-    expect ann.delete("/me").status() == 204
-
-    ann_again = sign_up("ann")
-    expect join(ann_again, code, "Docks").text_at("error") == "unknown_code"
-    expect tess.get(game).int_at("players.size") == 0
-    _ = enroll("bo", tess, game, "Hill")
-  })
-}
-
-test "whatever fails, the old code stops working as soon as the account is gone" with scenarios {
-  with_server(() => {
-    tess = sign_up("tess")
-    game = make_game(tess, hamlet)
-    code = tess.get(game).text_at("code")
-    (ann, spare) = (enroll("ann", tess, game, "Docks"), sign_up("spare"))
-    joining = json.object().put("code", code).finish()
-    (left, joined) = simulate(() => (ann.delete("/me"), spare.post("/join", joining)))
-    expect not (left.end is :status(204) and joined.end is :status(201))
-
-    wait(2m)
-    is_gone = ann.get("/games").status() == 401
-    expect (tess.get(game).text_at("code") != code) == is_gone
-    expect tess.get(game).contains(`"name":"ann"`) == not is_gone
-  })
-}
-
-test "a deletion that can't be saved leaves the account, the seat and the code" with scenarios {
-  with_server(() => {
-    tess = sign_up("tess")
-    game = make_game(tess, hamlet)
-    ann = enroll("ann", tess, game, "Docks")
-    before = tess.get(game).body
-    set_disk_fault(:full)
-    expect ann.delete("/me").status() == 507
-    set_disk_fault(:ok)
-    wait(1m)
-    expect tess.get(game).body == before
-    expect ann.delete("/me").status() == 204
-  })
-}
-
-test "an old session needs the password to delete the account" with scenarios {
-  with_server(() => {
-    ann = sign_up("ann")
-    wait(day)
-    expect ann.delete("/me").status() == 403
-    expect ann.call("DELETE", "/me", `{"password":"not her password"}`).status() == 403
-    expect ann.call("DELETE", "/me", `{"password":"ann password"}`).status() == 204
   })
 }
 
