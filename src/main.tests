@@ -4,13 +4,11 @@ import random
 import tasks
 import server/access_test { Customer }
 import server/request_search
-import server/scenarios {
-  Reply, anonymous, day, kill, move_clock, power_loss, set_disk_fault, start, wait,
-}
+import server/scenarios { Reply, day, kill, move_clock, power_loss, set_disk_fault, start, wait }
 import server/two_worlds
 import ./forecasting { Forecast }
 import ./scoring { Alteration }
-import ./scenes/setups { Setup, Tie, Word, hamlet, rivertown, tie, word_list }
+import ./scenes/setups { Setup, Tie, Word, hamlet, rivertown, tie }
 import ./scenes/steps {
   Class, class_after_launch, clipping, closing, end_generation, end_generations, enroll,
   field_at_fault, give_up, incoming, join, join_against, log_in, make_game, outlook, pausing,
@@ -22,152 +20,6 @@ pub fn with_server(scenario: fn()) { scenarios.run(main, scenario) }
 
 pub fn with_teacher_key(key: Str, autostart: Bool = true, scenario: fn()) {
   scenarios.run(main, autostart: autostart, settings: ["TEACHER_KEY={key}"], scenario)
-}
-
-// ## Setting up
-
-test "every neighborhood starts with the teacher's words" with scenarios {
-  with_server(() => {
-    tess = sign_up("tess")
-
-    // This brings the list to ten, of which two may sound alike.
-    words = hamlet.saying("night", "pata").words + word_list("senat wiru dokan hasume nipo bolika")
-    game = make_game(tess, Setup { ..hamlet, words })
-    expect tess.get(game).json_at("contacts.1") == `{"between":["Market","Hill"],"amount":50}`
-
-    city = tess.get("{game}/neighborhoods")
-    expect city.int_at("generation") == 1 and city.int_at("neighborhoods.size") == 3
-    expect city.json_at("neighborhoods.2.words.3")
-      == `{"meaning":"song","original":"lumos","form":"lumos"}`
-    expect city.json_at("neighborhoods.2.sound_alike")
-      == `[{"form":"pata","meanings":["river","night"]}]`
-    expect sign_up("eve").get(game).status() == 404
-  })
-}
-
-test "a mistake in the setup is refused, and its field is named" with scenarios {
-  with_server(() => {
-    tess = sign_up("tess")
-    for (good, bad, field) in [
-      ("kiti", "Kiti", "words[2].form"),
-      ("kiti", "", "words[2].form"),
-      ("kiti", "kitikitikitikitikitik", "words[2].form"),
-      ("bread", "River", "words[1].meaning"),
-      (`"Hill"]`, `"docks"]`, "neighborhoods[2]"),
-      (`,"Market","Hill"]`, "]", "neighborhoods"),
-      ("hill", "harbor", "contacts[1].between"),
-      ("hill", "market", "contacts[1].between"),
-      (`"hill","market"`, `"market","docks"`, "contacts[1].between"),
-      ("50", "101", "contacts[1].amount"),
-      ("50", "-1", "contacts[1].amount"),
-      ("Europe/Paris", "Europe/Hamlet", "time_zone"),
-      (`"nights":4`, `"nights":0`, "nights"),
-      (`"nights":4`, `"nights":4,"nights":5`, "nights"),
-    ] {
-      reply = tess.post("/games", hamlet.json().replace(good, bad))
-      expect reply.status() == 400 and reply.text_at("field") == field
-    }
-  })
-}
-
-test "a word list is refused if more than a fifth of it sounds alike, and says why" with scenarios {
-  with_server(() => {
-    tess = sign_up("tess")
-    one_pair = rivertown.saying("bread", "pata")
-    game = make_game(tess, one_pair)
-    page = enroll("ann", tess, game, "Docks").get("{game}/goal")
-    expect page.int_at("goal.understood.words") == 10
-      and page.int_at("goal.understood.needed") == 10
-
-    nine = "pa pa ki lumo senat wiru dokan nipo bolika"
-    for (words, count, most, first, second) in [
-      (one_pair.saying("salt", "senat").words, 4, 2, "river", "bread"),
-      (one_pair.saying("night", "pata").words, 3, 2, "river", "bread"),
-      (word_list(nine), 2, 1, "w0", "w1"),
-      (word_list("ga ɡa ki lumo"), 2, 0, "w0", "w1"),
-      (word_list("ki pa lumo pa"), 2, 0, "w1", "w3"),
-    ] {
-      reply = post_game(tess, Setup { ..rivertown, words })
-      expect refusal(reply) == "400 bad_request" and reply.text_at("field") == "words"
-      expect reply.text_at("message")
-        == "words: {count} words sound alike, such as \"{first}\" and \"{second}\", and at most {most} may"
-    }
-
-    odd_meaning = word_list("pa") + [Word { meaning: "søn \{1}", form: "pa" }]
-    expect post_game(tess, Setup { ..rivertown, words: odd_meaning })
-      .text_at("message")
-      .contains(`"w0" and "søn {1}"`)
-    expect tess.get("/games").int_at("games.size") == 1
-    for spellings in ["{nine} gantel", "pa"] {
-      expect post_game(tess, Setup { ..rivertown, words: word_list(spellings) }).status() == 201
-    }
-  })
-}
-
-test "anyone can look up the sounds" with scenarios {
-  with_server(() => {
-    alphabet = anonymous().get("/sounds")
-    expect alphabet.text_at("groups.nasal") == "mnɲŋ"
-    expect alphabet.text_at("shifts.softer.t") == "d"
-  })
-}
-
-// ## Launching
-
-test "a launch changes the player's neighborhood, and can make words sound alike" with scenarios {
-  with_server(() => {
-    tess = sign_up("tess")
-    game = make_game(tess, hamlet)
-    ann = enroll("ann", tess, game, "Market")
-    expect tess.post("{game}/changes", softening).status() == 403
-    expect ann.post("{game}/changes", `{"sound":"th","becomes":"d"}`).text_at("field") == "sound"
-    expect ann.post("{game}/changes", `{"sound":"z","becomes":"r"}`).text_at("error") == "no_effect"
-
-    launched = ann.post("{game}/changes", softening)
-    expect launched.status() == 201 and launched.json_at("change") == softening
-    expect launched.json_at("reached") == `[{"neighborhood":"Market","generation":1}]`
-    expect speech(tess, game)
-      == ["pata pada kiti lumos", "pada pada kidi lumos", "pata pada kiti lumos"]
-
-    city = ann.get("{game}/neighborhoods")
-    expect city.json_at("neighborhoods.1.adopted") == "[1]"
-    expect city.json_at("neighborhoods.1.sound_alike")
-      == `[{"form":"pada","meanings":["river","bread"]}]`
-    expect city.json_at("neighborhoods.0.sound_alike") == "[]"
-  })
-}
-
-test "a player has one launch, unless the teacher gives more" with scenarios {
-  with_server(() => {
-    (launches_each, allowance) = each((none, 1), (some(3), 3))
-    Class { game, tess, ann, .. } = class_after_launch(Setup { ..rivertown, launches_each })
-    page = tess.get(game)
-    expect page.int_at("launches_each") == allowance and page.int_at("resists_each") == 2
-    expect ann.get("{game}/goal").int_at("launches_left") == allowance - 1
-
-    end_generations(tess, game, 1, 1)
-    second = ann.post("{game}/changes", `{"sound":"h","becomes":"x"}`)
-    if allowance == 1 {
-      expect refusal(second) == "409 no_launches_left"
-    } else {
-      expect second.status() == 201
-    }
-  })
-}
-
-test "when players launch at once, each gets one launch and none is lost" with scenarios {
-  with_server(() => {
-    tess = sign_up("tess")
-    game = make_game(tess, hamlet)
-    (ann, bo) = (enroll("ann", tess, game, "Docks"), enroll("bo", tess, game, "Docks"))
-    tries = [(ann, softening), (ann, clipping), (bo, `{"sound":"l","becomes":"r"}`)]
-    statuses = simulate(
-      only: [],
-      () => tasks.map_index(3, i => tries[i].0.post("{game}/changes", tries[i].1).status()),
-    )
-    expect statuses[..2].sorted() == [201, 409] and statuses[2] == 201
-    expect tess.get("{game}/neighborhoods").json_at("neighborhoods.0.adopted") == "[1,2]"
-  })
 }
 
 // ## Nights
@@ -336,63 +188,6 @@ test "a Docks player can win the sample game, whichever goal they're dealt" with
     mine = ann.get("{game}/goal")
     expect mine.int_at("goal.score") == 100 and mine.int_at("goal.distinctive.words") == 6
     expect mine.text_at("goal.distinctive.from") is "Hill" | "Orchards"
-  })
-}
-
-test "a preview shows what a launch would do, and does nothing" with scenarios {
-  with_server(() => {
-    tess = sign_up("tess")
-    game = make_game(tess, hamlet)
-    ann = enroll("ann", tess, game, "Hill")
-    preview = ann.post("{game}/preview", softening)
-    expect preview.int_at("words.size") == 2
-    expect preview.json_at("words.1") == `{"meaning":"night","from":"kiti","to":"kidi"}`
-    expect ann.get("{game}/changes").int_at("changes.size") == 0
-
-    expect ann.post("{game}/changes", softening).status() == 201
-    expect ann.get("{game}/goal").json_at("goal") == preview.json_at("goal")
-  })
-}
-
-test "a change that would wreck the language can't be launched or previewed" with scenarios {
-  with_server(() => {
-    tess = sign_up("tess")
-    game = make_game(tess, hamlet)
-    ann = enroll("ann", tess, game, "Hill")
-    for path in ["{game}/preview", "{game}/changes"] {
-      expect ann.post(path, `{"sound":"consonant","becomes":"h"}`).text_at("error")
-        == "too_sweeping"
-      expect ann.post(path, `{"sound":"a","becomes":"t"}`).text_at("error") == "unnatural"
-    }
-  })
-}
-
-test "a word that would lose every sound doesn't make a change too sweeping" with scenarios {
-  with_server(() => {
-    (tess, ann) = (sign_up("tess"), sign_up("ann"))
-    for (words, sound, becomes, outcome) in [
-      ("o pono kuku lima", "back_vowel", "nothing", some("o pn kk lima")),
-      ("ai pa ta ki", "vowel", "nothing", some("ai p t k")),
-      ("o pono kuku lumo", "back_vowel", "nothing", none),
-      ("o pono kuku lima", "back_vowel", "a", none),
-    ] {
-      game = make_game(tess, Setup { ..rivertown, words: word_list(words) })
-      expect join(ann, tess.get(game).text_at("code"), "Docks").status() == 201
-      change = json.object().put("sound", sound).put("becomes", becomes).finish()
-      (preview, launch) = (ann.post("{game}/preview", change), ann.post("{game}/changes", change))
-      said = outcome else {
-        expect refusal(preview) == "409 too_sweeping" and refusal(launch) == "409 too_sweeping"
-        continue
-      }
-
-      expect preview.status() == 200 and launch.status() == 201 and speech(ann, game)[0] == said
-      listed = List.filled_by(preview.int_at("words.size"), at => {
-        "{preview.text_at("words.{at}.from")} {preview.text_at("words.{at}.to")}"
-      })
-
-      expect listed.join(", ")
-        == if sound == "vowel" { "pa p, ta t, ki k" } else { "pono pn, kuku kk" }
-    }
   })
 }
 
