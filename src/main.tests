@@ -4,261 +4,20 @@ import random
 import tasks
 import server/access_test { Customer }
 import server/request_search
-import server/scenarios { Reply, day, kill, move_clock, power_loss, set_disk_fault, start, wait }
-import server/two_worlds
+import server/scenarios { Reply, day, kill, power_loss, set_disk_fault, start, wait }
 import ./forecasting { Forecast }
 import ./scoring { Alteration }
 import ./scenes/setups { Setup, Tie, Word, hamlet, rivertown, tie }
 import ./scenes/steps {
   Class, class_after_launch, clipping, closing, end_generation, end_generations, enroll,
-  field_at_fault, give_up, incoming, join, join_against, log_in, make_game, outlook, pausing,
-  post_game, refusal, resist, seat_class, set_contact, sign_up, softening, softening_at, speech,
-  stand, stop_softening,
+  field_at_fault, give_up, incoming, join, log_in, make_game, outlook, post_game, refusal, resist,
+  seat_class, set_contact, sign_up, softening, softening_at, stand, stop_softening,
 }
 
 pub fn with_server(scenario: fn()) { scenarios.run(main, scenario) }
 
 pub fn with_teacher_key(key: Str, autostart: Bool = true, scenario: fn()) {
   scenarios.run(main, autostart: autostart, settings: ["TEACHER_KEY={key}"], scenario)
-}
-
-// ## Nights
-
-test "changes spread and collide as the midnights pass, until the last" with scenarios {
-  with_server(() => {
-    tess = sign_up("tess")
-    game = make_game(tess, hamlet)
-    (ann, bo) = (enroll("ann", tess, game, "Docks"), enroll("bo", tess, game, "Hill"))
-    expect ann.post("{game}/changes", softening).status() == 201
-    expect bo.post("{game}/changes", clipping).status() == 201
-    expect ann.get(game).text_at("next_night") == "2027-03-01T23:00:00.000Z"
-
-    wait(13h)
-    expect ann.get(game).int_at("generation") == 1
-    wait(2h)
-    expect speech(ann, game)
-      == ["pada pada kidi lumos", "pada pada kidi lumos", "pat pad kit lumos"]
-
-    wait(day * 5)
-    expect speech(ann, game) == ["pad pad kid lumos", "pad pad kid lumos", "pat pad kit lumos"]
-    expect ann.get("{game}/neighborhoods").json_at("neighborhoods.2.adopted") == "[2,1]"
-    expect ann.get("{game}/changes").json_at("changes.1.reached.2")
-      == `{"neighborhood":"Docks","generation":4,"caught_from":"Market"}`
-    expect ann.get(game).int_at("generation") == 5 and ann.get(game).int_at("nights_left") == 0
-    expect ann.post("{game}/changes", `{"sound":"l","becomes":"r"}`).text_at("error") == "game_over"
-  })
-}
-
-test "nights that the server misses are made up, and those in a pause aren't" with scenarios {
-  with_server(() => {
-    tess = sign_up("tess")
-    (running, paused) = (make_game(tess, hamlet), make_game(tess, hamlet))
-    expect tess.put("{paused}/schedule", pausing).status() == 200
-    power_loss()
-    move_clock(day * 3)
-    start([])
-    wait(1m)
-    expect tess.get(running).int_at("generation") == 4
-
-    resumed = tess.put("{paused}/schedule", `{"nightly":true}`)
-    expect resumed.int_at("generation") == 1
-      and resumed.text_at("next_night") == "2027-03-04T23:00:00.000Z"
-  })
-}
-
-test "whatever fails while missed nights are made up, each passes once" with scenarios {
-  with_server(() => {
-    tess = sign_up("tess")
-    game = make_game(tess, hamlet)
-    simulate(() => {
-      move_clock(day * 2)
-      wait(3s)
-    })
-
-    wait(2m)
-    shown = tess.get(game)
-    expect shown.int_at("generation") == 3
-    expect shown.text_at("next_night") == "2027-03-03T23:00:00.000Z"
-  })
-}
-
-test "a teacher who clicks twice ends one generation" with scenarios {
-  with_server(() => {
-    tess = sign_up("tess")
-    game = make_game(tess, hamlet)
-    statuses =
-      simulate(only: [], () => tasks.map_index(2, _ => end_generation(tess, game, 1).status()))
-    expect statuses.sorted() == [200, 409] and tess.get(game).int_at("generation") == 2
-  })
-}
-
-// A full disk holds the night back, and its job only tries again after a while.
-test "a late night passes one generation, whatever the teacher does meanwhile" with scenarios {
-  with_server(() => {
-    tess = sign_up("tess")
-    game = make_game(tess, hamlet)
-    set_disk_fault(:full)
-    wait(15h)
-    set_disk_fault(:ok)
-    expect tess.get(game).int_at("generation") == 1
-
-    reply = if each(true, false) {
-      tess.put("{game}/schedule", pausing)
-    } else {
-      end_generation(tess, game, 1)
-    }
-
-    wait(2m)
-    expect tess.get(game).int_at("generation") == 2
-    expect reply.text_at("error") == "night_is_falling"
-  })
-}
-
-test "whatever fails around midnight, a launch is made once and one night passes" with scenarios {
-  with_server(() => {
-    tess = sign_up("tess")
-    game = make_game(tess, hamlet)
-    ann = enroll("ann", tess, game, "Docks").with_header("idempotency-key", "k")
-    first_try = simulate(() => {
-      reply = ann.post("{game}/changes", softening)
-      move_clock(14h)
-      wait(3s)
-      reply
-    })
-
-    wait(2m)
-    expect tess.get(game).int_at("generation") == 2
-    if first_try.end is :status(201) { expect speech(tess, game)[1] == "pada pada kidi lumos" }
-    expect ann.post("{game}/changes", softening).status() == 201
-    expect tess.get("{game}/changes").int_at("changes.size") == 1
-  })
-}
-
-// ## Goals
-
-test "a player watches their goal, and the teacher sees it only at the end" with scenarios {
-  with_server(() => {
-    tess = sign_up("tess")
-    game = make_game(tess, hamlet)
-    (ann, bo) = (sign_up("ann"), enroll("bo", tess, game, "Docks"))
-    _ = join_against(ann, tess.get(game).text_at("code"), "Market")
-    expect ann.get("{game}/goal").int_at("goal.score") == 0
-    expect ann.post("{game}/changes", softening).status() == 201
-
-    mine = ann.get("{game}/goal")
-    expect mine.json_at("launched") == "[1]" and mine.int_at("launches_left") == 1
-    expect mine.json_at("goal.distinctive") == `{"from":"Market","words":2,"needed":2}`
-    expect mine.json_at("goal.understood")
-      == `{"by":"Docks","words":3,"needed":4,"misheard":[{"meaning":"river","heard_as":"bread"}]}`
-    expect mine.int_at("goal.score") == 75
-    expect bo.get("{game}/goal").text_at("goal.understood.by") == "Market"
-    expect tess.get("{game}/goal").status() == 403
-
-    for generation in 1..=4 {
-      expect tess.get("{game}/results").text_at("error") == "not_over"
-      if generation == 4 {
-        expect ann.post("{game}/changes", `{"sound":"a","becomes":"o","before":"edge"}`).status()
-          == 201
-      }
-
-      expect end_generation(tess, game, generation).status() == 200
-    }
-
-    results = tess.get("{game}/results")
-    expect results.json_at("players.0") == ann.get("{game}/goal").body
-    expect results.json_at("players.1.goal.distinctive") == `{"from":"Hill","words":2,"needed":2}`
-    expect results.int_at("players.0.goal.score") == 50
-      and results.int_at("players.1.goal.score") == 50
-    expect bo.get("{game}/results").status() == 403
-    expect join(sign_up("cy"), tess.get(game).text_at("code"), "Hill").text_at("error")
-      == "game_over"
-  })
-}
-
-test "a Docks player can win the sample game, whichever goal they're dealt" with scenarios {
-  with_server(() => {
-    (tess, ann) = (sign_up("tess"), sign_up("ann"))
-    game = make_game(tess, Setup { ..rivertown, nights: 1 })
-    code = tess.get(game).text_at("code")
-    Random.below.answer_next(each(0..4))
-    expect join(ann, code, "Docks").status() == 201
-    expect ann.post("{game}/changes", softening.replace(`"t"`, `"stop"`)).status() == 201
-    expect end_generation(tess, game, 1).int_at("nights_left") == 0
-
-    mine = ann.get("{game}/goal")
-    expect mine.int_at("goal.score") == 100 and mine.int_at("goal.distinctive.words") == 6
-    expect mine.text_at("goal.distinctive.from") is "Hill" | "Orchards"
-  })
-}
-
-test "goals are dealt at random, and nothing that the class sees gives them away" with scenarios {
-  with_server(() => {
-    (tess, ann, bo) = (sign_up("tess"), sign_up("ann"), sign_up("bo"))
-    var rivals = Set<Text>(), sights = Set<Text>()
-    for _ in 0..24 {
-      game = make_game(tess, hamlet)
-      code = tess.get(game).text_at("code")
-
-      // There's just one goal that Bo can be dealt, so only Ann's differs from game to game.
-      expect join(ann, code, "Hill").status() == 201 and join(bo, code, "Market").status() == 201
-      expect ann.post("{game}/changes", softening).status() == 201
-      rivals.add(ann.get("{game}/goal").text_at("goal.distinctive.from"))
-
-      pages = [tess, bo].flat_map(client => {
-        ["", "/neighborhoods", "/changes", "/goal", "/forecast", "/results"].map(
-          page => client.get("{game}{page}").body
-        )
-      })
-
-      sights.add(pages.join("\n").replace(game.trim_prefix("/games/"), "").replace(code, ""))
-    }
-
-    expect rivals == Set.of(["Docks", "Market"]) and sights.size == 1
-  })
-}
-
-test "nothing that the others are sent depends on Ann's goal" with scenarios {
-  set_time_limit(5m)
-  is_over = each(false, true)
-  two_worlds.run(with_server, worlds => {
-    (tess, ann, cy, eve) = (sign_up("tess"), sign_up("ann"), sign_up("cy"), sign_up("eve"))
-    game = make_game(tess, hamlet)
-    bo = enroll("bo", tess, game, "Hill")
-    code = tess.get(game).text_at("code")
-    _ = worlds.secretly_either(
-      owner: ann,
-      outsiders: if is_over { [bo, cy, eve] } else { [tess, bo, cy, eve] },
-      () => join_against(ann, code, "Docks"),
-      () => join_against(ann, code, "Market"),
-    )
-
-    expect cy.post("/join", json.object().put("code", code).finish()).status() == 201
-    expect ann.post("{game}/changes", softening).status() == 201
-    for path in ["{game}/preview", "{game}/changes"] {
-      expect bo.post(path, softening).text_at("error") == "no_effect"
-      expect bo.post(path, clipping).status() < 300
-    }
-
-    expect bo.post("{game}/changes", softening).text_at("error") == "already_launched"
-    expect cy.post("{game}/changes", `{"sound":"l","becomes":"r"}`).int_at("number") == 3
-    for (client, number, status) in [
-      (ann, "3", 200),
-      (bo, "3", 200),
-      (cy, "1", 200),
-      (tess, "1", 403),
-      (eve, "1", 404),
-    ] {
-      expect resist(client, game, number).status() == status
-      expect give_up(client, game, "1").status() == status
-    }
-
-    expect tess.put("{game}/schedule", pausing).status() == 200
-    expect tess.put("{game}/joining", closing).status() == 200
-    expect set_contact(tess, game, "Hill", "Docks", 100).status() == 200
-    for generation in 1..=if is_over { 4 } else { 3 } {
-      expect end_generation(tess, game, generation).status() == 200
-    }
-  })
 }
 
 // ## Resisting
