@@ -122,6 +122,7 @@ test "a contact that's refused says why, and changes nothing" with scenarios {
       (good.replace(`,"Hill"`, ""), "between"),
       (good.replace(`"Hill"`, `"Hill","Market"`), "between[2]"),
       (good.replace("50", "101"), "amount"),
+      (good.replace("50", "101").replace("Hill", "Moon"), "amount"),
       (good.replace("50", "-1"), "amount"),
       (good.replace("50", "2.5"), "amount"),
       (good.replace("50", `"50"`), "amount"),

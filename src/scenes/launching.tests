@@ -5,8 +5,8 @@ import server/scenarios { anonymous }
 import ../main { with_server }
 import ./setups { Setup, hamlet, rivertown, word_list }
 import ./steps {
-  Class, class_after_launch, clipping, end_generations, enroll, join, make_game, refusal, sign_up,
-  softening, speech,
+  Class, class_after_launch, clipping, end_generations, enroll, join, make_game, refusal,
+  seat_class, sign_up, softening, speech,
 }
 
 test "anyone can look up the sounds" with scenarios {
@@ -88,6 +88,18 @@ test "a preview shows what a launch would do, and does nothing" with scenarios {
   })
 }
 
+test "a preview still works once the game is over" with scenarios {
+  with_server(() => {
+    Class { game, tess, ann, .. } = class_after_launch(Setup { ..rivertown, nights: 1 })
+    end_generations(tess, game, 1, 1)
+    change = `{"sound":"h","becomes":"x"}`
+    preview = ann.post("{game}/preview", change)
+    expect preview.status() == 200
+    expect preview.json_at("words") == `[{"meaning":"rain","from":"hasume","to":"xasume"}]`
+    expect refusal(ann.post("{game}/changes", change)) == "409 game_over"
+  })
+}
+
 test "a change that would wreck the language can't be launched or previewed" with scenarios {
   with_server(() => {
     tess = sign_up("tess")
@@ -127,5 +139,14 @@ test "a word that would lose every sound doesn't make a change too sweeping" wit
       expect listed.join(", ")
         == if sound == "vowel" { "pa p, ta t, ki k" } else { "pono pn, kuku kk" }
     }
+  })
+}
+
+test "one launch may merge very short words" with scenarios {
+  with_server(() => {
+    Class { game, ann, .. } = seat_class(Setup { ..rivertown, words: word_list("pa ta ka") })
+    expect ann.post("{game}/changes", `{"sound":"consonant","becomes":"h"}`).status() == 201
+    expect ann.get("{game}/neighborhoods").json_at("neighborhoods.0.sound_alike")
+      == `[{"form":"ha","meanings":["w0","w1","w2"]}]`
   })
 }

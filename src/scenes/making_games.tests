@@ -2,7 +2,7 @@
 import server/scenarios
 import ../main { with_server }
 import ./setups { Setup, Word, hamlet, rivertown, word_list }
-import ./steps { enroll, make_game, post_game, refusal, sign_up }
+import ./steps { enroll, field_at_fault, make_game, post_game, refusal, sign_up }
 
 test "every neighborhood starts with the teacher's words" with scenarios {
   with_server(() => {
@@ -79,5 +79,13 @@ test "a word list is refused if more than a fifth of it sounds alike, and says w
     for spellings in ["{nine} gantel", "pa"] {
       expect post_game(tess, Setup { ..rivertown, words: word_list(spellings) }).status() == 201
     }
+  })
+}
+
+test "any other mistake in a setup is reported before its words that sound alike" with scenarios {
+  with_server(() => {
+    alike = rivertown.saying("bread", "pata").saying("salt", "senat")
+    setup = Setup { ..alike, neighborhoods: alike.neighborhoods + ["hill"] }
+    expect field_at_fault(post_game(sign_up("tess"), setup)) == "400 neighborhoods[4]"
   })
 }

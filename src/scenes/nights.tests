@@ -2,8 +2,11 @@
 import tasks
 import server/scenarios { day, move_clock, power_loss, set_disk_fault, start, wait }
 import ../main { with_server }
-import ./setups { hamlet }
-import ./steps { clipping, end_generation, enroll, make_game, pausing, sign_up, softening, speech }
+import ./setups { hamlet, rivertown }
+import ./steps {
+  Class, clipping, end_generation, end_generations, enroll, make_game, pausing, seat_class, sign_up,
+  softening, speech,
+}
 
 test "changes spread and collide as the midnights pass, until the last" with scenarios {
   with_server(() => {
@@ -112,5 +115,24 @@ test "whatever fails around midnight, a launch is made once and one night passes
     if first_try.end is :status(201) { expect speech(tess, game)[1] == "pada pada kidi lumos" }
     expect ann.post("{game}/changes", softening).status() == 201
     expect tess.get("{game}/changes").int_at("changes.size") == 1
+  })
+}
+
+test "a change that alters no word in a place is adopted there, and passed on" with scenarios {
+  with_server(() => {
+    Class { game, tess, ann, bob, .. } = seat_class(rivertown)
+    expect bob.post("{game}/changes", `{"sound":"h","becomes":"x"}`).status() == 201
+    expect ann.post("{game}/changes", `{"sound":"h","becomes":"nothing"}`).status() == 201
+    end_generations(tess, game, 1, 1)
+    city = tess.get("{game}/neighborhoods")
+    for (place, adopted, rain) in [(0, "[2,1]", "asume"), (1, "[1,2]", "xasume")] {
+      expect city.json_at("neighborhoods.{place}.adopted") == adopted
+      expect city.text_at("neighborhoods.{place}.words.7.form") == rain
+    }
+
+    end_generations(tess, game, 2, 4)
+    expect tess.get("{game}/neighborhoods").json_at("neighborhoods.2.adopted") == "[1,2]"
+    expect tess.get("{game}/changes").json_at("changes.1.reached.2")
+      == `{"neighborhood":"Hill","generation":5,"caught_from":"Market"}`
   })
 }

@@ -2,7 +2,7 @@
 import server/scenarios { day, kill, start, wait }
 import ../main { with_server }
 import ./setups { Setup, Tie, hamlet, tie }
-import ./steps { join, make_game, pausing, post_game, sign_up, softening }
+import ./steps { field_at_fault, join, make_game, pausing, post_game, refusal, sign_up, softening }
 
 test "a game is made once for each idempotency key, even across a crash" with scenarios {
   with_server(() => {
@@ -12,6 +12,17 @@ test "a game is made once for each idempotency key, even across a crash" with sc
     kill()
     start([])
     expect post_game(tess, hamlet).text_at("id") == made.text_at("id")
+  })
+}
+
+test "a reused key is reported after most mistakes in a setup, but before words that sound alike"
+    with scenarios {
+  with_server(() => {
+    tess = sign_up("tess").with_header("idempotency-key", "k")
+    expect post_game(tess, hamlet).status() == 201
+    expect field_at_fault(post_game(tess, Setup { ..hamlet, contacts: [tie("Docks", "Moon", 1)] }))
+      == "400 contacts[0].between"
+    expect refusal(post_game(tess, hamlet.saying("bread", "pata"))) == "409 key_reused"
   })
 }
 

@@ -82,6 +82,15 @@ test "an account has ten tries at the key, and one comes back each hour" with sc
   })
 }
 
+test "a body that isn't JSON uses no try" with scenarios {
+  with_teacher_key(chalk, () => {
+    eve = sign_up("eve")
+    for _ in 0..12 { expect eve.post("/games", "not JSON").status() == 400 }
+    for _ in 0..10 { expect try_key(eve, "guess").status() == 403 }
+    expect try_key(eve, "guess").status() == 429
+  })
+}
+
 test "of 30 wrong keys that are sent at once, ten are tried" with scenarios {
   with_teacher_key(chalk, () => {
     eve = sign_up("eve")
