@@ -3,8 +3,8 @@
 import exec
 import io
 import json
-import settings
 import web
+import ./built_server { log_in, sign_up, start }
 
 // Tess teaches the sample game, with that release's default of three launches. Bob is in the
 // Market, and Ann has launched a softening of stops in the Docks.
@@ -13,31 +13,11 @@ const before_resisting = embed "../samples/saved_before_resisting/"
 // Tess teaches the sample game, with "bread" as pata and "salt" as senat.
 const with_words_alike = embed "../samples/saved_with_words_alike/"
 
-fn start(folder: Setting, files: [(Str, [u8])]) -> exec.Child {
+// Copies a sample into a new data folder, and starts the server on that.
+fn open_sample(folder: Setting, files: [(Str, [u8])]) -> exec.Child {
   io.make_folders("{folder}")
   for (name, contents) in files { io.save("{folder}/{name}", contents) }
-
-  program = settings.program("PROGRAM") else panic("PROGRAM isn't set")
-  options = exec.Start {
-    output: :pipe,
-    error: :discard,
-    settings: [exec.EnvVar { name: "DATA", value: folder }],
-    overrides: exec.any_environment(),
-  }
-
-  :started(server) = exec.start(program, options) else panic("the server didn't start")
-  if Exec.stream(server, :output)?.next() is none { panic("the server didn't start") }
-  server
-}
-
-// `route` is login or signup.
-fn sign_in(name: Str, route: Str = "login") -> web.Client {
-  url = settings.url("URL") else panic("URL isn't set")
-  var client = web.Client { site: web.site(url), timeout: 1m }
-  login = json.object().put("name", name).put("password", "{name} password").finish()
-  session = json.parse(client.post("/{route}", :json(login)).body)
-  client.auth = web.bearer_from_secret(session.at("token").text(), url)
-  client
+  start(exec.EnvVar { name: "DATA", value: folder })
 }
 
 fn main() {
@@ -46,8 +26,8 @@ fn main() {
 }
 
 fn play_with_words_alike() {
-  server = start("alike", with_words_alike)
-  (tess, ann) = (sign_in("tess"), sign_in("ann", "signup"))
+  server = open_sample("alike", with_words_alike)
+  (tess, ann) = (log_in("tess"), sign_up("ann"))
   id = json.parse(tess.get("/games").body).at("games").item(0).at("id").text()
   code = json.parse(tess.get("/games/{id}").body).at("code").text()
   _ = ann.post("/join", :json(json.object().put("code", code).finish()))
@@ -62,8 +42,8 @@ fn play_with_words_alike() {
 }
 
 fn play_without_resists() {
-  server = start("data", before_resisting)
-  bob = sign_in("bob")
+  server = open_sample("data", before_resisting)
+  bob = log_in("bob")
   id = json.parse(bob.get("/games").body).at("games").item(0).at("id").text()
   page = json.parse(bob.get("/games/{id}").body)
   if page.at("resists_each").int() != 0 { panic("an old game has resists") }
@@ -84,7 +64,7 @@ fn play_without_resists() {
     body: :json(`{"between":["Docks","Market"],"amount":30}`),
   }
 
-  _ = sign_in("tess").request("/games/{id}/contacts", narrowing)
+  _ = log_in("tess").request("/games/{id}/contacts", narrowing)
   narrowed = json.parse(bob.get("/games/{id}/forecast").body)
   if narrowed.at("incoming").item(0).at("heard").int() != 30 {
     panic("a contact isn't set in an old game")

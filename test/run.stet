@@ -6,10 +6,10 @@ import error
 import exec
 import json { Json }
 import random
-import settings
 import tasks
 import unix
 import web
+import ./built_server { sign_up, start }
 
 const word_count = 250
 const word_size = 20
@@ -33,31 +33,7 @@ data Setup is Json {
   teacher_key: Text,
 }
 
-data Session is Json { token: Text }
 data Game is Json { id: Text, code: Text }
-
-// Starts the server, and waits until it says that it's ready.
-fn start() -> exec.Child {
-  program = settings.program("PROGRAM") else panic("PROGRAM isn't set")
-  options = exec.Start {
-    output: :pipe,
-    error: :discard,
-    settings: [exec.EnvVar { name: "TEACHER_KEY", value: "{teacher_key}" }],
-    overrides: exec.any_environment(),
-  }
-
-  :started(server) = exec.start(program, options) else panic("the server didn't start")
-  if Exec.stream(server, :output)?.next() is none { panic("the server didn't start") }
-  server
-}
-
-fn sign_up(name: Str) -> web.Client {
-  url = settings.url("URL") else panic("URL isn't set")
-  var client = web.Client { site: web.site(url), timeout: 2m }
-  login = json.object().put("name", name).put("password", "a long password").finish()
-  client.auth = web.bearer_from_secret(client.post_json<Session>("/signup", login).token, url)
-  client
-}
 
 fn long_name(number: Int) -> Text { "{number.zero_pad(3)}{"語".repeat(77)}" }
 
@@ -146,7 +122,8 @@ fn main() { play(launches_each: 2, resister_count: 2) }
 
 // `launches_each` has to be even, for the preview to alter a word.
 pub fn play(launches_each: Int, resister_count: Int) {
-  var server = start()
+  key = exec.EnvVar { name: "TEACHER_KEY", value: "{teacher_key}" }
+  var server = start(key)
   teacher = sign_up("teacher")
   players = List.filled_by(player_count, number => sign_up("player{number}"))
   setup = largest_setup(launches_each)
@@ -193,7 +170,7 @@ pub fn play(launches_each: Int, resister_count: Int) {
 
   // The game is really on the disk, with each neighborhood's changes in the same order.
   _ = exec.stop(server, :kill, 0s)
-  server = start()
+  server = start(key)
   if teacher.get("/games/{game.id}/neighborhoods").body != city { panic("the city has changed") }
 
   // On Windows, :term is a kill.
