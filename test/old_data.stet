@@ -13,6 +13,10 @@ const before_resisting = embed "../samples/saved_before_resisting/"
 // Tess teaches the sample game, with "bread" as pata and "salt" as senat.
 const with_words_alike = embed "../samples/saved_with_words_alike/"
 
+// Tess teaches the sample game, with two launches each, and has removed three players. Bob had
+// resisted change 1 and launched change 2, Cyd had only resisted, and Dee had only launched.
+const with_leavers = embed "../samples/saved_with_leavers/"
+
 // Copies a sample into a new data folder, and starts the server on that.
 fn open_sample(folder: Setting, files: [(Str, [u8])]) -> exec.Child {
   io.make_folders("{folder}")
@@ -20,9 +24,14 @@ fn open_sample(folder: Setting, files: [(Str, [u8])]) -> exec.Child {
   start(exec.EnvVar { name: "DATA", value: folder })
 }
 
+fn is_refused(sent: web.SendResult, code: Str) -> Bool {
+  sent is :response(reply) and reply.status == 409 and reply.body.contains(code)
+}
+
 fn main() {
   play_without_resists()
   play_with_words_alike()
+  rejoin_after_leaving()
 }
 
 fn play_with_words_alike() {
@@ -50,11 +59,7 @@ fn play_without_resists() {
   if page.at("launches_each").int() != 3 { panic("an old game has lost its launches") }
 
   resisting = bob.send("/games/{id}/resistances/1", web.Request { method: "PUT" })
-  if not (resisting is :response(reply)
-      and reply.status == 409
-      and reply.body.contains("no_resists_left")) {
-    panic("a resist isn't refused in an old game")
-  }
+  if not is_refused(resisting, "no_resists_left") { panic("a resist isn't refused in an old game") }
 
   forecast = json.parse(bob.get("/games/{id}/forecast").body)
   if not forecast.at("incoming").item(0).at("arrives").bool() { panic("the forecast is wrong") }
@@ -71,4 +76,39 @@ fn play_without_resists() {
   }
 
   _ = exec.stop(server, :term, 10s)
+}
+
+fn rejoin_after_leaving() {
+  var server = open_sample("leavers", with_leavers)
+  tess = log_in("tess")
+  id = json.parse(tess.get("/games").body).at("games").item(0).at("id").text()
+  for round, neighborhood in ["Hill", "Orchards"] {
+    if round > 0 {
+      server = start(exec.EnvVar { name: "DATA", value: "leavers" })
+    }
+
+    for (name, allowances) in [
+      ("bob", `"launched":[2],"launches_left":1,"resisting":[],"resists_left":1`),
+      ("cyd", `"launched":[],"launches_left":2,"resisting":[],"resists_left":1`),
+      ("dee", `"launched":[3],"launches_left":1,"resisting":[],"resists_left":2`),
+    ] {
+      player = log_in(name)
+      code = json.parse(tess.get("/games/{id}").body).at("code").text()
+      joining = json.object().put("code", code).put("neighborhood", neighborhood).finish()
+      _ = player.post("/join", :json(joining))
+      if not player.get("/games/{id}/goal").body.contains(allowances) {
+        panic("what a leaver had used isn't as it was")
+      }
+
+      launch = web.Request { method: "POST", body: :json(`{"sound":"l","becomes":"r"}`) }
+      if name == "bob"
+          and not is_refused(player.send("/games/{id}/changes", launch), "already_launched") {
+        panic("a leaver launches twice in a generation")
+      }
+
+      _ = tess.request("/games/{id}/players/{name}", web.Request { method: "DELETE" })
+    }
+
+    _ = exec.stop(server, :term, 10s)
+  }
 }

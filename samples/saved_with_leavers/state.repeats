@@ -1,0 +1,1 @@
+’#!>	ШЪюпњlД+љzш*•–Гўь’_њ(ў†jH9$#
