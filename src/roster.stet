@@ -1,6 +1,8 @@
 // How players come into a game, and how they leave it.
 part of state
 
+// ## Joining
+
 // These can't be mistaken for each other on a blackboard.
 const code_letters = "ABCDEFGHJKMNPQRSTUVWXYZ23456789"
 
@@ -76,6 +78,9 @@ fn emptiest_place(town: City, homes: [Place]) -> Place {
   headcounts.find_min_by(count => count) else panic("a city has neighborhoods")
 }
 
+// ## Leaving
+// A seat ends when the teacher removes its player or deletes its game, or an account is deleted.
+
 pub fn State.remove_player(edit self, teacher: Teacher, name: Str) {
   seats = @players.all().under(teacher.game_id).to_list()
   (key, _) = error.found(seats.first_where(((_, player)) => player.name == name))
@@ -91,4 +96,111 @@ fn State.unseat(edit self, key: SeatKey) {
     if not player.launched.is_empty() { game.leavers.put(key.1, player.launched) }
     if player.resists_spent > 0 { game.leavers_resists.put(key.1, player.resists_spent) }
   })
+}
+
+pub fn State.delete_game(edit self, teacher: Teacher) { @erase_game(teacher.game_id) }
+
+fn State.erase_game(edit self, id: Str) {
+  @games.remove(id)
+  _ = @players.remove_range(:under(id))
+}
+
+// Deletes a removed member's games and seats, in a change that's made as that member.
+pub fn State.remove_member(edit self, edit tx: Tx, _member_id: Str) {
+  // Nobody else loses a seat, unless it's in a game that this member taught.
+  claim every key: SeatKey {
+    @players.row(key) == (old @players).row(key)
+      or (@players.row(key) is none
+        and (key.1 == tx.user_id or (old @games).row(key.0)?.teacher == tx.user_id))
+  }
+
+  // A game that loses a player is either deleted or given a new code.
+  claim every key: SeatKey {
+    if (old @players).row(key) is not none
+        and @players.row(key) is none
+        and @games.row(key.0) is some(game) {
+      (old @games).row(key.0) is some(was) and was.code != game.code
+    }
+  }
+
+  claim every key: SeatKey { @remembers_launches(old self, key) }
+  claim every key: SeatKey { @remembers_resists(old self, key) }
+
+  State { games: _, players: _ } = self  // A new table won't compile until it's listed here.
+  for id in @games.all_with_key(it => it.teacher, tx.user_id).keys() {
+    invariant every other: Text {
+      @games.row(other) is none or identical(@games.row(other), (old @games).row(other))
+    }
+
+    invariant every key: SeatKey {
+      @players.row(key) == (old @players).row(key)
+        or (@players.row(key) is none
+          and @games.row(key.0) is none
+          and (old @games).row(key.0)?.teacher == tx.user_id)
+    }
+
+    @erase_game(id)
+  }
+
+  spec before = self
+  seats = @players.all_with_key(it => it.member, tx.user_id).keys()
+
+  // Each seat is in a different game, so no game's code changes twice.
+  prove seats.all_distinct(seat => seat.0)
+  for done, key in seats {
+    invariant every id: Text {
+      match (before.games.row(id), @games.row(id)) {
+        (some(was), some(now)) => identical(now, Game {
+          ..was,
+          code: now.code,
+          leavers: now.leavers,
+          leavers_resists: now.leavers_resists,
+        })
+        (was, now) => was is none and now is none
+      }
+    }
+
+    invariant every at, seat in seats {
+      @games.row(seat.0) is none
+        or (@games.row(seat.0)?.code != before.games.row(seat.0)?.code) == (at < done)
+    }
+
+    invariant every other: SeatKey {
+      @players.row(other) == before.players.row(other)
+        or (@players.row(other) is none and seats[..done].has(other))
+    }
+
+    invariant every other: SeatKey { @remembers_launches(before, other) }
+    invariant every other: SeatKey { @remembers_resists(before, other) }
+
+    @unseat(key)
+  }
+}
+
+// Whether a game has recorded this seat's launches if it's been given up, and is otherwise as it
+// was.
+spec fn State.remembers_launches(self, earlier: State, key: SeatKey) -> Bool {
+  (game_id, member) = key
+  game = @games.row(game_id) else return true
+  if earlier.players.row(key) is some(player)
+      and @players.row(key) is none
+      and not player.launched.is_empty() {
+    return game.leavers.get(member) == player.launched
+  }
+
+  earlier.games.row(game_id) is some(was) and game.leavers.get(member) == was.leavers.get(member)
+}
+
+// The same for the resists that the seat had spent.
+spec fn State.remembers_resists(self, earlier: State, key: SeatKey) -> Bool {
+  (game_id, member) = key
+  game = @games.row(game_id) else return true
+  if earlier.players.row(key) is some(player)
+      and @players.row(key) is none
+      and player.resists_spent > 0 {
+    return game.leavers_resists.get(member) == player.resists_spent
+  }
+
+  earlier.games.row(game_id) is some(was)
+    and game.leavers_resists.get(member) == was.leavers_resists.get(member)
 }
