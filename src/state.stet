@@ -1,6 +1,6 @@
 // The stored data, and the rules that every change to it has to pass. The tables are private, so
 // the routes reach them only through this module.
-part access, foresight, hidden_goals, roster
+part access, foresight, hidden_goals, roster, rules
 
 import error
 import server/http { SignedIn }
@@ -68,38 +68,42 @@ pub State is saved_state.Stored {
     for member in unseated { tx.withhold_stored_responses(member) }
   }
 
+  // Each rule is checked at every change, and `proved require` shows that no route or job can break
+  // it. rules.stet has what each one asks, and the numbers are those of NOTES.md.
   fn rules(before: State, after: State, edit tx: Tx) {
     State { games, players } = after  // A new table won't compile until it's listed here.
 
-    only_its_teacher = games.all_changes(before.games, (_, was, now) => {
-      was?.teacher == now?.teacher
-        or (was is none and now?.teacher == tx.user_id)
-        or (now is none and was?.teacher == tx.user_id)
-    })
+    // Who owns a game, and who has a seat in it (rules 5 and 9).
+    var kept = tx.keeps_rule(
+      "only its teacher makes or deletes a game",
+      only_teacher_makes_or_deletes(before, after, tx),
+    )
+    proved require kept
 
-    kept_teacher = tx.keeps_rule("only its teacher makes or deletes a game", only_its_teacher)
-    proved require kept_teacher
-
-    only_own_seat = players.all_changes(before.players, ((game_id, member), _, now) => {
-      member == tx.user_id or (now is none and before.is_teacher(tx.user_id, game_id))
-    })
-
-    kept_own_seat = tx.keeps_rule(
+    kept = tx.keeps_rule(
       "only a player changes their seat, though a teacher may remove it",
-      only_own_seat,
+      only_player_changes_seat(before, after, tx),
     )
-    proved require kept_own_seat
+    proved require kept
 
-    seats_have_games = players.all_changes(
-      before.players,
-      ((game_id, _), _, now) => now is none or games.has(game_id),
+    kept = tx.keeps_rule("a seat is in a game that exists", seat_is_in_a_game(before, after))
+    proved require kept
+
+    kept = tx.keeps_rule(
+      "a game gets a new code whenever a player leaves it",
+      new_code_when_player_leaves(before, after),
     )
-      and games.all_changes(
-        before.games,
-        (id, _, now) => now is not none or players.count_under(id) == 0,
-      )
-    kept_seats_game = tx.keeps_rule("a seat is in a game that exists", seats_have_games)
-    proved require kept_seats_game
+    proved require kept
+
+    kept =
+      tx.keeps_rule("nobody gets a seat in a closed game", no_seat_in_closed_game(before, after))
+    proved require kept
+
+    kept = tx.keeps_rule(
+      "only its teacher opens or closes a game",
+      only_teacher_opens_or_closes(before, after, tx),
+    )
+    proved require kept
 
     settings_are_kept = games.all_changes(before.games, (_, was, now) => match (was, now) {
       (some(earlier), some(later)) => later.launches_each == earlier.launches_each
@@ -303,31 +307,6 @@ pub State is saved_state.Stored {
     kept_spent =
       tx.keeps_rule("a member's resists still count if they join again", resists_outlast_seats)
     proved require kept_spent
-
-    code_is_retired = players.all_changes(before.players, ((game_id, _), _, now) => {
-      now is not none
-        or not games.has(game_id)
-        or games.get(game_id)?.code != before.games.get(game_id)?.code
-    })
-
-    kept_code = tx.keeps_rule("a game gets a new code whenever a player leaves it", code_is_retired)
-    proved require kept_code
-
-    closed_to_newcomers = players.all_changes(before.players, ((game_id, _), was, now) => {
-      was is not none or now is none or before.games.get(game_id)?.is_open == true
-    })
-
-    kept_closed = tx.keeps_rule("nobody gets a seat in a closed game", closed_to_newcomers)
-    proved require kept_closed
-
-    opened_by_teacher = games.all_changes(before.games, (_, was, now) => match (was, now) {
-      (some(earlier), some(later)) =>
-        later.is_open == earlier.is_open or earlier.teacher == tx.user_id
-      else => true
-    })
-
-    kept_opener = tx.keeps_rule("only its teacher opens or closes a game", opened_by_teacher)
-    proved require kept_opener
 
     // The rule on history keeps the contacts of the days that have passed.
     contacts_are_teachers = games.all_changes(before.games, (_, was, now) => match (was, now) {
