@@ -15,6 +15,28 @@ inline fn all_edited_games(
   })
 }
 
+// Whether the game isn't over, and no midnight is waiting to pass.
+fn is_in_play(game: Game, now: Moment) -> Bool {
+  game.city.generation <= game.nights
+    and (game.next_night is none or game.next_night is some(due) and now < due)
+}
+
+// ## The city's history and its contacts (rules 1, 2 and 13)
+
+// That includes the contacts of the days that have passed.
+inline fn history_is_never_undone(before: State, after: State) -> Bool {
+  all_edited_games(before, after, (_, earlier, later) => later.city.continues(earlier.city))
+}
+
+inline fn only_teacher_changes_contacts(before: State, after: State, tx: Tx) -> Bool {
+  all_edited_games(before, after, (_, earlier, later) => {
+    later.city.has_contacts_of(earlier.city)
+      or (earlier.teacher == tx.user_id
+        and later.city.generation == earlier.city.generation
+        and is_in_play(earlier, tx.now))
+  })
+}
+
 // ## Who owns a game, and who has a seat in it (rules 5 and 9)
 
 inline fn only_teacher_makes_or_deletes(before: State, after: State, tx: Tx) -> Bool {
@@ -57,5 +79,59 @@ inline fn no_seat_in_closed_game(before: State, after: State) -> Bool {
 inline fn only_teacher_opens_or_closes(before: State, after: State, tx: Tx) -> Bool {
   all_edited_games(before, after, (_, earlier, later) => {
     later.is_open == earlier.is_open or earlier.teacher == tx.user_id
+  })
+}
+
+// ## Nights (rule 6)
+
+inline fn one_generation_at_a_time(before: State, after: State, tx: Tx) -> Bool {
+  all_edited_games(before, after, (_, earlier, later) => {
+    passed = later.city.generation - earlier.city.generation
+    is_due = earlier.teacher == tx.user_id or (earlier.next_night is some(due) and due <= tx.now)
+    passed == 0 or (passed == 1 and is_due and earlier.city.generation <= earlier.nights)
+  })
+}
+
+// Once a midnight has come, it stays due until its generation passes, and then the next is set.
+inline fn midnight_passes_one_generation(before: State, after: State, tx: Tx) -> Bool {
+  all_edited_games(before, after, (_, earlier, later) => {
+    due = earlier.next_night else return true
+    if tx.now < due { return true }
+    if later.city.generation == earlier.city.generation { return later.next_night == due }
+    if later.city.generation > later.nights { return later.next_night is none }
+    later.next_night == midnight.after(due, later.time_zone)
+  })
+}
+
+// A midnight that has already come is left to `midnight_passes_one_generation`.
+inline fn only_teacher_starts_or_stops_nights(before: State, after: State, tx: Tx) -> Bool {
+  after.games.all_changes(before.games, (_, was, now) => {
+    game = now else return true
+    is_by_teacher = game.teacher == tx.user_id
+    match (was?.next_night, game.next_night) {
+      (none, none) => true
+      (none, some(first)) => is_by_teacher and first == midnight.after(tx.now, game.time_zone)
+      (some(due), next) => due <= tx.now or next == due or (next is none and is_by_teacher)
+    }
+  })
+}
+
+// ## Goals that are fair to deal (rules 8 and 14)
+
+// Only a new seat is looked at, since a goal that has been dealt stays.
+inline fn no_rival_catches_overnight(before: State, after: State) -> Bool {
+  after.players.all_changes(before.players, ((game_id, _), was, now) => {
+    if was is none and now is some(joining) and after.games.get(game_id) is some(game) {
+      return joining.goal.has_fair_rival(game.city, joining.home)
+    }
+
+    true
+  })
+}
+
+// Only a new game is looked at, since one that was saved with too many words alike plays on.
+inline fn begins_with_different_words(before: State, after: State) -> Bool {
+  after.games.all_changes(before.games, (_, was, now) => {
+    if was is none and now is some(game) { goals.can_be_understood(game.city.words) } else { true }
   })
 }

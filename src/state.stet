@@ -73,8 +73,21 @@ pub State is saved_state.Stored {
   fn rules(before: State, after: State, edit tx: Tx) {
     State { games, players } = after  // A new table won't compile until it's listed here.
 
-    // Who owns a game, and who has a seat in it (rules 5 and 9).
+    // The city's history and its contacts (rules 1, 2 and 13).
     var kept = tx.keeps_rule(
+      "what a neighborhood has adopted or heard is never undone or reordered",
+      history_is_never_undone(before, after),
+    )
+    proved require kept
+
+    kept = tx.keeps_rule(
+      "only its teacher changes a city's contacts, and only between its nights",
+      only_teacher_changes_contacts(before, after, tx),
+    )
+    proved require kept
+
+    // Who owns a game, and who has a seat in it (rules 5 and 9).
+    kept = tx.keeps_rule(
       "only its teacher makes or deletes a game",
       only_teacher_makes_or_deletes(before, after, tx),
     )
@@ -105,6 +118,38 @@ pub State is saved_state.Stored {
     )
     proved require kept
 
+    // Nights (rule 6).
+    kept = tx.keeps_rule(
+      "one generation passes at a time, at midnight or by the teacher",
+      one_generation_at_a_time(before, after, tx),
+    )
+    proved require kept
+
+    kept = tx.keeps_rule(
+      "a midnight that has come passes exactly one generation",
+      midnight_passes_one_generation(before, after, tx),
+    )
+    proved require kept
+
+    kept = tx.keeps_rule(
+      "only the teacher starts or stops the nights, and they start at the next midnight",
+      only_teacher_starts_or_stops_nights(before, after, tx),
+    )
+    proved require kept
+
+    // Goals that are fair to deal (rules 8 and 14).
+    kept = tx.keeps_rule(
+      "nobody is dealt a rival that catches their changes overnight, unless every place would",
+      no_rival_catches_overnight(before, after),
+    )
+    proved require kept
+
+    kept = tx.keeps_rule(
+      "a game begins with enough different words for its players to be understood",
+      begins_with_different_words(before, after),
+    )
+    proved require kept
+
     settings_are_kept = games.all_changes(before.games, (_, was, now) => match (was, now) {
       (some(earlier), some(later)) => later.launches_each == earlier.launches_each
         and later.resists_each == earlier.resists_each
@@ -116,71 +161,6 @@ pub State is saved_state.Stored {
     kept_settings =
       tx.keeps_rule("a game's allowances, length and time zone never change", settings_are_kept)
     proved require kept_settings
-
-    // Only a new game is looked at, since one that was saved with such words plays on.
-    goals_can_be_met = games.all_changes(before.games, (_, was, now) => match (was, now) {
-      (none, some(game)) => goals.can_be_understood(game.city.words)
-      else => true
-    })
-
-    kept_winnable = tx.keeps_rule(
-      "a game begins with enough different words for its players to be understood",
-      goals_can_be_met,
-    )
-    proved require kept_winnable
-
-    history_is_kept = games.all_changes(before.games, (_, was, now) => match (was, now) {
-      (some(earlier), some(later)) => later.city.continues(earlier.city)
-      else => true
-    })
-
-    kept_history = tx.keeps_rule(
-      "what a neighborhood has adopted or heard is never undone or reordered",
-      history_is_kept,
-    )
-    proved require kept_history
-
-    nights_are_due = games.all_changes(before.games, (_, was, now) => match (was, now) {
-      (some(earlier), some(later)) => {
-        passed = later.city.generation - earlier.city.generation
-        is_due =
-          earlier.teacher == tx.user_id or (earlier.next_night is some(due) and due <= tx.now)
-        passed == 0 or (passed == 1 and is_due and earlier.city.generation <= earlier.nights)
-      }
-      else => true
-    })
-
-    kept_nights = tx.keeps_rule(
-      "one generation passes at a time, at midnight or by the teacher",
-      nights_are_due,
-    )
-    proved require kept_nights
-
-    midnights_are_kept = games.all_changes(before.games, (_, was, now) => match (was, now) {
-      (some(earlier), some(later)) => keeps_midnight(earlier, later, tx.now)
-      else => true
-    })
-
-    kept_midnights =
-      tx.keeps_rule("a midnight that has come passes exactly one generation", midnights_are_kept)
-    proved require kept_midnights
-
-    schedule_is_kept = games.all_changes(before.games, (_, was, now) => {
-      game = now else return true
-      is_by_teacher = game.teacher == tx.user_id
-      match (was?.next_night, game.next_night) {
-        (none, none) => true
-        (none, some(first)) => is_by_teacher and first == midnight.after(tx.now, game.time_zone)
-        // The rule above says what follows a midnight that has come.
-        (some(due), next) => due <= tx.now or next == due or (next is none and is_by_teacher)
-      }
-    })
-
-    kept_schedule = tx.keeps_rule(
-      "only the teacher starts or stops the nights, and they start at the next midnight",
-      schedule_is_kept,
-    )
-    proved require kept_schedule
 
     launches_are_fair = games.all_changes(before.games, (id, was, now) => {
       game = now else return true
@@ -228,20 +208,6 @@ pub State is saved_state.Stored {
     kept_seat =
       tx.keeps_rule("a player never moves, swaps goals or gets a launch back", seat_is_kept)
     proved require kept_seat
-
-    // Only a new seat is looked at, since a goal that has been dealt stays.
-    rivals_are_fair = players.all_changes(before.players, ((game_id, _), was, now) => {
-      match (was, now, games.get(game_id)) {
-        (none, some(joining), some(game)) => joining.goal.has_fair_rival(game.city, joining.home)
-        else => true
-      }
-    })
-
-    kept_rivals = tx.keeps_rule(
-      "nobody is dealt a rival that catches their changes overnight, unless every place would",
-      rivals_are_fair,
-    )
-    proved require kept_rivals
 
     launches_outlast_seats = players.all_changes(before.players, ((game_id, member), was, now) => {
       game = games.get(game_id) else return true
@@ -308,21 +274,6 @@ pub State is saved_state.Stored {
       tx.keeps_rule("a member's resists still count if they join again", resists_outlast_seats)
     proved require kept_spent
 
-    // The rule on history keeps the contacts of the days that have passed.
-    contacts_are_teachers = games.all_changes(before.games, (_, was, now) => match (was, now) {
-      (some(earlier), some(later)) => later.city.has_contacts_of(earlier.city)
-        or (earlier.teacher == tx.user_id
-          and later.city.generation == earlier.city.generation
-          and is_in_play(earlier, tx.now))
-      else => true
-    })
-
-    kept_contacts = tx.keeps_rule(
-      "only its teacher changes a city's contacts, and only between its nights",
-      contacts_are_teachers,
-    )
-    proved require kept_contacts
-
     // A request can break the rest, so they have messages.
     tx.guard_rule(
       "a member's games are limited",
@@ -350,21 +301,6 @@ pub State is saved_state.Stored {
       message: "This game has all the changes that it can hold.",
     )
   }
-}
-
-// Once a midnight has come, it stays due until its generation passes, and then the next is set.
-fn keeps_midnight(earlier: Game, later: Game, now: Moment) -> Bool {
-  due = earlier.next_night else return true
-  if now < due { return true }
-  if later.city.generation == earlier.city.generation { return later.next_night == due }
-  if later.city.generation > later.nights { return later.next_night is none }
-  later.next_night == midnight.after(due, later.time_zone)
-}
-
-// These two don't use the tests in game.stet, since they're there to catch a slip in them.
-fn is_in_play(game: Game, now: Moment) -> Bool {
-  game.city.generation <= game.nights
-    and (game.next_night is none or game.next_night is some(due) and now < due)
 }
 
 fn has_turn(game: Game, player: Player, now: Moment) -> Bool {
