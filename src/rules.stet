@@ -135,3 +135,159 @@ inline fn begins_with_different_words(before: State, after: State) -> Bool {
     if was is none and now is some(game) { goals.can_be_understood(game.city.words) } else { true }
   })
 }
+
+// ## Launches and resists, and their allowances (rules 7 and 11)
+
+inline fn settings_never_change(before: State, after: State) -> Bool {
+  all_edited_games(before, after, (_, earlier, later) => {
+    later.launches_each == earlier.launches_each
+      and later.resists_each == earlier.resists_each
+      and later.nights == earlier.nights
+      and later.time_zone == earlier.time_zone
+  })
+}
+
+inline fn player_never_starts_afresh(before: State, after: State) -> Bool {
+  after.players.all_changes(before.players, (_, was, now) => match (was, now) {
+    (some(earlier), some(later)) => later.home == earlier.home
+      and later.goal == earlier.goal
+      and earlier.launched.all(id => later.launched.has(id))
+    else => true
+  })
+}
+
+inline fn launch_is_at_home_and_paid_for(before: State, after: State, tx: Tx) -> Bool {
+  after.games.all_changes(before.games, (id, was, now) => {
+    game = now else return true
+    seat = after.players.get((id, tx.user_id))
+    first_new = was?.city.launches.size else 0
+    every new in first_new..game.city.launches.size {
+      seat is some(player)
+        and player.home == game.city.launches[new].home
+        and player.launched.has(new)
+        and player.launched.size <= game.launches_each
+    }
+  })
+}
+
+inline fn one_launch_in_a_generation(before: State, after: State, tx: Tx) -> Bool {
+  all_edited_games(before, after, (id, earlier, later) => {
+    added = later.city.launches.size - earlier.city.launches.size
+    added <= 0
+      or (added == 1
+        and later.city.generation == earlier.city.generation
+        and before.players.get((id, tx.user_id)) is some(player)
+        and has_turn(earlier, player, tx.now))
+  })
+}
+
+fn has_turn(game: Game, player: Player, now: Moment) -> Bool {
+  town = game.city
+  is_in_play(game, now) and player.launched.all(id => town.launched_in(id) != town.generation)
+}
+
+inline fn resistance_is_paid_for(before: State, after: State) -> Bool {
+  after.players.all_changes(before.players, ((game_id, _), was, now) => {
+    match (was, now, after.games.get(game_id)) {
+      (some(earlier), some(later), some(game)) => pays_for_resists(earlier, later, game)
+      (none, some(joining), _) => joining.resisting.is_empty()
+      else => true
+    }
+  })
+}
+
+// Whether the player either begins no resistance and spends nothing, or begins one and pays for it.
+fn pays_for_resists(earlier: Player, later: Player, game: Game) -> Bool {
+  if earlier.resisting.has_all(later.resisting) {
+    return later.resists_spent == earlier.resists_spent
+  }
+
+  later.resists_spent == earlier.resists_spent + 1
+    and later.resists_spent <= game.resists_each
+    and later.resisting.any(new => {
+      new < game.city.launches.size
+        and not game.city.has_adopted(later.home, new)
+        and later.resisting.all(id => id == new or earlier.resisting.has(id))
+    })
+}
+
+// No classmate can end a resistance first, by `only_player_changes_seat`.
+inline fn resisted_change_is_never_adopted(before: State, after: State) -> Bool {
+  all_edited_games(before, after, (id, earlier, later) => {
+    before.players_of(id).all(player => is_held_out(player, earlier.city, later.city))
+  })
+}
+
+// Whether the player's home has gained none of the changes that they resist. Each of those had been
+// launched, by `resistance_is_paid_for`.
+fn is_held_out(player: Player, earlier: City, later: City) -> Bool {
+  player.resisting.all(id => {
+    id >= earlier.launches.size
+      or later.has_adopted(player.home, id) == earlier.has_adopted(player.home, id)
+  })
+}
+
+inline fn launches_outlast_seats(before: State, after: State) -> Bool {
+  after.players.all_changes(before.players, ((game_id, member), was, now) => {
+    game = after.games.get(game_id) else return true
+    remembered = game.leavers.get(member) else []
+    match (was, now) {
+      (some(leaving), none) => leaving.launched.all(id => remembered.has(id))
+      (none, some(joining)) => joining.launched == remembered
+      else => true
+    }
+  })
+    and all_edited_games(
+      before,
+      after,
+      (id, earlier, later) => every member, launched in earlier.leavers {
+        later.leavers.get(member) == launched or before.players.has((id, member))
+      },
+    )
+}
+
+inline fn resists_outlast_seats(before: State, after: State) -> Bool {
+  after.players.all_changes(before.players, ((game_id, member), was, now) => {
+    game = after.games.get(game_id) else return true
+    remembered = game.leavers_resists.get(member) else 0
+    match (was, now) {
+      (some(leaving), none) => leaving.resists_spent == 0 or remembered == leaving.resists_spent
+      (none, some(joining)) => joining.resists_spent == remembered
+      else => true
+    }
+  })
+    and all_edited_games(
+      before,
+      after,
+      (id, earlier, later) => every member, spent in earlier.leavers_resists {
+        later.leavers_resists.get(member) == spent or before.players.has((id, member))
+      },
+    )
+}
+
+// ## Limits
+
+const max_games_each = 200
+const max_players = 60
+
+// A full class can use all of its launches. Only players who leave and are replaced can reach this.
+const max_launches = 600
+
+inline fn games_are_limited(after: State, tx: Tx) -> Bool {
+  taught = after.games.count_by(it => it.teacher, tx.user_id)
+  taught + after.players.count_by(it => it.member, tx.user_id) <= max_games_each
+}
+
+inline fn players_are_limited(before: State, after: State) -> Bool {
+  after.players.all_changes(before.players, ((game_id, _), _, _) => {
+    after.players.count_under(game_id) <= max_players
+  })
+}
+
+inline fn launches_are_limited(before: State, after: State) -> Bool {
+  after.games.all_new_values(
+    before.games,
+    game => game.city.launches.size,
+    count => count <= max_launches,
+  )
+}

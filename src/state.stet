@@ -45,12 +45,6 @@ pub State is store.Tables
 
 pub const database = saved_state.Database<State>.new()
 
-const max_games_each = 200
-const max_players = 60
-
-// A full class can use all of its launches. Only players who leave and are replaced can reach this.
-const max_launches = 600
-
 pub State is saved_state.Stored {
   keeps_members = true
 
@@ -71,7 +65,7 @@ pub State is saved_state.Stored {
   // Each rule is checked at every change, and `proved require` shows that no route or job can break
   // it. rules.stet has what each one asks, and the numbers are those of NOTES.md.
   fn rules(before: State, after: State, edit tx: Tx) {
-    State { games, players } = after  // A new table won't compile until it's listed here.
+    State { games: _, players: _ } = after  // A new table won't compile until it's listed here.
 
     // The city's history and its contacts (rules 1, 2 and 13).
     var kept = tx.keeps_rule(
@@ -150,186 +144,72 @@ pub State is saved_state.Stored {
     )
     proved require kept
 
-    settings_are_kept = games.all_changes(before.games, (_, was, now) => match (was, now) {
-      (some(earlier), some(later)) => later.launches_each == earlier.launches_each
-        and later.resists_each == earlier.resists_each
-        and later.nights == earlier.nights
-        and later.time_zone == earlier.time_zone
-      else => true
-    })
+    // Launches and resists, and their allowances (rules 7 and 11).
+    kept = tx.keeps_rule(
+      "a game's allowances, length and time zone never change",
+      settings_never_change(before, after),
+    )
+    proved require kept
 
-    kept_settings =
-      tx.keeps_rule("a game's allowances, length and time zone never change", settings_are_kept)
-    proved require kept_settings
+    kept = tx.keeps_rule(
+      "a player never moves, swaps goals or gets a launch back",
+      player_never_starts_afresh(before, after),
+    )
+    proved require kept
 
-    launches_are_fair = games.all_changes(before.games, (id, was, now) => {
-      game = now else return true
-      seat = players.get((id, tx.user_id))
-      first_new = was?.city.launches.size else 0
-      every new in first_new..game.city.launches.size {
-        seat is some(player)
-          and player.home == game.city.launches[new].home
-          and player.launched.has(new)
-          and player.launched.size <= game.launches_each
-      }
-    })
-
-    kept_allowance = tx.keeps_rule(
+    kept = tx.keeps_rule(
       "a launch is made at home, and comes out of its player's allowance",
-      launches_are_fair,
+      launch_is_at_home_and_paid_for(before, after, tx),
     )
-    proved require kept_allowance
+    proved require kept
 
-    launches_are_in_turn = games.all_changes(before.games, (id, was, now) => match (was, now) {
-      (some(earlier), some(later)) => {
-        added = later.city.launches.size - earlier.city.launches.size
-        added <= 0
-          or (added == 1
-            and later.city.generation == earlier.city.generation
-            and before.players.get((id, tx.user_id)) is some(player)
-            and has_turn(earlier, player, tx.now))
-      }
-      else => true
-    })
-
-    kept_turns = tx.keeps_rule(
+    kept = tx.keeps_rule(
       "a player launches once in a generation, until the last night",
-      launches_are_in_turn,
+      one_launch_in_a_generation(before, after, tx),
     )
-    proved require kept_turns
+    proved require kept
 
-    seat_is_kept = players.all_changes(before.players, (_, was, now) => match (was, now) {
-      (some(earlier), some(later)) => later.home == earlier.home
-        and later.goal == earlier.goal
-        and earlier.launched.all(id => later.launched.has(id))
-      else => true
-    })
-
-    kept_seat =
-      tx.keeps_rule("a player never moves, swaps goals or gets a launch back", seat_is_kept)
-    proved require kept_seat
-
-    launches_outlast_seats = players.all_changes(before.players, ((game_id, member), was, now) => {
-      game = games.get(game_id) else return true
-      remembered = game.leavers.get(member) else []
-      match (was, now) {
-        (some(leaving), none) => leaving.launched.all(id => remembered.has(id))
-        (none, some(joining)) => joining.launched == remembered
-        else => true
-      }
-    })
-      and games.all_changes(before.games, (id, was, now) => match (was, now) {
-        (some(earlier), some(later)) => every member, launched in earlier.leavers {
-          later.leavers.get(member) == launched or before.players.has((id, member))
-        }
-        else => true
-      })
-
-    kept_leavers =
-      tx.keeps_rule("a member's launches still count if they join again", launches_outlast_seats)
-    proved require kept_leavers
-
-    // A seat's own player is the only one who can edit it, by the second rule above.
-    resisted_stay_out = games.all_changes(before.games, (id, was, now) => match (was, now) {
-      (some(earlier), some(later)) =>
-        before.players_of(id).all(player => is_held_out(player, earlier.city, later.city))
-      else => true
-    })
-
-    kept_out =
-      tx.keeps_rule("a neighborhood never adopts a change that's resisted there", resisted_stay_out)
-    proved require kept_out
-
-    resists_are_paid = players.all_changes(before.players, ((game_id, _), was, now) => {
-      match (was, now, games.get(game_id)) {
-        (some(earlier), some(later), some(game)) => pays_for_resists(earlier, later, game)
-        (none, some(joining), _) => joining.resisting.is_empty()
-        else => true
-      }
-    })
-
-    kept_resists = tx.keeps_rule(
+    kept = tx.keeps_rule(
       "a resistance is to a change that could still arrive, and comes out of its player's allowance",
-      resists_are_paid,
+      resistance_is_paid_for(before, after),
     )
-    proved require kept_resists
+    proved require kept
 
-    resists_outlast_seats = players.all_changes(before.players, ((game_id, member), was, now) => {
-      game = games.get(game_id) else return true
-      remembered = game.leavers_resists.get(member) else 0
-      match (was, now) {
-        (some(leaving), none) => leaving.resists_spent == 0 or remembered == leaving.resists_spent
-        (none, some(joining)) => joining.resists_spent == remembered
-        else => true
-      }
-    })
-      and games.all_changes(before.games, (id, was, now) => match (was, now) {
-        (some(earlier), some(later)) => every member, spent in earlier.leavers_resists {
-          later.leavers_resists.get(member) == spent or before.players.has((id, member))
-        }
-        else => true
-      })
+    kept = tx.keeps_rule(
+      "a neighborhood never adopts a change that's resisted there",
+      resisted_change_is_never_adopted(before, after),
+    )
+    proved require kept
 
-    kept_spent =
-      tx.keeps_rule("a member's resists still count if they join again", resists_outlast_seats)
-    proved require kept_spent
+    kept = tx.keeps_rule(
+      "a member's launches still count if they join again",
+      launches_outlast_seats(before, after),
+    )
+    proved require kept
 
-    // A request can break the rest, so they have messages.
+    kept = tx.keeps_rule(
+      "a member's resists still count if they join again",
+      resists_outlast_seats(before, after),
+    )
+    proved require kept
+
+    // Limits. An honest request can break these, so they have messages and no proof.
     tx.guard_rule(
       "a member's games are limited",
-      games.count_by(it => it.teacher, tx.user_id) + players.count_by(it => it.member, tx.user_id)
-        <= max_games_each,
+      games_are_limited(after, tx),
       message: "You're in too many games.",
     )
-
     tx.guard_rule(
       "a game's players are limited",
-      players.all_changes(
-        before.players,
-        ((game_id, _), _, _) => players.count_under(game_id) <= max_players,
-      ),
+      players_are_limited(before, after),
       message: "This game is full.",
     )
-
     tx.guard_rule(
       "a game's launches are limited",
-      games.all_new_values(
-        before.games,
-        game => game.city.launches.size,
-        count => count <= max_launches,
-      ),
+      launches_are_limited(before, after),
       message: "This game has all the changes that it can hold.",
     )
   }
-}
-
-fn has_turn(game: Game, player: Player, now: Moment) -> Bool {
-  town = game.city
-  is_in_play(game, now) and player.launched.all(id => town.launched_in(id) != town.generation)
-}
-
-// Whether the player's home has gained none of the changes that they resist. The rule on paying for
-// a resistance sees to it that its change had been launched.
-fn is_held_out(player: Player, earlier: City, later: City) -> Bool {
-  player.resisting.all(id => {
-    id >= earlier.launches.size
-      or later.has_adopted(player.home, id) == earlier.has_adopted(player.home, id)
-  })
-}
-
-// Whether the player either begins no resistance and spends nothing, or begins one and pays for it.
-fn pays_for_resists(earlier: Player, later: Player, game: Game) -> Bool {
-  if earlier.resisting.has_all(later.resisting) {
-    return later.resists_spent == earlier.resists_spent
-  }
-
-  later.resists_spent == earlier.resists_spent + 1
-    and later.resists_spent <= game.resists_each
-    and later.resisting.any(new => {
-      new < game.city.launches.size
-        and not game.city.has_adopted(later.home, new)
-        and later.resisting.all(id => id == new or earlier.resisting.has(id))
-    })
 }
 
 // Returns the new game's id.
