@@ -21,10 +21,10 @@ pub data Game {
   next_night: Moment? = none,  // none while it's paused, and once it's over
   city: City,
 
-  // What each member had launched when they last lost their seat, if anything.
+  // What each member had used when they last lost their seat: their launches, and how many resists.
+  // It's one record, which `remember_leaver` writes and `new_player` reads. It's saved as two maps
+  // because resisting came later, so an older game may have a member in just one of them.
   leavers: Map<Text, List<ChangeId>> = Map(),
-
-  // And how many resists they had spent, if any.
   leavers_resists: Map<Text, Size> = Map(),
 }
 
@@ -60,6 +60,24 @@ pub fn Game.is_over(self) -> Bool { @nights_left() <= 0 }
 // Whether a midnight has come whose generation hasn't passed yet. The night's job can run late, and
 // what's done after midnight mustn't count for the day before.
 fn Game.is_night_falling(self, now: Moment) -> Bool { @next_night is some(due) and due <= now }
+
+// The player that a member begins as. If they've played before, what they used then still counts.
+pub fn Game.new_player(self, member: Str, name: Str, home: Place, goal: Goal) -> Player {
+  Player {
+    name,
+    home,
+    goal,
+    launched: @leavers.get(member) else [],
+    resists_spent: @leavers_resists.get(member) else 0,
+  }
+}
+
+// A player who has used nothing leaves no record, so merely coming and going doesn't grow a game.
+pub fn Game.remember_leaver(edit self, member: Str, player: Player) {
+  if player.launched.is_empty() and player.resists_spent == 0 { return }
+  @leavers.put(member, player.launched)
+  @leavers_resists.put(member, player.resists_spent)
+}
 
 // Why nobody in `home` may launch this change today, if there's a reason.
 pub fn Game.objection_to(self, change: SoundChange, home: Place) -> Refusal? {

@@ -58,3 +58,12 @@ test "nothing happens after the last night" {
   expect game.set_nightly(true, monday) fails :game_over
   expect game.launch(edit ann, change("t", "d"), monday) fails :game_over
 }
+
+test "a leaver comes back with what they had used, and one who had used nothing leaves no record" {
+  var game = rivertown()
+  launched: List<ChangeId> = each([], [0])
+  leaver = Player { ..on_the_hill("ann"), launched, resists_spent: each(0, 1) }
+  game.remember_leaver("ann's id", leaver)
+  expect game.new_player("ann's id", "ann", leaver.home, leaver.goal) == leaver
+  expect (game == rivertown()) == (leaver == on_the_hill("ann"))
+}

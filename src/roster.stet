@@ -25,8 +25,7 @@ fn code_other_than(retired: Str) -> Text {
   }
 }
 
-// Seats whoever the change is for, deals them a goal, and returns the game's id. If they've played
-// it before, what they launched and spent then still counts.
+// Seats whoever the change is for, deals them a goal, and returns the game's id.
 pub fn State.join(edit self, tx: Tx, code: Str, neighborhood: Text?) -> Text {
   claim if succeeds { @games.row(result)?.code == code.trim().upper_ascii() }
   claim if succeeds { @players.differs_only_at(old @players, (result, tx.user_id)) }
@@ -36,16 +35,7 @@ pub fn State.join(edit self, tx: Tx, code: Str, neighborhood: Text?) -> Text {
   choices = goals.choices(game.city, home)
   goal = choices[Random.below(choices.size)]
   member = tx.members.get(tx.user_id) else panic("a signed-in caller is a member")
-  launched = game.leavers.get(tx.user_id) else []
-  resists_spent = game.leavers_resists.get(tx.user_id) else 0
-  @players.insert((id, tx.user_id), Player {
-    name: member.name,
-    home,
-    goal,
-    launched,
-    resists_spent,
-  })
-
+  @players.insert((id, tx.user_id), game.new_player(tx.user_id, member.name, home, goal))
   id
 }
 
@@ -93,8 +83,7 @@ fn State.unseat(edit self, key: SeatKey) {
   @players.remove(key)
   _ = @games.update(key.0, game => {
     game.code = code_other_than(game.code)
-    if not player.launched.is_empty() { game.leavers.put(key.1, player.launched) }
-    if player.resists_spent > 0 { game.leavers_resists.put(key.1, player.resists_spent) }
+    game.remember_leaver(key.1, player)
   })
 }
 
@@ -123,8 +112,7 @@ pub fn State.remove_member(edit self, edit tx: Tx, _member_id: Str) {
     }
   }
 
-  claim every key: SeatKey { @remembers_launches(old self, key) }
-  claim every key: SeatKey { @remembers_resists(old self, key) }
+  claim every key: SeatKey { @remembers_leaver(old self, key) }
 
   State { games: _, players: _ } = self  // A new table won't compile until it's listed here.
   for id in @games.all_with_key(it => it.teacher, tx.user_id).keys() {
@@ -170,37 +158,24 @@ pub fn State.remove_member(edit self, edit tx: Tx, _member_id: Str) {
         or (@players.row(other) is none and seats[..done].has(other))
     }
 
-    invariant every other: SeatKey { @remembers_launches(before, other) }
-    invariant every other: SeatKey { @remembers_resists(before, other) }
+    invariant every other: SeatKey { @remembers_leaver(before, other) }
 
     @unseat(key)
   }
 }
 
-// Whether a game has recorded this seat's launches if it's been given up, and is otherwise as it
-// was.
-spec fn State.remembers_launches(self, earlier: State, key: SeatKey) -> Bool {
+// Whether a game has recorded what this seat had used if it's been given up, and otherwise has the
+// record that it had.
+spec fn State.remembers_leaver(self, earlier: State, key: SeatKey) -> Bool {
   (game_id, member) = key
   game = @games.row(game_id) else return true
   if earlier.players.row(key) is some(player)
       and @players.row(key) is none
-      and not player.launched.is_empty() {
-    return game.leavers.get(member) == player.launched
-  }
-
-  earlier.games.row(game_id) is some(was) and game.leavers.get(member) == was.leavers.get(member)
-}
-
-// The same for the resists that the seat had spent.
-spec fn State.remembers_resists(self, earlier: State, key: SeatKey) -> Bool {
-  (game_id, member) = key
-  game = @games.row(game_id) else return true
-  if earlier.players.row(key) is some(player)
-      and @players.row(key) is none
-      and player.resists_spent > 0 {
-    return game.leavers_resists.get(member) == player.resists_spent
+      and has_used_any(player) {
+    return is_on_record(game, member, player)
   }
 
   earlier.games.row(game_id) is some(was)
+    and game.leavers.get(member) == was.leavers.get(member)
     and game.leavers_resists.get(member) == was.leavers_resists.get(member)
 }

@@ -227,42 +227,43 @@ fn is_held_out(player: Player, earlier: City, later: City) -> Bool {
   })
 }
 
-inline fn launches_outlast_seats(before: State, after: State) -> Bool {
+// A game records what a player has used as they leave, gives them just that if they come back, and
+// keeps the record in between.
+inline fn used_allowance_outlasts_seat(before: State, after: State) -> Bool {
   after.players.all_changes(before.players, ((game_id, member), was, now) => {
     game = after.games.get(game_id) else return true
-    remembered = game.leavers.get(member) else []
     match (was, now) {
-      (some(leaving), none) => leaving.launched.all(id => remembered.has(id))
-      (none, some(joining)) => joining.launched == remembered
+      (some(leaving), none) => not has_used_any(leaving) or is_on_record(game, member, leaving)
+      (none, some(joining)) => is_on_record(game, member, joining)
       else => true
     }
   })
-    and all_edited_games(
-      before,
-      after,
-      (id, earlier, later) => every member, launched in earlier.leavers {
-        later.leavers.get(member) == launched or before.players.has((id, member))
-      },
-    )
+    and all_edited_games(before, after, (id, earlier, later) => {
+      keeps_entries(earlier.leavers, later.leavers, before, id)
+        and keeps_entries(earlier.leavers_resists, later.leavers_resists, before, id)
+    })
 }
 
-inline fn resists_outlast_seats(before: State, after: State) -> Bool {
-  after.players.all_changes(before.players, ((game_id, member), was, now) => {
-    game = after.games.get(game_id) else return true
-    remembered = game.leavers_resists.get(member) else 0
-    match (was, now) {
-      (some(leaving), none) => leaving.resists_spent == 0 or remembered == leaving.resists_spent
-      (none, some(joining)) => joining.resists_spent == remembered
-      else => true
-    }
-  })
-    and all_edited_games(
-      before,
-      after,
-      (id, earlier, later) => every member, spent in earlier.leavers_resists {
-        later.leavers_resists.get(member) == spent or before.players.has((id, member))
-      },
-    )
+fn has_used_any(player: Player) -> Bool {
+  not player.launched.is_empty() or player.resists_spent > 0
+}
+
+// Whether the game's record of this member is just what the player has used.
+fn is_on_record(game: Game, member: Str, player: Player) -> Bool {
+  player.launched == (game.leavers.get(member) else [])
+    and player.resists_spent == (game.leavers_resists.get(member) else 0)
+}
+
+// Whether the only entries that have changed are those of members who had a seat to give up.
+inline fn keeps_entries<T: Equal>(
+  earlier: Map<Text, T>,
+  later: Map<Text, T>,
+  before: State,
+  game_id: Str,
+) -> Bool {
+  every member, entry in earlier {
+    (later.get(member) is some(kept) and kept == entry) or before.players.has((game_id, member))
+  }
 }
 
 // ## Limits

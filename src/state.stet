@@ -182,14 +182,8 @@ pub State is saved_state.Stored {
     proved require kept
 
     kept = tx.keeps_rule(
-      "a member's launches still count if they join again",
-      launches_outlast_seats(before, after),
-    )
-    proved require kept
-
-    kept = tx.keeps_rule(
-      "a member's resists still count if they join again",
-      resists_outlast_seats(before, after),
+      "the launches and resists that a member has used still count if they join again",
+      used_allowance_outlasts_seat(before, after),
     )
     proved require kept
 
