@@ -206,7 +206,9 @@ pub State is saved_state.Stored {
   }
 }
 
-// Returns the new game's id.
+// Returns the new game's id. Words that sound alike are the one mistake in a setup that's found
+// here, so that no route can add a game without the check, and `begins_with_different_words` is
+// proved from it. Since it's inside the write, a reused idempotency key is reported first.
 pub fn State.add_game(edit self, edit tx: Tx, _pass: MayTeach, take game: Game) -> Text {
   require game.city.launches.is_empty()
 

@@ -4,10 +4,11 @@ import settings { Given }
 import server/http { Created, Later, Reply, Request, Response, SignedIn }
 import server/saved_state { Tx }
 import server/verbs { Verbs }
+import ./city { City }
 import ./game { Allowance, Game, Nights, ResistAllowance }
 import ./midnight { TimeZone }
 import ./setup { ContactEntry, Name, Names, TooAlike, WordList }
-import ./state { database, may_teach, new_join_code, State }
+import ./state { database, may_teach, MayTeach, new_join_code, State }
 import ./teacher_key { TeacherKey }
 import ./watching
 
@@ -20,6 +21,8 @@ pub fn add_routes(edit router: http.Router<Text>) {
   router.write("DELETE /games/:id", delete)
   router.write("DELETE /games/:id/players/:name", remove_player)
 }
+
+// ## Making a game
 
 data NewGame is Json {
   title: Name,
@@ -34,43 +37,61 @@ data NewGame is Json {
   teacher_key: json.RawJson?,  // any JSON, since a server with no key ignores it
 }
 
+fn NewGame.to_game(self, take city: City, teacher: Str, code: Str, now: Moment) -> Game {
+  Game {
+    teacher,
+    title: @title,
+    code,
+    launches_each: @launches_each,
+    resists_each: @resists_each,
+    nights: @nights,
+    time_zone: @time_zone,
+    next_night: if @nightly { midnight.after(now, @time_zone) } else { none },
+    city,
+  }
+}
+
+// The body is taken twice, since its key has to be read even if the rest isn't a NewGame.
 fn create(
   caller: SignedIn<Text>,
   request: Request,
-  body: Later<json.Doc>,
+  any_json: Later<json.Doc>,
   new_game: Later<NewGame>,
 ) -> Response {
+  // The key comes first, so that whoever lacks it is refused whatever their setup is. It's checked
+  // outside the write, so that a repeat needs it too.
+  pass = check_key(caller, any_json, new_game)
+
+  // These two find every mistake in the setup but words that sound alike, which `add_game` finds.
+  new = new_game.read()
+  city = setup.build_city(new.words, new.neighborhoods, new.contacts)
+
+  // The write saves a hash of its request, and guesses at the key could be tried on that.
+  keyless = json.encode(NewGame { ..new, teacher_key: none })
+  saved_request = if new.teacher_key is none { request } else { request.with_body(keyless) }
+  database.write(saved_request, caller, (state, tx) => {
+    game = new.to_game(city, tx.user_id, new_join_code(), tx.now)
+    id = state.add_game(edit tx, pass, game) catch TooAlike(alike) { return too_alike_reply(alike) }
+    Created(watching.game_view(state, state.writer(tx, id))).respond()
+  })
+}
+
+fn check_key(
+  caller: SignedIn<Text>,
+  any_json: Later<json.Doc>,
+  new_game: Later<NewGame>,
+) -> MayTeach {
+  // An account with no tries gets 429 whatever it sends. `may_teach` counts again as it compares
+  // the key, since another request may have used the last try by then.
   teacher_key.check_tries(caller.id)
-  sent = body.read() catch unreadable {
+
+  // A body that isn't JSON offers no key, so it uses no try.
+  sent = any_json.read() catch unreadable {
     _ = new_game.read()  // Its failure says more, such as which field is at fault.
     fail unreadable
   }
 
-  // The key is checked before the setup, and outside the write, so that a repeat needs it too.
-  pass = may_teach(Given<TeacherKey>.get(), caller, sent.at("teacher_key").as_text())
-  new = new_game.read()
-  city = setup.build_city(new.words, new.neighborhoods, new.contacts)
-
-  // A hash of the request is saved with its idempotency key, and guesses could be tried on that.
-  keyless = json.encode(NewGame { ..new, teacher_key: none })
-  saved_request = if new.teacher_key is none { request } else { request.with_body(keyless) }
-  database.write(saved_request, caller, (state, tx) => {
-    id = state.add_game(edit tx, pass, Game {
-      teacher: tx.user_id,
-      title: new.title,
-      code: new_join_code(),
-      launches_each: new.launches_each,
-      resists_each: new.resists_each,
-      nights: new.nights,
-      time_zone: new.time_zone,
-      next_night: if new.nightly { midnight.after(tx.now, new.time_zone) } else { none },
-      city,
-    }) catch TooAlike(alike) {
-      return too_alike_reply(alike)
-    }
-
-    Created(watching.game_view(state, state.writer(tx, id))).respond()
-  })
+  may_teach(Given<TeacherKey>.get(), caller, sent.at("teacher_key").as_text())
 }
 
 // This has the shape of any other error. It isn't one, since those can't quote what a client wrote.
@@ -87,6 +108,8 @@ fn too_alike_reply(alike: TooAlike) -> Response {
       .finish(),
   )
 }
+
+// ## Running it
 
 data Ending is Json { generation: Int }
 

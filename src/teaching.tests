@@ -9,15 +9,8 @@ const sample: Str = embed "../samples/rivertown.json"
 // The sample names none of the settings, so this has every default.
 fn default_game() -> Game {
   new = json.decode<NewGame>(sample)
-  Game {
-    teacher: "tess",
-    title: new.title,
-    code: "C",
-    launches_each: new.launches_each,
-    nights: new.nights,
-    time_zone: new.time_zone,
-    city: setup.build_city(new.words, new.neighborhoods, new.contacts),
-  }
+  town = setup.build_city(new.words, new.neighborhoods, new.contacts)
+  new.to_game(town, teacher: "tess", code: "C", now: Moment.epoch())
 }
 
 fn pick<T: Copy>(edit rng: Rng, options: [T]) -> T {
