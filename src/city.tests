@@ -1,33 +1,24 @@
 import random
-import ./helpers { change, form }
+import ./helpers { change, city_of, form }
 
 const docks = 0
 const market = 1
 const hill = 2
-
-fn town_of(names: [Text], contacts: [(Place, Place, Contact)]) -> City {
-  words =
-    ["pata", "pada", "kiti"].map(spelling => Word { meaning: spelling, original: form(spelling) })
-  City(words, names, Map.of(contacts, ((a, b, amount)) => (pair(a, b), amount)))
-}
-
-fn rivertown(contacts: [(Place, Place, Contact)] = []) -> City {
-  town_of(["Docks", "Market", "Hill"], contacts)
-}
+const three_words = "pata pada kiti"
 
 fn City.says(self, place: Place) -> Text {
   @speech(place).map(said => sounds.spell(said)).join(" ")
 }
 
 test "a launch changes its own neighborhood at once, and no other" {
-  var city = rivertown()
+  var city = city_of(three_words, 3)
   expect city.launch(docks, change("t", "softer")) == 0
   expect city.says(docks) == "pada pada kidi"
   expect city.says(market) == "pata pada kiti"
 }
 
 test "a neighborhood's changes apply in the order that it adopted them" {
-  var city = rivertown()
+  var city = city_of(three_words, 3)
   for step in [change("t", "d"), change("d", "r")] { _ = city.launch(market, step) }
   for step in [change("d", "r"), change("t", "d")] { _ = city.launch(hill, step) }
   expect city.says(market) == "para para kiri"
@@ -37,20 +28,20 @@ test "a neighborhood's changes apply in the order that it adopted them" {
 test "words that sound alike are listed once, in the order of the word list" {
   expect sound_alikes(["ta", "ka", "pa", "ka", "ta", "ta"].map(spelling => form(spelling)))
     == [[0, 4, 5], [1, 3]]
-  expect sound_alikes(rivertown().speech(docks)).is_empty()
+  expect sound_alikes(city_of(three_words, 3).speech(docks)).is_empty()
   expect sound_alikes([]).is_empty()
 }
 
 test "a city doesn't continue one whose history it has lost or changed" {
-  var first = rivertown(), second = rivertown()
+  var first = city_of(three_words, 3), second = city_of(three_words, 3)
   _ = first.launch(docks, change("t", "d"))
   _ = second.launch(docks, change("t", "s"))
-  expect first.continues(rivertown()) and first.continues(first)
-  expect not rivertown().continues(first) and not second.continues(first)
+  expect first.continues(city_of(three_words, 3)) and first.continues(first)
+  expect not city_of(three_words, 3).continues(first) and not second.continues(first)
 }
 
 test "a city doesn't continue one whose changes it has in another order" {
-  var city = rivertown()
+  var city = city_of(three_words, 3)
   for step in [change("t", "d"), change("d", "r")] { _ = city.launch(docks, step) }
   var places = copy city.neighborhoods
   backward = places[docks].adopted.entry_list().reversed()
@@ -66,7 +57,7 @@ fn City.pass_nights(edit self, count: Int, resisted: [(Place, ChangeId)] = []) {
 
 test "a change arrives once its days of contact add up to 100" {
   (amount, nights) = each((100, 1), (99, 2), (50, 2), (34, 3), (33, 4), (1, 100))
-  var city = rivertown([(market, docks, amount)])
+  var city = city_of(three_words, 3, [(market, docks, amount)])
   _ = city.launch(docks, change("t", "d"))
   city.pass_nights(nights - 1)
   expect city.says(market) == "pata pada kiti"
@@ -76,7 +67,7 @@ test "a change arrives once its days of contact add up to 100" {
 
 test "a change travels one contact a night, in either direction" {
   (start, end) = each((docks, hill), (hill, docks))
-  var city = rivertown([(docks, market, 100), (market, hill, 100)])
+  var city = city_of(three_words, 3, [(docks, market, 100), (market, hill, 100)])
   id = city.launch(start, change("t", "d"))
   city.pass_night(Set())
   expect city.accent(end).is_empty()
@@ -85,21 +76,21 @@ test "a change travels one contact a night, in either direction" {
 }
 
 test "a place with no contact never catches a change" {
-  var city = rivertown([(docks, market, 100), (market, hill, 0)])
+  var city = city_of(three_words, 3, [(docks, market, 100), (market, hill, 0)])
   _ = city.launch(docks, change("t", "d"))
   city.pass_nights(max_nights)
   expect city.accent(hill).is_empty() and city.accent(market).size == 1
 }
 
 test "what's heard from several places adds up" {
-  var city = rivertown([(docks, market, 100), (docks, hill, 10), (market, hill, 80)])
+  var city = city_of(three_words, 3, [(docks, market, 100), (docks, hill, 10), (market, hill, 80)])
   id = city.launch(docks, change("t", "d"))
   city.pass_nights(2)
   expect city.neighborhoods[hill].adopted.get(id) == Adoption { generation: 3, source: market }
 }
 
 test "two changes that cross leave their homes with different accents" {
-  var city = rivertown([(docks, market, 100), (market, hill, 100)])
+  var city = city_of(three_words, 3, [(docks, market, 100), (market, hill, 100)])
   _ = city.launch(hill, change("t", "d", after: "vowel", before: "vowel"))
   _ = city.launch(docks, change("vowel", "nothing", before: "edge"))
   city.pass_nights(2)
@@ -111,7 +102,7 @@ test "two changes that cross leave their homes with different accents" {
 test "changes that arrive on one night are adopted in the order of their launch" {
   // The older change comes from the weaker contact, and from either end of the list of places.
   (slow, fast) = each((docks, hill), (hill, docks))
-  var city = rivertown([(slow, market, 50), (fast, market, 100)])
+  var city = city_of(three_words, 3, [(slow, market, 50), (fast, market, 100)])
   older = city.launch(slow, change("t", "d"))
   city.pass_night(Set())
   local = city.launch(market, change("k", "g"))
@@ -122,7 +113,7 @@ test "changes that arrive on one night are adopted in the order of their launch"
 }
 
 test "a resisted change is neither adopted nor passed on, until it's let in" {
-  var city = rivertown([(docks, market, 25), (market, hill, 100)])
+  var city = city_of(three_words, 3, [(docks, market, 25), (market, hill, 100)])
   id = city.launch(docks, change("t", "d"))
   city.pass_nights(9, resisted: [(market, id)])
   expect city.accent(market).is_empty() and city.accent(hill).is_empty()
@@ -134,7 +125,7 @@ test "a resisted change is neither adopted nor passed on, until it's let in" {
 }
 
 test "a change that's let in takes its turn among that night's arrivals" {
-  var city = rivertown([(docks, market, 100), (hill, market, 50)])
+  var city = city_of(three_words, 3, [(docks, market, 100), (hill, market, 50)])
   older = city.launch(hill, change("k", "g"))
   held = city.launch(docks, change("t", "d"))
   city.pass_nights(1, resisted: [(market, held)])
@@ -147,7 +138,7 @@ test "a change that's let in takes its turn among that night's arrivals" {
 
 test "a new contact counts from today, and the days that have passed keep theirs" {
   (before, after, heard) = each((0, 50, 50), (10, 50, 80), (30, 5, 95), (30, 0, 90))
-  var city = rivertown(if before == 0 { [] } else { [(docks, market, before)] })
+  var city = city_of(three_words, 3, if before == 0 { [] } else { [(docks, market, before)] })
   id = city.launch(docks, change("t", "d"))
   city.pass_nights(3)
   for amount in [100, after] { city.set_contact(market, docks, amount) }
@@ -157,7 +148,7 @@ test "a new contact counts from today, and the days that have passed keep theirs
 }
 
 test "a change isn't heard on the days before it was spoken, whatever the contact was" {
-  var city = rivertown([(docks, market, 90)])
+  var city = city_of(three_words, 3, [(docks, market, 90)])
   city.pass_nights(2)
   city.set_contact(docks, market, 20)
   id = city.launch(docks, change("t", "d"))
@@ -167,7 +158,7 @@ test "a change isn't heard on the days before it was spoken, whatever the contac
 }
 
 test "closing a road undoes nothing that came by it" {
-  var city = rivertown([(docks, market, 100)])
+  var city = city_of(three_words, 3, [(docks, market, 100)])
   id = city.launch(docks, change("t", "d"))
   city.pass_nights(1)
   city.set_contact(docks, market, 0)
@@ -176,7 +167,7 @@ test "closing a road undoes nothing that came by it" {
 }
 
 test "a change that's been heard enough doesn't arrive until a place in contact has it" {
-  var city = rivertown([(docks, market, 100), (docks, hill, 100)])
+  var city = city_of(three_words, 3, [(docks, market, 100), (docks, hill, 100)])
   id = city.launch(docks, change("t", "d"))
   city.pass_nights(2, resisted: [(market, id)])
   city.set_contact(docks, market, 0)
@@ -190,7 +181,7 @@ test "a change that's been heard enough doesn't arrive until a place in contact 
 }
 
 test "a city doesn't continue one whose past days had other contacts" {
-  var earlier = rivertown([(docks, market, 10)])
+  var earlier = city_of(three_words, 3, [(docks, market, 10)])
   earlier.pass_nights(1)
   var later = copy earlier
   later.set_contact(docks, market, 50)
@@ -241,7 +232,7 @@ fn compare_with_model(size: PlaceCount, ties: [(Spot, Spot, Contact)], steps: [S
     listed.push((a, b, amount))
   }
 
-  var city = town_of(List.filled_by(size, place => "{place}"), listed)
+  var city = city_of(three_words, size, listed)
   var model = List.filled(size, ModelPlace { forms: city.words.map(word => word.original) })
   var changes = List<SoundChange>(), catches = 0
 

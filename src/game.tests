@@ -1,27 +1,14 @@
-import ./city { Word }
-import ./helpers { change, form, moment }
+import ./helpers { change, city_of, form, game_in, moment }
 
 const monday = Moment.from_seconds(1_803_891_600)  // 2027-03-01 at 09:00 UTC
 
-fn rivertown() -> Game {
-  town = City([Word { meaning: "river", original: form("pata") }], ["Docks", "Hill"], Map())
-  Game {
-    teacher: "tess",
-    title: "Rivertown",
-    code: "C",
-    launches_each: 2,
-    nights: 3,
-    time_zone: "UTC",
-    city: town,
-  }
-}
-
-fn on_the_hill(name: Str) -> Player {
+// They live in place 1.
+fn player_named(name: Str) -> Player {
   Player { name, home: 1, goal: Goal { rival: 0, audience: 0 } }
 }
 
 test "a player launches once in a generation, until their launches are used" {
-  var game = rivertown(), ann = on_the_hill("ann"), bo = on_the_hill("bo")
+  var game = game_in(city_of("pata")), ann = player_named("ann"), bo = player_named("bo")
   expect game.launch(edit ann, change("t", "d"), monday) == 0
   expect game.launch(edit ann, change("p", "b"), monday) fails :already_launched
   expect game.launch(edit bo, change("a", "o"), monday) == 1
@@ -34,14 +21,14 @@ test "a player launches once in a generation, until their launches are used" {
 }
 
 test "a change has to alter a word as it's said today, or it costs nothing" {
-  var game = rivertown(), ann = on_the_hill("ann"), bo = on_the_hill("bo")
+  var game = game_in(city_of("pata")), ann = player_named("ann"), bo = player_named("bo")
   _ = game.launch(edit bo, change("t", "d"), monday)
   expect game.launch(edit ann, change("t", "s"), monday) fails :no_effect
   expect game.launch(edit ann, change("d", "r"), monday) == 1
 }
 
 test "a launch after midnight waits for the night to pass" {
-  var game = rivertown(), ann = on_the_hill("ann")
+  var game = game_in(city_of("pata")), ann = player_named("ann")
   game.set_nightly(true, monday)
   tuesday = moment("2027-03-02T00:00:00Z")
   expect game.launch(edit ann, change("t", "d"), tuesday) fails :night_is_falling
@@ -50,7 +37,7 @@ test "a launch after midnight waits for the night to pass" {
 }
 
 test "nothing happens after the last night" {
-  var game = rivertown(), ann = on_the_hill("ann")
+  var game = game_in(city_of("pata")), ann = player_named("ann")
   game.set_nightly(true, monday)
   for _ in 0..3 { game.pass_midnight(Set(), monday + 72h) }
   expect game.is_over() and game.next_night is none
@@ -60,10 +47,10 @@ test "nothing happens after the last night" {
 }
 
 test "a leaver comes back with what they had used, and one who had used nothing leaves no record" {
-  var game = rivertown()
+  var game = game_in(city_of("pata"))
   launched: List<ChangeId> = each([], [0])
-  leaver = Player { ..on_the_hill("ann"), launched, resists_spent: each(0, 1) }
+  leaver = Player { ..player_named("ann"), launched, resists_spent: each(0, 1) }
   game.remember_leaver("ann's id", leaver)
   expect game.new_player("ann's id", "ann", leaver.home, leaver.goal) == leaver
-  expect (game == rivertown()) == (leaver == on_the_hill("ann"))
+  expect (game == game_in(city_of("pata"))) == (leaver == player_named("ann"))
 }

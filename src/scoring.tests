@@ -1,23 +1,8 @@
-import ./city { Word }
-import ./helpers { change, form }
-
-fn game_of(spellings: [Str]) -> Game {
-  words =
-    List.filled_by(spellings.size, at => Word { meaning: "{at}", original: form(spellings[at]) })
-  Game {
-    teacher: "tess",
-    title: "Rivertown",
-    code: "C",
-    launches_each: 3,
-    nights: 3,
-    time_zone: "UTC",
-    city: City(words, ["Docks", "Market", "Hill"], Map()),
-  }
-}
+import ./helpers { change, city_of, game_in }
 
 test "the results are the same however far the city has come from its original words" {
-  var near = game_of(["bada", "kidi", "lumos", "senad"])
-  var far = game_of(["pata", "kiti", "lunos", "senat"])
+  var near = game_in(city_of("bada kidi lumos senad", 3))
+  var far = game_in(city_of("pata kiti lunos senat", 3))
   for place in 0..3 {
     for step in [change("p", "b"), change("t", "d"), change("n", "m", after: "u")] {
       _ = far.city.launch(place, step)

@@ -1,31 +1,12 @@
 // These tests break each rule in `State.rules` on purpose. The routes never do, so nothing else
 // would notice if a rule were weakened.
-import ./city { Contact, Word }
-import ./helpers { change, form }
+import ./city { Contact }
+import ./helpers { change, city_of, game_in }
 
 // ## States to begin from
 
-fn rivertown() -> City {
-  City([Word { meaning: "river", original: form("pata") }], ["Docks", "Hill"], Map())
-}
-
-fn State.add(edit self, id: Str, teacher: Str) {
-  @games.put(id, Game {
-    teacher,
-    title: "Rivertown",
-    code: id,
-    launches_each: 2,
-    nights: 2,
-    time_zone: "UTC",
-    city: rivertown(),
-  })
-}
-
-// Gives Tess a game "h" with these words.
-fn State.add_saying(edit self, spellings: Str) {
-  words = spellings.words().map(spelling => Word { meaning: spelling, original: form(spelling) })
-  @add("h", "tess")
-  _ = @games.update("h", game => { game.city = City(words, ["Docks", "Hill"], Map()) })
+fn State.add(edit self, id: Str, teacher: Str, words: Str = "pata") {
+  @games.put(id, Game { ..game_in(city_of(words)), teacher, code: id, nights: 2 })
 }
 
 fn State.seat(edit self, game_id: Str, member: Str, home: Place = 0, rival: Place = 1) {
@@ -55,14 +36,13 @@ fn due_in(wait: Duration) -> State {
   state
 }
 
-// Ann lives in the Docks and has two resists. The Hill has launched changes 0 to 2, which would
-// reach her tonight, and the Docks have launched 3.
+// Ann lives in place 0 and has two resists. Place 1 has launched changes 0 to 2, which would reach
+// her tonight, and her own place has launched 3.
 fn under_pressure() -> State {
   var state = classroom()
   state.edit_game(game => {
     game.resists_each = 2
-    game.city =
-      City(game.city.words, ["Docks", "Hill"], Map.of_pairs([(city.pair(0, 1), Contact(100))]))
+    game.city = city_of("pata", 2, [(0, 1, 100)])
   })
 
   for home in [1, 1, 1, 0] { state.force_launch(home, "someone who left") }
@@ -249,9 +229,8 @@ test "only the teacher starts or stops the nights, and they start at the next mi
 
 test "nobody is dealt a rival that catches their changes overnight, unless every place would" {
   (near, far) = (each(99, 100), each(0, 99, 100))
-  contacts = Map.of_pairs([(city.pair(0, 1), Contact(near)), (city.pair(0, 2), Contact(far))])
   var before = classroom()
-  before.edit_game(game => { game.city = City(game.city.words, ["A", "B", "C"], contacts) })
+  before.edit_game(game => { game.city = city_of("pata", 3, [(0, 1, near), (0, 2, far)]) })
   expect is_allowed_from(before, "bo", state => state.seat("g", "bo", rival: 1))
     == (near == 99 or far == 100)
   expect not is_allowed_from(before, "bo", state => state.seat("g", "bo", rival: each(0, 3)))
@@ -262,11 +241,11 @@ test "nobody is dealt a rival that catches their changes overnight, unless every
 
 test "a game begins with enough different words, though a saved one without them plays on" {
   nine = "pa pa ki lu se wi do ni bo"
-  expect is_allowed("tess", state => state.add_saying("{nine} ga"))
-  expect not is_allowed("tess", state => state.add_saying(nine))
+  expect is_allowed("tess", state => state.add("h", "tess", "{nine} ga"))
+  expect not is_allowed("tess", state => state.add("h", "tess", nine))
 
   var saved = classroom()
-  saved.add_saying(nine)
+  saved.add("h", "tess", nine)
   expect is_allowed_from(saved, "tess", state => {
     _ = state.games.update("h", game => game.city.pass_night(Set()))
   })

@@ -1,5 +1,4 @@
-import ./city { Word }
-import ./helpers { change, form }
+import ./helpers { change, city_of }
 
 // With few sounds and short words, twins are common.
 type Letter = t | d | a
@@ -8,12 +7,8 @@ type Short = List<Letter> where 1 <= it.size <= 2
 test "the words listed as sounding alike are those that are spelled alike" (
   spellings: List<Short>,
 ) {
-  words = List.filled_by(spellings.size, at => Word {
-    meaning: "{at}",
-    original: form(spellings[at].map(letter => letter.name).join("")),
-  })
-
-  var town = City(words, ["Docks", "Hill"], Map())
+  words = spellings.map(letters => letters.map(letter => letter.name).join(""))
+  var town = city_of(words.join(" "))
   _ = town.launch(0, change("t", "d", before: "edge"))
   view = neighborhood_view(town, each(0, 1), Set())
   for word in view.words {
