@@ -17,14 +17,14 @@ pub fn add_routes(edit router: http.Router<Text>) {
   })
 }
 
-pub data Joining is Json { code: Text, neighborhood: Text? }
+pub data JoinRequest is Json { code: Text, neighborhood: Text? }
 
-fn join(caller: SignedIn<Text>, request: Request, joining: Joining) -> Response {
-  database.write(request, caller, (state, tx) => join_reply(edit state, tx, joining))
+fn join(caller: SignedIn<Text>, request: Request, sent: JoinRequest) -> Response {
+  database.write(request, caller, (state, tx) => join_reply(edit state, tx, sent))
 }
 
-pub fn join_reply(edit state: State, tx: Tx, joining: Joining) -> Response {
-  id = state.join(tx, joining.code, joining.neighborhood)
+pub fn join_reply(edit state: State, tx: Tx, sent: JoinRequest) -> Response {
+  id = state.join(tx, sent.code, sent.neighborhood)
   Created(watching.game_view(state, state.writer(tx, id))).respond()
 }
 

@@ -67,8 +67,8 @@ pub fn no_read_shows_a_goal(
 // No goal makes a difference to a write's reply, not even the caller's own. Nor does it leave a
 // trace in what's saved, where a later reply could show it. The prover needs a function for each.
 
-fn outcome_of_join(edit state: State, tx: Tx, joining: playing.Joining) -> Outcome {
-  reply = playing.join_reply(edit state, tx, joining) catch refusal { return :refused(refusal) }
+fn outcome_of_join(edit state: State, tx: Tx, sent: playing.JoinRequest) -> Outcome {
+  reply = playing.join_reply(edit state, tx, sent) catch refusal { return :refused(refusal) }
   :replied(reply)
 }
 
@@ -76,15 +76,15 @@ pub fn no_join_shows_a_goal(
   edit a: State,
   edit b: State,
   tx: Tx,
-  joining: playing.Joining,
+  sent: playing.JoinRequest,
 ) -> ProofOnly<Bool> fails nothing {
   proved require a.is_same_but_for_goals(b)
   claim result
 
   proof state.same_lookups(a, b)
-  proof state.same_seat_found(a, b, tx.user_id, joining.code, joining.neighborhood)
-  ours = outcome_of_join(edit a, tx, joining)
-  theirs = outcome_of_join(edit b, tx, joining)
+  proof state.same_seat_found(a, b, tx.user_id, sent.code, sent.neighborhood)
+  ours = outcome_of_join(edit a, tx, sent)
+  theirs = outcome_of_join(edit b, tx, sent)
   proof same_views(a, b)
   proof_only(identical(ours, theirs) and a.is_same_but_for_goals(b))
 }
@@ -162,15 +162,15 @@ pub fn no_schedule_shows_a_goal(
   proof_only(identical(ours, theirs) and a.is_same_but_for_goals(b))
 }
 
-fn outcome_of_door(edit state: State, tx: Tx, id: Str, is_open: Bool) -> Outcome {
-  reply = teaching.door_reply(edit state, tx, id, is_open) catch refusal {
+fn outcome_of_set_open(edit state: State, tx: Tx, id: Str, is_open: Bool) -> Outcome {
+  reply = teaching.set_open_reply(edit state, tx, id, is_open) catch refusal {
     return :refused(refusal)
   }
 
   :replied(reply)
 }
 
-pub fn no_door_shows_a_goal(
+pub fn no_set_open_shows_a_goal(
   edit a: State,
   edit b: State,
   tx: Tx,
@@ -180,8 +180,8 @@ pub fn no_door_shows_a_goal(
   proved require a.is_same_but_for_goals(b)
   claim result
 
-  ours = outcome_of_door(edit a, tx, id, is_open)
-  theirs = outcome_of_door(edit b, tx, id, is_open)
+  ours = outcome_of_set_open(edit a, tx, id, is_open)
+  theirs = outcome_of_set_open(edit b, tx, id, is_open)
   proof same_views(a, b)
   proof_only(identical(ours, theirs) and a.is_same_but_for_goals(b))
 }

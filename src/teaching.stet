@@ -16,7 +16,7 @@ pub fn add_routes(edit router: http.Router<Text>) {
   router.with(http.Options { max_body: 1 << 20 }, group => group.write("POST /games", create))
   router.write("POST /games/:id/nights", end_generation)
   router.write("PUT /games/:id/schedule", set_schedule)
-  router.write("PUT /games/:id/joining", set_joining)
+  router.write("PUT /games/:id/joining", set_open)
   router.write("PUT /games/:id/contacts", set_contact)
   router.write("DELETE /games/:id", delete)
   router.write("DELETE /games/:id/players/:name", remove_player)
@@ -139,13 +139,14 @@ pub fn schedule_reply(edit state: State, tx: Tx, id: Str, is_nightly: Bool) -> R
   http.json_of(200, watching.game_view(state, viewer))
 }
 
-data Door is Json { open: Bool }
+// Closes the game to new players, or opens it again.
+data Openness is Json { open: Bool }
 
-fn set_joining(caller: SignedIn<Text>, request: Request, id: Str, door: Door) -> Response {
-  database.write(request, caller, (state, tx) => door_reply(edit state, tx, id, door.open))
+fn set_open(caller: SignedIn<Text>, request: Request, id: Str, openness: Openness) -> Response {
+  database.write(request, caller, (state, tx) => set_open_reply(edit state, tx, id, openness.open))
 }
 
-pub fn door_reply(edit state: State, tx: Tx, id: Str, is_open: Bool) -> Response {
+pub fn set_open_reply(edit state: State, tx: Tx, id: Str, is_open: Bool) -> Response {
   viewer = state.writer(tx, id)
   state.set_open(viewer.as_teacher(), is_open)
   http.json_of(200, watching.game_view(state, viewer))
