@@ -13,7 +13,7 @@ import ./accounts
 import ./alphabet
 import ./forecasting
 import ./playing
-import ./privacy
+import ./proofs/privacy  // so that its proofs are checked
 import ./scoring
 import ./state { database }
 import ./teacher_key

@@ -1,6 +1,6 @@
 // The stored data, and the rules that every change to it has to pass. The tables are private, so
 // the routes reach them only through this module.
-part access, foresight, hidden_goals, roster, rules
+part access, proofs/forecast, proofs/privacy_lemmas, roster, rules
 
 import error
 import server/http { SignedIn }

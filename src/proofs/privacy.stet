@@ -2,14 +2,14 @@
 import error
 import server/http { Later, Response, SignedIn }
 import server/saved_state { Tx }
-import ./forecasting
-import ./playing
-import ./scoring
-import ./setup { ContactEntry }
-import ./sound_change { SoundChange }
-import ./state { State }
-import ./teaching
-import ./watching
+import ../forecasting
+import ../playing
+import ../scoring
+import ../setup { ContactEntry }
+import ../sound_change { SoundChange }
+import ../state { State }
+import ../teaching
+import ../watching
 
 type Outcome = replied(Response) | refused(error.Error)
 
