@@ -131,22 +131,6 @@ pub fn Game.launch(edit self, edit player: Player, change: SoundChange, now: Mom
   id
 }
 
-// Nobody gets in a second launch before a night has passed, whatever a classmate does in between.
-pub fn one_launch_a_generation(
-  edit game: Game,
-  edit player: Player,
-  edit classmate: Player,
-  changes: [SoundChange; 3],
-  times: [Moment; 3],
-) -> Bool {
-  claim result
-
-  _ = game.launch(edit player, changes[0], times[0]) catch _ { return true }
-  _ = game.launch(edit classmate, changes[1], times[1]) catch _ {}
-  _ = game.launch(edit player, changes[2], times[2]) catch _ { return true }
-  false
-}
-
 // Keeps a change out of the player's own neighborhood. Repeating that costs nothing.
 pub fn Game.resist(self, edit player: Player, id: ChangeId, now: Moment) {
   require id < @city.launches.size
