@@ -45,7 +45,8 @@ test "a large reply isn't kept for a repeat, and its write is still done once" w
   })
 }
 
-// A player in 200 games, with 10 launches in each, needs 2,200.
+// A player who joins 200 games in a day, and makes 10 launches and 10 resists in each, needs 4,200.
+// Giving up all of those resistances too would take 6,200, which is over the limit.
 test "a member can have 5,000 replies kept in a day, and no more" with scenarios {
   set_time_limit(120s)
   with_server(() => {
