@@ -1,8 +1,8 @@
 # How the City Talks
 
-An HTTP service for a classroom game about how accents form. A teacher supplies an invented word list, and says how much contact the neighborhoods have. Players launch sound changes where they live. Each night a generation passes and the changes spread, and each player has a private goal of being distinctive yet understood.
+This is an HTTP service for a classroom game about how accents form. A teacher supplies an invented word list, and says how much contact the neighborhoods have. Players launch sound changes where they live. Each night a generation passes and the changes spread, and each player has a private goal of being distinctive yet understood.
 
-## Running it
+## Running the server
 
     stet build && tmp/main
 
@@ -12,25 +12,70 @@ It listens on 127.0.0.1:8080 and saves its data in data/. `HOST`, `PORT` and `DA
 
 Each account has ten tries at the key. A wrong or missing key uses one, and one comes back each hour, up to ten. With none left, that account's `POST /games` gets 429 with `Retry-After`, even with the right key. The right key neither uses a try nor gives any back, and a restart forgets the counts. Each new account has its own tries, and anyone may sign up, so still choose a key that's hard to guess.
 
-Here's a first day on a server with no key, with curl and jq:
+**A password can't be changed or reset,** by its owner, a teacher or whoever runs the server. A teacher who forgets theirs can't log in to run their games or see the results. A student who forgets theirs needs a new account, and the teacher should remove the old one from the game.
+
+## A class's game, from start to results
+
+These examples use curl and jq. Run them in order, in one shell and from this folder, while a new server with no key is running. "The rules" below explains each step more fully.
+
+**1. Make the game.** Tess signs up, and makes a game from the sample, Rivertown. A generation usually passes at each midnight, but she chooses three nights that she'll call herself. On a server with a key, she would add `teacher_key` too.
 
     url=http://127.0.0.1:8080
     sign_up() { curl -s $url/signup --json '{"name": "'$1'", "password": "a long password"}' | jq -r .token; }
-    teacher="Authorization: Bearer $(sign_up tess)"
-    player="Authorization: Bearer $(sign_up ann)"
+    tess="Authorization: Bearer $(sign_up tess)"
 
-    made=$(curl -s $url/games -H "$teacher" --json @samples/rivertown.json)
+    made=$(jq '. + {nights: 3, nightly: false}' samples/rivertown.json | curl -s $url/games -H "$tess" --json @-)
     game=$url/games/$(echo "$made" | jq -r .id)
-    curl -s $url/join -H "$player" --json "$(echo "$made" | jq '{code, neighborhood: "Docks"}')"
+    code=$(echo "$made" | jq -r .code)
 
-    curl -s $game/changes -H "$player" --json '{"sound": "t", "becomes": "softer", "after": "vowel", "before": "vowel"}'
-    curl -s $game/nights -H "$teacher" --json '{"generation": 1}'
-    curl -s $game/neighborhoods -H "$player" | jq -c '.neighborhoods[] | {name, sound_alike}'
-    curl -s $game/goal -H "$player"
+**2. Seat the class.** She puts the code on the board. Ann joins the Docks, and Bob joins the Market. Tess then closes the game, so that nobody can join again with a second account, and checks the list of players in the reply.
 
-The Docks and the Market now say *pada* for both "river" and "bread". The Hill and the Orchards can still tell them apart.
+    ann="Authorization: Bearer $(sign_up ann)"
+    bob="Authorization: Bearer $(sign_up bob)"
+    curl -s $url/join -H "$ann" --json '{"code": "'$code'", "neighborhood": "Docks"}' | jq -c .players
+    curl -s $url/join -H "$bob" --json '{"code": "'$code'", "neighborhood": "Market"}' | jq -c .players
+    curl -s -X PUT $game/joining -H "$tess" --json '{"open": false}' | jq -c .players
 
-## The game
+**3. Read your goal.** Each player is dealt one at random. Ann has to make six of her twelve words differ from a rival neighborhood's, while another neighborhood still understands ten. Her score is 0, since everyone talks alike so far.
+
+    curl -s $game/goal -H "$ann" | jq -c .goal
+
+**4. Launch a change.** Ann previews a softening of stops between vowels, and then launches it. The Docks now say *pada* for "river", and her score is 100 for as long as her rival doesn't catch up.
+
+    change='{"sound": "stop", "becomes": "softer", "after": "vowel", "before": "vowel"}'
+    curl -s $game/preview -H "$ann" --json "$change" | jq -c '.words[]'
+    curl -s $game/changes -H "$ann" --json "$change" | jq -c .reached
+
+**5. Look ahead, and resist.** Bob's forecast says that change 1 arrives in the Market tonight. He asks what would happen if he resisted it, and then does.
+
+    curl -s $game/forecast -H "$bob" | jq -c '.incoming[] | {number, heard, arrives}'
+    curl -s "$game/forecast?resist=1" -H "$bob" | jq -c '.incoming[] | {number, heard, arrives}'
+    curl -s -X PUT $game/resistances/1 -H "$bob" | jq -c '{resisting, resists_left}'
+
+**6. Pass a night.** Tess ends the first generation. The Market has held out, so everywhere but the Docks still says *pata*.
+
+    curl -s $game/nights -H "$tess" --json '{"generation": 1}' | jq .generation
+    curl -s $game/neighborhoods -H "$ann" | jq -c '.neighborhoods[] | {name, river: .words[0].form, sound_alike}'
+
+**7. Play on.** Bob gives up, and Tess opens a bridge from the Docks to the Hill. The Market adopts the change on the second night, and the Hill on the third.
+
+    curl -s -X DELETE $game/resistances/1 -H "$bob" | jq -c .resisting
+    curl -s -X PUT $game/contacts -H "$tess" --json '{"between": ["Docks", "Hill"], "amount": 50}' | jq -c '.contacts[]'
+    curl -s $game/nights -H "$tess" --json '{"generation": 2}' | jq .generation
+    curl -s $game/nights -H "$tess" --json '{"generation": 3}' | jq .nights_left
+    curl -s $game/changes -H "$ann" | jq -c '.changes[0].reached[]'
+
+**8. See the results.** Now that the game is over, Tess can see everyone's goal and score. Each scores 100 if their rival was the Orchards, which the change never reached, and 0 if it was the Hill. A player who has been removed, or has deleted their account, isn't listed.
+
+    curl -s $game/results -H "$tess" | jq -c '.players[] | {name, rival: .goal.distinctive.from, score: .goal.score}'
+
+## The rules
+
+**Goals.** Each player is dealt a rival neighborhood and an audience. Half of their words have to differ from the rival's, and the audience has to understand four in five. A listener takes a word for the nearest of their own, if no other is as near and at least half of the sounds match, so they never make out a word that has a twin in their own speech. The score, out of 100, is the weaker of the two halves.
+
+**The deal.** The rival is any other place whose contact with the player's is under 100, including those with no contact. The audience is any third place, or the rival in a city of two. When you draw a city, mind two limits:
+- A place whose contact with every other is 100 is dealt any of them. That rival catches each of its changes overnight, so its players may have no way to win.
+- A small city has so few goals that classmates can guess one. In a city of two there's one goal for each place, and in a city of three at most two. In any city, they can tell the rival of a place whose contact is 100 with all of the others but one.
 
 **Words** are written with one IPA letter for each sound: a to z, and ʔ θ ð ʃ ʒ ɣ ɲ ŋ ø ɛ æ ə ɔ. No change can part two words that sound the same, so at most a fifth of the teacher's list may sound like another word in it. A list with more gets 400, which says how many do and how many may, and names two. During play, words may merge without limit.
 
@@ -44,7 +89,9 @@ The Docks and the Market now say *pada* for both "river" and "bread". The Hill a
 
 A player may launch one change in a generation, and just one in a game unless the teacher allows more. Their own neighborhood adopts it at once.
 
-**Spreading.** Contact is a number from 0 to 100, and goes both ways. Each day, a neighborhood hears a change from every place that has it, by the amount of their contact. It adopts the change on the night that the total reaches 100. So a contact of 100 takes one night, and one of 25 takes four.
+**For a big class, leave `launches_each` at 1.** With more, a full class wears its words down until nobody is understood. In the simulated Rivertown classes of 24 in src/teaching.tests, 12% meet their goal with one launch each, and under 1% with three.
+
+**Spreading.** Contact is a number from 0 to 100, and goes both ways. Each day, a neighborhood hears a change from every place that has it, by the amount of their contact. It adopts the change on the night that the total reaches 100. So a contact of 100 takes one night, and one of 25 takes four. There's no chance in it, so a class can work out why a change arrived when it did.
 
 **Colliding.** A neighborhood's changes apply in the order that it adopted them. If t softens before final vowels are lost, *pata* ends up as *pad*. The other way round, it's *pat*.
 
@@ -54,33 +101,9 @@ The neighborhood goes on hearing it. So once its last resister gives up or loses
 
 **The forecast** shows a player what the next night would bring if nobody did anything more: the changes that are `incoming`, the `words` that would change at home, and their `goal` after the whole city's night. With `?resist=N`, it shows the same as if they also resisted change N, and costs nothing. Any other name in its query gets 400, with the first such name as its `field`.
 
-Say that Ann has just launched her change above, and the night hasn't passed. Bob joins the Market, sees it coming, and holds out:
-
-    bob="Authorization: Bearer $(sign_up bob)"
-    curl -s $url/join -H "$bob" --json "$(echo "$made" | jq '{code, neighborhood: "Market"}')"
-
-    curl -s $game/forecast -H "$bob"                 # change 1 has "heard": 100, "arrives": true
-    curl -s "$game/forecast?resist=1" -H "$bob"      # "arrives": false, and no words would change
-    curl -s -X PUT $game/resistances/1 -H "$bob"     # "resisting": [1], "resists_left": 1
-    curl -s $game/nights -H "$teacher" --json '{"generation": 1}'
-
-The Market still says *pata* for "river", and the Hill hears nothing of the change. To let it in, Bob sends `DELETE` to the same path.
-
-**Bridges and closed roads.** The teacher may set any pair's contact until the game is over, even if it's closed or paused. This opens a bridge, and an amount of 0 would close it again:
-
-    curl -s -X PUT $game/contacts -H "$teacher" --json '{"between": ["Docks", "Hill"], "amount": 50}'
-
-The names may be in either order and any case. Today counts at the amount that stands when the night comes, and each earlier day keeps the amount that it had. So the Hill starts to hear Ann's change at 50 a day, and adopts it on the second night.
+**Bridges and closed roads.** The teacher may set any pair's contact until the game is over, even if it's closed or paused. An amount of 0 closes their road. The two names may be in either order and any case. Today counts at the amount that stands when the night comes, and each earlier day keeps the amount that it had, even if that was a typing mistake.
 
 Closing a road takes away nothing that was heard or adopted, but nothing more arrives by it. A change whose total has reached 100 waits until a place in contact has it, and is caught from one of those. Players keep their goals, and a newcomer is dealt one by the contacts as they then stand.
-
-**For a big class, leave `launches_each` at 1.** With more, a full class wears its words down until nobody is understood. In the simulated Rivertown classes of 24 in src/teaching.tests, 12% meet their goal with one launch each, and under 1% with three.
-
-**Goals.** Each player is dealt a rival neighborhood and an audience. Half of their words have to differ from the rival's, and the audience has to understand four in five. A listener takes a word for the nearest of their own, if no other is as near and at least half of the sounds match. The score, out of 100, is the weaker of the two halves.
-
-**The deal.** The rival is any other place whose contact with the player's is under 100, including those with no contact. The audience is any third place, or the rival in a city of two. When you draw a city, mind two limits:
-- A place whose contact with every other is 100 is dealt any of them. That rival catches each of its changes overnight, so its players may have no way to win.
-- A small city has so few goals that classmates can guess one. In a city of two there's one goal for each place, and in a city of three at most two. In any city, they can tell the rival of a place whose contact is 100 with all of the others but one.
 
 ## Routes
 
@@ -112,6 +135,23 @@ Send the token from `/signup` or `/login` as a bearer token. An error is `{"erro
 | `DELETE /games/:id` | the teacher | Deletes the game |
 
 A game may have 250 words of 20 sounds, 20 neighborhoods, 60 players with 10 launches and 10 resists each, and 100 nights. At that size, the neighborhoods took 0.4 s to read on our machine, a forecast 0.2 s, and the results 3 s. Resisting or giving up took 0.13 s, and the server's other writes wait for that. slow/largest.stet plays such a game.
+
+## Backing up and restoring
+
+Everything is in the data folder, and the server makes no backups by itself. Its log goes on saying that it knows of none, even after you make one this way.
+
+To back up, stop the server with Ctrl-C or SIGTERM, so that the files don't change as they're copied. Then copy the whole folder to a name that isn't in use, and start the server again:
+
+    cp -a data ../city-backup
+
+Keep the copy on another disk, and keep it private, since it holds the players' goals and everyone's password hashes.
+
+To restore it, stop the server, set the current folder aside, and copy the backup into its place. Then start the server:
+
+    mv data ../city-data-before-restore
+    cp -a ../city-backup data
+
+Every game and account is then as it was at the backup, so later moves are lost and accounts that were deleted since come back. The server makes up each midnight since the backup as soon as it starts, as it does after any time that it's down. That may end a game, so a teacher should pause the midnights before a long stop.
 
 ## What's proved, and what's only tested
 
