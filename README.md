@@ -165,10 +165,10 @@ The numbers are those of the rules in NOTES.md.
 2. **Spreading.** It's proved that a place catches a change exactly when it has heard 100 of it, a place in contact has it, and nobody at home resists it. That a game starts with the teacher's contacts is only tested, as is the list of where each change has reached.
 3. **Scores.** It's proved that progress is as "Goals" says, whatever the original words were, and that the results show every player as their own page does. The preview, and the names and meanings beside the counts, are only tested.
 4. **Sound-alikes.** It's proved that words are grouped exactly when their forms are the same. That different forms are spelled differently is only tested.
-5. **Privacy.** It's proved that the check on access passes only a game's teacher and players, and that no reply depends on anyone else's goal, except the teacher's once the game is over. For `GET /games`, making a game and the removals, that's only tested. So is that every route keeps outsiders out, and that a newcomer's goal says nothing of a classmate's. Nothing covers how long a reply takes, and a goal can be guessed in a small city.
+5. **Privacy.** It's proved that the check on access passes only a game's teacher and players, and that no reply about a game depends on anyone else's goal, except what the teacher reads once it's over. For `GET /games`, making a game and the removals, that's only tested. So is that every route keeps outsiders out, and that a newcomer's goal says nothing of a classmate's. Nothing covers how long a reply takes, and a goal can be guessed in a small city.
 6. **Nights.** No write passes more than one generation, or passes one unless it's midnight or the teacher asks. A midnight that has come stays due until its generation passes. That the job runs at midnight, and makes up those that it missed, is only tested.
 7. **Allowances.** No write launches or resists away from home or over the allowance, launches twice in a generation, or gives anything back to a player who leaves and joins again. Which changes are unnatural is only tested, as are the counts that a page shows. An allowance belongs to an account, so until the game is closed, a student who has the code can get another with a second account. The teacher's list shows both only while both exist.
-8. **Rivals.** No write deals a rival whose contact with the player's place is 100, unless every place's is. That the audience is a third place, and that every such goal can be dealt, is only tested. A goal stays even if the teacher later raises that contact to 100.
+8. **Rivals.** No write deals a rival whose contact with the player's place is 100, unless every other place's is. That the audience is a third place, and that every such goal can be dealt, is only tested. A goal stays even if the teacher later raises that contact to 100.
 9. **Closing.** No write seats anyone in a closed game, or lets anyone but its teacher open or close it. That the teacher's other requests leave it closed is only tested.
 10. **The key.** It's proved that adding a game takes a check, which on a server with a key passes only that key, and that a key is judged only if the account has a try. Reading `TEACHER_KEY`, counting the tries, and keeping the key out of replies, logs and saved data are only tested. Someone with more accounts has more tries.
 11. **Resisting.** No write has a place adopt a change that's resisted there, and none ends a resistance unless its player asks or loses their seat. The lists of resistances are only tested, as is that the class isn't told who resists. Where one player lives alone, the class can tell.

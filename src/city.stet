@@ -347,6 +347,8 @@ fn City.after_night(self, place: Place, resisted: Resisted) -> Neighborhood {
     // These are the claims above, for the changes that have been looked at so far.
     invariant begins_with(here.adopted.entry_list(), today.entry_list())
     invariant gains_oldest_first(@neighborhoods[place], here)  // The order of launch is kept.
+
+    // Tonight's arrivals so far are all older than this change, so it can go last.
     invariant every at in today.size..here.adopted.size { here.adopted.entry_list()[at].key < id }
 
     // Each adoption is either an old one, or was rightly caught tonight.
